@@ -1,0 +1,27 @@
+import json { Json }
+import text_search
+import ./part { Part }
+
+// Zero stands for a shot that hasn't been rated.
+pub type Rating = Int where 0 <= it <= 5
+
+// Seconds on the camera's clock, from the midnight that begins some day.
+pub type Seconds = Size
+
+// A person is known by `id`, so that "Sofía" and "sofia" are the same girl.
+pub data Person { key id: Text, name: Text }
+
+pub Person is Json
+
+pub fn Person.named(name: Str) -> Person {
+  tidy_name = name.words().list().join(" ")
+  Person { id: text_search.fold(tidy_name), name: tidy_name }
+}
+
+pub data Shot { key name: Text, time: Seconds, part: Part, rating: Rating, people: List<Person> }
+
+pub fn Shot.shows(self, person: Person) -> Bool { @people.any(other => other.id == person.id) }
+
+pub fn names_of(people: [Person]) -> Text { people.map(person => person.name).join(", ") }
+
+expect Person.named(" Tía  Rosa ") == Person { id: "tia rosa", name: "Tía Rosa" }
