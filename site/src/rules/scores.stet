@@ -1,0 +1,64 @@
+// How much each shot would add to the album, given who is in it already. Scores only decide among
+// the shots that the rules allow, so no rule depends on this file.
+import ./plan { Plan, RepeatPercent, Weight }
+import ./shot { Shot }
+
+// Scores are whole numbers, so that every browser chooses the same album.
+const point = 1_000_000
+
+// What a shot is worth with nobody in it, which gives the cake and the crown their chance.
+const scene_worth = 3 * point
+
+// What one more appearance is worth for someone who has had `seen` of them. At 50%, appearances
+// count for 1, 1/2, 1/3 and so on, so people's shares of the album tend to follow their weights.
+pub fn worth(weight: Weight, repeat: RepeatPercent, seen: u32) -> Int {
+  weight * point * repeat / (repeat + Int(seen) * (100 - repeat))
+}
+
+pub proof fn each_repeat_counts_for_less(weight: Weight, repeat: RepeatPercent, seen: u32) {
+  // The fullest pace gives an album under 240 frames, and only pins can go beyond those.
+  require weight > 0 and seen < 240
+  claim 0 < worth(weight, repeat, seen + 1) < worth(weight, repeat, seen)
+}
+
+type Tally { weight: Weight, seen: u32 = 0, next_worth: Int }
+
+// `people` are positions in the tallies, which are quicker to look up than ids.
+type Entry { stars: Int, people: List<Size> }
+
+pub type Scores { entries: List<Entry>, tallies: List<Tally>, repeat: RepeatPercent }
+
+pub fn Scores.new(shots: [Shot], plan: Plan) -> Scores {
+  var entries = List<Entry>(), tallies = List<Tally>(), positions = Map<Text, Size>()
+  for shot in shots {
+    var people = List<Size>()
+    for person in shot.people {
+      position = copy positions.get_or_insert(person.id, tallies.size)
+      if position == tallies.size {
+        weight = plan.weight(plan.group_of(person))
+        tallies.push(Tally { weight, next_worth: worth(weight, plan.repeat_percent, 0) })
+      }
+
+      people.push(position)
+    }
+
+    // An unrated shot counts as one star, so that weights still work in a list without ratings.
+    entries.push(Entry { stars: max(shot.rating, 1), people })
+  }
+
+  Scores { entries, tallies, repeat: plan.repeat_percent }
+}
+
+pub fn Scores.of(self, shot: Size) -> Int {
+  entry = @entries[shot]
+  entry.stars * (scene_worth + entry.people.sum(person => @tallies[person].next_worth))
+}
+
+// Counts an appearance for everyone in the shot.
+pub fn Scores.record(edit self, shot: Size) {
+  for person in @entries[shot].people {
+    edit tally = @tallies[person]
+    tally.seen += 1
+    tally.next_worth = worth(tally.weight, @repeat, tally.seen)
+  }
+}
