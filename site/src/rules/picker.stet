@@ -1,0 +1,101 @@
+// The shots that have been chosen so far. Whatever is asked of a Picker, it keeps the album's
+// rules.
+import ./part { Part }
+import ./plan { Mark }
+import ./shot { Person }
+
+// All that the rules need to know about a shot.
+pub data Candidate { part: Part, burst: Size, mark: Mark? }
+
+pub type Reason = pinned | essential(Person) | best_score
+
+// `at` is the shot's position in the roll.
+pub data Pick { key at: Size, part: Part, burst: Size, reason: Reason }
+
+// `room` is how many frames each part has left, which pins can take below zero.
+pub type Picker {
+  pub readonly candidates: List<Candidate>,
+  pub readonly frames: [Size; 4],
+  pub readonly picks: List<Pick>,
+  used_bursts: Set<Size>,
+  room: [Int; 4],
+}
+  claim every pick in @picks { is_allowed(pick, @candidates) }
+  claim are_compatible(@picks)
+  claim every pick in @picks { @used_bursts.has(pick.burst) }
+  claim every burst in @used_bursts {
+    any pick in @picks { pick.burst == burst }
+  }
+  claim every part: Part {
+    @room[Int(part)] == @frames[Int(part)] - count_in(@picks, part)
+  }
+  claim every pick in @picks { pick.reason == :pinned or @room[Int(pick.part)] >= 0 }
+
+pub spec fn is_allowed(pick: Pick, candidates: [Candidate]) -> Bool {
+  candidate = candidates.get(pick.at) else return false
+  mark: Mark? = if pick.reason == :pinned { :pinned } else { none }
+  pick.part == candidate.part and pick.burst == candidate.burst and candidate.mark == mark
+}
+
+// No shot is picked twice, and two picks share a burst only if both are pinned.
+pub spec fn are_compatible(picks: [Pick]) -> Bool {
+  every later in 0..picks.size {
+    every earlier in 0..later { can_go_together(picks[earlier], picks[later]) }
+  }
+}
+
+pub spec fn can_go_together(a: Pick, b: Pick) -> Bool {
+  a.at != b.at and (a.burst != b.burst or (a.reason == :pinned and b.reason == :pinned))
+}
+
+pub spec fn count_in(picks: [Pick], part: Part) -> Int { picks.count(pick => pick.part == part) }
+
+// Begins with every pinned shot, whether or not there's room for it.
+pub fn Picker.new(candidates: [Candidate], frames: [Size; 4]) -> Picker {
+  claim result.candidates == candidates and result.frames == frames
+  claim every pick in result.picks { pick.reason == :pinned }
+  claim every at in 0..candidates.size {
+    if candidates[at].mark == Mark.pinned {
+      any pick in result.picks { pick.at == at }
+    }
+  }
+
+  room: [Int; 4] = [frames[0], frames[1], frames[2], frames[3]]
+  var picker = Picker { candidates, frames, picks: [], used_bursts: Set(), room }
+  for at, candidate in candidates {
+    invariant every pick in picker.picks { pick.at < at and pick.reason == :pinned }
+
+    if candidate.mark == Mark.pinned { picker.add(at, :pinned) }
+  }
+
+  picker
+}
+
+// Whether the rules allow this shot to be added.
+pub fn Picker.is_open(self, at: Size) -> Bool {
+  require at < @candidates.size
+
+  candidate = @candidates[at]
+  candidate.mark is none
+    and @room[Int(candidate.part)] > 0
+    and not @used_bursts.has(candidate.burst)
+}
+
+pub fn Picker.add(edit self, at: Size, reason: Reason) {
+  proved require at < @candidates.size
+  proved require if reason == :pinned {
+    @candidates[at].mark == Mark.pinned
+      and @picks.all(pick => pick.at != at and pick.reason == :pinned)
+  } else {
+    @is_open(at)
+  }
+
+  claim @candidates == old @candidates and @frames == old @frames
+  claim @picks
+    == old @picks + [Pick { at, part: @candidates[at].part, burst: @candidates[at].burst, reason }]
+
+  (part, burst) = (@candidates[at].part, @candidates[at].burst)
+  @picks.push(Pick { at, part, burst, reason })
+  @used_bursts.add(burst)
+  @room[Int(part)] -= 1
+}
