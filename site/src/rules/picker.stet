@@ -48,6 +48,13 @@ pub spec fn can_go_together(a: Pick, b: Pick) -> Bool {
   a.at != b.at and (a.burst != b.burst or (a.reason == :pinned and b.reason == :pinned))
 }
 
+pub proof fn is_picked_at_most_once(picks: [Pick], at: Size) {
+  require are_compatible(picks)
+  claim picks.count(pick => pick.at == at) <= 1
+
+  if picks.size > 0 { is_picked_at_most_once(picks[..picks.size - 1], at) }
+}
+
 pub spec fn count_in(picks: [Pick], part: Part) -> Int { picks.count(pick => pick.part == part) }
 
 // Begins with every pinned shot, whether or not there's room for it.

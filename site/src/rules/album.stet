@@ -1,0 +1,99 @@
+// The finished album. The claims of `compose` are the brief's rules, stated about its pages.
+import ./bursts { Roll, are_near_duplicates }
+import ./choose { choose }
+import ./layout { Page, lay_out, picks_on }
+import ./part { Part }
+import ./picker { Pick, is_picked_at_most_once }
+import ./plan { Plan }
+import ./shares { Shares }
+import ./shot { Person }
+
+// `missing` has the essential people who are on none of the pages.
+pub type Album {
+  pub readonly shares: Shares,
+  pub readonly pages: List<Page>,
+  pub readonly missing: List<Person>,
+}
+
+pub fn Album.picks(self) -> List<Pick> { @pages.flat_map(page => page.picks) }
+
+pub fn compose(roll: Roll, plan: Plan) -> Album {
+  spec shots = roll.shots
+  spec placed = picks_on(result.pages)
+
+  // The page count never changes, and each part has its share.
+  claim result.pages.size == 40
+  claim every part: Part {
+    result.pages.count(page => page.part == part) == result.shares.of(part)
+  }
+
+  claim if shots.all(shot => not plan.is_pinned(shot) or plan.shares.of(shot.part) >= 1) {
+    result.shares == plan.shares
+  }
+
+  // No shot appears twice, and none that was left out appears at all.
+  claim every at in 0..shots.size { placed.count(pick => pick.at == at) <= 1 }
+  claim every pick in placed {
+    pick.at < shots.size and not plan.is_left_out(shots[pick.at])
+  }
+
+  // Pinned shots always stay.
+  claim every at in 0..shots.size {
+    if plan.is_pinned(shots[at]) {
+      any pick in placed { pick.at == at }
+    }
+  }
+
+  // Two shots come from one burst only if both are pinned.
+  claim every a in placed {
+    every b in placed {
+      if a.at != b.at and are_in_one_burst(roll, plan, a.at, b.at) {
+        plan.is_pinned(shots[a.at]) and plan.is_pinned(shots[b.at])
+      }
+    }
+  }
+
+  // An essential person is named as missing exactly when no page shows them.
+  claim every person in plan.essential {
+    result.missing.has(person) != placed.any(pick => shots[pick.at].shows(person))
+  }
+
+  // No frame is wasted: a shot is passed over only for one of these three reasons.
+  claim every at in 0..shots.size {
+    plan.is_left_out(shots[at])
+      or placed.any(pick => are_in_one_burst(roll, plan, pick.at, at))
+      or placed.count(pick => pick.part == shots[at].part)
+        >= planned_frames(plan, result.shares, shots[at].part)
+  }
+
+  shares = plan.shares.with_a_page_for(parts_with_pins(roll, plan))
+  frames = [
+    planned_frames(plan, shares, :mass),
+    planned_frames(plan, shares, :portraits),
+    planned_frames(plan, shares, :waltz),
+    planned_frames(plan, shares, :party),
+  ]
+
+  picks = choose(roll.shots, roll.bursts(plan.burst_gap), plan, frames)
+  prove every at in 0..shots.size { picks.count(pick => pick.at == at) <= 1 } by {
+    is_picked_at_most_once(picks, at)
+  }
+
+  missing =
+    plan.essential.filter(person => not picks.any(pick => roll.shots[pick.at].shows(person)))
+  Album { shares, pages: lay_out(picks, shares, plan), missing }
+}
+
+// The second test repeats what `bursts` promises, so that the rule doesn't rest on its numbering.
+spec fn are_in_one_burst(roll: Roll, plan: Plan, a: Size, b: Size) -> Bool {
+  bursts = roll.bursts(plan.burst_gap)
+  bursts[a] == bursts[b] or are_near_duplicates(roll.shots[a], roll.shots[b], plan.burst_gap)
+}
+
+pub fn parts_with_pins(roll: Roll, plan: Plan) -> List<Part> {
+  Part.all.filter(part => roll.shots.any(shot => shot.part == part and plan.is_pinned(shot)))
+}
+
+pub fn planned_frames(plan: Plan, shares: Shares, part: Part) -> Size {
+  plan.pace(part).frames_by_page(shares.of(part)).sum()
+}
