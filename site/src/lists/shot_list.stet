@@ -1,0 +1,128 @@
+// Reads the list that the photographer pastes. A line that can't be read is reported and skipped.
+import csv
+import json { Json }
+import ../rules/bursts { Roll }
+import ../rules/part { Part }
+import ../rules/shot { Person, Rating, Seconds, Shot }
+import ./clock { read_time }
+import ./columns { Columns, read_part }
+import ./schedule { Schedule }
+
+// The schedule is guessed from the times until she corrects it.
+pub data ShotList { text: Text, schedule: Schedule? = none }
+
+pub ShotList is Json
+
+pub data Skipped { key line: Int, why: Text }
+
+// `uses_schedule` is false if every line names its own part.
+pub data Reading { roll: Roll, skipped: List<Skipped>, schedule: Schedule, uses_schedule: Bool }
+
+type Row { name: Text, time: Seconds, rating: Rating, people: List<Person>, part: Part? }
+type BadLine { why: Text }
+
+pub fn ShotList.reading(self) -> Reading {
+  (rows, skipped) = read_rows(@text)
+  schedule = @schedule else Schedule.guess(rows.map(row => row.time))
+  shots = rows.map(row => {
+    part = row.part else schedule.part_at(row.time)
+    Shot { name: row.name, time: row.time, part, rating: row.rating, people: row.people }
+  })
+
+  Reading { roll: Roll(shots), skipped, schedule, uses_schedule: rows.any(row => row.part is none) }
+}
+
+fn read_rows(text: Str) -> (List<Row>, List<Skipped>) {
+  lines = text.lines()
+  separator = find_separator(lines)
+  var columns = Columns {}, rows = Map<Text, Row>(), skipped = List<Skipped>()
+  for index, line in lines {
+    {
+      cells = read_cells(line, separator)
+      if cells.all(cell => cell.is_empty()) { continue }
+      if Columns.from_headings(cells) is some(named)
+          and cells.all(cell => read_time(cell) is none) {
+        columns = named
+        continue
+      }
+
+      row = read_row(cells, columns)
+      if rows.has(row.name.lower_ascii()) {
+        fail BadLine { why: "{row.name} is already in the list" }
+      }
+
+      rows[row.name.lower_ascii()] = row
+    } catch bad {
+      skipped.push(Skipped { line: index + 1, why: bad.why })
+    }
+  }
+
+  (rows.values(), skipped)
+}
+
+// People are listed with commas or semicolons too, so this goes by which comes first in most lines.
+fn find_separator(lines: [Str]) -> csv.Separator {
+  separators: [csv.Separator; 4] = [',', '\t', ';', '|']
+  firsts = lines.filter_map(line => line.bytes.first_where(byte => byte is ',' | '\t' | ';' | '|'))
+  separators.max_by(separator => firsts.count(byte => byte == separator))
+    else panic("there are four")
+}
+
+fn read_cells(line: Str, separator: csv.Separator) -> List<Text> {
+  leniency = csv.Leniency { quotes: :allow_stray, trim_around_quotes: true }
+  rows = csv.rows(csv.repair(line, separator, leniency: leniency), separator) catch _ {
+    fail BadLine { why: "its quotation marks don't match" }
+  }
+
+  rows.flat_map(cells => cells.map(cell => Text(cell.trim())))
+}
+
+fn read_row(cells: [Text], columns: Columns) -> Row {
+  name = cell_at(cells, columns.name)
+  if name.is_empty() { fail BadLine { why: "it has no name" } }
+  time_cell = cell_at(cells, columns.time)
+  if time_cell.is_empty() { fail BadLine { why: "it has no time" } }
+  time = read_time(time_cell) else fail BadLine { why: "“{time_cell}” isn't a time" }
+  rating_cell = cell_at(cells, columns.rating)
+  rating = read_rating(rating_cell)
+    else fail BadLine { why: "“{rating_cell}” isn't a rating from 0 to 5" }
+  part_cell = cell_at(cells, columns.part)
+  part = read_part(part_cell)
+  if part is none and not part_cell.is_empty() {
+    fail BadLine { why: "“{part_cell}” isn't Mass, portraits, waltz or party" }
+  }
+
+  Row { name, time, rating, people: read_people(people_cell(cells, columns)), part }
+}
+
+fn cell_at(cells: [Text], column: Size?) -> Str { cells.get(column else return "") else "" }
+
+// When people come last, their names may run on into further cells.
+fn people_cell(cells: [Text], columns: Columns) -> Text {
+  if cells.size <= columns.count or cells[columns.count..].all(cell => cell.is_empty()) {
+    return cell_at(cells, columns.people)
+  }
+
+  if columns.people != columns.count - 1 {
+    fail BadLine { why: "it has more cells than there are headings" }
+  }
+
+  cells[columns.count - 1..].join(";")
+}
+
+fn read_rating(cell: Str) -> Rating? {
+  stars = cell.replace("★", "*").replace("☆", "")
+  Rating.of(if stars.bytes.all(byte => byte == '*') { stars.size } else { try cell.to_int() })
+}
+
+fn read_people(cell: Str) -> List<Person> {
+  var people = List<Person>()
+  for name in cell.replace(",", ";").replace("|", ";").split(';') {
+    person = Person.named(name)
+    if not person.id.is_empty() and not people.any(other => other.id == person.id) {
+      people.push(person)
+    }
+  }
+
+  people
+}

@@ -1,0 +1,67 @@
+import ../rules/shot { names_of }
+import ./clock { to_second }
+
+fn described(text: Str, schedule: Schedule? = none) -> List<Text> {
+  ShotList { text, schedule }.reading().roll.shots.map(shot => {
+    "{shot.name} {to_second(shot.time)} {shot.part.name} {shot.rating} [{names_of(shot.people)}]"
+  })
+}
+
+fn complaints(text: Str) -> List<Text> {
+  ShotList { text }.reading().skipped.map(skipped => "{skipped.line}: {skipped.why}")
+}
+
+test "cells and people can be separated in several ways" {
+  text = each(
+    "a,16:00:05,4,Sofía; Mamá; Papá; sofia;",
+    "a, 16:00:05, 4, Sofía, Mamá, Papá",
+    `a, 16:00:05, ****, "Sofía, Mamá, Papá"`,
+    "\u{feff}a\t16:00:05\t★★★★☆\tSofía, Mamá, Papá\r\n\t\t\t\r\n",
+    "\na;16:00:05;4;Sofía;Mamá;Papá",
+    "a | 16:00:05 | 4 | Sofía, Mamá, Papá",
+  )
+  expect described(text) == ["a 16:00:05 mass 4 [Sofía, Mamá, Papá]"]
+  expect complaints(text) == []
+}
+
+test "headings give the columns' order, and a second camera's list may have its own" {
+  text = """
+    Quién aparece,Fecha y hora,Lente,Parte,Nombre de archivo,Calificación
+    Ana,14/11/2026 21:00,50mm,El vals,a,5
+    file_name,time,part
+    b,16:00,Misa
+    """
+  expect described(text) == ["b 16:00:00 mass 0 []", "a 21:00:00 waltz 5 [Ana]"]
+}
+
+test "a shot whose cells sound like headings is still a shot" {
+  expect described("Foto 1,23:00,3,Hora loca") == ["Foto 1 23:00:00 mass 3 [Hora loca]"]
+}
+
+test "the schedule places the shots that don't name their part" {
+  schedule = Schedule { starts: [none, 12 * 3600, 20 * 3600, none] }
+  expect described("name,time,part\na,13:00\nb,21:00\nc,13:05,party", schedule: schedule)
+    == ["a 13:00:00 portraits 0 []", "b 21:00:00 waltz 0 []", "c 13:05:00 party 0 []"]
+}
+
+test "each bad line is reported, and the others are read" {
+  text = "a,16:00,3\n\n,16:01\nb\nc,soon\nd,16:02,6\ne,16:03,-1\nf,16:04,3,\"Ana\nA,16:05\ng,16:06"
+  expect described(text).size == 2
+  expect complaints(text) == [
+    "3: it has no name",
+    "4: it has no time",
+    "5: “soon” isn't a time",
+    "6: “6” isn't a rating from 0 to 5",
+    "7: “-1” isn't a rating from 0 to 5",
+    "8: its quotation marks don't match",
+    "9: A is already in the list",
+  ]
+  expect complaints("name,time,people,part\na,16:00,Ana,lunch\nb,16:01,Ana,mass,Luz") == [
+    "2: “lunch” isn't Mass, portraits, waltz or party",
+    "3: it has more cells than there are headings",
+  ]
+}
+
+test "any text can be pasted" (before: Text, cells: List<Text>) {
+  _ = described("{before}\na,16:00,3,{cells.join(",")}\n{cells.join(",")}")
+}
