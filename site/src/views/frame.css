@@ -1,0 +1,48 @@
+.frame {
+  container-type: inline-size;
+  position: relative;
+  display: grid;
+  grid-template: minmax(0, 1fr) auto auto / minmax(0, 1fr);
+  gap: 0;
+  align-items: stretch;
+  min-height: 0;
+  padding: 0;
+  border-radius: 0;
+  color: var(--ink);
+  font-size: 0.69rem;
+  line-height: 1.25;
+  text-align: start;
+}
+
+.picture { overflow: hidden; margin-bottom: 2px }
+.facts { display: flex; gap: 0.5em; white-space: nowrap }
+.shot-name, .who { overflow: hidden; text-overflow: ellipsis; white-space: nowrap }
+.time, .who { color: var(--faded-ink) }
+.stars { margin-inline-start: auto; color: #8a5a00 }
+
+.seal {
+  position: absolute;
+  inset: 4px 4px auto auto;
+  display: grid;
+  place-items: center;
+  width: 1.3rem;
+  height: 1.3rem;
+  border-radius: 50%;
+  background: var(--ink);
+  color: white;
+}
+
+.seal.essential { background: var(--rosa) }
+
+@container (width < 7.2rem) {
+  .time { display: none }
+}
+
+/* A shot that has just been chosen develops like a print, which shows what a change did. */
+@media (prefers-reduced-motion: no-preference) {
+  .picture { animation: develop 0.5s ease-out }
+}
+
+@keyframes develop {
+  from { opacity: 0.25 }
+}

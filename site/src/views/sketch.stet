@@ -1,0 +1,98 @@
+// A drawing that stands in for a photograph: its part's setting, and a figure for each person.
+import ../rules/group { Group }
+import ../rules/part { Part }
+import ../rules/shot { Shot }
+import ../studio
+
+// More figures than this would be too small to see. The caption still names everyone.
+const most_figures = 9
+
+pub view Sketch(shot: Shot) {
+  live figures = line_up(shot.people.map(person => studio.plan.group_of(person)))
+  live scale = min(1.25, 3.6 / F64(max(@figures.size, 1)))
+
+  <svg
+    class="sketch part-{shot.part.name}"
+    viewBox="-50 -80 100 80"
+    preserveAspectRatio="xMidYMax meet"
+    aria-hidden="true"
+  >
+    <Setting part={shot.part}/>
+    <rect class="floor" x="-300" y="-12" width="600" height="13"/>
+    if @figures.is_empty() { <Flowers/> }
+    for place, group in @figures key place {
+      x = (F64(place) - F64(@figures.size - 1) / 2.0) * 24.0 * @scale
+      <g class="figure group-{group.name}" transform="translate({x} -5) scale({@scale})">
+        <Figure group={group}/>
+      </g>
+    }
+  </svg>
+}
+
+// The quinceañera stands in the middle, with those closest to her on either side.
+fn line_up(groups: [Group]) -> List<Group> {
+  var row = List<Group>()
+  for group in groups.sorted_by(group => Int(group)) {
+    if row.size == most_figures { break }
+    row.insert(if row.size % 2 == 0 { row.size } else { 0 }, group)
+  }
+
+  row
+}
+
+expect line_up([:friends, :parents, :quinceanera]) == [:parents, :quinceanera, :friends]
+
+view Figure(group: Group) {
+  if group == :quinceanera {
+    <ellipse class="hair" cy="-37" rx="6" ry="7.5"/>
+    <path d="M-4.5-32h9l-2 9C12-21 16-10 17-1Q0 3-17-1C-16-10-12-21-2.5-23z"/>
+    <path class="ruffle" d="M-11-15Q0-10 11-15M-14.5-8Q0-2 14.5-8"/>
+    <circle class="face" cy="-37.5" r="4.3"/>
+    <path class="gold" d="M-4-43l-1-5 3 2 2-4 2 4 3-2-1 5z"/>
+  } else {
+    <circle class="hair" cy="-39" r="5.2"/>
+    <path d="M-6 0l-2-24q0-8 8-8t8 8L6 0z"/>
+    <circle class="face" cy="-37.5" r="4.3"/>
+  }
+}
+
+view Flowers() {
+  <path class="stem" d="M0-18V-42M0-18Q-2-30-10-35M0-18Q2-30 10-35"/>
+  <path class="gold" d="M-5-5l-3-15h16L5-5z"/>
+  for x in [-11, 0, 11] { <circle class="bloom" cx={x} cy={x.abs() - 46} r="5"/> }
+}
+
+view Setting(part: Part) {
+  match part {
+    :mass => {
+      for x in [-124, -62, 0, 62, 124] {
+        <path class="glow" transform="translate({x})" d="M-25 0v-52a25 25 0 0 1 50 0V0z"/>
+      }
+      <path class="line" d="M0-74v11M-4-70h8"/>
+    }
+    :portraits => {
+      <circle class="glow" cx="30" cy="-62" r="11"/>
+      <path class="shade" d="M-220 0q60-60 130-22q45-40 95-6q45-26 90 2q60-34 125 26z"/>
+    }
+    :waltz => {
+      <path class="glow" d="M-4-200h8L46 0h-92z"/>
+      for x in [-110, -75, -42, 43, 80, 115] {
+        <path
+          class="glow"
+          transform="translate({x} {x.abs() % 3 * 12 - 68})"
+          d="M0-5l1 4 4 1-4 1-1 4-1-4-4-1 4-1z"
+        />
+      }
+    }
+    :party => {
+      for flag in 0..17 {
+        <path
+          class="flag-{flag % 3}"
+          transform="translate({flag * 18 - 151} -78)"
+          fill-rule="evenodd"
+          d="M0 0h14v12l-3.5-2L7 12l-3.5-2L0 12zM7 2L4 5l3 3 3-3z"
+        />
+      }
+    }
+  }
+}

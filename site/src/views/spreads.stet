@@ -1,0 +1,30 @@
+// The album, lying open at each pair of pages.
+import ../rules/shares { page_count }
+import ../studio
+import ./frame { Frame }
+
+pub view Spreads() {
+  <div class="spreads">
+    for spread in 0..page_count / 2 {
+      <div class="spread">
+        <Leaf number={2 * spread + 1}/>
+        <Leaf number={2 * spread + 2}/>
+      </div>
+    }
+  </div>
+}
+
+view Leaf(number: Int) {
+  live leaf = studio.album.pages[number - 1]
+  live count = @leaf.picks.size
+
+  <section id="page-{number}" class="leaf part-{@leaf.part.name}" aria-label="Page {number}">
+    <div class="frames frames-{@count}" class.crowded={@count > 6}>
+      for pick in @leaf.picks {
+        <Frame shot={studio.roll.shots[pick.at]} reason={pick.reason}/>
+      }
+      if @count == 0 { <p class="blank">"No shot for this page"</p> }
+    </div>
+    <p class="folio">"{number} · {@leaf.part.label}"</p>
+  </section>
+}
