@@ -26,3 +26,14 @@ body { background: var(--table) }
 .group-family { --tone: #3c8a3f }
 .group-friends { --tone: #e07b12 }
 .group-guests { --tone: #7b7480 }
+
+/* This puts a dot of that color before a name. */
+.toned::before {
+  content: "";
+  display: inline-block;
+  width: 0.6em;
+  height: 0.6em;
+  margin-inline-end: 0.45em;
+  border-radius: 50%;
+  background: var(--tone);
+}

@@ -1,9 +1,34 @@
+import widgets/shortcuts { Command }
+import widgets/tooltips
 import ./studio
+import ./views/controls { Controls }
 import ./views/spreads { Spreads }
+import ./views/toolbar { Toolbar }
+
+type Shortcut = undo | redo
+
+const commands = [
+  Command { id: Shortcut.undo, label: "Undo", keys: "mod+z" },
+  Command { id: Shortcut.redo, label: "Redo", keys: "mod+shift+z" },
+]
 
 view Page() {
-  <main>
-    <h1>{studio.title}</h1>
-    <Spreads/>
-  </main>
+  var listener = shortcuts.Listener()
+
+  <div
+    class="app"
+    on.keydown={match @listener.press(event, commands) else return {
+      :undo => studio.step_back()
+      :redo => studio.step_forward()
+    }}
+  >
+    <Toolbar/>
+    <div class="desk">
+      <Controls/>
+      <main>
+        <Spreads/>
+      </main>
+    </div>
+    <tooltips.Tooltips/>
+  </div>
 }

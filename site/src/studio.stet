@@ -1,12 +1,62 @@
 // The page's state: one project, and the album that follows from it.
+import storage
+import extra/undo { History }
 import ./project { Project }
 import ./rules/album { compose }
+import ./rules/change { Change }
 
-var project = Project.sample()
+var history = History<Project>.new(max_steps: 100)
 
-pub live title = @project.title
-pub live list = @project.list
-pub live plan = @project.plan
+// The change that a drag would make if it ended now. It's shown but not saved, and it always starts
+// from the saved plan, so dragging a share away and back leaves the others as they were.
+var pending: Change? = none
+
+live saved = storage.slot("project", Project.sample(), on.outside_change: @history.clear())
+live saved_plan = @saved.value.plan
+
+pub live title = @saved.value.title
+pub live list = @saved.value.list
 pub live roll = @list.reading().roll
+
+pub live plan = if @pending is some(change) {
+  change.applied_to(@saved_plan, @roll)
+} else {
+  @saved_plan
+}
+
 pub live album = compose(@roll, @plan)
 pub live picks = @album.picks()
+pub live can_undo = @history.can_undo()
+pub live can_redo = @history.can_redo()
+
+pub fn preview(change: Change) { @pending = change }
+
+// Keeps the change that's being previewed, if there is one.
+pub fn settle() {
+  if @pending.take() is some(change) { apply(change) }
+}
+
+pub fn apply(change: Change) {
+  update(project => project.plan = change.applied_to(project.plan, @roll))
+}
+
+// Saves a change as one step for Undo.
+fn update(make_change: fn(edit Project)) {
+  var project = copy @saved.value
+  make_change(edit project)
+  if project == @saved.value { return }
+  @history.record(@saved.value)
+  @saved.set(project)
+}
+
+pub fn step_back() {
+  settle()
+  var project = copy @saved.value
+  if @history.undo(edit project) { @saved.set(project) }
+}
+
+pub fn step_forward() {
+  settle()
+  var project = copy @saved.value
+  if @history.redo(edit project) { @saved.set(project) }
+}

@@ -28,8 +28,9 @@ pub fn Shares.move(edit self, from: Part, to: Part, count: Size) {
   @pages[Int(to)] += moved
 }
 
-// Gives a part exactly this many pages. The others give or take in proportion to their sizes.
-pub fn Shares.resized(self, part: Part, wanted: Pages) -> Shares {
+// Gives a part exactly this many pages. The others give or take in proportion to their sizes,
+// except that a needy part gives up its last page only when nothing else is left.
+pub fn Shares.resized(self, part: Part, wanted: Pages, needy: [Part] = []) -> Shares {
   claim result.of(part) == wanted
 
   // Enlarging one part never enlarges another, and shrinking one never shrinks another.
@@ -45,8 +46,11 @@ pub fn Shares.resized(self, part: Part, wanted: Pages) -> Shares {
   var shares = self
   while shares.of(part) < wanted {
     givers = others.filter(other => shares.of(other) > 0)
-    giver = givers.min_by(other => priority(@of(other), shares.of(other) - 1))
-      else panic("the other parts have the remaining pages")
+    giver = givers.min_by(other => {
+      is_last_page = needy.has(other) and shares.of(other) == 1
+      (is_last_page, priority(@of(other), shares.of(other) - 1))
+    }) else panic("the other parts have the remaining pages")
+
     shares.move(giver, part, 1)
   }
 

@@ -20,3 +20,7 @@ test "a needy part takes its page from the largest" {
 test "any share can be reached from any other" (first: Part, a: Pages, second: Part, b: Pages) {
   expect Shares.usual().resized(first, a).resized(second, b).of(second) == b
 }
+
+test "a needy part's last page is the last to go" {
+  expect Shares { pages: [1, 1, 1, 37] }.resized(:party, 39, needy: [:mass]).pages == [1, 0, 0, 39]
+}

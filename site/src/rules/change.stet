@@ -1,0 +1,32 @@
+// Each way that the page's controls can change a plan.
+import ./album { parts_with_pins }
+import ./bursts { BurstGap, Roll }
+import ./group { Group }
+import ./pace { Pace }
+import ./part { Part }
+import ./plan { Plan, RepeatPercent, Weight }
+import ./shares { Pages }
+
+pub type Change =
+  | share(Part, Pages)
+  | pace(Part, Pace)
+  | weight(Group, Weight)
+  | repeat_percent(RepeatPercent)
+  | burst_gap(BurstGap)
+
+pub fn Change.applied_to(self, take plan: Plan, roll: Roll) -> Plan {
+  match self {
+    :share(part, pages) => {
+      needy = parts_with_pins(roll, plan)
+      shown = plan.shares.with_a_page_for(needy)
+      plan.shares =
+        shown.resized(part, max(pages, if needy.has(part) { 1 } else { 0 }), needy: needy)
+    }
+    :pace(part, pace) => plan.paces[Int(part)] = pace
+    :weight(group, weight) => plan.weights[Int(group)] = weight
+    :repeat_percent(percent) => plan.repeat_percent = percent
+    :burst_gap(seconds) => plan.burst_gap = seconds
+  }
+
+  plan
+}

@@ -1,0 +1,53 @@
+import test_tabs { css, open_tab }
+import ./helpers { framed, open_small, shown_shares, slide }
+
+with test_tabs
+
+test "moving a share moves the others, and the pages follow" {
+  tab = open_tab("/")
+  slide(tab, "Pages for the Mass", 24)
+  expect shown_shares(tab) == "24 5 4 7"
+  expect Part.all.map(part => tab.count(css(".leaf.part-{part.name}"))) == [24, 5, 4, 7]
+  expect tab.texts(css(".summary")) == ["{60 + 7 + 10 + 16} of 900 shots on 40 pages"]
+}
+
+test "a part with a pin keeps a page, whichever slider is moved" {
+  tab = open_tab("/")
+  slide(tab, "Pages for the waltz", 0)
+  expect tab.value("Pages for the waltz") == "1"
+  slide(tab, "Pages for the Mass", 40)
+  expect shown_shares(tab) == "39 0 1 0" and tab.count(css("#page-40 .pinned")) == 1
+}
+
+test "weights, repeats, bursts and frames each choose the album again" {
+  tab = open_small()
+  expect framed(tab) == "m1 m3 r1 w1 p1"
+  slide(tab, "Weight of Friends", 6)
+  expect framed(tab) == "m1 m4 r1 w1 p1"
+  slide(tab, "Longest pause in a burst", 0)
+  expect framed(tab) == "m1 m2 r1 w1 p1"
+  slide(tab, "Percent that a second appearance counts for", 10)
+  expect framed(tab) == "m1 m4 r1 w1 p1"
+  tab.type("Frames for the waltz", "Full")
+  expect tab.texts(css("#page-4 .shot-name")) == ["w1", "w2"]
+}
+
+test "a change can be undone and redone, and outlasts a reload" {
+  tab = open_small()
+  expect tab.is_disabled("Undo")
+  slide(tab, "Pages for the Mass", 3)
+  tab.click("Undo")
+  expect shown_shares(tab) == "2 1 1 36" and tab.is_disabled("Undo")
+  tab.press("ctrl+shift+z")
+  tab.reload()
+  expect shown_shares(tab) == "3 1 1 35" and framed(tab) == "m1 m3 m4 r1 w1 p1"
+}
+
+test "two tabs share their work, and neither can undo the other's" {
+  first = open_small()
+  second = open_tab("/")
+  slide(first, "Pages for the Mass", 3)
+  slide(second, "Weight of Friends", 9)
+  expect first.value("Weight of Friends") == "9" and shown_shares(second) == "3 1 1 35"
+  expect first.is_disabled("Undo")
+}

@@ -1,0 +1,45 @@
+import json
+import test_tabs { BrowserTab, css, open_tab }
+import ../lists/shot_list { ShotList }
+import ../project { Project }
+import ../rules/plan { Plan }
+import ../rules/shares { Shares }
+
+pub const small_list = """
+  name, time, part, rating, people
+  m1, 13:00:00, mass, 5, Sofía; Mamá
+  m2, 13:00:01, mass, 4, Sofía; Mamá
+  m3, 13:10:00, mass, 3, Madrina
+  m4, 13:20:00, mass, 3, Amiga
+  m5, 13:30:00, mass, 1, Abuelo
+  r1, 16:00:00, portraits, 4, Sofía
+  w1, 20:00:00, waltz, 5, Sofía; Papá
+  w2, 20:05:00, waltz, 2, sofia; Amiga
+  p1, 22:00:00, party, 3,
+  """
+
+// Opens a celebration that's small enough to work out by hand. Each page has one frame, the shares
+// are 2, 1, 1 and 36, and so the album is m1, m3, r1, w1 and p1.
+pub fn open_small() -> BrowserTab {
+  var shares = Shares.usual()
+  shares.move(:mass, :party, 6)
+  shares.move(:portraits, :party, 9)
+  shares.move(:waltz, :party, 7)
+  var plan = Plan { shares, paces: [:single; 4] }
+  plan.groups["sofia"] = :quinceanera
+
+  tab = open_tab("/")
+  tab.store(:local, "project", json.encode(Project {
+    title: "Small",
+    list: ShotList { text: small_list },
+    plan,
+  }))
+
+  tab
+}
+
+pub fn framed(tab: BrowserTab) -> Text { tab.texts(css(".leaf .shot-name")).join(" ") }
+
+pub fn shown_shares(tab: BrowserTab) -> Text { tab.texts(css(".share b")).join(" ") }
+
+pub fn slide(tab: BrowserTab, label: Str, amount: Int) { tab.type(label, "{amount}") }

@@ -1,0 +1,35 @@
+import icons { Icon }
+import ../studio
+
+pub view Toolbar() {
+  <header>
+    <hgroup>
+      <p class="brand-name">"Quinceañera Album Shares"</p>
+      <h1>{studio.title}</h1>
+    </hgroup>
+    <p class="summary">
+      "{studio.picks.size} of {studio.roll.shots.size.with_noun("shot", "shots")}"
+      " on {studio.album.pages.size} pages"
+    </p>
+    <div class="row buttons">
+      <button
+        class="ghost icon"
+        aria-label="Undo"
+        data-tip="Undo"
+        disabled={not studio.can_undo}
+        on.click={studio.step_back()}
+      >
+        <Icon name={icons.undo_2}/>
+      </button>
+      <button
+        class="ghost icon"
+        aria-label="Redo"
+        data-tip="Redo"
+        disabled={not studio.can_redo}
+        on.click={studio.step_forward()}
+      >
+        <Icon name={icons.redo_2}/>
+      </button>
+    </div>
+  </header>
+}
