@@ -2,6 +2,7 @@ import widgets/shortcuts { Command }
 import widgets/tooltips
 import ./studio
 import ./views/controls { Controls }
+import ./views/ribbon { Ribbon }
 import ./views/spreads { Spreads }
 import ./views/toolbar { Toolbar }
 
@@ -23,6 +24,7 @@ view Page() {
     }}
   >
     <Toolbar/>
+    <Ribbon on.open={Window.scroll_to("page-{value}")}/>
     <div class="desk">
       <Controls/>
       <main>

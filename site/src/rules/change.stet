@@ -9,6 +9,7 @@ import ./shares { Pages }
 
 pub type Change =
   | share(Part, Pages)
+  | start(Part, pages_later: Int)
   | pace(Part, Pace)
   | weight(Group, Weight)
   | repeat_percent(RepeatPercent)
@@ -21,6 +22,12 @@ pub fn Change.applied_to(self, take plan: Plan, roll: Roll) -> Plan {
       shown = plan.shares.with_a_page_for(needy)
       plan.shares =
         shown.resized(part, max(pages, if needy.has(part) { 1 } else { 0 }), needy: needy)
+    }
+    :start(_, 0) => {}
+    :start(part, pages_later) => {
+      needy = parts_with_pins(roll, plan)
+      plan.shares = plan.shares.with_a_page_for(needy)
+      plan.shares.shift_start(part, pages_later, needy)
     }
     :pace(part, pace) => plan.paces[Int(part)] = pace
     :weight(group, weight) => plan.weights[Int(group)] = weight

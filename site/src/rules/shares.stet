@@ -15,6 +15,8 @@ pub fn Shares.usual() -> Shares { Shares { pages: [8, 10, 8, 14] } }
 
 pub fn Shares.of(self, part: Part) -> Pages { @pages[Int(part)] }
 
+pub fn Shares.before(self, part: Part) -> Int { @pages[..Int(part)].sum() }
+
 // Moves as many of the pages as `from` has.
 pub fn Shares.move(edit self, from: Part, to: Part, count: Size) {
   require from != to
@@ -67,6 +69,23 @@ pub fn Shares.resized(self, part: Part, wanted: Pages, needy: [Part] = []) -> Sh
 // Sainte-Laguë's rule for seats in a parliament, with ties going to the smaller part.
 fn priority(original: Pages, held: Int) -> (Int, Int) {
   (original * 10_000 / (2 * held + 1), -held)
+}
+
+// Makes a part start this many pages later, or earlier if that's negative. The nearest parts give
+// way first, and each needy one keeps a page.
+pub fn Shares.shift_start(edit self, part: Part, pages: Int, needy: [Part]) {
+  require part != :mass
+
+  earlier = Part.all.filter(other => Int(other) < Int(part)).reversed()
+  later = Part.all.filter(other => Int(other) >= Int(part))
+  (taker, givers) = if pages > 0 { (earlier[0], later) } else { (part, earlier) }
+  var wanted = pages.abs()
+  for giver in givers {
+    spare = if needy.has(giver) { max(@of(giver) - 1, 0) } else { @of(giver) }
+    given = min(wanted, spare)
+    @move(giver, taker, given)
+    wanted -= given
+  }
 }
 
 // Gives a page to each of the needy parts that has none, out of the largest share.
