@@ -2,6 +2,7 @@ import widgets/shortcuts { Command }
 import widgets/tooltips
 import ./studio
 import ./views/controls { Controls }
+import ./views/inspector { Inspector }
 import ./views/ribbon { Ribbon }
 import ./views/spreads { Spreads }
 import ./views/toolbar { Toolbar }
@@ -31,6 +32,7 @@ view Page() {
         <Spreads/>
       </main>
     </div>
+    <Inspector/>
     <tooltips.Tooltips/>
   </div>
 }

@@ -4,6 +4,7 @@ import extra/undo { History }
 import ./project { Project }
 import ./rules/album { compose }
 import ./rules/change { Change }
+import ./rules/standing { standings_in }
 
 var history = History<Project>.new(max_steps: 100)
 
@@ -26,6 +27,7 @@ pub live plan = if @pending is some(change) {
 
 pub live album = compose(@roll, @plan)
 pub live picks = @album.picks()
+pub live standings = standings_in(@album, @roll, @plan)
 pub live can_undo = @history.can_undo()
 pub live can_redo = @history.can_redo()
 

@@ -4,7 +4,7 @@ import ./bursts { BurstGap, Roll }
 import ./group { Group }
 import ./pace { Pace }
 import ./part { Part }
-import ./plan { Plan, RepeatPercent, Weight }
+import ./plan { Mark, Plan, RepeatPercent, Weight }
 import ./shares { Pages }
 
 pub type Change =
@@ -14,6 +14,7 @@ pub type Change =
   | weight(Group, Weight)
   | repeat_percent(RepeatPercent)
   | burst_gap(BurstGap)
+  | mark(name: Text, Mark?)
 
 pub fn Change.applied_to(self, take plan: Plan, roll: Roll) -> Plan {
   match self {
@@ -33,6 +34,7 @@ pub fn Change.applied_to(self, take plan: Plan, roll: Roll) -> Plan {
     :weight(group, weight) => plan.weights[Int(group)] = weight
     :repeat_percent(percent) => plan.repeat_percent = percent
     :burst_gap(seconds) => plan.burst_gap = seconds
+    :mark(name, mark) => plan.set_mark(name, mark)
   }
 
   plan

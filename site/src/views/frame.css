@@ -14,6 +14,7 @@
   text-align: start;
 }
 
+.frame:hover .picture { box-shadow: 0 0 0 2px var(--rosa) }
 .picture { overflow: hidden; margin-bottom: 2px }
 .facts { display: flex; gap: 0.5em; white-space: nowrap }
 .shot-name, .who { overflow: hidden; text-overflow: ellipsis; white-space: nowrap }

@@ -5,8 +5,8 @@ import ../rules/picker { Reason }
 import ../rules/shot { Rating, Shot, names_of }
 import ./sketch { Sketch }
 
-pub view Frame(shot: Shot, reason: Reason?) {
-  <div class="frame">
+pub view Frame(shot: Shot, reason: Reason?, ...button) {
+  <button class="plain frame" ...>
     <span class="picture"><Sketch shot={shot}/></span>
     match reason {
       some(:pinned) => <span class="seal pinned"><Icon name={icons.pin}/></span>
@@ -19,7 +19,7 @@ pub view Frame(shot: Shot, reason: Reason?) {
       <span class="stars">{stars(shot.rating)}</span>
     </span>
     <span class="who">{who_is_in(shot)}</span>
-  </div>
+  </button>
 }
 
 pub fn stars(rating: Rating) -> Text {

@@ -1,7 +1,8 @@
 // The album, lying open at each pair of pages.
 import ../rules/shares { page_count }
 import ../studio
-import ./frame { Frame }
+import ./frame { Frame, who_is_in }
+import ./inspector { inspect }
 
 pub view Spreads() {
   <div class="spreads">
@@ -21,7 +22,13 @@ view Leaf(number: Int) {
   <section id="page-{number}" class="leaf part-{@leaf.part.name}" aria-label="Page {number}">
     <div class="frames frames-{@count}" class.crowded={@count > 6}>
       for pick in @leaf.picks {
-        <Frame shot={studio.roll.shots[pick.at]} reason={pick.reason}/>
+        shot = studio.roll.shots[pick.at]
+        <Frame
+          shot={shot}
+          reason={pick.reason}
+          aria-label="{shot.name}: {who_is_in(shot)}"
+          on.click={inspect(shot.name)}
+        />
       }
       if @count == 0 { <p class="blank">"No shot for this page"</p> }
     </div>

@@ -1,0 +1,90 @@
+// A dialog about one shot, where it can be pinned or left out, and compared with its burst.
+import icons { Icon }
+import widgets/dialog
+import ../lists/clock { to_second }
+import ../rules/plan { Mark }
+import ../rules/standing { Standing }
+import ../studio
+import ./frame { Frame, stars, who_is_in }
+import ./sketch { Sketch }
+
+var inspected: Text? = none
+
+pub fn inspect(name: Str) { @inspected = name }
+
+pub view Inspector() {
+  live position = studio.roll.shots.find_where(shot => shot.name == @inspected)
+
+  if @position is some(at) {
+    shot = studio.roll.shots[at]
+    <dialog.Dialog class="inspector" aria-label="About {shot.name}" on.close={@inspected = none}>
+      <div class="stack">
+        <div class="row">
+          <h2>{shot.name}</h2>
+          <span class="muted details">
+            "{shot.part.label} · {to_second(shot.time)} · {stars(shot.rating)}"
+          </span>
+          <button class="ghost icon end" aria-label="Close" on.click={@inspected = none}>
+            <Icon name={icons.x}/>
+          </button>
+        </div>
+        <div class="large"><Sketch shot={shot}/></div>
+        <p class="people">{who_is_in(shot)}</p>
+        <p class="why" role="status">{explain(studio.standings[at])}</p>
+        <div class="segmented" role="group" aria-label="What to do with this shot">
+          <MarkButton name={shot.name} mark={:pinned}><Icon name={icons.pin}/>"Pin"</MarkButton>
+          <MarkButton name={shot.name} mark={none}>"Automatic"</MarkButton>
+          <MarkButton name={shot.name} mark={:left_out}>
+            <Icon name={icons.ban}/>"Leave out"
+          </MarkButton>
+        </div>
+        <Burst at={at}/>
+      </div>
+    </dialog.Dialog>
+  }
+}
+
+view MarkButton(name: Str, mark: Mark?, children: view()) {
+  <button
+    aria-pressed={studio.plan.marks.get(name) == mark}
+    on.click={studio.apply(:mark(name, mark))}
+  >
+    children()
+  </button>
+}
+
+view Burst(at: Size) {
+  live bursts = studio.roll.bursts(studio.plan.burst_gap)
+  live first = @bursts[at]
+  live count = @bursts.count(burst => burst == @first)
+
+  if @count > 1 {
+    <h3>
+      "One of a burst of {@count}. " <span class="muted">"Pin the one that you prefer."</span>
+    </h3>
+    <div class="burst">
+      for other in @first..@first + @count {
+        shot = studio.roll.shots[other]
+        <Frame
+          shot={shot}
+          reason={studio.standings[other].reason()}
+          aria-label="Look at {shot.name}"
+          aria-current={other == at}
+          on.click={inspect(shot.name)}
+        />
+      }
+    </div>
+  }
+}
+
+fn explain(standing: Standing) -> Text {
+  match standing {
+    :placed(number, :pinned) => "Pinned on page {number}. It stays however the shares move."
+    :placed(number, :essential(person)) => "On page {number}, so that {person.name} appears."
+    :placed(number, :best_score) => "On page {number}, for its rating and who is in it."
+    :left_out => "Not in the album, since you left it out."
+    :duplicate_of(name) => "Not in the album, which has {name} from the same burst."
+    :no_pages => "Not in the album, since its part has no pages."
+    :no_room => "Not in the album, since other shots fill its part's frames."
+  }
+}
