@@ -1,6 +1,7 @@
 import widgets/shortcuts { Command }
 import widgets/tooltips
 import ./studio
+import ./views/alerts { Alerts }
 import ./views/controls { Controls }
 import ./views/inspector { Inspector }
 import ./views/ribbon { Ribbon }
@@ -29,6 +30,7 @@ view Page() {
     <div class="desk">
       <Controls/>
       <main>
+        <Alerts/>
         <Spreads/>
       </main>
     </div>

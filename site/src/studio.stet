@@ -4,6 +4,7 @@ import extra/undo { History }
 import ./project { Project }
 import ./rules/album { compose }
 import ./rules/change { Change }
+import ./rules/shot { everyone_in }
 import ./rules/standing { standings_in }
 
 var history = History<Project>.new(max_steps: 100)
@@ -18,6 +19,8 @@ live saved_plan = @saved.value.plan
 pub live title = @saved.value.title
 pub live list = @saved.value.list
 pub live roll = @list.reading().roll
+
+pub live everyone = everyone_in(@roll.shots)
 
 pub live plan = if @pending is some(change) {
   change.applied_to(@saved_plan, @roll)

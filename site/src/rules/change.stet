@@ -6,6 +6,7 @@ import ./pace { Pace }
 import ./part { Part }
 import ./plan { Mark, Plan, RepeatPercent, Weight }
 import ./shares { Pages }
+import ./shot { Person }
 
 pub type Change =
   | share(Part, Pages)
@@ -15,6 +16,7 @@ pub type Change =
   | repeat_percent(RepeatPercent)
   | burst_gap(BurstGap)
   | mark(name: Text, Mark?)
+  | essential_people(List<Person>)
 
 pub fn Change.applied_to(self, take plan: Plan, roll: Roll) -> Plan {
   match self {
@@ -35,6 +37,10 @@ pub fn Change.applied_to(self, take plan: Plan, roll: Roll) -> Plan {
     :repeat_percent(percent) => plan.repeat_percent = percent
     :burst_gap(seconds) => plan.burst_gap = seconds
     :mark(name, mark) => plan.set_mark(name, mark)
+    :essential_people(people) => {
+      plan.essential.clear()
+      for person in people { plan.set_essential(person, true) }
+    }
   }
 
   plan

@@ -56,6 +56,10 @@ pub fn Plan.set_mark(edit self, name: Str, mark: Mark?) {
 pub fn Plan.set_essential(edit self, person: Person, is_essential: Bool) {
   claim @is_essential(person) == is_essential
 
-  @essential.retain(other => other.id != person.id)
-  if is_essential { @essential.push(person) }
+  if @is_essential(person) == is_essential { return }
+  if is_essential {
+    @essential.push(person)
+  } else {
+    @essential.retain(other => other.id != person.id)
+  }
 }

@@ -22,6 +22,18 @@ pub data Shot { key name: Text, time: Seconds, part: Part, rating: Rating, peopl
 
 pub fn Shot.shows(self, person: Person) -> Bool { @people.any(other => other.id == person.id) }
 
+// Returns each person once, with their name as it's first spelled.
+pub fn everyone_in(shots: [Shot]) -> List<Person> {
+  var people = Map<Text, Person>()
+  for shot in shots {
+    for person in shot.people {
+      if not people.has(person.id) { people[person.id] = person }
+    }
+  }
+
+  people.values()
+}
+
 pub fn names_of(people: [Person]) -> Text { people.map(person => person.name).join(", ") }
 
 expect Person.named(" Tía  Rosa ") == Person { id: "tia rosa", name: "Tía Rosa" }

@@ -4,6 +4,7 @@ import ../rules/pace { Pace }
 import ../rules/part { Part }
 import ../rules/shares { page_count }
 import ../studio
+import ./essentials { Essentials }
 
 pub view Controls() {
   <aside class="controls" aria-label="Shares and weights">
@@ -27,6 +28,10 @@ pub view Controls() {
           <b>"{studio.plan.weight(group)}"</b>
         </div>
       }
+    </section>
+    <section>
+      <h2>"Essential people"</h2>
+      <Essentials/>
     </section>
     <Repeats/>
   </aside>

@@ -43,3 +43,10 @@ pub fn framed(tab: BrowserTab) -> Text { tab.texts(css(".leaf .shot-name")).join
 pub fn shown_shares(tab: BrowserTab) -> Text { tab.texts(css(".share b")).join(" ") }
 
 pub fn slide(tab: BrowserTab, label: Str, amount: Int) { tab.type(label, "{amount}") }
+
+pub fn shown_dangers(tab: BrowserTab) -> List<Text> { tab.texts(css(".alerts .danger")) }
+
+pub fn make_essential(tab: BrowserTab, name: Str) {
+  tab.type("Essential people", name)
+  tab.press("enter")
+}

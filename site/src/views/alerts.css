@@ -1,0 +1,3 @@
+.alerts { position: sticky; top: 0.5rem; z-index: 5; display: grid; gap: 0.4rem; max-height: 35dvh; overflow-y: auto }
+.alerts:not(:has(p)) { position: absolute }
+.alert { margin: 0; padding-block: 0.5rem }

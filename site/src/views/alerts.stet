@@ -1,0 +1,36 @@
+// The warnings, which stay above every screen for as long as they're true.
+import ../rules/warnings { Cause, Warning, warnings_for }
+import ../studio
+
+pub view Alerts() {
+  <div class="alerts" role="status">
+    for at, warning in warnings_for(studio.album, studio.roll.shots, studio.plan) key at {
+      <p
+        class="alert"
+        class.danger={warning is :missing(_, _)}
+        class.warning={warning is not :missing(_, _)}
+      >
+        {describe(warning)}
+      </p>
+    }
+  </div>
+}
+
+fn describe(warning: Warning) -> Text {
+  match warning {
+    :missing(person, cause) => "{person.name} is essential but isn't in the album. {explain(cause)}"
+    :lost_pin(name) => "{name} is pinned, but is no longer in the list."
+    :overfull(part, pins, frames) => "You pinned {pins} shots of {part.phrase}, which had {frames.with_noun("frame", "frames")}, so frames were added."
+    :blank_pages(part, count) => "There are too few different shots of {part.phrase}, which leaves {count.with_noun("page", "pages")} blank."
+  }
+}
+
+fn explain(cause: Cause) -> Text {
+  match cause {
+    :in_no_shot => "No shot in the list has that name."
+    :all_left_out => "You left out every shot of them."
+    :no_pages(part) => "Try giving a page to {part.phrase}."
+    :crowded_out =>
+      "Pins or other essential people took their frames or bursts, so pin a shot of them."
+  }
+}

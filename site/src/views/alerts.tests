@@ -1,0 +1,48 @@
+import test_tabs { css, open_tab }
+import ./helpers { framed, make_essential, open_small, shown_dangers, slide }
+
+with test_tabs
+
+test "an essential person appears, or is named with the reason why not" {
+  tab = open_small()
+  make_essential(tab, "Abuelo")
+  expect framed(tab) == "m1 m5 r1 w1 p1" and shown_dangers(tab) == []
+  slide(tab, "Pages for the Mass", 0)
+  expect shown_dangers(tab)
+    == ["Abuelo is essential but isn't in the album. Try giving a page to the Mass."]
+  tab.click("Undo")
+  tab.click("m5: Abuelo")
+  expect tab.texts(css(".why")) == ["On page 2, so that Abuelo appears."]
+  tab.click("Leave out")
+  tab.click("Close")
+  expect shown_dangers(tab)
+    == ["Abuelo is essential but isn't in the album. You left out every shot of them."]
+}
+
+test "someone who was never photographed is named once, however they're spelled" {
+  tab = open_tab("/")
+  expect tab.count(css(".alerts p")) == 0
+  make_essential(tab, "Tía Nena")
+  make_essential(tab, each("tia nena", "TIA NENA"))
+  expect shown_dangers(tab)
+    == ["Tía Nena is essential but isn't in the album. No shot in the list has that name."]
+}
+
+test "pins come before essential people, and add frames if they must" {
+  tab = open_small()
+  for frame in ["m1: Sofía, Mamá", "m3: Madrina"] {
+    tab.click(frame)
+    tab.click("Pin")
+    tab.press("escape")
+  }
+
+  make_essential(tab, "Abuelo")
+  expect tab.count(css(".alerts .warning")) == 1
+  slide(tab, "Pages for the Mass", 1)
+  expect tab.texts(css("#page-1 .shot-name")) == ["m1", "m3"]
+  expect tab.has_text(css(".alerts .danger"), "Abuelo is essential but isn't in the album. Pins or")
+  expect tab.texts(css(".alerts .warning")) == [
+    "You pinned 2 shots of the Mass, which had 1 frame, so frames were added.",
+    "There are too few different shots of the party, which leaves 36 pages blank.",
+  ]
+}
