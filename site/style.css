@@ -37,3 +37,5 @@ body { background: var(--table) }
   border-radius: 50%;
   background: var(--tone);
 }
+
+.listing { background: var(--card) }

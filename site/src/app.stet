@@ -1,9 +1,12 @@
 import widgets/shortcuts { Command }
+import widgets/tabs
 import widgets/tooltips
 import ./studio
 import ./views/alerts { Alerts }
 import ./views/controls { Controls }
 import ./views/inspector { Inspector }
+import ./views/navigation { Screen }
+import ./views/people { People }
 import ./views/ribbon { Ribbon }
 import ./views/spreads { Spreads }
 import ./views/toolbar { Toolbar }
@@ -26,15 +29,33 @@ view Page() {
     }}
   >
     <Toolbar/>
-    <Ribbon on.open={Window.scroll_to("page-{value}")}/>
+    <Ribbon on.open={navigation.show_page(value)}/>
     <div class="desk">
       <Controls/>
       <main>
         <Alerts/>
-        <Spreads/>
+        <Screens/>
       </main>
     </div>
     <Inspector/>
     <tooltips.Tooltips/>
   </div>
+}
+
+view Screens() {
+  <tabs.Tabs
+    id="screens"
+    aria-label="Screens"
+    items={Screen.all}
+    selected={navigation.screen}
+    on.select={navigation.show(value)}
+  >
+    view label(screen) { {screen.label} }
+  </tabs.Tabs>
+  <tabs.Panel id="screens">
+    match navigation.screen {
+      :album => <Spreads/>
+      :people => <People/>
+    }
+  </tabs.Panel>
 }

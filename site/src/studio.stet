@@ -29,7 +29,7 @@ pub live plan = if @pending is some(change) {
 }
 
 pub live album = compose(@roll, @plan)
-pub live picks = @album.picks()
+pub live chosen = @album.picks().map(pick => @roll.shots[pick.at])
 pub live standings = standings_in(@album, @roll, @plan)
 pub live can_undo = @history.can_undo()
 pub live can_redo = @history.can_redo()

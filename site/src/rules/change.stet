@@ -16,6 +16,8 @@ pub type Change =
   | repeat_percent(RepeatPercent)
   | burst_gap(BurstGap)
   | mark(name: Text, Mark?)
+  | group(Person, Group)
+  | essential(Person, Bool)
   | essential_people(List<Person>)
 
 pub fn Change.applied_to(self, take plan: Plan, roll: Roll) -> Plan {
@@ -37,6 +39,8 @@ pub fn Change.applied_to(self, take plan: Plan, roll: Roll) -> Plan {
     :repeat_percent(percent) => plan.repeat_percent = percent
     :burst_gap(seconds) => plan.burst_gap = seconds
     :mark(name, mark) => plan.set_mark(name, mark)
+    :group(person, group) => plan.groups[person.id] = group
+    :essential(person, is_essential) => plan.set_essential(person, is_essential)
     :essential_people(people) => {
       plan.essential.clear()
       for person in people { plan.set_essential(person, true) }

@@ -22,6 +22,8 @@ pub data Shot { key name: Text, time: Seconds, part: Part, rating: Rating, peopl
 
 pub fn Shot.shows(self, person: Person) -> Bool { @people.any(other => other.id == person.id) }
 
+pub fn appearances(shots: [Shot], person: Person) -> Int { shots.count(shot => shot.shows(person)) }
+
 // Returns each person once, with their name as it's first spelled.
 pub fn everyone_in(shots: [Shot]) -> List<Person> {
   var people = Map<Text, Person>()

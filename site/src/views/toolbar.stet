@@ -8,7 +8,7 @@ pub view Toolbar() {
       <h1>{studio.title}</h1>
     </hgroup>
     <p class="summary">
-      "{studio.picks.size} of {studio.roll.shots.size.with_noun("shot", "shots")}"
+      "{studio.chosen.size} of {studio.roll.shots.size.with_noun("shot", "shots")}"
       " on {studio.album.pages.size} pages"
     </p>
     <div class="row buttons">

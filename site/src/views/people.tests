@@ -1,0 +1,28 @@
+import test_tabs { css }
+import ./helpers { framed, open_small }
+
+with test_tabs
+
+test "each person has their shots taken, their shots in the album, and a bar of their share" {
+  tab = open_small()
+  tab.click("People")
+  expect tab.texts(css("tbody .toned")).join(" ") == "Sofía Mamá Papá Madrina Abuelo Amiga"
+  expect tab.texts(css("tbody .figure")).join(" ") == "5 3 2 1 1 1 1 1 1 0 2 0"
+  expect tab.count(css(".bar > *")) == 6
+  expect tab.attribute(css(`[aria-label="Papá: 1 in the waltz"]`), "style") == "width: 20%;"
+}
+
+test "changing someone's group, or making them essential, chooses the album again" {
+  tab = open_small()
+  tab.click("People")
+  tab.type("Group of Amiga", "Parents")
+  tab.click("Album")
+  expect framed(tab) == "m1 m4 r1 w1 p1"
+  tab.click("People")
+  tab.click("Abuelo is essential")
+  expect tab.has_text(css(".chip"), "Abuelo")
+  tab.click("Go to the Mass")
+  expect framed(tab) == "m1 m5 r1 w1 p1"
+  tab.click(css(".chip-remove"))
+  expect framed(tab) == "m1 m4 r1 w1 p1"
+}
