@@ -8,6 +8,7 @@ import ./views/inspector { Inspector }
 import ./views/navigation { Screen }
 import ./views/people { People }
 import ./views/ribbon { Ribbon }
+import ./views/shots { Shots }
 import ./views/spreads { Spreads }
 import ./views/toolbar { Toolbar }
 
@@ -56,6 +57,7 @@ view Screens() {
     match navigation.screen {
       :album => <Spreads/>
       :people => <People/>
+      :shots => <Shots/>
     }
   </tabs.Panel>
 }

@@ -1,3 +1,3 @@
 .alerts { position: sticky; top: 0.5rem; z-index: 5; display: grid; gap: 0.4rem; max-height: 35dvh; overflow-y: auto }
 .alerts:not(:has(p)) { position: absolute }
-.alert { margin: 0; padding-block: 0.5rem }
+.alert { display: flex; flex-wrap: wrap; gap: 0 1rem; justify-content: space-between; margin: 0; padding-block: 0.5rem }

@@ -1,6 +1,7 @@
 // The warnings, which stay above every screen for as long as they're true.
 import ../rules/warnings { Cause, Warning, warnings_for }
 import ../studio
+import ./navigation
 
 pub view Alerts() {
   <div class="alerts" role="status">
@@ -10,10 +11,29 @@ pub view Alerts() {
         class.danger={warning is :missing(_, _)}
         class.warning={warning is not :missing(_, _)}
       >
-        {describe(warning)}
+        <span>{describe(warning)}</span>
+        <Remedy warning={warning}/>
       </p>
     }
   </div>
+}
+
+view Remedy(warning: Warning) {
+  match warning {
+    :missing(person, cause) if cause != :in_no_shot => {
+      <button
+        class="link"
+        aria-label="Find shots of {person.name}"
+        on.click={navigation.find_shots(person.name)}
+      >
+        "Find shots"
+      </button>
+    }
+    :lost_pin(name) => <button class="link" on.click={studio.apply(:mark(name, none))}>
+      "Unpin {name}"
+    </button>
+    else => {}
+  }
 }
 
 fn describe(warning: Warning) -> Text {

@@ -44,7 +44,7 @@ pub fn shown_shares(tab: BrowserTab) -> Text { tab.texts(css(".share b")).join("
 
 pub fn slide(tab: BrowserTab, label: Str, amount: Int) { tab.type(label, "{amount}") }
 
-pub fn shown_dangers(tab: BrowserTab) -> List<Text> { tab.texts(css(".alerts .danger")) }
+pub fn shown_dangers(tab: BrowserTab) -> List<Text> { tab.texts(css(".alerts .danger span")) }
 
 pub fn make_essential(tab: BrowserTab, name: Str) {
   tab.type("Essential people", name)

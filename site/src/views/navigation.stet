@@ -1,13 +1,23 @@
 // Which screen is showing beside the controls.
+import extra/data_table { Query }
 
 pub table Screen | label: Str {
   album          | "Album"
   people         | "People"
+  shots          | "Shots"
 }
 
 pub var screen = Screen.album
+pub var shot_query = Query {}
 
 pub fn show(chosen: Screen) { @screen = chosen }
+
+pub fn show_shots(query: Query) {
+  @screen = :shots
+  @shot_query = query
+}
+
+pub fn find_shots(words: Str) { show_shots(Query { search: words }) }
 
 pub fn show_page(number: Int) {
   @screen = :album
