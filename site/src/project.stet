@@ -3,9 +3,11 @@ import json { Json }
 import ./lists/sample { sample_text }
 import ./lists/shot_list { ShotList }
 import ./rules/plan { Plan }
-import ./rules/shot { Person }
+import ./rules/shares { Shares }
+import ./rules/shot { Person, Shot }
+import ./rules/version { Version }
 
-pub data Project { title: Text, list: ShotList, plan: Plan = Plan {} }
+pub data Project { title: Text, list: ShotList, plan: Plan = Plan {}, versions: List<Version> = [] }
 
 pub Project is Json
 
@@ -14,4 +16,9 @@ pub fn Project.sample() -> Project {
   plan.groups["sofia"] = :quinceanera
   plan.set_mark("XV_411", :pinned)
   Project { title: "Los XV de Sofía", list: ShotList { text: sample_text }, plan }
+}
+
+pub fn Project.add_version(edit self, shares: Shares, shots: [Shot]) {
+  number = (@versions.last()?.number else 0) + 1
+  @versions.push(Version { number, name: "Version {number}", plan: @plan, shares, shots })
 }

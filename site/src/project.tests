@@ -6,3 +6,11 @@ test "the sample has nine hundred shots, whose parts are guessed from their paus
   expect Part.all.map(part => reading.roll.shots.count(shot => shot.part == part))
     == [180, 230, 180, 310]
 }
+
+test "a new version's number is above those that are left" {
+  var project = Project.sample()
+  for _ in 0..3 { project.add_version(Shares.usual(), []) }
+  _ = project.versions.remove(0)
+  project.add_version(Shares.usual(), [])
+  expect project.versions.map(version => version.name) == ["Version 2", "Version 3", "Version 4"]
+}

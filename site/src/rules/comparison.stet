@@ -1,0 +1,42 @@
+// Who gains and who vanishes between two albums.
+import ./shot { Person, Shot, appearances, everyone_in }
+
+pub type Fate = vanishes | loses | arrives | gains
+
+// How many shots of a person there are in each album.
+pub data Shift { person: Person, before: Int, after: Int }
+
+pub fn Shift.fate(self) -> Fate {
+  if @after == 0 { return :vanishes }
+  if @before == 0 { return :arrives }
+  if @after < @before { :loses } else { :gains }
+}
+
+// Returns everyone whose count differs, with the largest change first.
+pub fn shifts_between(before: [Shot], after: [Shot]) -> List<Shift> {
+  claim every shift in result {
+    shift.before == appearances(before, shift.person)
+      and shift.after == appearances(after, shift.person)
+      and shift.before != shift.after
+  }
+
+  // Nobody vanishes, or changes at all, without being listed.
+  claim every person: Person {
+    if appearances(before, person) != appearances(after, person) {
+      result.any(shift => shift.person.id == person.id)
+    }
+  }
+
+  var shifts = everyone_in(before + after).map(person => {
+    Shift { person, before: appearances(before, person), after: appearances(after, person) }
+  })
+
+  shifts.retain(shift => shift.before != shift.after)
+  shifts.sort_by(shift => -(shift.after - shift.before).abs())
+  shifts
+}
+
+pub fn shots_only_in(shots: [Shot], others: [Shot]) -> List<Shot> {
+  names = Set.of(others.map(shot => shot.name))
+  shots.filter(shot => not names.has(shot.name))
+}

@@ -1,0 +1,26 @@
+import json { Json }
+import ./plan { Mark, Plan }
+import ./shares { Shares }
+import ./shot { Shot }
+
+// A saved album. It has its own shots and shares, so it stays as it was if the list is edited.
+pub data Version { key number: Int, name: Text, plan: Plan, shares: Shares, shots: List<Shot> }
+
+pub Version is Json
+
+// Returns the version's plan. Going back to it never unpins a shot or forgets an essential person.
+pub fn Version.restored_over(self, current: Plan) -> Plan {
+  claim every name, mark in current.marks {
+    if mark == :pinned { result.marks.get(name) == Mark.pinned }
+  }
+
+  claim every person in current.essential { result.is_essential(person) }
+
+  var plan = @plan
+  for name, mark in current.marks {
+    if mark == :pinned { plan.marks[name] = :pinned }
+  }
+
+  plan.essential += current.essential.filter(person => not @plan.is_essential(person))
+  plan
+}
