@@ -3,7 +3,7 @@ import csv
 import json { Json }
 import ../rules/bursts { Roll }
 import ../rules/part { Part }
-import ../rules/shot { Person, Rating, Seconds, Shot }
+import ../rules/shot { Person, Rating, Seconds, Shot, without_repeats }
 import ./clock { read_time }
 import ./columns { Columns, read_part }
 import ./schedule { Schedule }
@@ -116,13 +116,7 @@ fn read_rating(cell: Str) -> Rating? {
 }
 
 fn read_people(cell: Str) -> List<Person> {
-  var people = List<Person>()
-  for name in cell.replace(",", ";").replace("|", ";").split(';') {
-    person = Person.named(name)
-    if not person.id.is_empty() and not people.any(other => other.id == person.id) {
-      people.push(person)
-    }
-  }
-
-  people
+  names = cell.replace(",", ";").replace("|", ";")
+  people = names.split(';').list().map(name => Person.named(name))
+  without_repeats(people.filter(person => not person.id.is_empty()))
 }

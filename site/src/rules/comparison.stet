@@ -27,11 +27,38 @@ pub fn shifts_between(before: [Shot], after: [Shot]) -> List<Shift> {
     }
   }
 
-  var shifts = everyone_in(before + after).map(person => {
-    Shift { person, before: appearances(before, person), after: appearances(after, person) }
-  })
+  people = everyone_in(before + after)
+  var shifts = List<Shift>()
+  for at, person in people {
+    invariant every earlier in people[..at] {
+      appearances(before, earlier) == appearances(after, earlier)
+        or shifts.any(shift => shift.person.id == earlier.id)
+    }
 
-  shifts.retain(shift => shift.before != shift.after)
+    change = Shift {
+      person,
+      before: appearances(before, person),
+      after: appearances(after, person),
+    }
+
+    if change.before != change.after { shifts.push(change) }
+  }
+
+  prove every person: Person {
+    every other in people {
+      if other.id == person.id {
+        appearances(before, other) == appearances(before, person)
+          and appearances(after, other) == appearances(after, person)
+      }
+    }
+  }
+
+  prove every person: Person {
+    if appearances(before, person) != appearances(after, person) {
+      appearances(before + after, person) > 0
+    }
+  }
+
   shifts.sort_by(shift => -(shift.after - shift.before).abs())
   shifts
 }

@@ -24,16 +24,27 @@ pub fn Shot.shows(self, person: Person) -> Bool { @people.any(other => other.id 
 
 pub fn appearances(shots: [Shot], person: Person) -> Int { shots.count(shot => shot.shows(person)) }
 
-// Returns each person once, with their name as it's first spelled.
 pub fn everyone_in(shots: [Shot]) -> List<Person> {
-  var people = Map<Text, Person>()
-  for shot in shots {
-    for person in shot.people {
-      if not people.has(person.id) { people[person.id] = person }
-    }
+  claim every person: Person {
+    if appearances(shots, person) > 0 { result.any(other => other.id == person.id) }
   }
 
-  people.values()
+  without_repeats(shots.flat_map(shot => shot.people))
+}
+
+// Keeps each person once, with their name as it's first spelled.
+pub fn without_repeats(people: [Person]) -> List<Person> {
+  claim every person in people { result.any(other => other.id == person.id) }
+
+  var by_id = Map<Text, Person>()
+  for at, person in people {
+    invariant every id, kept in by_id { kept.id == id }
+    invariant every earlier in people[..at] { by_id.has(earlier.id) }
+
+    if not by_id.has(person.id) { by_id[person.id] = person }
+  }
+
+  by_id.values()
 }
 
 pub fn names_of(people: [Person]) -> Text { people.map(person => person.name).join(", ") }
