@@ -39,3 +39,12 @@ body { background: var(--table) }
 }
 
 .listing { background: var(--card) }
+
+.contact-sheet {
+  display: grid;
+  grid-template-columns: repeat(auto-fill, minmax(6.5rem, 1fr));
+  grid-auto-rows: 6.8rem;
+  gap: 0.75rem;
+  padding: 0.6rem;
+  background: var(--paper);
+}

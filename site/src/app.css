@@ -11,3 +11,5 @@
 @media screen and (width >= 60rem) {
   .desk { grid-template-columns: 22.5rem minmax(0, 1fr) }
 }
+
+.screen-bar { justify-content: space-between }

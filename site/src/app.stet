@@ -1,9 +1,11 @@
 import widgets/shortcuts { Command }
 import widgets/tabs
+import widgets/toasts
 import widgets/tooltips
 import ./studio
 import ./views/alerts { Alerts }
 import ./views/controls { Controls }
+import ./views/differences { SinceSaved }
 import ./views/inspector { Inspector }
 import ./views/navigation { Screen }
 import ./views/people { People }
@@ -11,6 +13,7 @@ import ./views/ribbon { Ribbon }
 import ./views/shots { Shots }
 import ./views/spreads { Spreads }
 import ./views/toolbar { Toolbar }
+import ./views/versions { Versions }
 
 type Shortcut = undo | redo
 
@@ -39,25 +42,30 @@ view Page() {
       </main>
     </div>
     <Inspector/>
+    <toasts.ToastList/>
     <tooltips.Tooltips/>
   </div>
 }
 
 view Screens() {
-  <tabs.Tabs
-    id="screens"
-    aria-label="Screens"
-    items={Screen.all}
-    selected={navigation.screen}
-    on.select={navigation.show(value)}
-  >
-    view label(screen) { {screen.label} }
-  </tabs.Tabs>
+  <div class="row screen-bar">
+    <tabs.Tabs
+      id="screens"
+      aria-label="Screens"
+      items={Screen.all}
+      selected={navigation.screen}
+      on.select={navigation.show(value)}
+    >
+      view label(screen) { {screen.label} }
+    </tabs.Tabs>
+    <SinceSaved/>
+  </div>
   <tabs.Panel id="screens">
     match navigation.screen {
       :album => <Spreads/>
       :people => <People/>
       :shots => <Shots/>
+      :versions => <Versions/>
     }
   </tabs.Panel>
 }

@@ -6,6 +6,7 @@ import ./rules/album { compose }
 import ./rules/change { Change }
 import ./rules/shot { everyone_in }
 import ./rules/standing { standings_in }
+import ./rules/version { Version }
 
 var history = History<Project>.new(max_steps: 100)
 
@@ -31,6 +32,16 @@ pub live plan = if @pending is some(change) {
 pub live album = compose(@roll, @plan)
 pub live chosen = @album.picks().map(pick => @roll.shots[pick.at])
 pub live standings = standings_in(@album, @roll, @plan)
+pub live versions = @saved.value.versions
+
+pub live draft = Version {
+  number: 0,
+  name: "The album now",
+  plan: @plan,
+  shares: @album.shares,
+  shots: @chosen,
+}
+
 pub live can_undo = @history.can_undo()
 pub live can_redo = @history.can_redo()
 
@@ -64,4 +75,25 @@ pub fn step_forward() {
   settle()
   var project = copy @saved.value
   if @history.redo(edit project) { @saved.set(project) }
+}
+
+pub fn add_version() {
+  update(project => project.add_version(@album.shares, @chosen))
+}
+
+pub fn restore(version: Version) {
+  update(project => project.plan = version.restored_over(project.plan))
+}
+
+pub fn rename_version(number: Int, name: Str) {
+  if name.is_blank() { return }
+  update(project => {
+    for edit version in project.versions {
+      if version.number == number { version.name = name.trim() }
+    }
+  })
+}
+
+pub fn delete_version(number: Int) {
+  update(project => project.versions.retain(version => version.number != number))
 }

@@ -8,6 +8,10 @@ pub data Version { key number: Int, name: Text, plan: Plan, shares: Shares, shot
 
 pub Version is Json
 
+pub fn Version.is_same_as(self, other: Version) -> Bool {
+  @plan == other.plan and @shots == other.shots
+}
+
 // Returns the version's plan. Going back to it never unpins a shot or forgets an essential person.
 pub fn Version.restored_over(self, current: Plan) -> Plan {
   claim every name, mark in current.marks {

@@ -6,14 +6,4 @@ h3 span { font-weight: 400 }
 .large { height: min(17rem, 32dvh) }
 .people { font: italic 1.15rem var(--font-heading) }
 .segmented { align-self: start }
-
-.burst {
-  display: grid;
-  grid-template-columns: repeat(auto-fill, minmax(6.3rem, 1fr));
-  grid-auto-rows: 6.6rem;
-  gap: 0.75rem;
-  padding: 0.6rem;
-  background: var(--paper);
-}
-
 .burst > :global([aria-current="true"]) { outline: 2px solid var(--rosa); outline-offset: 3px }

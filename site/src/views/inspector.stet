@@ -1,6 +1,7 @@
 // A dialog about one shot, where it can be pinned or left out, and compared with its burst.
 import icons { Icon }
 import widgets/dialog
+import widgets/toasts
 import ../lists/clock { to_second }
 import ../rules/plan { Mark }
 import ../rules/standing { Standing }
@@ -10,7 +11,13 @@ import ./sketch { Sketch }
 
 var inspected: Text? = none
 
-pub fn inspect(name: Str) { @inspected = name }
+pub fn inspect(name: Str) {
+  if studio.roll.shots.any(shot => shot.name == name) {
+    @inspected = name
+  } else {
+    toasts.show("{name} is no longer in the list.")
+  }
+}
 
 pub view Inspector() {
   live position = studio.roll.shots.find_where(shot => shot.name == @inspected)
@@ -62,7 +69,7 @@ view Burst(at: Size) {
     <h3>
       "One of a burst of {@count}. " <span class="muted">"Pin the one that you prefer."</span>
     </h3>
-    <div class="burst">
+    <div class="burst contact-sheet">
       for other in @first..@first + @count {
         shot = studio.roll.shots[other]
         <Frame

@@ -5,6 +5,7 @@ pub table Screen | label: Str {
   album          | "Album"
   people         | "People"
   shots          | "Shots"
+  versions       | "Versions"
 }
 
 pub var screen = Screen.album

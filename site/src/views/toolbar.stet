@@ -1,5 +1,6 @@
 import icons { Icon }
 import ../studio
+import ./versions { save_version }
 
 pub view Toolbar() {
   <header>
@@ -29,6 +30,9 @@ pub view Toolbar() {
         on.click={studio.step_forward()}
       >
         <Icon name={icons.redo_2}/>
+      </button>
+      <button class="primary" on.click={save_version()}>
+        <Icon name={icons.bookmark}/>"Save version"
       </button>
     </div>
   </header>

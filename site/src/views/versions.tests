@@ -1,0 +1,81 @@
+import test_tabs { BrowserTab, css }
+import ./helpers { framed, make_essential, open_small, shown_shares, slide }
+
+with test_tabs
+
+// Returns who vanishes, loses, arrives and gains.
+fn fates(tab: BrowserTab) -> List<Text> {
+  ["vanishes", "loses", "arrives", "gains"].map(
+    fate => tab.texts(css(".fate-{fate} li")).join(", ")
+  )
+}
+
+test "the album is compared with the latest version, or any version with another" {
+  tab = open_small()
+  tab.click("Versions")
+  expect tab.is_visible("No versions yet")
+  tab.click("Save version")
+  expect tab.texts(css(".since")) == ["Since Version 1: nobody gains or loses"]
+  slide(tab, "Pages for the Mass", 1)
+  slide(tab, "Pages for the waltz", 2)
+  expect fates(tab) == ["Madrina 1 → 0", "", "Amiga 0 → 1", "Sofía 3 → 4"]
+  expect tab.texts(css(".since b")) == ["Madrina vanishes", "Amiga arrives", "Sofía gains"]
+  expect tab.texts(css(".page-changes span"))
+    == ["Mass 2 → 1 page", "Portraits 1 page", "Waltz 1 → 2 pages", "Party 36 pages"]
+  tab.click("1 shot added")
+  tab.click("1 shot dropped")
+  expect tab.texts(css(".shots-added .shot-name")) == ["w2"]
+  expect tab.texts(css(".shots-dropped .shot-name")) == ["m3"]
+
+  tab.click("Save version")
+  expect fates(tab) == ["", "", "", ""]
+  expect tab.texts(css(".division > *")).join(" ") == "1 1 2 36 2 1 1 36"
+  tab.type("Compare to", "Version 1")
+  slide(tab, "Pages for the party", 40)
+  expect fates(tab) == ["Amiga 1 → 0", "Sofía 4 → 3", "Madrina 0 → 1", ""]
+  expect tab.texts(css(".since b")) == ["4 vanish"]
+}
+
+test "saving twice makes one version, which can be renamed, deleted and brought back" {
+  tab = open_small()
+  tab.click("Save version")
+  tab.click("Save version")
+  expect tab.is_visible("This album is already saved as Version 1.")
+  tab.click("Versions")
+  for name in ["  ", "For Mamá"] {
+    tab.type("Name of Version 1", name)
+    tab.press("enter")
+  }
+
+  tab.click("Delete For Mamá")
+  expect tab.is_visible("No versions yet")
+  tab.click("Undo")
+  tab.reload()
+  tab.click("Versions")
+  expect tab.texts(css(".saved .muted")) == ["5 shots"] and tab.is_visible("Restore For Mamá")
+}
+
+test "restoring a version brings back its album" {
+  tab = open_small()
+  tab.click("Save version")
+  slide(tab, "Pages for the waltz", 20)
+  slide(tab, "Weight of Friends", 10)
+  tab.click("Versions")
+  tab.click("Restore Version 1")
+  expect tab.is_visible("Restored the settings of Version 1.")
+  tab.click("Album")
+  expect shown_shares(tab) == "2 1 1 36" and framed(tab) == "m1 m3 r1 w1 p1"
+}
+
+test "restoring a version keeps later pins and essential people, and says so" {
+  tab = open_small()
+  tab.click("Save version")
+  make_essential(tab, "Abuelo")
+  tab.click("Shots")
+  tab.click("Pin w2")
+  tab.click("Versions")
+  tab.click("Restore Version 1")
+  expect tab.has_text(css(".toasts"), "Your other pins and essential people were kept.")
+  tab.click("Album")
+  expect framed(tab) == "m1 m5 r1 w2 p1"
+}
