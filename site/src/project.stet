@@ -2,14 +2,32 @@
 import json { Json }
 import ./lists/sample { sample_text }
 import ./lists/shot_list { ShotList }
+import ./rules/group { Group }
 import ./rules/plan { Plan }
 import ./rules/shares { Shares }
-import ./rules/shot { Person, Shot }
+import ./rules/shot { Person, Shot, appearances, everyone_in }
 import ./rules/version { Version }
 
 pub data Project { title: Text, list: ShotList, plan: Plan = Plan {}, versions: List<Version> = [] }
 
 pub Project is Json
+
+pub fn Project.new(title: Str, list: ShotList) -> Project {
+  var project = Project { title: "Mis XV años", list }
+  if guess_quinceanera(list.reading().roll.shots) is some(her) {
+    project.title = "Los XV de {her.name}"
+    project.plan.groups[her.id] = :quinceanera
+  }
+
+  if not title.is_blank() { project.title = title.trim() }
+  project
+}
+
+// She's the most photographed of those who have no other title.
+pub fn guess_quinceanera(shots: [Shot]) -> Person? {
+  untitled = everyone_in(shots).filter(person => Group.guess(person) is :guests | :quinceanera)
+  untitled.max_by(person => appearances(shots, person))
+}
 
 pub fn Project.sample() -> Project {
   var plan = Plan { essential: [Person.named("Abuela Carmen"), Person.named("Abuelo Chuy")] }

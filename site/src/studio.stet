@@ -1,6 +1,7 @@
 // The page's state: one project, and the album that follows from it.
 import storage
 import extra/undo { History }
+import ./lists/shot_list { ShotList }
 import ./project { Project }
 import ./rules/album { compose }
 import ./rules/change { Change }
@@ -96,4 +97,13 @@ pub fn rename_version(number: Int, name: Str) {
 
 pub fn delete_version(number: Int) {
   update(project => project.versions.retain(version => version.number != number))
+}
+
+pub fn replace_project(fresh: Project) { update(project => project = fresh) }
+
+pub fn correct_list(new_title: Str, corrected: ShotList) {
+  update(project => {
+    if not new_title.is_blank() { project.title = new_title.trim() }
+    project.list = corrected
+  })
 }

@@ -8,7 +8,8 @@ test "moving a share moves the others, and the pages follow" {
   slide(tab, "Pages for the Mass", 24)
   expect shown_shares(tab) == "24 5 4 7"
   expect Part.all.map(part => tab.count(css(".leaf.part-{part.name}"))) == [24, 5, 4, 7]
-  expect tab.texts(css(".summary")) == ["{60 + 7 + 10 + 16} of 900 shots on 40 pages"]
+  expect tab.texts(css(".summary"))
+    == ["{60 + 7 + 10 + 16} of 900 shots on 40 pages, from a sample list"]
 }
 
 test "a part with a pin keeps a page, whichever slider is moved" {

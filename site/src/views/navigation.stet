@@ -24,3 +24,8 @@ pub fn show_page(number: Int) {
   @screen = :album
   Window.scroll_to("page-{number}")
 }
+
+pub fn start_over() {
+  @screen = :album
+  @shot_query = Query {}
+}

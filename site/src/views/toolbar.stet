@@ -1,8 +1,12 @@
 import icons { Icon }
+import ../lists/sample { sample_text }
 import ../studio
+import ./list_dialog { ListDialog, Purpose }
 import ./versions { save_version }
 
 pub view Toolbar() {
+  var purpose: Purpose? = none
+
   <header>
     <hgroup>
       <p class="brand-name">"Quinceañera Album Shares"</p>
@@ -11,6 +15,7 @@ pub view Toolbar() {
     <p class="summary">
       "{studio.chosen.size} of {studio.roll.shots.size.with_noun("shot", "shots")}"
       " on {studio.album.pages.size} pages"
+      if studio.list.text == sample_text { ", from a sample list" }
     </p>
     <div class="row buttons">
       <button
@@ -31,9 +36,16 @@ pub view Toolbar() {
       >
         <Icon name={icons.redo_2}/>
       </button>
+      <button on.click={@purpose = :new_celebration}>
+        <Icon name={icons.clipboard_paste}/>"Paste a new list"
+      </button>
+      <button on.click={@purpose = :correction}><Icon name={icons.pencil}/>"Edit the list"</button>
       <button class="primary" on.click={save_version()}>
         <Icon name={icons.bookmark}/>"Save version"
       </button>
     </div>
   </header>
+  if @purpose is some(purpose) {
+    <ListDialog purpose={purpose} on.close={@purpose = none}/>
+  }
 }

@@ -1,0 +1,162 @@
+// Where a list is pasted or corrected. It shows how the list reads before anything is replaced.
+import time { TimeOfDay }
+import uploads { FileButton }
+import widgets/dialog
+import widgets/toasts
+import ../lists/clock { day }
+import ../lists/shot_list { Reading, ShotList }
+import ../project { Project, guess_quinceanera }
+import ../rules/part { Part }
+import ../rules/shot { everyone_in }
+import ../studio
+import ./navigation
+
+pub table Purpose | heading: Str       | accept: Str {
+  new_celebration | "Paste a new list" | "Make the album"
+  correction      | "Edit the list"    | "Use this list"
+}
+
+const example = """
+  IMG_0412, 13:05:10, 5, Sofía; Mamá Elena
+  IMG_0413, 13:05:11, 4, Sofía; Mamá Elena
+  IMG_0977, 20:41:36, 4, Sofía; Padrino Beto
+  """
+
+pub view ListDialog(purpose: Purpose, on.close) {
+  live original = if purpose == :correction { studio.list } else { ShotList { text: "" } }
+  var title = if purpose == :correction { studio.title } else { "" }
+  var list = @original
+  live reading = @list.reading()
+
+  fn accept() {
+    match purpose {
+      :correction => studio.correct_list(@title, @list)
+      :new_celebration => {
+        studio.replace_project(Project(@title, @list))
+        navigation.start_over()
+      }
+    }
+
+    on.close()
+  }
+
+  action cancel() {
+    skip if running
+
+    if @list == @original
+        or await dialog.confirm(
+          "Discard what you entered?",
+          accept: "Discard",
+          decline: "Keep editing",
+        ) {
+      await on.close()
+    }
+  }
+
+  action open_file(file: File) {
+    restart if running
+
+    text = await Files.read_text(file) else return toasts.show(
+      "That file isn't UTF-8 text. Copy its cells and paste them instead.",
+      kind: :error,
+    )
+    @list.text = text
+  }
+
+  <dialog.AlertDialog class="list-dialog" aria-label={purpose.heading} on.close={cancel()}>
+    <form on.submit={accept()}>
+      <h2>{purpose.heading}</h2>
+      <p class="muted">
+        "Give each shot a line with its name, time, rating and people, as typed or as copied from a "
+        "spreadsheet. Under headings, in English or Spanish, the columns can be in any order, and "
+        "can include the part."
+      </p>
+      <textarea
+        aria-label="List of shots"
+        autofocus
+        wrap="off"
+        spellcheck="false"
+        placeholder={example}
+        value={edit @list.text}
+      ></textarea>
+      <Findings reading={@reading} names_her={purpose == :new_celebration}/>
+      if @reading.uses_schedule { <Starts reading={@reading} list={edit @list}/> }
+      <label>"Album title" <input placeholder="Optional" value={edit @title}/></label>
+      if purpose == :new_celebration {
+        <p class="muted">
+          "This replaces “{studio.title}”, with its pins and versions. Undo brings it back until you leave the page."
+        </p>
+      }
+      <footer>
+        <FileButton
+          class="ghost"
+          accept=".csv,.tsv,.txt"
+          multiple={false}
+          on.files={for file in value { open_file(file) }}
+        >
+          "Open a file"
+        </FileButton>
+        <button type="button" on.click={cancel()}>"Cancel"</button>
+        <button class="primary" disabled={@reading.roll.shots.is_empty()}>{purpose.accept}</button>
+      </footer>
+    </form>
+  </dialog.AlertDialog>
+}
+
+view Findings(reading: Reading, names_her: Bool) {
+  shots = reading.roll.shots
+
+  <p class="findings" role="status">
+    "Found {shots.size.with_noun("shot", "shots")} of {everyone_in(shots).size.with_noun("person", "people")}."
+    if names_her and guess_quinceanera(shots) is some(her) {
+      " The quinceañera seems to be {her.name}."
+    }
+  </p>
+  if not reading.skipped.is_empty() {
+    <div class="alert warning skipped">
+      <b>"{reading.skipped.size.with_noun("line", "lines")} will be skipped"</b>
+      <ul>
+        for skipped in reading.skipped { <li>"Line {skipped.line}: {skipped.why}."</li> }
+      </ul>
+    </div>
+  }
+}
+
+view Starts(reading: Reading, edit list: ShotList) {
+  fn set_start(part: Part, start: TimeOfDay?) {
+    var schedule = reading.schedule
+    schedule.starts[Int(part)] = start.map(chosen => chosen.ms_since_midnight() / 1000)
+    @list.schedule = schedule
+  }
+
+  <fieldset>
+    <legend>"When did each part begin?"</legend>
+    <div class="starts">
+      for part in Part.all {
+        start = reading.schedule.starts[Int(part)].map(
+          seconds => TimeOfDay.from_ms_since_midnight(seconds % day * 1000)
+        )
+        <label>
+          <span class="toned part-{part.name}">{part.label}</span>
+          <input
+            type="time"
+            aria-label="Time of {part.phrase}"
+            value={start}
+            on.change={set_start(part, value)}
+          />
+          <small>
+            {reading.roll.shots.count(shot => shot.part == part).with_noun("shot", "shots")}
+          </small>
+        </label>
+      }
+    </div>
+    <small class="muted">
+      "Clear a part that wasn't held. "
+      if @list.schedule is none {
+        "These times are guessed from the longest pauses."
+      } else {
+        <button type="button" class="link" on.click={@list.schedule = none}>"Guess again"</button>
+      }
+    </small>
+  </fieldset>
+}

@@ -1,0 +1,78 @@
+import test_tabs { css, open_tab }
+import ./helpers { framed, open_small, small_list }
+
+with test_tabs
+
+const pasted = """
+  a, 12:00:00, 4, Luz
+  b, 17:00:00, 5, Luz; Mamá
+  c, 17:10:00, 3, Mamá
+  d, late, 3, Mamá
+  e, 21:00:00, 4, Luz; Mamá
+  f, 00:30:00, 2, Mamá; Toño
+  """
+
+test "a pasted list is checked, its parts are corrected, and it becomes a new album" {
+  tab = open_tab("/")
+  tab.click("Save version")
+  tab.click("Paste a new list")
+  expect tab.is_disabled("Make the album")
+  tab.type("List of shots", pasted)
+  expect tab.texts(css(".findings"))
+    == ["Found 5 shots of 3 people. The quinceañera seems to be Luz."]
+  expect tab.texts(css(".skipped li")) == ["Line 4: “late” isn't a time."]
+  expect tab.texts(css(".starts small")) == ["1 shot", "2 shots", "1 shot", "1 shot"]
+  tab.type("Time of the Mass", "17:00")
+  tab.type("Time of the portraits", "12:00")
+  tab.type("Time of the party", "")
+  tab.click("Make the album")
+  expect tab.texts(css("h1")) == ["Los XV de Luz"] and framed(tab) == "b c a e f"
+  expect tab.texts(css("#page-20 .shot-name")) == ["f"]
+  expect tab.count(css(".leaf .group-quinceanera")) == 3
+
+  // The sample's pin, essential people and version have gone, and Undo brings them back.
+  expect tab.texts(css(".alerts p")).all(text => text.ends_with("blank."))
+  expect tab.count(css(".since")) == 0
+  tab.click("Undo")
+  expect tab.texts(css("h1")) == ["Los XV de Sofía"] and tab.count(css(".since")) == 1
+}
+
+test "Escape asks before it throws away what was pasted" {
+  tab = open_small()
+  tab.click("Paste a new list")
+  tab.type("List of shots", pasted)
+  tab.press("escape")
+  tab.click("Keep editing")
+  expect tab.value("List of shots") == pasted
+  tab.click("Cancel")
+  tab.click("Discard")
+  expect tab.count(css("dialog")) == 0 and framed(tab) == "m1 m3 r1 w1 p1"
+}
+
+test "editing the list keeps pins and versions, and warns of a pin whose shot has gone" {
+  tab = open_small()
+  tab.click("Shots")
+  tab.click("Pin m5")
+  tab.click("Pin w2")
+  tab.click("Album")
+  tab.click("Save version")
+  tab.click("Edit the list")
+  tab.type("List of shots", small_list.replace("w2", "w3"))
+  tab.click("Use this list")
+  expect framed(tab) == "m1 m5 r1 w1 p1" and tab.texts(css("h1")) == ["Small"]
+  expect tab.texts(css(".since b")) == ["Amiga vanishes", "Papá arrives"]
+  expect tab.is_visible("w2 is pinned, but is no longer in the list.")
+  tab.click("Unpin w2")
+  expect not tab.is_visible("w2 is pinned, but is no longer in the list.")
+}
+
+test "a list can come from a file, if that's UTF-8" {
+  tab = open_small()
+  tab.add_file("old.csv", "text/csv", [0x53, 0xed, 0x61])
+  tab.add_file("shots.csv", "text/csv", pasted.bytes)
+  tab.click("Paste a new list")
+  tab.type(css("dialog input[type=file]"), "old.csv")
+  expect tab.has_text(css(".toasts"), "That file isn't UTF-8 text.")
+  tab.type(css("dialog input[type=file]"), "shots.csv")
+  expect tab.value("List of shots") == pasted
+}
