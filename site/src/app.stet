@@ -4,6 +4,7 @@ import widgets/tabs
 import widgets/toasts
 import widgets/tooltips
 import ./studio
+import ./views/album_actions { AlbumActions }
 import ./views/alerts { Alerts }
 import ./views/controls { Controls }
 import ./views/differences { SinceSaved }
@@ -64,7 +65,10 @@ view Screens() {
   </div>
   <tabs.Panel id="screens">
     match navigation.screen {
-      :album => <Spreads/>
+      :album => {
+        <AlbumActions/>
+        <Spreads/>
+      }
       :people => <People/>
       :shots => <Shots/>
       :versions => <Versions/>

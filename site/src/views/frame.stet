@@ -3,11 +3,11 @@ import icons { Icon }
 import ../lists/clock { to_minute }
 import ../rules/picker { Reason }
 import ../rules/shot { Rating, Shot, names_of }
-import ./sketch { Sketch }
+import ./photos { Picture }
 
 pub view Frame(shot: Shot, reason: Reason?, ...button) {
   <button class="plain frame" ...>
-    <span class="picture"><Sketch shot={shot}/></span>
+    <span class="picture"><Picture shot={shot}/></span>
     match reason {
       some(:pinned) => <span class="seal pinned"><Icon name={icons.pin}/></span>
       some(:essential(_)) => <span class="seal essential"><Icon name={icons.heart}/></span>

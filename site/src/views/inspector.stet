@@ -7,7 +7,7 @@ import ../rules/plan { Mark }
 import ../rules/standing { Standing }
 import ../studio
 import ./frame { Frame, stars, who_is_in }
-import ./sketch { Sketch }
+import ./photos { Picture }
 
 var inspected: Text? = none
 
@@ -35,7 +35,7 @@ pub view Inspector() {
             <Icon name={icons.x}/>
           </button>
         </div>
-        <div class="large"><Sketch shot={shot}/></div>
+        <div class="large"><Picture shot={shot}/></div>
         <p class="people">{who_is_in(shot)}</p>
         <p class="why" role="status">{explain(studio.standings[at])}</p>
         <div class="segmented" role="group" aria-label="What to do with this shot">

@@ -10,6 +10,7 @@ import ../rules/part { Part }
 import ../rules/shot { everyone_in }
 import ../studio
 import ./navigation
+import ./photos
 
 pub table Purpose | heading: Str       | accept: Str {
   new_celebration | "Paste a new list" | "Make the album"
@@ -34,6 +35,7 @@ pub view ListDialog(purpose: Purpose, on.close) {
       :new_celebration => {
         studio.replace_project(Project(@title, @list))
         navigation.start_over()
+        photos.forget_all()
       }
     }
 
