@@ -6,8 +6,11 @@ import ./shot { Shot }
 // Scores are whole numbers, so that every browser chooses the same album.
 const point = 1_000_000
 
-// What a shot is worth with nobody in it, which gives the cake and the crown their chance.
-const scene_worth = 3 * point
+// Every shot is worth this much before its people count, so that its rating always matters.
+const scene_worth = point
+
+// Shots of nobody share a tally with this weight, so the cake and the crown get a few frames.
+const still_life_weight = 3
 
 // What one more appearance is worth for someone who has had `seen` of them. At 50%, appearances
 // count for 1, 1/2, 1/3 and so on, so people's shares of the album tend to follow their weights.
@@ -23,6 +26,8 @@ pub proof fn each_repeat_counts_for_less(weight: Weight, repeat: RepeatPercent, 
 
 type Tally { weight: Weight, seen: u32 = 0, next_worth: Int }
 
+fn Tally.new(weight: Weight) -> Tally { Tally { weight, next_worth: weight * point } }
+
 // `people` are positions in the tallies, which are quicker to look up than ids.
 type Entry { stars: Int, people: List<Size> }
 
@@ -30,17 +35,16 @@ pub type Scores { entries: List<Entry>, tallies: List<Tally>, repeat: RepeatPerc
 
 pub fn Scores.new(shots: [Shot], plan: Plan) -> Scores {
   var entries = List<Entry>(), tallies = List<Tally>(), positions = Map<Text, Size>()
+  tallies.push(Tally(still_life_weight))
   for shot in shots {
     var people = List<Size>()
     for person in shot.people {
       position = copy positions.get_or_insert(person.id, tallies.size)
-      if position == tallies.size {
-        weight = plan.weight(plan.group_of(person))
-        tallies.push(Tally { weight, next_worth: worth(weight, plan.repeat_percent, 0) })
-      }
-
+      if position == tallies.size { tallies.push(Tally(plan.weight(plan.group_of(person)))) }
       people.push(position)
     }
+
+    if people.is_empty() { people.push(0) }
 
     // An unrated shot counts as one star, so that weights still work in a list without ratings.
     entries.push(Entry { stars: max(shot.rating, 1), people })
