@@ -38,8 +38,6 @@ body { background: var(--table) }
   background: var(--tone);
 }
 
-.listing { background: var(--card) }
-
 .contact-sheet {
   display: grid;
   grid-template-columns: repeat(auto-fill, minmax(6.5rem, 1fr));

@@ -13,3 +13,10 @@
 }
 
 .screen-bar { justify-content: space-between }
+
+.listing {
+  padding: 1rem 1.25rem;
+  border: 1px solid var(--border);
+  border-radius: 0.75rem;
+  background: var(--background);
+}

@@ -69,8 +69,8 @@ view Screens() {
         <AlbumActions/>
         <Spreads/>
       }
-      :people => <People/>
-      :shots => <Shots/>
+      :people => <div class="listing"><People/></div>
+      :shots => <div class="listing"><Shots/></div>
       :versions => <Versions/>
     }
   </tabs.Panel>

@@ -7,7 +7,17 @@ test "the page opens on a full sample album" {
   expect tab.count(css(".leaf")) == 40
   expect tab.count(css(".leaf .frame")) == 20 + 15 + 20 + 34
   expect tab.texts(css("#page-19 .folio")) == ["19 · Waltz"]
-  expect tab.texts(css("#page-19 .frame:has(.pinned) .shot-name")) == ["XV_411"]
+  expect tab.texts(css("#page-19 .frame:has(.pinned) .shot-name")) == ["XV_415"]
   expect tab.texts(css("#page-19 .who")) == ["Sofía, Papá Raúl"]
   expect tab.count(css("#page-19 .figure")) == 2 and tab.count(css("#page-19 .group-parents")) == 1
+}
+
+test "every screen fits a phone" {
+  tab = open_tab("/")
+  tab.resize(360, 800)
+  tab.click("Save version")
+  for screen in ["Album", "People", "Shots", "Versions"] {
+    tab.click(screen)
+    expect not tab.overflows_horizontally(css("html"))
+  }
 }

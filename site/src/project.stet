@@ -32,7 +32,7 @@ pub fn guess_quinceanera(shots: [Shot]) -> Person? {
 pub fn Project.sample() -> Project {
   var plan = Plan { essential: [Person.named("Abuela Carmen"), Person.named("Abuelo Chuy")] }
   plan.groups["sofia"] = :quinceanera
-  plan.set_mark("XV_411", :pinned)
+  plan.set_mark("XV_415", :pinned)
   Project { title: "Los XV de Sofía", list: ShotList { text: sample_text }, plan }
 }
 

@@ -26,5 +26,10 @@ h2 { font-size: 1.2rem }
 
 .share { grid-template-columns: 4.7rem minmax(0, 1fr) 1.2rem 6.4rem }
 .line b { text-align: end; font-variant-numeric: tabular-nums }
-input[type="range"] { width: 100%; height: 1.5rem; min-height: 0; margin: 0; accent-color: var(--tone, var(--primary)) }
-select { height: 1.8rem; min-height: 0; padding-block: 0; padding-inline: 0.45rem 1.6rem; font-size: 0.78rem }
+
+/* The browser's own slider can take its part's or its group's color. */
+input[type="range"] { all: revert; width: 100%; height: 1.5rem; margin: 0; accent-color: var(--tone, var(--rosa)) }
+input::-webkit-slider-runnable-track, input::-webkit-slider-thumb { all: revert }
+input::-moz-range-track, input::-moz-range-progress, input::-moz-range-thumb { all: revert }
+
+select { height: 1.8rem; min-height: 0; padding-block: 0; padding-inline: 0.45rem 1.6rem; font-size: 0.78rem; align-items: center }

@@ -3,7 +3,11 @@
 .fate-arrives { --fate: light-dark(#2b55b0, #9dbbff) }
 .fate-gains { --fate: light-dark(#1c7038, #84d69c) }
 
-.fates { display: grid; grid-template-columns: repeat(auto-fit, minmax(13rem, 1fr)); gap: 0.75rem }
+.fates { display: grid; grid-template-columns: repeat(var(--columns, 1), minmax(0, 1fr)); gap: 0.75rem }
+
+@media (width >= 32rem) { .fates { --columns: 2 } }
+@media (width >= 85rem) { .fates { --columns: 4 } }
+
 .fate { padding: 0.8rem 0.9rem; border: 1px solid var(--border); border-radius: 0.6rem; background: var(--card) }
 .fate h2 { margin: 0 0 0.4rem; color: var(--fate); font-size: 1.2rem }
 .fate ul, .fate p { margin: 0; padding: 0 }

@@ -10,7 +10,7 @@ pub view Essentials() {
 
   <MultiSelect
     aria-label="Essential people"
-    placeholder="Add a name"
+    placeholder="Add…"
     allows_custom={true}
     chosen={studio.plan.essential.map(option_for)}
     options={@matches.map(option_for)}

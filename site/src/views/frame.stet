@@ -18,7 +18,7 @@ pub view Frame(shot: Shot, reason: Reason?, ...button) {
       <span class="time">{to_minute(shot.time)}</span>
       <span class="stars">{stars(shot.rating)}</span>
     </span>
-    <span class="who">{who_is_in(shot)}</span>
+    <span class="who" data-tip={who_is_in(shot)}>{who_is_in(shot)}</span>
   </button>
 }
 

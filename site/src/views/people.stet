@@ -33,12 +33,12 @@ pub view People() {
   })
 
   live columns = [
-    column("name", "Person"),
-    column("group", "Group"),
-    column("is_essential", "Essential"),
-    column("taken", "Shots taken"),
-    column("placed", "In the album"),
-    column("bar", "Share of the album's shots", has_data: false),
+    column("name", "Person", width: 160),
+    column("group", "Group", width: 160),
+    column("is_essential", "Essential", width: 90),
+    column("taken", "Taken", width: 80),
+    column("placed", "In album", width: 100),
+    column("bar", "Share, by part", width: 190, has_data: false),
   ]
   live table =
     data_table.table(@rows, row => row.id, @columns, default_sort: "group", is_paged: false)
@@ -46,7 +46,7 @@ pub view People() {
   <DataTable
     table={@table}
     label="People"
-    class="listing in-pane"
+    class="in-pane"
     empty="The list doesn't name anyone."
     style.max-height="75dvh"
   >

@@ -45,7 +45,7 @@ pub view Shots() {
     on.query: navigation.show_shots(value),
   )
 
-  <DataTable table={@table} label="Shots" class="listing in-pane" empty="The list has no shots.">
+  <DataTable table={@table} label="Shots" class="in-pane" empty="The list has no shots.">
     view cell(row, field) {
       match field {
         "name" => <button class="link" on.click={inspect(row.name)}>{row.name}</button>

@@ -12,6 +12,7 @@
 .figure { fill: var(--tone) }
 .hair { fill: #3a2320 }
 .face { fill: #cf9468 }
+.arms { fill: none; stroke: #cf9468; stroke-width: 2.2; stroke-linecap: round }
 .gold { fill: #dfa21c }
 .ruffle { fill: none; stroke: #ffffff90 }
 .stem { fill: none; stroke: #3f7d4e; stroke-width: 1.4 }

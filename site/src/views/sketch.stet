@@ -9,7 +9,9 @@ const most_figures = 9
 
 pub view Sketch(shot: Shot) {
   live figures = line_up(shot.people.map(person => studio.plan.group_of(person)))
-  live scale = min(1.25, 3.6 / F64(max(@figures.size, 1)))
+
+  // The time stands in for how close the camera was, so that neighboring frames differ.
+  live scale = min(0.95 + F64(shot.time / 30 % 4) * 0.15, 3.6 / F64(max(@figures.size, 1)))
 
   <svg
     class="sketch part-{shot.part.name}"
@@ -45,6 +47,7 @@ expect line_up([:friends, :parents, :quinceanera]) == [:parents, :quinceanera, :
 view Figure(group: Group) {
   if group == :quinceanera {
     <ellipse class="hair" cy="-37" rx="6" ry="7.5"/>
+    <path class="arms" d="M-4.5-31q-4 3-6 11M4.5-31q4 3 6 11"/>
     <path d="M-4.5-32h9l-2 9C12-21 16-10 17-1Q0 3-17-1C-16-10-12-21-2.5-23z"/>
     <path class="ruffle" d="M-11-15Q0-10 11-15M-14.5-8Q0-2 14.5-8"/>
     <circle class="face" cy="-37.5" r="4.3"/>
@@ -62,12 +65,22 @@ view Flowers() {
   for x in [-11, 0, 11] { <circle class="bloom" cx={x} cy={x.abs() - 46} r="5"/> }
 }
 
+// Each row of scenery is one path, since a drag redraws a hundred sketches at every step.
+const arches = in_a_row(5, 62, "m-25 0v-52a25 25 0 0 1 50 0v52z")
+
+const sparkles =
+  in_a_row(6, 52, "m0-72l1 4 4 1-4 1-1 4-1-4-4-1 4-1zm19 22l1 3 3 1-3 1-1 3-1-3-3-1 3-1z")
+
+const flags = in_a_row(11, 54, "m-7-78h14v12l-3.5-2-3.5 2-3.5-2-3.5 2zm7 2l-3 3 3 3 3-3z")
+
+fn in_a_row(count: Size, spacing: Int, shape: Str) -> Text {
+  List.filled_by(count, at => "M{(2 * at + 1 - count) * spacing / 2} 0{shape}").join("")
+}
+
 view Setting(part: Part) {
   match part {
     :mass => {
-      for x in [-124, -62, 0, 62, 124] {
-        <path class="glow" transform="translate({x})" d="M-25 0v-52a25 25 0 0 1 50 0V0z"/>
-      }
+      <path class="glow" d={arches}/>
       <path class="line" d="M0-74v11M-4-70h8"/>
     }
     :portraits => {
@@ -76,22 +89,11 @@ view Setting(part: Part) {
     }
     :waltz => {
       <path class="glow" d="M-4-200h8L46 0h-92z"/>
-      for x in [-110, -75, -42, 43, 80, 115] {
-        <path
-          class="glow"
-          transform="translate({x} {x.abs() % 3 * 12 - 68})"
-          d="M0-5l1 4 4 1-4 1-1 4-1-4-4-1 4-1z"
-        />
-      }
+      <path class="glow" d={sparkles}/>
     }
     :party => {
-      for flag in 0..17 {
-        <path
-          class="flag-{flag % 3}"
-          transform="translate({flag * 18 - 151} -78)"
-          fill-rule="evenodd"
-          d="M0 0h14v12l-3.5-2L7 12l-3.5-2L0 12zM7 2L4 5l3 3 3-3z"
-        />
+      for color in 0..3 {
+        <path class="flag-{color}" transform="translate({color * 18 - 18})" d={flags}/>
       }
     }
   }

@@ -1,6 +1,6 @@
 .spreads {
   display: grid;
-  grid-template-columns: repeat(auto-fill, minmax(min(100%, 30rem), 1fr));
+  grid-template-columns: repeat(auto-fill, minmax(min(100%, 28rem), 1fr));
   gap: 1.5rem;
 }
 
@@ -11,7 +11,7 @@
   break-inside: avoid;
 }
 
-.leaf { padding: 0.75rem 0.75rem 0.3rem; background: var(--paper) }
+.leaf { scroll-margin-top: 4rem; padding: 0.75rem 0.75rem 0.3rem; background: var(--paper) }
 .leaf:first-child { box-shadow: inset -14px 0 12px -12px #3a1d2838 }
 .leaf:last-child { box-shadow: inset 14px 0 12px -12px #3a1d2828 }
 
@@ -23,7 +23,13 @@
   aspect-ratio: 1;
 }
 
-.frames:not(.crowded) { contain: size }
+/* Pages that are out of sight aren't laid out, which keeps a drag smooth. */
+.frames:not(.crowded) { contain: size; content-visibility: auto; overflow-clip-margin: 0.4rem }
+
+@media (width < 32rem) {
+  .frames { aspect-ratio: 4 / 5 }
+}
+
 .frames-3, .frames-4, .frames-5, .frames-6 { --columns: 2 }
 .frames-3 > :global(:first-child), .frames-5 > :global(:first-child) { grid-column: span 2 }
 .crowded { --columns: 3; grid-auto-rows: 5rem; aspect-ratio: auto }

@@ -12,3 +12,10 @@ h1 { font-size: 2.3rem; font-style: italic; font-weight: 500; line-height: 1.1; 
   letter-spacing: 0.12em;
   text-transform: uppercase;
 }
+
+button:not(.primary, .ghost, :hover) { background: var(--card); box-shadow: inset 0 0 0 1px var(--border) }
+
+@media (width < 36rem) {
+  .buttons { width: 100% }
+  .primary { flex: 1 }
+}
