@@ -24,7 +24,7 @@ body { background: var(--table) }
 .group-parents { --tone: #3560bd }
 .group-godparents { --tone: #9039a8 }
 .group-family { --tone: #3c8a3f }
-.group-friends { --tone: #e07b12 }
+.group-friends { --tone: #c96a08 }
 .group-guests { --tone: #7b7480 }
 
 /* This puts a dot of that color before a name. */

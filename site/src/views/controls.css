@@ -28,7 +28,15 @@ h2 { font-size: 1.2rem }
 .line b { text-align: end; font-variant-numeric: tabular-nums }
 
 /* The browser's own slider can take its part's or its group's color. */
-input[type="range"] { all: revert; width: 100%; height: 1.5rem; margin: 0; accent-color: var(--tone, var(--rosa)) }
+input[type="range"] {
+  all: revert;
+  --color: var(--tone, var(--rosa));
+  width: 100%;
+  height: 1.5rem;
+  margin: 0;
+  accent-color: light-dark(var(--color), color-mix(in srgb, var(--color) 60%, white));
+}
+
 input::-webkit-slider-runnable-track, input::-webkit-slider-thumb { all: revert }
 input::-moz-range-track, input::-moz-range-progress, input::-moz-range-thumb { all: revert }
 

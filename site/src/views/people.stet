@@ -35,10 +35,10 @@ pub view People() {
   live columns = [
     column("name", "Person", width: 160),
     column("group", "Group", width: 160),
-    column("is_essential", "Essential", width: 90),
+    column("is_essential", "Essential", width: 115),
     column("taken", "Taken", width: 80),
     column("placed", "In album", width: 100),
-    column("bar", "Share, by part", width: 190, has_data: false),
+    column("bar", "Share, by part", width: 165, has_data: false),
   ]
   live table =
     data_table.table(@rows, row => row.id, @columns, default_sort: "group", is_paged: false)
