@@ -18,6 +18,7 @@ var pending: Change? = none
 live saved = storage.slot("project", Project.sample(), on.outside_change: @history.clear())
 live saved_plan = @saved.value.plan
 
+pub live is_unreadable = @saved.is_unreadable
 pub live title = @saved.value.title
 pub live list = @saved.value.list
 pub live roll = @list.reading().roll

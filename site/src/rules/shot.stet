@@ -14,7 +14,7 @@ pub data Person { key id: Text, name: Text }
 pub Person is Json
 
 pub fn Person.named(name: Str) -> Person {
-  tidy_name = name.words().list().join(" ")
+  tidy_name = name.replace("\u{a0}", " ").words().list().join(" ")
   Person { id: text_search.fold(tidy_name), name: tidy_name }
 }
 
@@ -50,3 +50,6 @@ pub fn without_repeats(people: [Person]) -> List<Person> {
 pub fn names_of(people: [Person]) -> Text { people.map(person => person.name).join(", ") }
 
 expect Person.named(" Tía  Rosa ") == Person { id: "tia rosa", name: "Tía Rosa" }
+
+// A web page may copy a space that doesn't break, and a Mac may write an accent after its letter.
+expect Person.named("Ti\u{301}a\u{a0}Rosa\u{a0}").id == "tia rosa"

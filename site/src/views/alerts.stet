@@ -5,6 +5,11 @@ import ./navigation
 
 pub view Alerts() {
   <div class="alerts" role="status">
+    if studio.is_unreadable {
+      <p class="alert danger">
+        "The album that this browser saved couldn't be read, so this is the sample."
+      </p>
+    }
     for at, warning in warnings_for(studio.album, studio.roll.shots, studio.plan) key at {
       <p
         class="alert"

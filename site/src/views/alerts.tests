@@ -46,3 +46,14 @@ test "pins come before essential people, and add frames if they must" {
     "There are too few different shots of the party, which leaves 36 pages blank.",
   ]
 }
+
+test "saved shares that don't add up to forty are refused, and the page says so" {
+  tab = open_small()
+  saved = tab.stored(:local, "project") else panic("the project was stored")
+  tab.store(:local, "project", saved.replace("[2,1,1,36]", "[2,1,1,37]"))
+  tab.reload()
+  expect tab.is_visible(
+    "The album that this browser saved couldn't be read, so this is the sample."
+  )
+  expect tab.count(css(".leaf")) == 40
+}

@@ -114,6 +114,16 @@ view Findings(reading: Reading, names_her: Bool) {
       " The quinceañera seems to be {her.name}."
     }
   </p>
+  if shots.size > 1 and shots.all(shot => shot.time % 60 == 0) {
+    <p class="alert warning">
+      "The times have no seconds, so all the shots from one minute count as a burst."
+    </p>
+  }
+  if not shots.is_empty() and shots.all(shot => shot.rating == 0) {
+    <p class="alert warning">
+      "No ratings were found, so shots will be chosen only by who is in them."
+    </p>
+  }
   if not reading.skipped.is_empty() {
     <div class="alert warning skipped">
       <b>"{reading.skipped.size.with_noun("line", "lines")} will be skipped"</b>

@@ -76,3 +76,15 @@ test "a list can come from a file, if that's UTF-8" {
   tab.type(css("dialog input[type=file]"), "shots.csv")
   expect tab.value("List of shots") == pasted
 }
+
+test "a list without seconds or without ratings gets a caution" {
+  tab = open_small()
+  tab.click("Paste a new list")
+  expect tab.count(css("dialog .alert")) == 0
+  tab.type("List of shots", "a, 13:00, 3\nb, 13:01, 4")
+  expect tab.texts(css("dialog .alert"))
+    == ["The times have no seconds, so all the shots from one minute count as a burst."]
+  tab.type("List of shots", "name, time, puntos\na, 13:00:05, 3")
+  expect tab.texts(css("dialog .alert"))
+    == ["No ratings were found, so shots will be chosen only by who is in them."]
+}
