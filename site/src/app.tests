@@ -1,4 +1,5 @@
 import test_tabs { css, open_tab }
+import ./views/helpers { open_small }
 
 with test_tabs
 
@@ -19,5 +20,16 @@ test "every screen fits a phone" {
   for screen in ["Album", "People", "Shots", "Versions"] {
     tab.click(screen)
     expect not tab.overflows_horizontally(css("html"))
+  }
+}
+
+test "random use never panics, and leaves forty pages with no shot twice" {
+  set_time_limit(180s)
+  tab = open_small()
+  for _ in 0..6 {
+    tab.run_random_steps(30)
+    tab.reload()
+    names = tab.texts(css(".leaf .shot-name"))
+    expect tab.count(css(".leaf")) == 40 and Set.of(names).size == names.size
   }
 }

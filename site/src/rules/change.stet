@@ -21,6 +21,11 @@ pub type Change =
   | essential_people(List<Person>)
 
 pub fn Change.applied_to(self, take plan: Plan, roll: Roll) -> Plan {
+  // A pin goes only when that very shot is marked otherwise.
+  claim every name, mark in (old plan).marks {
+    (self is :mark(marked, _) and marked == name) or result.marks.get(name) == mark
+  }
+
   match self {
     :share(part, pages) => {
       needy = parts_with_pins(roll, plan)

@@ -52,3 +52,18 @@ test "two tabs share their work, and neither can undo the other's" {
   expect first.value("Weight of Friends") == "9" and shown_shares(second) == "3 1 1 35"
   expect first.is_disabled("Undo")
 }
+
+test "dragging a share away and back leaves the others as they were" {
+  tab = open_small()
+  slide(tab, "Pages for the Mass", 0)
+  width = tab.bounding_box("Pages for the Mass").width
+  tab.point_at("Pages for the Mass", 2.0, 12.0)
+  tab.pointer_down()
+  tab.point_at("Pages for the Mass", width + 20.0, 12.0)
+  expect shown_shares(tab) == "40 0 0 0" and framed(tab) == "m1 m3 m4 m5"
+  tab.point_at("Pages for the Mass", -20.0, 12.0)
+  tab.pointer_up()
+  expect shown_shares(tab) == "0 1 1 38"
+  tab.click("Undo")
+  expect shown_shares(tab) == "2 1 1 36"
+}
