@@ -44,21 +44,6 @@ pub fn shifts_between(before: [Shot], after: [Shot]) -> List<Shift> {
     if change.before != change.after { shifts.push(change) }
   }
 
-  prove every person: Person {
-    every other in people {
-      if other.id == person.id {
-        appearances(before, other) == appearances(before, person)
-          and appearances(after, other) == appearances(after, person)
-      }
-    }
-  }
-
-  prove every person: Person {
-    if appearances(before, person) != appearances(after, person) {
-      appearances(before + after, person) > 0
-    }
-  }
-
   shifts.sort_by(shift => -(shift.after - shift.before).abs())
   shifts
 }

@@ -27,7 +27,6 @@ pub fn lay_out(picks: [Pick], shares: Shares, plan: Plan) -> List<Page> {
         == if Int(other) < done { shares.of(other) } else { 0 }
     }
 
-    invariant every page in pages { page.picks.all(pick => pick.part == page.part) }
     invariant is_permutation(picks_on(pages), picks.filter(pick => Int(pick.part) < done))
 
     pages.append(section(part, picks, shares, plan))

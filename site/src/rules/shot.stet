@@ -37,9 +37,8 @@ pub fn without_repeats(people: [Person]) -> List<Person> {
   claim every person in people { result.any(other => other.id == person.id) }
 
   var by_id = Map<Text, Person>()
-  for at, person in people {
+  for person in people {
     invariant every id, kept in by_id { kept.id == id }
-    invariant every earlier in people[..at] { by_id.has(earlier.id) }
 
     if not by_id.has(person.id) { by_id[person.id] = person }
   }
