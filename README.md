@@ -33,7 +33,7 @@ These are **proved** for every list of shots and every setting. Most are claims 
 
 These are **only tested**:
 
-- Reading a list, which includes skipping a repeated name and placing shots in parts.
+- Reading a list, which includes skipping a shot whose name is repeated, matching the spellings of a person's name, and placing shots in parts.
 - That the best-scoring shots are the ones chosen, which is compared with a slow model.
 - That essential people get frames before anyone else. The search is greedy, so with very few frames it can warn of someone whom a cleverer choice would fit in. A pin settles it.
 - All that the page draws and exports, the reasons in its warnings, undo and saving.

@@ -13,6 +13,15 @@ test "the page opens on a full sample album" {
   expect tab.count(css("#page-19 .figure")) == 2 and tab.count(css("#page-19 .group-parents")) == 1
 }
 
+test "each frame is labeled with its shot's time, rating and people" {
+  tab = open_small()
+  expect tab.texts(css(".leaf .time")).join(" ") == "13:00 13:10 16:00 20:00 22:00"
+  expect tab.texts(css(".leaf .stars")).join(" ") == "5★ 3★ 4★ 5★ 3★"
+  expect tab.texts(css(".leaf .who"))
+    == ["Sofía, Mamá", "Madrina", "Sofía", "Sofía, Papá", "Nobody named"]
+  expect tab.count(css(".leaf .blank")) == 35
+}
+
 test "every screen fits a phone" {
   tab = open_tab("/")
   tab.resize(360, 800)

@@ -1,5 +1,5 @@
 import test_tabs { css, open_tab }
-import ./helpers { shown_shares }
+import ./helpers { open_small, shown_shares }
 
 with test_tabs
 
@@ -35,4 +35,12 @@ test "Escape abandons a drag, and an arrow key moves one page" {
   expect shown_shares(tab) == "8 10 8 14" and tab.is_disabled("Undo")
   tab.press_in("Start of the waltz", "left")
   expect shown_shares(tab) == "8 9 9 14"
+}
+
+test "a part's band leads to its first page, from any screen" {
+  tab = open_small()
+  tab.resize(1000, 700)
+  tab.click("Shots")
+  tab.click("Go to the party")
+  expect 0.0 <= tab.bounding_box(css("#page-5")).y < 100.0
 }

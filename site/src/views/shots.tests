@@ -28,6 +28,9 @@ test "a warning leads to the person's shots, where a pin borrows a page until it
   slide(tab, "Pages for the Mass", 0)
   tab.click("Find shots of Abuelo")
   expect tab.texts(css("tbody .link")) == ["m5"]
+  tab.click("m5")
+  expect tab.texts(css(".why")) == ["Not in the album, since its part has no pages."]
+  tab.click("Close")
   tab.click("Pin m5")
   expect shown_shares(tab) == "1 1 1 37" and shown_dangers(tab) == []
   tab.click("Pin m5")

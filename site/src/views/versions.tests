@@ -79,3 +79,13 @@ test "restoring a version keeps later pins and essential people, and says so" {
   tab.click("Album")
   expect framed(tab) == "m1 m5 r1 w2 p1"
 }
+
+test "a version counts the page that a pin borrowed" {
+  tab = open_small()
+  slide(tab, "Pages for the Mass", 0)
+  tab.click("Shots")
+  tab.click("Pin m5")
+  tab.click("Save version")
+  tab.click("Versions")
+  expect tab.texts(css(".division > *")).join(" ") == "1 1 1 37"
+}
