@@ -22,6 +22,9 @@ type Row { name: Text, time: Seconds, rating: Rating, people: List<Person>, part
 type BadLine { why: Text }
 
 pub fn ShotList.reading(self) -> Reading {
+  // A shot that's listed twice is read once, even if the case of its name differs.
+  claim result.roll.shots.all_distinct(shot => shot.name.lower_ascii())
+
   (rows, skipped) = read_rows(@text)
   schedule = @schedule else Schedule.guess(rows.map(row => row.time))
   shots = rows.map(row => {
@@ -33,10 +36,14 @@ pub fn ShotList.reading(self) -> Reading {
 }
 
 fn read_rows(text: Str) -> (List<Row>, List<Skipped>) {
+  claim result.0.all_distinct(row => row.name.lower_ascii())
+
   lines = text.lines()
   separator = find_separator(lines)
   var columns = Columns {}, rows = Map<Text, Row>(), skipped = List<Skipped>()
   for index, line in lines {
+    invariant every lowered, kept in rows { kept.name.lower_ascii() == lowered }
+
     {
       cells = read_cells(line, separator)
       if cells.all(cell => cell.is_empty()) { continue }

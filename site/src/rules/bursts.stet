@@ -9,12 +9,15 @@ pub type Roll { pub readonly shots: List<Shot> }
   claim every later in 0..@shots.size {
     every earlier in 0..later { is_in_order(@shots[earlier], @shots[later]) }
   }
+  // Pins go by name and picks by position, so a name has to stand for just one shot.
+  claim @shots.all_distinct(shot => shot.name)
 
 pub fn is_in_order(a: Shot, b: Shot) -> Bool {
   Int(a.part) < Int(b.part) or (a.part == b.part and a.time <= b.time)
 }
 
 pub fn Roll.new(shots: [Shot]) -> Roll {
+  proved require shots.all_distinct(shot => shot.name)
   claim is_permutation(result.shots, shots)
 
   Roll { shots: shots.sorted_by(shot => (Int(shot.part), shot.time)) }
