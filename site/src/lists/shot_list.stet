@@ -1,6 +1,7 @@
 // Reads the list that the photographer pastes. A line that can't be read is reported and skipped.
 import csv
 import json { Json }
+import unicode
 import ../rules/bursts { Roll }
 import ../rules/part { Part }
 import ../rules/shot { Person, Rating, Seconds, Shot, without_repeats }
@@ -22,8 +23,8 @@ type Row { name: Text, time: Seconds, rating: Rating, people: List<Person>, part
 type BadLine { why: Text }
 
 pub fn ShotList.reading(self) -> Reading {
-  // A shot that's listed twice is read once, even if the case of its name differs.
-  claim result.roll.shots.all_distinct(shot => shot.name.lower_ascii())
+  // A shot that's listed twice is read once, even if its name is typed another way.
+  claim result.roll.shots.all_distinct(shot => unicode.name_key(shot.name))
 
   (rows, skipped) = read_rows(@text)
   schedule = @schedule else Schedule.guess(rows.map(row => row.time))
@@ -36,13 +37,13 @@ pub fn ShotList.reading(self) -> Reading {
 }
 
 fn read_rows(text: Str) -> (List<Row>, List<Skipped>) {
-  claim result.0.all_distinct(row => row.name.lower_ascii())
+  claim result.0.all_distinct(row => unicode.name_key(row.name))
 
   lines = text.lines()
   separator = find_separator(lines)
   var columns = Columns {}, rows = Map<Text, Row>(), skipped = List<Skipped>()
   for index, line in lines {
-    invariant every lowered, kept in rows { kept.name.lower_ascii() == lowered }
+    invariant every id, kept in rows { unicode.name_key(kept.name) == id }
 
     {
       cells = read_cells(line, separator)
@@ -54,11 +55,9 @@ fn read_rows(text: Str) -> (List<Row>, List<Skipped>) {
       }
 
       row = read_row(cells, columns)
-      if rows.has(row.name.lower_ascii()) {
-        fail BadLine { why: "{row.name} is already in the list" }
-      }
-
-      rows[row.name.lower_ascii()] = row
+      name_key = unicode.name_key(row.name)
+      if rows.has(name_key) { fail BadLine { why: "{row.name} is already in the list" } }
+      rows[name_key] = row
     } catch bad {
       skipped.push(Skipped { line: index + 1, why: bad.why })
     }

@@ -62,6 +62,16 @@ test "each bad line is reported, and the others are read" {
   ]
 }
 
+test "a shot that's listed again is skipped, however its name is typed" {
+  again = each("SOFÍA 1", "Sofi\u{301}a 1", "Sofía 1\u{a0}")
+  text = "Sofía 1,16:00,3\n{again},16:10,5"
+  expect described(text) == ["Sofía 1 16:00:00 mass 3 []"]
+  expect complaints(text) == ["2: {again} is already in the list"]
+}
+
+// These are two files, so an accent counts in a shot's name.
+expect described("Sofía 1,16:00\nSofia 1,16:10").size == 2
+
 test "any text can be pasted" (before: Text, cells: List<Text>) {
   _ = described("{before}\na,16:00,3,{cells.join(",")}\n{cells.join(",")}")
 }
