@@ -38,6 +38,13 @@ test "a shot whose cells sound like headings is still a shot" {
   expect described("Foto 1,23:00,3,Hora loca") == ["Foto 1 23:00:00 mass 3 [Hora loca]"]
 }
 
+test "a bad line that sounds like headings is reported, and the next line keeps its columns" {
+  bad = each("Foto 2,sin hora,4,Ana", "Foto 2,sin hora", "Foto del pastel,sin hora,4")
+  text = "{bad}\nFoto 3,16:05,5,Luz"
+  expect described(text) == ["Foto 3 16:05:00 mass 5 [Luz]"]
+  expect complaints(text) == ["1: “sin hora” isn't a time"]
+}
+
 test "the schedule places the shots that don't name their part" {
   schedule = Schedule { starts: [none, 12 * 3600, 20 * 3600, none] }
   expect described("name,time,part\na,13:00\nb,21:00\nc,13:05,party", schedule: schedule)
@@ -71,6 +78,46 @@ test "a shot that's listed again is skipped, however its name is typed" {
 
 // These are two files, so an accent counts in a shot's name.
 expect described("Sofía 1,16:00\nSofia 1,16:10").size == 2
+
+table Guest | spelled: Str {
+  her       | "Sofía"
+  mother    | "Mamá Elena"
+  dancers   | "Hora loca"
+}
+
+table Separator | text: Str {
+  comma         | ", "
+  tab           | "\t"
+  semicolon     | ";"
+  bar           | " | "
+}
+
+type FileNumber = Int where 0 <= it <= 9
+type Daytime = Int where 5 * 3600 <= it < 24 * 3600
+
+test "every line reads back as it was written, or is reported as a repeat" (
+  drawn: List<(FileNumber, Daytime, Part, Rating, List<Guest>)>,
+  separator: Separator,
+) {
+  var text = ["name", "time", "part", "rating", "people"].join(separator.text)
+  var expected = List<Shot>(), repeats = List<Int>()
+  for index, (number, time, part, rating, guests) in drawn {
+    name = "Foto {number}"
+    who = guests.map(guest => guest.spelled).join("; ")
+    cells: List<Text> = [name, to_second(time), part.label, "{rating}", who]
+    text.add("\n{cells.join(separator.text)}")
+    if expected.any(shot => shot.name == name) {
+      repeats.push(index + 2)
+    } else {
+      people = Set.of(guests).keys().map(guest => Person.named(guest.spelled))
+      expected.push(Shot { name, time, part, rating, people })
+    }
+  }
+
+  reading = ShotList { text }.reading()
+  expect reading.roll.shots == expected.sorted_by(shot => (Int(shot.part), shot.time))
+  expect reading.skipped.map(skipped => skipped.line) == repeats
+}
 
 test "any text can be pasted" (before: Text, cells: List<Text>) {
   _ = described("{before}\na,16:00,3,{cells.join(",")}\n{cells.join(",")}")
