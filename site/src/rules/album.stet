@@ -3,7 +3,7 @@ import ./bursts { Roll, are_near_duplicates }
 import ./choose { choose }
 import ./layout { Page, lay_out, picks_on }
 import ./part { Part }
-import ./picker { Pick, is_picked_at_most_once }
+import ./picker { Pick, count_in, is_picked_at_most_once }
 import ./plan { Plan }
 import ./shares { Shares }
 import ./shot { Person }
@@ -35,6 +35,32 @@ pub fn compose(roll: Roll, plan: Plan) -> Album {
   claim every at in 0..shots.size { placed.count(pick => pick.at == at) <= 1 }
   claim every pick in placed {
     pick.at < shots.size and not plan.is_left_out(shots[pick.at])
+  }
+
+  // The parts come in their usual order, and each shot is on a page of its own part.
+  claim every later in 0..result.pages.size {
+    every earlier in 0..later {
+      Int(result.pages[earlier].part) <= Int(result.pages[later].part)
+    }
+  }
+
+  claim every pick in placed { pick.part == shots[pick.at].part }
+  claim every page in result.pages {
+    every pick in page.picks { pick.part == page.part }
+  }
+
+  // Each part runs in order of time.
+  claim every later in 0..placed.size {
+    every earlier in 0..later {
+      shots[placed[earlier].at].part != shots[placed[later].at].part
+        or shots[placed[earlier].at].time <= shots[placed[later].at].time
+    }
+  }
+
+  // Only pins can overfill a part: one with more shots than frames has nothing else.
+  claim every pick in placed {
+    plan.is_pinned(shots[pick.at])
+      or count_in(placed, pick.part) <= planned_frames(plan, result.shares, pick.part)
   }
 
   // Pinned shots always stay.

@@ -9,6 +9,15 @@ pub data Page { part: Part, picks: List<Pick> }
 
 pub spec fn picks_on(pages: [Page]) -> [Pick] { pages.flat_map(page => page.picks) }
 
+// Two picks of one part come in the roll's order.
+pub spec fn are_in_order(picks: [Pick]) -> Bool {
+  every later in 0..picks.size {
+    every earlier in 0..later {
+      picks[earlier].part != picks[later].part or picks[earlier].at <= picks[later].at
+    }
+  }
+}
+
 pub fn lay_out(picks: [Pick], shares: Shares, plan: Plan) -> List<Page> {
   proved require every pick in picks { shares.of(pick.part) >= 1 }
   claim result.size == page_count
@@ -17,7 +26,12 @@ pub fn lay_out(picks: [Pick], shares: Shares, plan: Plan) -> List<Page> {
     every pick in page.picks { pick.part == page.part }
   }
 
+  claim every later in 0..result.size {
+    every earlier in 0..later { Int(result[earlier].part) <= Int(result[later].part) }
+  }
+
   claim is_permutation(picks_on(result), picks)
+  claim are_in_order(picks_on(result))
 
   var pages = List<Page>()
   for done, part in Part.all {
@@ -43,6 +57,7 @@ fn section(part: Part, picks: [Pick], shares: Shares, plan: Plan) -> List<Page> 
   }
 
   claim is_permutation(picks_on(result), picks.filter(pick => pick.part == part))
+  claim are_in_order(picks_on(result))
 
   in_order = picks.filter(pick => pick.part == part).sorted_by(pick => pick.at)
   deal(in_order, part, shares.of(part), plan.pace(part))
