@@ -32,7 +32,7 @@ pub live plan = if @pending is some(change) {
 }
 
 pub live album = compose(@roll, @plan)
-pub live chosen = @album.picks().map(pick => @roll.shots[pick.at])
+pub live chosen = @album.shots
 pub live standings = standings_in(@album, @roll, @plan)
 pub live versions = @saved.value.versions
 

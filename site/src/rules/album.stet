@@ -6,16 +6,16 @@ import ./part { Part }
 import ./picker { Pick, count_in, is_picked_at_most_once }
 import ./plan { Plan }
 import ./shares { Shares }
-import ./shot { Person }
+import ./shot { Person, Shot }
 
+// `shots` is what the pages hold, in order, which is what gets saved, compared and copied.
 // `missing` has the essential people who are on none of the pages.
 pub type Album {
   pub readonly shares: Shares,
   pub readonly pages: List<Page>,
+  pub readonly shots: List<Shot>,
   pub readonly missing: List<Person>,
 }
-
-pub fn Album.picks(self) -> List<Pick> { @pages.flat_map(page => page.picks) }
 
 pub fn compose(roll: Roll, plan: Plan) -> Album {
   spec shots = roll.shots
@@ -92,6 +92,14 @@ pub fn compose(roll: Roll, plan: Plan) -> Album {
         >= planned_frames(plan, result.shares, shots[at].part)
   }
 
+  // The list of shots is the pages' shots, and keeps the same rules by name.
+  claim result.shots.size == placed.size
+  claim every frame in 0..placed.size { result.shots[frame] == shots[placed[frame].at] }
+  claim result.shots.all_distinct(shot => shot.name)
+  claim every shot in shots {
+    if plan.is_pinned(shot) { result.shots.has(shot) }
+  }
+
   shares = plan.shares.with_a_page_for(parts_with_pins(roll, plan))
   frames = [
     planned_frames(plan, shares, :mass),
@@ -107,7 +115,19 @@ pub fn compose(roll: Roll, plan: Plan) -> Album {
 
   missing =
     plan.essential.filter(person => not picks.any(pick => roll.shots[pick.at].shows(person)))
-  Album { shares, pages: lay_out(picks, shares, plan), missing }
+  pages = lay_out(picks, shares, plan)
+  Album { shares, pages, shots: shots_on(pages, roll), missing }
+}
+
+fn shots_on(pages: [Page], roll: Roll) -> List<Shot> {
+  spec placed = picks_on(pages)
+  proved require placed.all(pick => pick.at < roll.shots.size)
+  proved require placed.all_distinct(pick => pick.at)
+  claim result.size == placed.size
+  claim every frame in 0..placed.size { result[frame] == roll.shots[placed[frame].at] }
+  claim result.all_distinct(shot => shot.name)
+
+  pages.flat_map(page => page.picks).map(pick => roll.shots[pick.at])
 }
 
 // The second test repeats what `bursts` promises, so that the rule doesn't rest on its numbering.

@@ -11,8 +11,8 @@ fn waltz_shots(count: Size) -> Roll {
 
 test "an album with no shots has forty blank pages" {
   album = compose(Roll([]), Plan { essential: people("Ana") })
-  expect album.pages.size == 40 and album.picks().is_empty()
-  expect album.missing == people("Ana")
+  expect album.pages.size == 40 and album.pages.all(page => page.picks.is_empty())
+  expect album.shots == [] and album.missing == people("Ana")
 }
 
 test "the best shots are dealt in order of time, to the pace's rhythm" {
