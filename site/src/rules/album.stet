@@ -31,6 +31,13 @@ pub fn compose(roll: Roll, plan: Plan) -> Album {
     result.shares == plan.shares
   }
 
+  // Otherwise that part borrows one page. No other part gains, so no more is given up than that.
+  claim every part: Part {
+    if result.shares.of(part) > plan.shares.of(part) {
+      result.shares.of(part) == 1 and shots.any(shot => shot.part == part and plan.is_pinned(shot))
+    }
+  }
+
   // No shot appears twice, and none that was left out appears at all.
   claim every at in 0..shots.size { placed.count(pick => pick.at == at) <= 1 }
   claim every pick in placed {
@@ -141,5 +148,10 @@ pub fn parts_with_pins(roll: Roll, plan: Plan) -> List<Part> {
 }
 
 pub fn planned_frames(plan: Plan, shares: Shares, part: Part) -> Size {
+  spec pages = shares.of(part)
+  spec rhythm = plan.paces[Int(part)].rhythm
+  claim result == pages / 4 * rhythm.sum() + rhythm[..pages % 4].sum()
+  claim pages <= result <= 6 * pages
+
   plan.pace(part).frames_by_page(shares.of(part)).sum()
 }

@@ -92,6 +92,9 @@ pub fn Shares.shift_start(edit self, part: Part, pages: Int, needy: [Part]) {
 pub fn Shares.with_a_page_for(self, needy: [Part]) -> Shares {
   claim every part in needy { result.of(part) >= 1 }
   claim if needy.all(part => @of(part) >= 1) { result == self }
+  claim every part: Part {
+    if result.of(part) > @of(part) { result.of(part) == 1 and needy.has(part) }
+  }
 
   var shares = self
   for part in needy {

@@ -20,9 +20,18 @@ pub fn Person.named(name: Str) -> Person {
 
 pub data Shot { key name: Text, time: Seconds, part: Part, rating: Rating, people: List<Person> }
 
-pub fn Shot.shows(self, person: Person) -> Bool { @people.any(other => other.id == person.id) }
+// The rules' claims call these two as well, so each says what it means.
+pub fn Shot.shows(self, person: Person) -> Bool {
+  claim result == any shown in @people { shown.id == person.id }
 
-pub fn appearances(shots: [Shot], person: Person) -> Int { shots.count(shot => shot.shows(person)) }
+  @people.any(other => other.id == person.id)
+}
+
+pub fn appearances(shots: [Shot], person: Person) -> Int {
+  claim result == shots.filter(shot => shot.shows(person)).size
+
+  shots.count(shot => shot.shows(person))
+}
 
 pub fn everyone_in(shots: [Shot]) -> List<Person> {
   claim every person: Person {
