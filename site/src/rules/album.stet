@@ -1,9 +1,9 @@
 // The finished album. The claims of `compose` are the brief's rules, stated about its pages.
 import ./bursts { Roll, are_near_duplicates }
-import ./choose { choose }
+import ./choose { are_seats_fair, choose }
 import ./layout { Page, lay_out, picks_on }
 import ./part { Part }
-import ./picker { Pick, count_in, is_picked_at_most_once }
+import ./picker { Pick, count_in, is_picked_at_most_once, is_spoken_for, reserved_in }
 import ./plan { Plan }
 import ./shares { Shares }
 import ./shot { Person, Shot }
@@ -91,6 +91,40 @@ pub fn compose(roll: Roll, plan: Plan) -> Album {
     result.missing.has(person) != placed.any(pick => shots[pick.at].shows(person))
   }
 
+  claim every person in result.missing { plan.essential.has(person) }
+
+  // Essential people are seated first. One is missing only if each of their shots is left out, or
+  // has lost its burst or all its part's frames to pins and to other essential people's seats.
+  claim every person in result.missing {
+    every at in 0..shots.size {
+      if shots[at].shows(person) and not plan.is_left_out(shots[at]) {
+        is_spoken_for(
+          placed,
+          roll.bursts(plan.burst_gap)[at],
+          shots[at].part,
+          planned_frames(plan, result.shares, shots[at].part),
+        )
+      }
+    }
+  }
+
+  // So a warning never stands in for a seat that nobody else needed.
+  claim every person in result.missing {
+    every shot in shots {
+      if shot.shows(person) and not plan.is_left_out(shot) and result.shares.of(shot.part) >= 1 {
+        placed.any(pick => pick.reason != :best_score)
+      }
+    }
+  }
+
+  // Those two go by what each pick says of itself, so that is true too.
+  claim every pick in placed {
+    pick.burst == roll.bursts(plan.burst_gap)[pick.at]
+      and (pick.reason == :pinned) == plan.is_pinned(shots[pick.at])
+  }
+
+  claim are_seats_fair(placed, shots, plan)
+
   // No frame is wasted: a shot is passed over only for one of these three reasons.
   claim every at in 0..shots.size {
     plan.is_left_out(shots[at])
@@ -123,6 +157,18 @@ pub fn compose(roll: Roll, plan: Plan) -> Album {
   missing =
     plan.essential.filter(person => not picks.any(pick => roll.shots[pick.at].shows(person)))
   pages = lay_out(picks, shares, plan)
+
+  // These carry what's known of the picks over to the pages, which makes the proof far quicker.
+  prove every part: Part {
+    frames[Int(part)] == planned_frames(plan, shares, part)
+      and count_in(picks_on(pages), part) == count_in(picks, part)
+      and reserved_in(picks_on(pages), part) == reserved_in(picks, part)
+  }
+
+  // The pages have the same picks, and no others.
+  prove picks.all(pick => picks_on(pages).has(pick))
+    and picks_on(pages).all(pick => picks.has(pick))
+
   Album { shares, pages, shots: shots_on(pages, roll), missing }
 }
 

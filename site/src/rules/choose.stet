@@ -1,6 +1,9 @@
 // Chooses the album's shots: first the pins, then one for each essential person, and then the best
 // of the rest until the frames are full.
-import ./picker { Candidate, Pick, Picker, are_compatible, count_in, is_allowed }
+import ./part { Part }
+import ./picker {
+  Candidate, Pick, Picker, are_compatible, count_in, is_allowed, is_spoken_for, reserved_in,
+}
 import ./plan { Mark, Plan }
 import ./scores { Scores }
 import ./shot { Person, Shot }
@@ -35,12 +38,26 @@ pub fn choose(shots: [Shot], bursts: [Size], plan: Plan, frames: [Size; 4]) -> L
       or any pick in result { pick.burst == bursts[at] }
   }
 
+  claim are_seats_fair(result, shots, plan)
+
+  // An essential person never loses a frame or a burst to a shot that merely scores well.
+  claim every person in plan.essential {
+    result.any(pick => shots[pick.at].shows(person)) or every at in 0..shots.size {
+      if shots[at].shows(person) and not plan.is_left_out(shots[at]) {
+        is_spoken_for(result, bursts[at], shots[at].part, frames[Int(shots[at].part)])
+      }
+    }
+  }
+
   candidates = List.filled_by(shots.size, at => {
     Candidate { part: shots[at].part, burst: bursts[at], mark: plan.marks.get(shots[at].name) }
   })
 
   var picker = with_essential_people(Picker(candidates, frames), shots, plan)
+  spec seated = picker.picks
   fill(edit picker, scores_after(picker.picks, shots, plan))
+  prove every part: Part { reserved_in(picker.picks, part) == count_in(seated, part) }
+
   picker.picks
 }
 
@@ -51,12 +68,47 @@ spec fn follows(later: Picker, earlier: Picker) -> Bool {
     and (every pick in earlier.picks { later.picks.has(pick) })
 }
 
+// A pick that's made for someone shows them. They're essential, and have no pin or other such pick.
+pub spec fn are_seats_fair(picks: [Pick], shots: [Shot], plan: Plan) -> Bool {
+  every seat in picks {
+    if seat.reason is :essential(person) {
+      plan.essential.has(person) and is_shown_by(seat, person, shots) and every other in picks {
+        if other.reason == :pinned {
+          not is_shown_by(other, person, shots)
+        } else {
+          other.reason != seat.reason or other.at == seat.at
+        }
+      }
+    }
+  }
+}
+
+spec fn is_shown_by(pick: Pick, person: Person, shots: [Shot]) -> Bool {
+  pick.at < shots.size and shots[pick.at].shows(person)
+}
+
+// They're in a shot that's been picked, or else the rules allow none of theirs.
+spec fn has_had_a_turn(person: Person, picker: Picker, shots: [Shot]) -> Bool {
+  picker.picks.any(pick => is_shown_by(pick, person, shots))
+    or has_no_open_shot(person, picker, shots)
+}
+
+spec fn has_no_open_shot(person: Person, picker: Picker, shots: [Shot]) -> Bool {
+  every at in 0..min(shots.size, picker.candidates.size) {
+    not (shots[at].shows(person) and picker.is_open(at))
+  }
+}
+
 type Preference = best_shot | most_people
 
 // Each person's best shot makes the better album. But when frames are scarce, shots of several of
 // them together may leave fewer out.
 fn with_essential_people(pinned: Picker, shots: [Shot], plan: Plan) -> Picker {
+  proved require pinned.picks.all(pick => pick.reason == :pinned)
   claim follows(result, pinned)
+  claim result.picks.all(pick => pick.reason != :best_score)
+  claim are_seats_fair(result.picks, shots, plan)
+  claim every person in plan.essential { has_had_a_turn(person, result, shots) }
 
   (by_score, left_by_score) = seat_essential_people(pinned, shots, plan, :best_shot)
   if left_by_score == 0 { return by_score }
@@ -71,7 +123,11 @@ fn seat_essential_people(
   plan: Plan,
   preference: Preference,
 ) -> (Picker, Int) {
+  proved require pinned.picks.all(pick => pick.reason == :pinned)
   claim follows(result.0, pinned)
+  claim result.0.picks.all(pick => pick.reason != :best_score)
+  claim are_seats_fair(result.0.picks, shots, plan)
+  claim every person in plan.essential { has_had_a_turn(person, result.0, shots) }
 
   var picker = pinned, scores = scores_after(pinned.picks, shots, plan), left = 0
   var waiting =
@@ -80,16 +136,17 @@ fn seat_essential_people(
   // Whoever is in the fewest shots comes off the end first, before others use up their chances.
   waiting.sort_by(person => -shots.count(shot => shot.shows(person)))
   while waiting.pop() is some(person) {
-    best = best_open(picker, at => {
-      if not shots[at].shows(person) { return none }
-      company = if preference == :most_people {
-        waiting.count(other => shots[at].shows(other))
-      } else {
-        0
-      }
+    invariant are_seats_fair(picker.picks, shots, plan)
+    invariant every other in waiting {
+      plan.essential.has(other) and not picker.picks.any(pick => is_shown_by(pick, other, shots))
+    }
 
-      some((company, scores.of(at)))
-    })
+    invariant every other in plan.essential {
+      waiting.has(other) or has_had_a_turn(other, picker, shots)
+    }
+
+    company = if preference == :most_people { waiting[..] } else { [] }
+    best = best_shot_of(person, company, picker, shots, scores)
 
     if best is some(at) {
       picker.add(at, :essential(person))
@@ -103,8 +160,33 @@ fn seat_essential_people(
   (picker, left)
 }
 
+// Returns the person's open shot that has the most of `company` in it, and then the best score.
+fn best_shot_of(
+  person: Person,
+  company: [Person],
+  picker: Picker,
+  shots: [Shot],
+  scores: Scores,
+) -> Size? {
+  claim if result is some(at) {
+    at < min(shots.size, picker.candidates.size) and shots[at].shows(person) and picker.is_open(at)
+  } else {
+    has_no_open_shot(person, picker, shots)
+  }
+
+  best_open(picker, at => {
+    if not shots[at].shows(person) { return none }
+    some((company.count(other => shots[at].shows(other)), scores.of(at)))
+  })
+}
+
 fn fill(edit picker: Picker, take scores: Scores) {
   claim follows(picker, old picker)
+  claim every pick in picker.picks { pick.reason == :best_score or (old picker).picks.has(pick) }
+  claim every part: Part {
+    reserved_in(picker.picks, part) == reserved_in((old picker).picks, part)
+  }
+
   claim every at in 0..picker.candidates.size { not picker.is_open(at) }
 
   while best_open(picker, at => some((0, scores.of(at)))) is some(best) {

@@ -57,6 +57,17 @@ pub proof fn is_picked_at_most_once(picks: [Pick], at: Size) {
 
 pub spec fn count_in(picks: [Pick], part: Part) -> Int { picks.count(pick => pick.part == part) }
 
+// How many of a part's frames went to pins and essential people.
+pub spec fn reserved_in(picks: [Pick], part: Part) -> Int {
+  picks.count(pick => pick.reason != :best_score and pick.part == part)
+}
+
+// Pins and essential people alone have taken this burst, or all of this part's frames.
+pub spec fn is_spoken_for(picks: [Pick], burst: Size, part: Part, frames: Int) -> Bool {
+  picks.any(pick => pick.reason != :best_score and pick.burst == burst)
+    or reserved_in(picks, part) >= frames
+}
+
 // Begins with every pinned shot, whether or not there's room for it.
 pub fn Picker.new(candidates: [Candidate], frames: [Size; 4]) -> Picker {
   claim result.candidates == candidates and result.frames == frames
