@@ -1,8 +1,5 @@
 import ./bursts { Roll }
 import ./helpers { people, taken }
-import ./part { Part }
-import ./plan { RepeatPercent, Weight }
-import ./shot { Rating }
 
 // Returns the names of the shots that are chosen when each part has this many frames.
 fn chosen(shots: [Shot], frames: Size, plan: Plan = Plan {}) -> Text {
@@ -77,44 +74,4 @@ test "essential people share a poorer shot only when frames are scarce" {
   plan = Plan { essential: people("Ana Chuy") }
   expect chosen(shots, 2, plan: plan) == "ana chuy"
   expect chosen(shots, 1, plan: plan) == "both"
-}
-
-type Guest = mama | madrina | amiga | chuy
-type Few = Int where 0 <= it <= 4
-
-// A slow model, which scores each shot from scratch and finds bursts by comparing times.
-fn plain_score(shot: Shot, album: [Shot], plan: Plan) -> Int {
-  worths = shot.people.sum(person => {
-    seen = album.count(other => other.people.has(person))
-    percent = plan.repeat_percent
-    plan.weight(plan.group_of(person)) * 1_000_000 * percent / (percent + seen * (100 - percent))
-  })
-
-  max(shot.rating, 1) * (1_000_000 + worths)
-}
-
-test "the best shot that fits is always chosen next" (
-  drawn: List<(Few, Rating, Guest, Guest, Part)>,
-  weights: [Weight; 6],
-  repeat_percent: RepeatPercent,
-  frames: Few,
-) {
-  plan = Plan { weights, repeat_percent, burst_gap: 0 }
-  var shots = List<Shot>(), album = List<Shot>()
-  for (time, rating, first, second, part) in drawn {
-    who = Set.of([Text(first.name), Text(second.name)]).keys().join(" ")
-    shots.push(taken("s{shots.size}", time, rating: rating, who: who, part: part))
-  }
-
-  loop {
-    fitting = Roll(shots).shots.filter(shot => {
-      in_part = album.filter(other => other.part == shot.part)
-      in_part.size < frames and in_part.all(other => other.time != shot.time)
-    })
-
-    best = fitting.max_by(shot => plain_score(shot, album, plan)) else break
-    album.push(best)
-  }
-
-  expect chosen(shots, frames, plan: plan) == album.map(shot => shot.name).sorted().join(" ")
 }

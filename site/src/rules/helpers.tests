@@ -1,4 +1,7 @@
+import random
+import ./bursts { Roll }
 import ./part { Part }
+import ./plan { Plan }
 import ./shot { Person, Rating, Seconds, Shot }
 
 pub fn people(names: Str) -> List<Person> { names.words().list().map(name => Person.named(name)) }
@@ -12,4 +15,31 @@ pub fn taken(
   part: Part = :party,
 ) -> Shot {
   Shot { name, time, part, rating, people: people(who) }
+}
+
+const cast = ["Mamá", "Papá", "Madrina", "Abuelo", "Amiga", "Chuy", "Luz"]
+
+// Draws a celebration where bursts, pins and essential people get in each other's way, which
+// generated lists seldom do.
+pub fn crowded_celebration(edit rng: random.Rng) -> (Roll, Plan) {
+  var plan = Plan {
+    repeat_percent: rng.between(10, 90),
+    burst_gap: rng.between(0, 10),
+    essential: people(rng.sample(cast, rng.between(0, 7)).join(" ")),
+  }
+
+  for edit weight in plan.weights { weight = rng.between(0, 10) }
+  var shots = List<Shot>()
+  for at in 0..rng.below(30) {
+    who = rng.sample(cast, rng.below(4)).join(" ")
+    part = Part.all[rng.below(4)]
+    shots.push(taken("s{at}", rng.below(60), rating: rng.below(6), who: who, part: part))
+    match rng.below(12) {
+      0 => plan.marks["s{at}"] = :pinned
+      1 | 2 => plan.marks["s{at}"] = :left_out
+      else => {}
+    }
+  }
+
+  (Roll(shots), plan)
 }

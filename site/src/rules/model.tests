@@ -1,0 +1,132 @@
+// A slow model of the choosing, as the README describes it. It knows shots by name, scores each
+// from scratch, and finds bursts by comparing times.
+import random
+import ./bursts { Roll }
+import ./choose { choose }
+import ./helpers { crowded_celebration, people, taken }
+import ./part { Part }
+import ./picker { Reason }
+import ./plan { Mark, Plan, RepeatPercent, Weight }
+import ./shot { Person, Rating, Shot }
+
+type Model {
+  shots: List<Shot>,
+  plan: Plan,
+  frames: [Size; 4],
+  album: List<Shot> = [],
+  reasons: List<Reason> = [],
+}
+
+fn Model.add(edit self, shot: Shot, reason: Reason) {
+  @album.push(shot)
+  @reasons.push(reason)
+}
+
+// They are if each shot from the earlier one onward has another close behind it.
+fn Model.are_in_one_burst(self, a: Shot, b: Shot) -> Bool {
+  times = @shots.filter(shot => shot.part == a.part).map(shot => shot.time)
+  between = times.filter(time => min(a.time, b.time) <= time < max(a.time, b.time))
+  a.part == b.part and between.all(time => times.any(next => time < next <= time + @plan.burst_gap))
+}
+
+fn Model.fitting(self) -> List<Shot> {
+  @shots.filter(shot => {
+    not @plan.marks.has(shot.name)
+      and @album.count(other => other.part == shot.part) < @frames[Int(shot.part)]
+      and not @album.any(other => @are_in_one_burst(shot, other))
+  })
+}
+
+fn Model.worth(self, weight: Int, seen: Int) -> Int {
+  percent = @plan.repeat_percent
+  weight * 1_000_000 * percent / (percent + seen * (100 - percent))
+}
+
+fn Model.score(self, shot: Shot) -> Int {
+  worths = if shot.people.is_empty() {
+    @worth(3, @album.count(other => other.people.is_empty()))
+  } else {
+    shot.people.sum(person => {
+      @worth(@plan.weight(@plan.group_of(person)), @album.count(other => other.people.has(person)))
+    })
+  }
+
+  max(shot.rating, 1) * (1_000_000 + worths)
+}
+
+fn Model.missing(self) -> List<Person> {
+  @plan.essential.filter(person => not @album.any(shot => shot.people.has(person)))
+}
+
+// Whoever is in the fewest shots goes first, and of two who tie, the one who was marked last.
+fn Model.seated(self, favors_company: Bool) -> Model {
+  var model = self
+  turns =
+    @plan.essential.reversed().sorted_by(person => @shots.count(shot => shot.people.has(person)))
+  for person in turns {
+    missing = model.missing()
+    if not missing.has(person) { continue }
+    best = model.fitting().filter(shot => shot.people.has(person)).max_by(shot => {
+      company = if favors_company { missing.count(other => shot.people.has(other)) } else { 0 }
+      (company, model.score(shot))
+    })
+
+    if best is some(shot) { model.add(shot, :essential(person)) }
+  }
+
+  model
+}
+
+fn plain_choice(shots: [Shot], plan: Plan, frames: [Size; 4]) -> Model {
+  var pinned = Model { shots, plan, frames }
+  for shot in shots {
+    if plan.marks.get(shot.name) == Mark.pinned { pinned.add(shot, :pinned) }
+  }
+
+  (apart, together) = (pinned.seated(false), pinned.seated(true))
+  var model = if together.missing().size < apart.missing().size { together } else { apart }
+  while model.fitting().max_by(shot => model.score(shot)) is some(best) {
+    model.add(best, :best_score)
+  }
+
+  model
+}
+
+fn expect_the_model(roll: Roll, plan: Plan, frames: [Size; 4]) {
+  picks = choose(roll.shots, roll.bursts(plan.burst_gap), plan, frames)
+  model = plain_choice(roll.shots, plan, frames)
+  expect picks.map(pick => roll.shots[pick.at].name) == model.album.map(shot => shot.name)
+  expect picks.map(pick => pick.reason) == model.reasons
+}
+
+type Guest = mama | madrina | amiga | chuy
+type Few = Int where 0 <= it <= 4
+type Second = Int where 0 <= it <= 20
+
+fn names(guests: [Guest]) -> Text { Set.of(guests).keys().map(guest => guest.name).join(" ") }
+
+test "pins, essential people and then the best shots that fit are chosen, in that order" (
+  drawn: List<(Second, Rating, List<Guest>, Part, Mark?)>,
+  essential: List<Guest>,
+  weights: [Weight; 6],
+  repeat_percent: RepeatPercent,
+  burst_gap: Few,
+  frames: [Few; 4],
+) {
+  var plan = Plan { weights, repeat_percent, burst_gap, essential: people(names(essential)) }
+  var shots = List<Shot>()
+  for at, (time, rating, guests, part, mark) in drawn {
+    shots.push(taken("s{at}", time, rating: rating, who: names(guests), part: part))
+    plan.set_mark("s{at}", mark)
+  }
+
+  expect_the_model(Roll(shots), plan, [frames[0], frames[1], frames[2], frames[3]])
+}
+
+test "the model agrees when essential people compete for a few frames" (seed: u64) {
+  var rng = random.new(seed)
+  for _ in 0..10 {
+    (roll, plan) = crowded_celebration(edit rng)
+    expect_the_model(roll, plan, [rng.below(2), rng.below(3), rng.below(4), rng.below(5)])
+  }
+}
