@@ -6,7 +6,7 @@ import ./pace { Pace }
 import ./part { Part }
 import ./plan { Mark, Plan, RepeatPercent, Weight }
 import ./shares { Pages }
-import ./shot { Person }
+import ./shot { Person, Shot }
 
 pub type Change =
   | share(Part, Pages)
@@ -24,6 +24,55 @@ pub fn Change.applied_to(self, take plan: Plan, roll: Roll) -> Plan {
   // A pin goes only when that very shot is marked otherwise.
   claim every name, mark in (old plan).marks {
     (self is :mark(marked, _) and marked == name) or result.marks.get(name) == mark
+  }
+
+  // Pinning a shot pins it, leaving it out leaves it out, and no other shot's mark changes.
+  claim every shot: Shot {
+    if self is :mark(name, mark) and name == shot.name {
+      result.is_pinned(shot) == (mark == Mark.pinned)
+        and result.is_left_out(shot) == (mark == Mark.left_out)
+    } else {
+      result.marks.get(shot.name) == (old plan).marks.get(shot.name)
+    }
+  }
+
+  // Only the two controls for essential people change who they are.
+  claim every person: Person {
+    result.is_essential(person) == match self {
+      :essential(named, is_essential) if named.id == person.id => is_essential
+      :essential_people(people) => people.any(named => named.id == person.id)
+      else => (old plan).essential.any(named => named.id == person.id)
+    }
+  }
+
+  // Each of the other controls sets what it names, and nothing else.
+  claim match self {
+    :share(_, _) | :start(_, _) => identical(result, Plan { ..old plan, shares: result.shares })
+    :pace(part, pace) => identical(result, Plan { ..old plan, paces: result.paces })
+      and every other: Part {
+        result.pace(other) == if other == part { pace } else { (old plan).pace(other) }
+      }
+    :weight(group, weight) => identical(result, Plan { ..old plan, weights: result.weights })
+      and every other: Group {
+        result.weight(other) == if other == group { weight } else { (old plan).weight(other) }
+      }
+    :repeat_percent(percent) => identical(result, Plan { ..old plan, repeat_percent: percent })
+    :burst_gap(seconds) => identical(result, Plan { ..old plan, burst_gap: seconds })
+    :group(person, group) => identical(result, Plan { ..old plan, groups: result.groups })
+      and result.group_of(person) == group
+    :mark(_, _) => identical(result, Plan { ..old plan, marks: result.marks })
+    :essential(_, _) | :essential_people(_) =>
+      identical(result, Plan { ..old plan, essential: result.essential })
+  }
+
+  claim if self is :share(part, pages) {
+    result.shares.of(part)
+      == if pages == 0
+          and roll.shots.any(shot => shot.part == part and (old plan).is_pinned(shot)) {
+            1
+          } else {
+            pages
+          }
   }
 
   match self {

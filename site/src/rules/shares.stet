@@ -75,6 +75,7 @@ fn priority(original: Pages, held: Int) -> (Int, Int) {
 // way first, and each needy one keeps a page.
 pub fn Shares.shift_start(edit self, part: Part, pages: Int, needy: [Part]) {
   require part != :mass
+  claim every other in needy { @of(other) >= min((old self).of(other), 1) }
 
   earlier = Part.all.filter(other => Int(other) < Int(part)).reversed()
   later = Part.all.filter(other => Int(other) >= Int(part))

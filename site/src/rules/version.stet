@@ -1,7 +1,7 @@
 import json { Json }
 import ./plan { Mark, Plan }
 import ./shares { Shares }
-import ./shot { Shot }
+import ./shot { Person, Shot }
 
 // A saved album. It has its own shots and shares, so it stays as it was if the list is edited.
 pub data Version { key number: Int, name: Text, plan: Plan, shares: Shares, shots: List<Shot> }
@@ -19,6 +19,16 @@ pub fn Version.restored_over(self, current: Plan) -> Plan {
   }
 
   claim every person in current.essential { result.is_essential(person) }
+
+  // All else is as the version had it.
+  claim identical(result, Plan { ..@plan, marks: result.marks, essential: result.essential })
+  claim every name: Text {
+    current.marks.get(name) == Mark.pinned or result.marks.get(name) == @plan.marks.get(name)
+  }
+
+  claim every person: Person {
+    result.is_essential(person) == (@plan.is_essential(person) or current.is_essential(person))
+  }
 
   var plan = @plan
   for name, mark in current.marks {
