@@ -27,6 +27,10 @@ pub fn shifts_between(before: [Shot], after: [Shot]) -> List<Shift> {
     }
   }
 
+  // Each person is listed once, and under the word that's true of them.
+  claim result.all_distinct(shift => shift.person.id)
+  claim every shift in result { is_true_of(shift.fate(), shift.person, before, after) }
+
   people = everyone_in(before + after)
   var shifts = List<Shift>()
   for at, person in people {
@@ -48,7 +52,20 @@ pub fn shifts_between(before: [Shot], after: [Shot]) -> List<Shift> {
   shifts
 }
 
+spec fn is_true_of(fate: Fate, person: Person, before: [Shot], after: [Shot]) -> Bool {
+  was_shown = before.any(shot => shot.shows(person))
+  is_shown = after.any(shot => shot.shows(person))
+  match fate {
+    :vanishes => was_shown and not is_shown
+    :arrives => is_shown and not was_shown
+    :loses => is_shown and appearances(after, person) < appearances(before, person)
+    :gains => was_shown and appearances(after, person) > appearances(before, person)
+  }
+}
+
 pub fn shots_only_in(shots: [Shot], others: [Shot]) -> List<Shot> {
+  claim result == shots.filter(shot => not others.any(other => other.name == shot.name))
+
   names = Set.of(others.map(shot => shot.name))
   shots.filter(shot => not names.has(shot.name))
 }

@@ -38,12 +38,15 @@ pub fn everyone_in(shots: [Shot]) -> List<Person> {
     if appearances(shots, person) > 0 { result.any(other => other.id == person.id) }
   }
 
+  claim result.all_distinct(person => person.id)
+
   without_repeats(shots.flat_map(shot => shot.people))
 }
 
 // Keeps each person once, with their name as it's first spelled.
 pub fn without_repeats(people: [Person]) -> List<Person> {
   claim every person in people { result.any(other => other.id == person.id) }
+  claim result.all_distinct(person => person.id)
 
   var by_id = Map<Text, Person>()
   for person in people {
