@@ -1,13 +1,16 @@
 // A slow model of the choosing, as the README describes it. It knows shots by name, scores each
 // from scratch, and finds bursts by comparing times.
 import random
+import ./album { compose }
 import ./bursts { Roll }
 import ./choose { choose }
 import ./helpers { crowded_celebration, people, taken }
+import ./pace { Pace }
 import ./part { Part }
 import ./picker { Reason }
 import ./plan { Mark, Plan, RepeatPercent, Weight }
 import ./shot { Person, Rating, Shot }
+import ./standing { Standing, standings_in }
 
 type Model {
   shots: List<Shot>,
@@ -128,5 +131,44 @@ test "the model agrees when essential people compete for a few frames" (seed: u6
   for _ in 0..10 {
     (roll, plan) = crowded_celebration(edit rng)
     expect_the_model(roll, plan, [rng.below(2), rng.below(3), rng.below(4), rng.below(5)])
+  }
+}
+
+test "the pages hold the model's shots, and each shot is given its true standing" (seed: u64) {
+  var rng = random.new(seed)
+  (roll, drawn) = crowded_celebration(edit rng)
+  var plan = drawn
+  for edit pace in plan.paces { pace = Pace.all[rng.below(4)] }
+  for part in Part.all[..3] {
+    plan.shares.move(part, :party, plan.shares.of(part) - rng.below(4))
+  }
+
+  album = compose(roll, plan)
+  var frames: [Size; 4] = [0; 4]
+  for part in Part.all {
+    pages = album.pages.filter(page => page.part == part)
+    for at in 0..pages.size { frames[Int(part)] += plan.paces[Int(part)].rhythm[at % 4] }
+
+    // No page is blank while another of its part has a shot to spare.
+    expect pages.all(page => page.picks.size >= 1) or pages.all(page => page.picks.size <= 1)
+  }
+
+  model = plain_choice(roll.shots, plan, frames)
+  expect album.shots == roll.shots.filter(shot => model.album.has(shot))
+  expect album.missing == model.missing()
+  for at, standing in standings_in(album, roll, plan) {
+    shot = roll.shots[at]
+    twins = model.album.filter(other => model.are_in_one_burst(shot, other))
+    if model.album.find(shot) is some(turn) {
+      expect standing is :placed(number, reason)
+        and reason == model.reasons[turn]
+        and album.pages[number - 1].picks.any(pick => pick.at == at)
+    } else if plan.marks.has(shot.name) {
+      expect standing == :left_out
+    } else if not twins.is_empty() {
+      expect twins.any(twin => standing == Standing.duplicate_of(twin.name))
+    } else {
+      expect standing == if frames[Int(shot.part)] == 0 { Standing.no_pages } else { :no_room }
+    }
   }
 }

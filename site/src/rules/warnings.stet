@@ -1,7 +1,7 @@
 // What the photographer needs to be told about an album.
 import ./album { Album, planned_frames }
 import ./part { Part }
-import ./plan { Plan }
+import ./plan { Mark, Plan }
 import ./shot { Person, Shot }
 
 pub type Cause = in_no_shot | all_left_out | no_pages(Part) | crowded_out
@@ -15,9 +15,26 @@ pub type Warning =
 pub fn warnings_for(album: Album, shots: [Shot], plan: Plan) -> List<Warning> {
   claim every person in album.missing { result.any(warning => warning.names(person)) }
 
+  // A pin is never lost, nor a part overfilled, without a word.
+  claim every name, mark in plan.marks {
+    if mark == :pinned {
+      shots.any(shot => shot.name == name) or result.has(:lost_pin(name))
+    }
+  }
+
+  claim every part: Part {
+    if shots_in(album, part) > planned_frames(plan, album.shares, part) {
+      result.any(warning => warning is :overfull(named, _, _) and named == part)
+    }
+  }
+
+  claim every warning in result { warning.is_true_of(album, shots, plan) }
+
   var warnings =
     album.missing.map(person => Warning.missing(person, cause(person, album, shots, plan)))
   for name, mark in plan.marks {
+    invariant every warning in warnings { warning.is_true_of(album, shots, plan) }
+
     if mark == :pinned and not shots.any(shot => shot.name == name) {
       warnings.push(:lost_pin(name))
     }
@@ -30,7 +47,39 @@ spec fn Warning.names(self, person: Person) -> Bool {
   self is :missing(named, _) and named == person
 }
 
+spec fn shots_in(album: Album, part: Part) -> Int {
+  album.pages.filter(page => page.part == part).sum(page => page.picks.size)
+}
+
+spec fn Warning.is_true_of(self, album: Album, shots: [Shot], plan: Plan) -> Bool {
+  match self {
+    :missing(person, why) => album.missing.has(person) and why.explains(person, album, shots, plan)
+    :lost_pin(name) => plan.marks.get(name) == Mark.pinned and shots.all(shot => shot.name != name)
+    :overfull(part, pins, frames) => pins == shots_in(album, part)
+      and frames == planned_frames(plan, album.shares, part)
+      and pins > frames
+    :blank_pages(part, count) => count > 0
+      and count
+        == album.pages.filter(page => page.part == part).count(page => page.picks.is_empty())
+  }
+}
+
+// `compose` proves the rest of `:crowded_out`: that it's pins and essential people who took the
+// room.
+spec fn Cause.explains(self, person: Person, album: Album, shots: [Shot], plan: Plan) -> Bool {
+  theirs = shots.filter(shot => shot.shows(person))
+  usable = theirs.filter(shot => not plan.is_left_out(shot))
+  match self {
+    :in_no_shot => theirs.is_empty()
+    :all_left_out => usable.is_empty() and not theirs.is_empty()
+    :no_pages(part) => album.shares.of(part) == 0 and usable.any(shot => shot.part == part)
+    :crowded_out => not usable.is_empty() and usable.all(shot => album.shares.of(shot.part) > 0)
+  }
+}
+
 fn cause(person: Person, album: Album, shots: [Shot], plan: Plan) -> Cause {
+  claim result.explains(person, album, shots, plan)
+
   if not shots.any(shot => shot.shows(person)) { return :in_no_shot }
   usable = shots.filter(shot => shot.shows(person) and not plan.is_left_out(shot))
   if usable.is_empty() { return :all_left_out }
@@ -39,6 +88,12 @@ fn cause(person: Person, album: Album, shots: [Shot], plan: Plan) -> Cause {
 }
 
 fn misfit(part: Part, album: Album, plan: Plan) -> Warning? {
+  claim (result is some(:overfull(_, _, _)))
+    == (shots_in(album, part) > planned_frames(plan, album.shares, part))
+  claim if result is some(:overfull(named, pins, _)) {
+    named == part and pins == shots_in(album, part)
+  }
+
   pages = album.pages.filter(page => page.part == part)
   placed = pages.sum(page => page.picks.size)
   frames = planned_frames(plan, album.shares, part)
