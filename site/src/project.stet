@@ -2,9 +2,10 @@
 import json { Json }
 import ./lists/sample { sample_text }
 import ./lists/shot_list { ShotList }
+import ./rules/album { compose }
+import ./rules/bursts { Roll }
 import ./rules/group { Group }
 import ./rules/plan { Plan }
-import ./rules/shares { Shares }
 import ./rules/shot { Person, Shot, appearances, everyone_in }
 import ./rules/version { Version }
 
@@ -36,7 +37,21 @@ pub fn Project.sample() -> Project {
   Project { title: "Los XV de Sofía", list: ShotList { text: sample_text }, plan }
 }
 
-pub fn Project.add_version(edit self, shares: Shares, shots: [Shot]) {
+// Saves the plan with the album that it gives, so that the two can't disagree.
+pub fn Project.add_version(edit self, roll: Roll) {
+  claim @versions.size == old @versions.size + 1
+  claim @versions.last() is some(added)
+    and added.plan == @plan
+    and added.shots == compose(roll, @plan).shots
+    and added.shares == compose(roll, @plan).shares
+
+  album = compose(roll, @plan)
   number = (@versions.last()?.number else 0) + 1
-  @versions.push(Version { number, name: "Version {number}", plan: @plan, shares, shots })
+  @versions.push(Version {
+    number,
+    name: "Version {number}",
+    plan: @plan,
+    shares: album.shares,
+    shots: album.shots,
+  })
 }

@@ -9,8 +9,8 @@ test "the sample has nine hundred shots, whose parts are guessed from their paus
 
 test "a new version's number is above those that are left" {
   var project = Project.sample()
-  for _ in 0..3 { project.add_version(Shares.usual(), []) }
+  for _ in 0..3 { project.add_version(Roll([])) }
   _ = project.versions.remove(0)
-  project.add_version(Shares.usual(), [])
+  project.add_version(Roll([]))
   expect project.versions.map(version => version.name) == ["Version 2", "Version 3", "Version 4"]
 }

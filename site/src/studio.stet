@@ -80,7 +80,8 @@ pub fn step_forward() {
 }
 
 pub fn add_version() {
-  update(project => project.add_version(@album.shares, @chosen))
+  settle()
+  update(project => project.add_version(@roll))
 }
 
 pub fn restore(version: Version) {

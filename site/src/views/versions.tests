@@ -89,3 +89,18 @@ test "a version counts the page that a pin borrowed" {
   tab.click("Versions")
   expect tab.texts(css(".division > *")).join(" ") == "1 1 1 37"
 }
+
+test "a version that's saved in the middle of a drag restores the album that it shows" {
+  tab = open_small()
+  page_width = tab.bounding_box(css("#ribbon")).width / 40.0
+  tab.hover("Start of the party")
+  tab.pointer_down()
+  tab.point_at(css("#ribbon"), 10.0 * page_width, 20.0)
+  tab.press_in("Save version", "enter")
+  tab.pointer_up()
+  slide(tab, "Pages for the party", 40)
+  tab.click("Versions")
+  expect tab.texts(css(".division > *")).join(" ") == "2 1 7 30"
+  tab.click("Restore Version 1")
+  expect shown_shares(tab) == "2 1 7 30"
+}
