@@ -4,12 +4,33 @@ import ./lists/sample { sample_text }
 import ./lists/shot_list { ShotList }
 import ./rules/album { compose }
 import ./rules/bursts { Roll }
+import ./rules/change { Change }
 import ./rules/group { Group }
 import ./rules/plan { Plan }
 import ./rules/shot { Person, Shot, appearances, everyone_in }
 import ./rules/version { Version }
 
-pub data Project { title: Text, list: ShotList, plan: Plan = Plan {}, versions: List<Version> = [] }
+// Other files can change a project only through its methods. The claims here cover all of those,
+// including any that's added later.
+pub type Project {
+  pub readonly title: Text,
+  pub readonly list: ShotList,
+  pub readonly plan: Plan = Plan {},
+  pub readonly versions: List<Version> = [],
+}
+  // A version is renamed, deleted and compared by its number, so no two have the same one.
+  // allow(slow-guard): A browser has room for only a few hundred versions.
+  claim every later in 0..@versions.size {
+    every earlier in 0..later { @versions[earlier].number < @versions[later].number }
+  }
+  // The pins, the essential people and the settings outlast all else, such as editing the list.
+  claim every method except [apply, restore] { identical(@plan, old @plan) }
+  claim every method except [correct_list] { @list == old @list and @title == old @title }
+  // A saved version stays as it was saved.
+  claim every method except [rename_version, delete_version] {
+    @versions.size >= old @versions.size
+      and identical(@versions[..old @versions.size], (old @versions)[..])
+  }
 
 pub Project is Json
 
@@ -24,6 +45,10 @@ pub fn Project.new(title: Str, list: ShotList) -> Project {
   project
 }
 
+pub fn Project.with_plan(title: Str, list: ShotList, plan: Plan) -> Project {
+  Project { title, list, plan }
+}
+
 // She's the most photographed of those who have no other title.
 pub fn guess_quinceanera(shots: [Shot]) -> Person? {
   untitled = everyone_in(shots).filter(person => Group.guess(person) is :guests | :quinceanera)
@@ -34,16 +59,37 @@ pub fn Project.sample() -> Project {
   var plan = Plan { essential: [Person.named("Abuela Carmen"), Person.named("Abuelo Chuy")] }
   plan.groups["sofia"] = :quinceanera
   plan.set_mark("XV_415", :pinned)
-  Project { title: "Los XV de Sofía", list: ShotList { text: sample_text }, plan }
+  Project.with_plan("Los XV de Sofía", ShotList { text: sample_text }, plan)
+}
+
+pub fn Project.apply(edit self, change: Change, roll: Roll) {
+  claim if change.applied_to(old @plan, roll) returns changed { identical(@plan, changed) }
+
+  @plan = change.applied_to(@plan, roll)
+}
+
+pub fn Project.restore(edit self, version: Version) {
+  claim if version.restored_over(old @plan) returns restored { identical(@plan, restored) }
+
+  @plan = version.restored_over(@plan)
+}
+
+pub fn Project.correct_list(edit self, title: Str, list: ShotList) {
+  claim @list == list
+
+  if not title.is_blank() { @title = title.trim() }
+  @list = list
 }
 
 // Saves the plan with the album that it gives, so that the two can't disagree.
 pub fn Project.add_version(edit self, roll: Roll) {
   claim @versions.size == old @versions.size + 1
-  claim @versions.last() is some(added)
-    and added.plan == @plan
-    and added.shots == compose(roll, @plan).shots
-    and added.shares == compose(roll, @plan).shares
+  claim if compose(roll, @plan) returns shown {
+    @versions.last() is some(added)
+      and added.plan == @plan
+      and added.shots == shown.shots
+      and added.shares == shown.shares
+  }
 
   album = compose(roll, @plan)
   number = (@versions.last()?.number else 0) + 1
@@ -54,4 +100,26 @@ pub fn Project.add_version(edit self, roll: Roll) {
     shares: album.shares,
     shots: album.shots,
   })
+}
+
+pub fn Project.rename_version(edit self, number: Int, name: Str) {
+  claim @versions.size == old @versions.size
+  claim every at, was in old @versions {
+    if was.number == number and not name.is_blank() {
+      identical(@versions[at], Version { ..was, name: name.trim() })
+    } else {
+      identical(@versions[at], was)
+    }
+  }
+
+  if name.is_blank() { return }
+  for edit version in @versions {
+    if version.number == number { version.name = name.trim() }
+  }
+}
+
+pub fn Project.delete_version(edit self, number: Int) {
+  claim identical(@versions, (old @versions).filter(version => version.number != number))
+
+  @versions.retain(version => version.number != number)
 }

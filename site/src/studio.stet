@@ -55,7 +55,7 @@ pub fn settle() {
 }
 
 pub fn apply(change: Change) {
-  update(project => project.plan = change.applied_to(project.plan, @roll))
+  update(project => project.apply(change, @roll))
 }
 
 // Saves a change as one step for Undo.
@@ -85,27 +85,19 @@ pub fn add_version() {
 }
 
 pub fn restore(version: Version) {
-  update(project => project.plan = version.restored_over(project.plan))
+  update(project => project.restore(version))
 }
 
 pub fn rename_version(number: Int, name: Str) {
-  if name.is_blank() { return }
-  update(project => {
-    for edit version in project.versions {
-      if version.number == number { version.name = name.trim() }
-    }
-  })
+  update(project => project.rename_version(number, name))
 }
 
 pub fn delete_version(number: Int) {
-  update(project => project.versions.retain(version => version.number != number))
+  update(project => project.delete_version(number))
 }
 
 pub fn replace_project(fresh: Project) { update(project => project = fresh) }
 
 pub fn correct_list(new_title: Str, corrected: ShotList) {
-  update(project => {
-    if not new_title.is_blank() { project.title = new_title.trim() }
-    project.list = corrected
-  })
+  update(project => project.correct_list(new_title, corrected))
 }

@@ -5,7 +5,7 @@ import ./group { Group }
 import ./pace { Pace }
 import ./part { Part }
 import ./plan { Mark, Plan, RepeatPercent, Weight }
-import ./shares { Pages }
+import ./shares { Pages, page_count }
 import ./shot { Person, Shot }
 
 pub type Change =
@@ -82,11 +82,12 @@ pub fn Change.applied_to(self, take plan: Plan, roll: Roll) -> Plan {
       plan.shares =
         shown.resized(part, max(pages, if needy.has(part) { 1 } else { 0 }), needy: needy)
     }
-    :start(_, 0) => {}
+    // The Mass always starts on the first page.
+    :start(_, 0) | :start(:mass, _) => {}
     :start(part, pages_later) => {
       needy = parts_with_pins(roll, plan)
       plan.shares = plan.shares.with_a_page_for(needy)
-      plan.shares.shift_start(part, pages_later, needy)
+      plan.shares.shift_start(part, pages_later.clamp(-page_count, page_count), needy)
     }
     :pace(part, pace) => plan.paces[Int(part)] = pace
     :weight(group, weight) => plan.weights[Int(group)] = weight

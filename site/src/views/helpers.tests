@@ -28,13 +28,9 @@ pub fn open_small() -> BrowserTab {
   var plan = Plan { shares, paces: [:single; 4] }
   plan.groups["sofia"] = :quinceanera
 
+  project = Project.with_plan("Small", ShotList { text: small_list }, plan)
   tab = open_tab("/")
-  tab.store(:local, "project", json.encode(Project {
-    title: "Small",
-    list: ShotList { text: small_list },
-    plan,
-  }))
-
+  tab.store(:local, "project", json.encode(project))
   tab
 }
 
