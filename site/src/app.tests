@@ -1,5 +1,8 @@
-import test_tabs { css, open_tab }
-import ./views/helpers { open_small }
+import json
+import test_tabs { BrowserTab, css, open_tab }
+import ./project { Project }
+import ./rules/shot { Person }
+import ./views/helpers { make_essential, open_small, shown_dangers }
 
 with test_tabs
 
@@ -32,13 +35,34 @@ test "every screen fits a phone" {
   }
 }
 
-test "random use never panics, and leaves forty pages with no shot twice" {
+// Compares what's drawn with the pins and the essential people that were saved.
+fn expect_pins_and_people(tab: BrowserTab) {
+  plan = json.decode<Project>(tab.stored(:local, "project") else panic("it was stored")).plan
+  names = tab.texts(css(".leaf .shot-name"))
+  for name, mark in plan.marks {
+    is_reported = tab.is_visible("{name} is pinned, but is no longer in the list.")
+    expect names.has(name) == (mark == :pinned and not is_reported)
+  }
+
+  shown =
+    tab.texts(css(".leaf .who")).join(",").split(',').list().map(name => Person.named(name).id)
+  for person in plan.essential {
+    is_named = shown_dangers(tab).any(text => text.starts_with("{person.name} is essential"))
+    expect shown.has(person.id) != is_named
+  }
+}
+
+test "random use never panics, and leaves forty pages, no shot twice, and every pin and person" {
   set_time_limit(180s)
   tab = open_small()
+  for name in ["Abuelo", "Tía Nena"] { make_essential(tab, name) }
+  tab.click("Shots")
+  tab.click("Pin w2")
   for _ in 0..6 {
     tab.run_random_steps(30)
     tab.reload()
     names = tab.texts(css(".leaf .shot-name"))
     expect tab.count(css(".leaf")) == 40 and Set.of(names).size == names.size
+    expect_pins_and_people(tab)
   }
 }

@@ -1,5 +1,5 @@
 import test_tabs { css, open_tab }
-import ./helpers { framed, open_small, small_list }
+import ./helpers { framed, make_essential, open_small, small_list }
 
 with test_tabs
 
@@ -64,6 +64,24 @@ test "editing the list keeps pins and versions, and warns of a pin whose shot ha
   expect tab.is_visible("w2 is pinned, but is no longer in the list.")
   tab.click("Unpin w2")
   expect not tab.is_visible("w2 is pinned, but is no longer in the list.")
+}
+
+test "editing the list keeps what another tab pinned, marked and saved in the meantime" {
+  editing = open_small()
+  other = open_tab("/")
+  editing.click("Edit the list")
+  editing.type("List of shots", small_list.replace("r1", "r2"))
+  make_essential(other, "Abuelo")
+  other.click("Shots")
+  other.click("Pin w2")
+  other.click("Save version")
+  editing.click("Use this list")
+  expect framed(editing) == "m1 m5 r2 w2 p1"
+
+  // The version still has the shot that has since left the list.
+  other.click("Versions")
+  other.click("1 shot dropped")
+  expect other.texts(css(".shots-dropped .shot-name")) == ["r1"]
 }
 
 test "a list can come from a file, if that's UTF-8" {
