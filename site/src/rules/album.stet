@@ -21,6 +21,9 @@ pub fn compose(roll: Roll, plan: Plan) -> Album {
   spec shots = roll.shots
   spec placed = picks_on(result.pages)
 
+  // This runs each time that the page opens, so a hang would lock her out of her saved work.
+  claim terminates
+
   // The page count never changes, and each part has its share.
   claim result.pages.size == 40
   claim every part: Part {

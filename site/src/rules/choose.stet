@@ -190,6 +190,8 @@ fn fill(edit picker: Picker, take scores: Scores) {
   claim every at in 0..picker.candidates.size { not picker.is_open(at) }
 
   while best_open(picker, at => some((0, scores.of(at)))) is some(best) {
+    decreases picker.free_frames()
+
     picker.add(best, :best_score)
     scores.record(best)
   }

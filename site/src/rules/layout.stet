@@ -88,11 +88,15 @@ fn fitted(take frames: List<Size>, total: Size) -> List<Size> {
   claim result.size == old frames.size and result.sum() == total
 
   while frames.sum() > total {
+    decreases frames.sum() - total
+
     fullest = last_position(frames, frames.max() else panic("there's a frame"))
     frames[fullest] -= 1
   }
 
   while frames.sum() < total {
+    decreases total - frames.sum()
+
     emptiest = last_position(frames, frames.min() else panic("there's a page"))
     frames[emptiest] += 1
   }

@@ -89,6 +89,10 @@ pub fn Picker.new(candidates: [Candidate], frames: [Size; 4]) -> Picker {
   picker
 }
 
+pub spec fn Picker.free_frames(self) -> Int {
+  max(@room[0], 0) + max(@room[1], 0) + max(@room[2], 0) + max(@room[3], 0)
+}
+
 // Whether the rules allow this shot to be added.
 pub fn Picker.is_open(self, at: Size) -> Bool {
   require at < @candidates.size
