@@ -120,7 +120,7 @@ pub fn compose(roll: Roll, plan: Plan) -> Album {
     }
   }
 
-  // Those two go by what each pick says of itself, so that is true too.
+  // Those two rely on each pick's burst and reason, so these say that both are right.
   claim every pick in placed {
     pick.burst == roll.bursts(plan.burst_gap)[pick.at]
       and (pick.reason == :pinned) == plan.is_pinned(shots[pick.at])
@@ -166,6 +166,13 @@ pub fn compose(roll: Roll, plan: Plan) -> Album {
     frames[Int(part)] == planned_frames(plan, shares, part)
       and count_in(picks_on(pages), part) == count_in(picks, part)
       and reserved_in(picks_on(pages), part) == reserved_in(picks, part)
+  }
+
+  // A part with a page has a frame, so it can't be spoken for without a pin or a seat.
+  prove every part: Part {
+    if shares.of(part) >= 1 and reserved_in(picks, part) >= frames[Int(part)] {
+      picks_on(pages).any(pick => pick.reason != :best_score)
+    }
   }
 
   // The pages have the same picks, and no others.
