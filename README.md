@@ -20,28 +20,51 @@ It opens on a made-up celebration of 900 shots.
 
 ## The rules
 
-These are **proved** for every list of shots and every setting. Most are claims of `compose`, in site/src/rules/album.stet.
+These are **proved** for every list of shots and every setting.
 
-- The album has exactly forty pages, and each part has its share of them. The shares are the ones that she set, unless a part with a pin was given no page.
-- No shot appears twice, and a shot that she left out doesn't appear.
-- Every pinned shot in the list appears. Moving a control or restoring a version never unpins one.
+**The album,** by the claims of `compose` in site/src/rules/album.stet:
+
+- It has exactly forty pages, and each part has its share of them. The shares are the ones that she set, except that a part with a pin and no page borrows one.
+- The parts come in their usual order. Each shot is on a page of its own part, and each part runs in order of time.
+- No shot appears twice, no two shots have one name, and a shot that she left out doesn't appear.
+- Every pinned shot in the list appears. A part has more shots than frames only if all of them are pinned.
 - Two shots come from one burst only if both are pinned.
-- An essential person is listed as missing exactly when no page shows them, and each missing person has a warning.
-- A shot is passed over only if it's left out, its burst is already in the album, or its part's frames are full. Counting a part's frames is only tested.
-- For someone whose weight isn't zero, the formula gives each appearance less than the one before, through the 240th.
-- A comparison lists everyone whose number of shots differs, with both numbers, and nobody else.
+- An essential person is listed as missing exactly when no page shows them. That happens only if each of their shots is left out, is in a part with no pages, or has lost its burst or all its part's frames to pins and to other essential people's seats. A seat is a frame that's given to an essential person, and shows them. Nobody gets two, or gets one as well as a pin.
+- A shot is passed over only if it's left out, its burst is already in the album, or its part's frames are full.
+- The list of shots that's saved, compared and copied is just what the pages hold, in their order.
+- Choosing it never hangs.
 
-These are **only tested**:
+**Her changes,** in rules/change.stet, rules/version.stet and project.stet:
 
-- Reading a list, which includes skipping a shot whose name is repeated, matching the spellings of a person's name, and placing shots in parts.
-- That the best-scoring shots are the ones chosen, which is compared with a slow model.
-- That essential people get frames before anyone else. The search is greedy, so with very few frames it can warn of someone whom a cleverer choice would fit in. A pin settles it.
-- All that the page draws and exports, the reasons in its warnings, undo and saving.
-- That nothing panics or hangs. The proofs are about calls that return.
+- Pinning a shot pins it, and leaving it out leaves it out. No other control changes that shot's mark.
+- Marking someone essential makes them so, and no other control changes who is essential. Each remaining control changes only its own setting.
+- Editing the list keeps the pins, the essential people, the settings and the versions.
+- A version is saved with the album that its settings give. After that only its name can change, and only deleting it removes it.
+- Restoring a version brings back its settings, and adds nothing but the current pins and essential people.
+
+**What she's told,** in rules/warnings.stet and rules/comparison.stet:
+
+- There's a warning for each missing person, each pin whose shot has left the list, and each overfilled part. Every warning has the right person, cause and numbers.
+- A comparison lists everyone whose number of shots differs, once, with both numbers, and nobody else. Someone *vanishes* if they were shown and now aren't, *arrives* if it's the other way round, and otherwise *gains* or *loses*. The shots that it calls added or dropped are those whose names are in just one of the two.
+
+**Repeats,** in rules/scores.stet: for someone whose weight isn't zero, the formula gives each appearance less than the one before, through the 240th.
+
+The proofs stop there, and these are **only tested**:
+
+- Reading a list: its cells and times, matching the spellings of a person's name, and placing shots in parts. Only that no name is read twice is proved.
+- Which of the allowed shots are chosen, and the reason that's shown for one that isn't. Both are compared with a slow model, in rules/model.tests, on generated celebrations with pins, essential people, left-out shots, shots of nobody and bursts.
+- Who is seated when essential people compete, by the same model. The search is greedy, so with very few frames it can warn of someone whom a cleverer choice would fit in. A pin settles it.
+- How many pages each of the other parts gives or takes when a share moves, how many shots go on each page, and that blank pages get a warning.
+- That each control asks for the right change, and that the page hands the rules the current list and settings.
+- All that the page draws and exports, saving, and two tabs. So are Undo and pasting a new list, which replace the whole celebration, pins and versions included.
+- That nothing panics, and that nothing else hangs. The other proofs are about calls that return.
+
+This is **checked at run time**: a saved celebration is refused, with a notice, if its shares don't add up to forty, a setting is out of range, or its versions' numbers don't rise. The shots in its versions aren't checked again.
 
 ## What the brief left open
 
 - **Parts.** A list needn't name them. The page takes the three longest pauses as the breaks, and she can correct the times or reorder them. That goes by the time of day, so portraits from another day need a `part` column. Without a date, a time before 05:00 is after midnight.
+- **Lists.** A shot whose name is repeated is skipped and reported, even if its case differs, or how its accents were typed. A pin goes by the exact name. A line isn't taken for headings if a cell is a time or a whole number, or its name has a digit.
 - **Bursts.** A burst is a run of one part's shots, each at most two seconds after the last. She can set that from 0 to 10. A burst with a pin gives no unpinned shot, which is stricter than the brief, so that pinning swaps a shot and doesn't double it.
 - **Pins against shares.** A part with a pin keeps at least one page. If its pins outnumber its frames, it gets more frames and a warning. A part with too few shots keeps its pages, and blank ones get a warning.
 - **Scores.** A shot scores its stars times one more than the sum of its people's worth. At 50%, a person is worth their weight, then a half of it, a third and so on, counted over the whole album. An unrated shot has one star. A weight of zero stops favoring a group, but doesn't ban it.
