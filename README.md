@@ -36,8 +36,8 @@ These are **proved** for every list of shots and every setting.
 
 **Her changes,** in rules/change.stet, rules/version.stet and project.stet:
 
-- Pinning a shot pins it, and leaving it out leaves it out. No other control changes that shot's mark.
-- Marking someone essential makes them so, and no other control changes who is essential. Each remaining control changes only its own setting.
+- Pinning a shot pins it, and leaving it out leaves it out. Changing a setting, or marking another shot, leaves it as it was.
+- Marking someone essential makes them so, and leaves everyone else as they were. Changing any other setting changes only that one, and never who is essential.
 - Editing the list keeps the pins, the essential people, the settings and the versions.
 - A version is saved with the album that its settings give. After that only its name can change, and only deleting it removes it.
 - Restoring a version brings back its settings, and adds nothing but the current pins and essential people.

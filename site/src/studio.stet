@@ -54,9 +54,7 @@ pub fn settle() {
   if @pending.take() is some(change) { apply(change) }
 }
 
-pub fn apply(change: Change) {
-  update(project => project.apply(change, @roll))
-}
+pub fn apply(change: Change) { update(project => project.apply(change, @roll)) }
 
 // Saves a change as one step for Undo.
 fn update(make_change: fn(edit Project)) {
@@ -84,17 +82,13 @@ pub fn add_version() {
   update(project => project.add_version(@roll))
 }
 
-pub fn restore(version: Version) {
-  update(project => project.restore(version))
-}
+pub fn restore(version: Version) { update(project => project.restore(version)) }
 
 pub fn rename_version(number: Int, name: Str) {
   update(project => project.rename_version(number, name))
 }
 
-pub fn delete_version(number: Int) {
-  update(project => project.delete_version(number))
-}
+pub fn delete_version(number: Int) { update(project => project.delete_version(number)) }
 
 pub fn replace_project(fresh: Project) { update(project => project = fresh) }
 

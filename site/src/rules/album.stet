@@ -179,6 +179,15 @@ pub fn compose(roll: Roll, plan: Plan) -> Album {
   prove picks.all(pick => picks_on(pages).has(pick))
     and picks_on(pages).all(pick => picks.has(pick))
 
+  // So what's spoken for among the picks is spoken for on the pages.
+  prove every part: Part {
+    every burst: Size {
+      if is_spoken_for(picks, burst, part, frames[Int(part)]) {
+        is_spoken_for(picks_on(pages), burst, part, planned_frames(plan, shares, part))
+      }
+    }
+  }
+
   Album { shares, pages, shots: shots_on(pages, roll), missing }
 }
 

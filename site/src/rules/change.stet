@@ -59,7 +59,13 @@ pub fn Change.applied_to(self, take plan: Plan, roll: Roll) -> Plan {
     :repeat_percent(percent) => identical(result, Plan { ..old plan, repeat_percent: percent })
     :burst_gap(seconds) => identical(result, Plan { ..old plan, burst_gap: seconds })
     :group(person, group) => identical(result, Plan { ..old plan, groups: result.groups })
-      and result.group_of(person) == group
+      and every other: Person {
+        if other.id == person.id {
+          result.group_of(other) == group
+        } else {
+          result.groups.get(other.id) == (old plan).groups.get(other.id)
+        }
+      }
     :mark(_, _) => identical(result, Plan { ..old plan, marks: result.marks })
     :essential(_, _) | :essential_people(_) =>
       identical(result, Plan { ..old plan, essential: result.essential })
