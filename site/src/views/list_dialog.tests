@@ -84,6 +84,18 @@ test "editing the list keeps what another tab pinned, marked and saved in the me
   expect other.texts(css(".shots-dropped .shot-name")) == ["r1"]
 }
 
+test "changing the title doesn't erase a shot that another tab has added" {
+  editing = open_small()
+  other = open_tab("/")
+  editing.click("Edit the list")
+  editing.type("Album title", "Los XV de Sofía")
+  other.click("Edit the list")
+  other.type("List of shots", "{small_list}\np2, 23:00:00, party, 5, Luz")
+  other.click("Use this list")
+  editing.click("Use this list")
+  expect framed(other) == "m1 m3 r1 w1 p1 p2"
+}
+
 test "a list can come from a file, if that's UTF-8" {
   tab = open_small()
   tab.add_file("old.csv", "text/csv", [0x53, 0xed, 0x61])
