@@ -1,5 +1,7 @@
-import test_tabs { css, open_tab }
-import ./helpers { framed, make_essential, open_small, small_list }
+import json
+import test_tabs { BrowserTab, css, open_tab }
+import ../project { Project }
+import ./helpers { framed, make_essential, open_small, slide, small_list }
 
 with test_tabs
 
@@ -94,6 +96,52 @@ test "changing the title doesn't erase a shot that another tab has added" {
   other.click("Use this list")
   editing.click("Use this list")
   expect framed(other) == "m1 m3 r1 w1 p1 p2"
+}
+
+type Work = title | list | new_celebration | weight | version
+
+fn carry_out(tab: BrowserTab, work: Work) {
+  match work {
+    :title | :list => {
+      tab.click("Edit the list")
+      tab.type(if work == :title { "Album title" } else { "List of shots" }, "x, 13:00:00")
+      tab.click("Use this list")
+    }
+    :new_celebration => {
+      tab.click("Paste a new list")
+      tab.type("List of shots", "x, 13:00:00")
+      tab.click("Make the album")
+    }
+    :weight => slide(tab, "Weight of Friends", 9)
+    :version => tab.click("Save version")
+  }
+}
+
+fn saved_in(tab: BrowserTab) -> Project {
+  json.decode<Project>(tab.stored(:local, "project") else panic("it was stored"))
+}
+
+test "an edit replaces nothing that another tab has saved meanwhile, unless she agrees" {
+  set_time_limit(120s)
+  work = each(Work.title, Work.list, Work.new_celebration, Work.weight, Work.version)
+  editing = open_small()
+  editing.click("Edit the list")
+  editing.type("List of shots", "y, 14:00:00")
+  other = open_tab("/")
+  carry_out(other, work)
+  theirs = saved_in(other)
+  editing.click("Use this list")
+  if work is :title | :list | :new_celebration {
+    expect saved_in(other) == theirs
+    editing.click("Keep editing")
+    expect saved_in(other) == theirs and editing.value("List of shots") == "y, 14:00:00"
+    editing.click("Use this list")
+    editing.click("Replace")
+  }
+
+  hers = saved_in(other)
+  expect hers.list.text == "y, 14:00:00" and hers.title == "Small"
+  expect hers.plan == theirs.plan and hers.versions == theirs.versions
 }
 
 test "a list can come from a file, if that's UTF-8" {
