@@ -24,12 +24,31 @@ const example = """
   """
 
 pub view ListDialog(purpose: Purpose, on.close) {
-  live original = if purpose == :correction { studio.list } else { ShotList { text: "" } }
-  var title = if purpose == :correction { studio.title } else { "" }
-  var list = @original
+  live current = if purpose == :correction {
+    (studio.title, studio.list)
+  } else {
+    ("", ShotList { text: "" })
+  }
+
+  var original = @current
+  var title = @original.0
+  var list = @original.1
   live reading = @list.reading()
 
-  fn accept() {
+  action accept() {
+    skip if running
+
+    if @current != @original
+        and not await dialog.confirm(
+          "Replace what another tab saved?",
+          detail: "The list or its title has changed there since you began editing.",
+          accept: "Replace",
+          decline: "Keep editing",
+          is_destructive: true,
+        ) {
+      return
+    }
+
     match purpose {
       :correction => studio.correct_list(@title, @list)
       :new_celebration => {
@@ -39,13 +58,13 @@ pub view ListDialog(purpose: Purpose, on.close) {
       }
     }
 
-    on.close()
+    await on.close()
   }
 
   action cancel() {
     skip if running
 
-    if @list == @original
+    if @list == @original.1
         or await dialog.confirm(
           "Discard what you entered?",
           accept: "Discard",

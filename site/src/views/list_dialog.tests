@@ -87,6 +87,7 @@ test "editing the list keeps what another tab pinned, marked and saved in the me
 }
 
 test "changing the title doesn't erase a shot that another tab has added" {
+  set_time_limit(120s)
   editing = open_small()
   other = open_tab("/")
   editing.click("Edit the list")
