@@ -51,6 +51,14 @@ test "Escape asks before it throws away what was pasted" {
   expect tab.count(css("dialog")) == 0 and framed(tab) == "m1 m3 r1 w1 p1"
 }
 
+test "a reload asks before it throws away what was typed into the list" {
+  tab = open_small()
+  tab.click("Edit the list")
+  tab.type("List of shots", pasted)
+  tab.reload()
+  expect tab.browser_messages() == ["Leave site?"]
+}
+
 test "editing the list keeps pins and versions, and warns of a pin whose shot has gone" {
   tab = open_small()
   tab.click("Shots")
