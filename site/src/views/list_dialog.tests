@@ -59,6 +59,32 @@ test "a reload asks before it throws away what was typed into the list" {
   expect tab.browser_messages() == ["Leave site?"]
 }
 
+test "no way out of the dialog loses what's in any of its fields without asking" {
+  set_time_limit(120s)
+  tab = open_small()
+  tab.click("Paste a new list")
+  tab.type("List of shots", pasted)
+  tab.click("Make the album")
+  tab.click("Edit the list")
+  field = each("List of shots", "Album title", "Time of the waltz")
+  tab.type(field, "20:15")
+  tab.press_in("Album title", "escape")
+  expect tab.is_visible("Discard what you entered?")
+  tab.click("Keep editing")
+  tab.click("Cancel")
+  tab.click("Keep editing")
+  expect tab.value(field) == "20:15"
+  tab.reload()
+  expect tab.browser_messages() == ["Leave site?"]
+}
+
+test "a dialog with nothing entered is left without a question" {
+  tab = open_small()
+  tab.click(each("Edit the list", "Paste a new list"))
+  if each(true, false) { tab.reload() } else { tab.press("escape") }
+  expect tab.count(css("dialog")) == 0 and tab.browser_messages() == []
+}
+
 test "editing the list keeps pins and versions, and warns of a pin whose shot has gone" {
   tab = open_small()
   tab.click("Shots")
