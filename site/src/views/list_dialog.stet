@@ -1,4 +1,5 @@
 // Where a list is pasted or corrected. It shows how the list reads before anything is replaced.
+import router
 import time { TimeOfDay }
 import uploads { FileButton }
 import widgets/dialog
@@ -34,6 +35,13 @@ pub view ListDialog(purpose: Purpose, on.close) {
   var title = @original.0
   var list = @original.1
   live reading = @list.reading()
+  live is_edited = (@title, @list) != @original
+
+  task keep_edits {
+    run while @is_edited
+
+    await router.ask_before_leaving("Discard what you entered?")
+  }
 
   action accept() {
     skip if running
@@ -64,7 +72,7 @@ pub view ListDialog(purpose: Purpose, on.close) {
   action cancel() {
     skip if running
 
-    if @list == @original.1
+    if not @is_edited
         or await dialog.confirm(
           "Discard what you entered?",
           accept: "Discard",
