@@ -55,6 +55,14 @@ test "saving twice makes one version, which can be renamed, deleted and brought 
   expect tab.texts(css(".saved .muted")) == ["5 shots"] and tab.is_visible("Restore For Mamá")
 }
 
+test "a version that the browser has no room for isn't called saved" {
+  tab = open_small()
+  tab.set_storage_full(true)
+  tab.click("Save version")
+  expect tab.is_visible("Your changes couldn't be saved on this device.")
+  expect not tab.has_text(css(".toasts"), "Saved.")
+}
+
 test "restoring a version brings back its album" {
   tab = open_small()
   tab.click("Save version")
