@@ -1,4 +1,4 @@
-import test_tabs { BrowserTab, css }
+import test_tabs { BrowserTab, css, wait }
 import ./helpers { framed, make_essential, open_small, shown_shares, slide }
 
 with test_tabs
@@ -61,6 +61,20 @@ test "a version that the browser has no room for isn't called saved" {
   tab.click("Save version")
   expect tab.is_visible("Your changes couldn't be saved on this device.")
   expect not tab.has_text(css(".toasts"), "Saved.")
+}
+
+test "each press of Save says that the album is saved exactly when it's in storage" {
+  set_time_limit(120s)
+  tab = open_small()
+  for _ in 0..3 {
+    tab.set_storage_full(each(false, true))
+    tab.click("Save version")
+    is_stored = (tab.stored(:local, "project") else panic("it was stored")).contains("Version 1")
+    is_said =
+      tab.has_text(css(".toasts"), "Saved.") or tab.has_text(css(".toasts"), "already saved")
+    expect is_said == is_stored
+    wait(1m)
+  }
 }
 
 test "restoring a version brings back its album" {
