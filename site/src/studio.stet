@@ -19,6 +19,7 @@ live saved = storage.slot("project", Project.sample(), on.outside_change: @histo
 live saved_plan = @saved.value.plan
 
 pub live is_unreadable = @saved.is_unreadable
+pub live has_unsaved_work = @saved.has_failed
 pub live title = @saved.value.title
 pub live list = @saved.value.list
 pub live roll = @list.reading().roll
@@ -63,6 +64,10 @@ fn update(make_change: fn(edit Project)) {
   if project == @saved.value { return }
   @history.record(@saved.value)
   @saved.set(project)
+}
+
+pub fn retry_saving() {
+  if @has_unsaved_work { @saved.set(@saved.value) }
 }
 
 pub fn step_back() {

@@ -80,12 +80,15 @@ view SavedVersion(version: Version) {
 }
 
 pub fn save_version() {
-  if studio.versions.first_where(version => version.is_same_as(studio.draft)) is some(same) {
-    return toasts.show("This album is already saved as {same.name}.")
+  existing = copy studio.versions.first_where(version => version.is_same_as(studio.draft))
+  if existing is none { studio.add_version() } else { studio.retry_saving() }
+  if studio.has_unsaved_work {
+    toasts.show("This version isn't stored yet. Deleting others may make room.", kind: :error)
+  } else if existing is some(same) {
+    toasts.show("This album is already saved as {same.name}.")
+  } else {
+    toasts.show("Saved. Move a share or a weight to see who gains.", kind: :success)
   }
-
-  studio.add_version()
-  toasts.show("Saved. Move a share or a weight to see who gains.", kind: :success)
 }
 
 fn restore(version: Version) {
