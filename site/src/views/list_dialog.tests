@@ -39,6 +39,23 @@ test "a pasted list is checked, its parts are corrected, and it becomes a new al
   expect tab.texts(css("h1")) == ["Los XV de Sofía"] and tab.count(css(".since")) == 1
 }
 
+test "Undo brings back a replaced celebration for as long as the dialog says" {
+  set_time_limit(120s)
+  tab = open_small()
+  tab.click("Paste a new list")
+  promise = tab.texts(css("dialog p")).first_where(text => text.starts_with("This replaces"))
+    else panic("it says what's replaced")
+  steps = promise.words().list().filter_map(word => word.to_int()).first() else 150
+  tab.type("List of shots", pasted)
+  tab.click("Make the album")
+  for step in 1..steps { slide(tab, "Weight of Friends", 3 + step % 2) }
+  for _ in 0..steps { tab.press("ctrl+z") }
+  expect tab.texts(css("h1")) == ["Small"]
+
+  // Another tab's change ends Undo too, as controls.tests shows.
+  expect promise.contains("another tab")
+}
+
 test "Escape asks before it throws away what was pasted" {
   tab = open_small()
   tab.click("Paste a new list")
