@@ -9,7 +9,9 @@ import ./rules/shot { everyone_in }
 import ./rules/standing { standings_in }
 import ./rules/version { Version }
 
-var history = History<Project>.new(max_steps: 100)
+pub const undo_steps = 100
+
+var history = History<Project>.new(max_steps: undo_steps)
 
 // The change that a drag would make if it ended now. It's shown but not saved, and it always starts
 // from the saved plan, so dragging a share away and back leaves the others as they were.

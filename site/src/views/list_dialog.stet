@@ -113,7 +113,9 @@ pub view ListDialog(purpose: Purpose, on.close) {
       <label>"Album title" <input placeholder="Optional" value={edit @title}/></label>
       if purpose == :new_celebration {
         <p class="muted">
-          "This replaces “{studio.title}”, with its pins and versions. Undo brings it back until you leave the page."
+          "This replaces “{studio.title}”, with its pins and versions. "
+          "Undo can bring it back within {studio.undo_steps} steps, but not once you leave the page "
+          "or change anything in another tab."
         </p>
       }
       <footer>
