@@ -34,6 +34,11 @@ test "headings give the columns' order, and a second camera's list may have its 
   expect described(text) == ["b 16:00:00 mass 0 []", "a 21:00:00 waltz 5 [Ana]"]
 }
 
+test "people run on under the blank headings that a spreadsheet adds" {
+  text = "name\ttime\trating\tpeople\t\t\na\t16:00\t4\tSofía\tMamá\tPapá"
+  expect described(text) == ["a 16:00:00 mass 4 [Sofía, Mamá, Papá]"]
+}
+
 test "a shot whose cells sound like headings is still a shot" {
   expect described("Foto 1,23:00,3,Hora loca") == ["Foto 1 23:00:00 mass 3 [Hora loca]"]
 }
