@@ -1,3 +1,4 @@
+import random
 import ../rules/shot { names_of }
 import ./clock { to_second }
 
@@ -122,6 +123,43 @@ test "every line reads back as it was written, or is reported as a repeat" (
   reading = ShotList { text }.reading()
   expect reading.roll.shots == expected.sorted_by(shot => (Int(shot.part), shot.time))
   expect reading.skipped.map(skipped => skipped.line) == repeats
+}
+
+type Drawn = (Daytime, Part, Rating, List<Guest>)
+
+fn shots_for(drawn: [Drawn]) -> List<Shot> {
+  List.filled_by(drawn.size, at => {
+    (time, part, rating, guests) = drawn[at]
+    people = Set.of(guests).keys().map(guest => Person.named(guest.spelled))
+    Shot { name: "Foto {at}", time, part, rating, people }
+  })
+}
+
+fn expect_to_read(text: Str, shots: [Shot]) {
+  reading = ShotList { text }.reading()
+  expect reading.skipped == []
+  expect reading.roll.shots == shots.sorted_by(shot => (Int(shot.part), shot.time))
+}
+
+test "a sheet with a cell for each person reads back, wherever those cells are" (
+  drawn: List<Drawn>,
+  separator: Separator,
+  seed: u64,
+) {
+  var rng = random.new(seed)
+  (people_at, width) = (rng.between(1, 4), rng.between(3, 5))
+  var rows: List<(List<Text>, List<Text>)> = [(["name", "time", "part", "rating"], ["people"])]
+  for shot in shots_for(drawn) {
+    cells: List<Text> = [shot.name, to_second(shot.time), shot.part.label, "{shot.rating}"]
+    rows.push((cells, shot.people.map(person => person.name)))
+  }
+
+  lines = rows.map(((cells, names)) => {
+    padded = names + List.filled(width - names.size, Text(""))
+    (cells[..people_at] + padded + cells[people_at..]).join(separator.text)
+  })
+
+  expect_to_read(lines.join("\n"), shots_for(drawn))
 }
 
 test "any text can be pasted" (before: Text, cells: List<Text>) {
