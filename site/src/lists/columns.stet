@@ -6,7 +6,7 @@ pub data Columns {
   name: Size = 0,
   time: Size = 1,
   rating: Size? = 2,
-  people: Size? = 3,
+  people: List<Size> = [3],
   part: Size? = none,
   count: Size = 4,
 }
@@ -23,10 +23,21 @@ pub fn Columns.from_headings(cells: [Text]) -> Columns? {
     name: try find_heading(cells, name_words),
     time: try (find_heading(cells, time_words) else find_heading(cells, "date fecha")),
     rating: find_heading(cells, rating_words),
-    people: find_heading(cells, people_words),
+    people: with_blanks_after(find_heading(cells, people_words), cells),
     part: find_heading(cells, part_words),
     count: cells.size,
   }
+}
+
+// A sheet may give each person a cell, with a heading over only the first.
+fn with_blanks_after(column: Size?, cells: [Text]) -> List<Size> {
+  var columns: List<Size> = [column else return []]
+  for next in columns[0] + 1..cells.size {
+    if not cells[next].is_empty() { break }
+    columns.push(next)
+  }
+
+  columns
 }
 
 fn find_heading(cells: [Text], words: Str) -> Size? {

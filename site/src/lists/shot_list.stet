@@ -111,15 +111,12 @@ fn cell_at(cells: [Text], column: Size?) -> Str { cells.get(column else return "
 
 // When people come last, their names may run on into further cells.
 fn people_cell(cells: [Text], columns: Columns) -> Text {
-  if cells.size <= columns.count or cells[columns.count..].all(cell => cell.is_empty()) {
-    return cell_at(cells, columns.people)
-  }
-
-  if columns.people != columns.count - 1 {
+  further = cells[min(columns.count, cells.size)..]
+  if further.any(cell => not cell.is_empty()) and not columns.people.has(columns.count - 1) {
     fail BadLine { why: "it has more cells than there are headings" }
   }
 
-  cells[columns.count - 1..].join(";")
+  (columns.people.map(column => Text(cell_at(cells, column))) + further).join(";")
 }
 
 fn read_rating(cell: Str) -> Rating? {
