@@ -40,6 +40,15 @@ test "people run on under the blank headings that a spreadsheet adds" {
   expect described(text) == ["a 16:00:00 mass 4 [Sofía, Mamá, Papá]"]
 }
 
+test "a heading that only mentions the photo or the file isn't the shot's name" {
+  text = each(
+    "Hora de la foto,Archivo,Estrellas,Personas\n16:00,a,4,Ana",
+    "People in photo,File,Time,Rating\nAna,a,16:00,4",
+    "File size,File name,Time,Rating,People\n24 MB,a,16:00,4,Ana",
+  )
+  expect described(text) == ["a 16:00:00 mass 4 [Ana]"]
+}
+
 test "a shot whose cells sound like headings is still a shot" {
   expect described("Foto 1,23:00,3,Hora loca") == ["Foto 1 23:00:00 mass 3 [Hora loca]"]
 }
