@@ -171,6 +171,42 @@ test "a sheet with a cell for each person reads back, wherever those cells are" 
   expect_to_read(lines.join("\n"), shots_for(drawn))
 }
 
+// Ways to head the name, time, part, rating and people.
+const spellings: List<List<Text>> = [
+  ["Name", "File name", "file_name", "Photo", "Archivo", "Nombre de la foto", "Toma"],
+  ["Time", "Photo time", "Time taken", "Capture time", "Hora de la foto", "Fecha/Hora"],
+  ["Part", "Part name", "Parte", "Momento de la toma"],
+  ["Rating", "Photo rating", "Stars:", "Calificación de la imagen"],
+  ["People", "People in photo", "Who is in the shot", "Nombre de las personas", "¿Quién aparece?"],
+]
+
+const other_headings: List<Text> = [
+  "File size", "Image width", "Exposure time", "Date taken", "Keywords", "Subject distance",
+  "Lente",
+]
+
+// Returns the headings and then the shots, in columns of any order, among two that mean nothing.
+fn shuffled_sheet(shots: [Shot], edit rng: random.Rng) -> List<List<Text>> {
+  var order = List.filled_by(7, at => at)
+  rng.shuffle(edit order)
+  var rows: List<List<Text>> = [
+    spellings.map(ways => ways[rng.below(ways.size)]) + rng.sample(other_headings, 2),
+  ]
+  for shot in shots {
+    who = shot.people.map(person => person.name).join("; ")
+    rows.push([shot.name, to_second(shot.time), shot.part.label, "{shot.rating}", who, "x", "y"])
+  }
+
+  rows.map(cells => order.map(at => cells[at]))
+}
+
+test "a sheet reads back whatever its columns' order and wording" (drawn: List<Drawn>, seed: u64) {
+  var rng = random.new(seed)
+  rows = shuffled_sheet(shots_for(drawn), edit rng)
+  lines = rows.map(cells => "\t{cells.join("\t")}")
+  expect_to_read(lines.join("\n"), shots_for(drawn))
+}
+
 test "any text can be pasted" (before: Text, cells: List<Text>) {
   _ = described("{before}\na,16:00,3,{cells.join(",")}\n{cells.join(",")}")
 }
