@@ -11,22 +11,52 @@ pub data Columns {
   count: Size = 4,
 }
 
-const name_words = "name file filename shot photo image nombre archivo foto toma"
-const time_words = "time taken datetime datetimeoriginal timestamp hora"
-const rating_words = "rating ratings stars calificacion clasificacion estrellas"
-const people_words = "people who personas quien quienes keywords subject"
-const part_words = "part parte momento"
+// A heading is about the first of these that it mentions, so "Photo time" is about the time.
+table Topic | words: Str {
+  time      | "time datetime datetimeoriginal timestamp hora"
+  rating    | "rating ratings stars calificacion clasificacion estrellas"
+  people    | "people who personas quien quienes"
+  part      | "part parte momento"
+  keywords  | "keywords subject"
+  taken     | "taken"
+  date      | "date fecha"
+  name      | "name file filename shot photo image nombre archivo foto toma"
+}
+
+// These don't change what a heading means, as "size" does in "File size".
+const filler_words = "and appears capture in is of original the aparece aparecen captura de del el en la las y"
+
+// A plain heading has no words but the topics' and the fillers.
+type Heading { column: Size, topic: Topic, is_plain: Bool }
 
 // Returns none if these cells aren't headings, since they don't name both a shot and its time.
 pub fn Columns.from_headings(cells: [Text]) -> Columns? {
+  var headings = List<Heading>()
+  for column, cell in cells { headings.push(read_heading(cell, column) else continue) }
   Columns {
-    name: try find_heading(cells, name_words),
-    time: try (find_heading(cells, time_words) else find_heading(cells, "date fecha")),
-    rating: find_heading(cells, rating_words),
-    people: with_blanks_after(find_heading(cells, people_words), cells),
-    part: find_heading(cells, part_words),
+    name: try column_for(headings, [:name]),
+    time: try column_for(headings, [:time, :taken, :date]),
+    rating: column_for(headings, [:rating]),
+    people: with_blanks_after(column_for(headings, [:people, :keywords]), cells),
+    part: column_for(headings, [:part]),
     count: cells.size,
   }
+}
+
+fn read_heading(cell: Str, column: Size) -> Heading? {
+  words = words_in(cell)
+  topic = try Topic.all.first_where(topic => words.any(word => is_among(word, topic.words)))
+  is_plain = words.all(word => {
+    is_among(word, filler_words) or Topic.all.any(other => is_among(word, other.words))
+  })
+
+  Heading { column, topic, is_plain }
+}
+
+// Prefers the topic that's earlier in the table, and then a plain heading.
+fn column_for(headings: [Heading], topics: [Topic]) -> Size? {
+  about = headings.filter(heading => topics.has(heading.topic))
+  about.min_by(heading => (Int(heading.topic), not heading.is_plain))?.column
 }
 
 // A sheet may give each person a cell, with a heading over only the first.
@@ -40,14 +70,13 @@ fn with_blanks_after(column: Size?, cells: [Text]) -> List<Size> {
   columns
 }
 
-fn find_heading(cells: [Text], words: Str) -> Size? {
-  cells.find_where(cell => has_one_of(cell, words))
+fn words_in(cell: Str) -> List<Text> {
+  var spaced = text_search.fold(cell)
+  for mark in ["_", "/", ":", "¿", "?"] { spaced = spaced.replace(mark, " ") }
+  spaced.words().list().map(word => Text(word))
 }
 
-fn has_one_of(cell: Str, words: Str) -> Bool {
-  folded = text_search.fold(cell).replace("_", " ")
-  folded.words().list().any(word => words.words().list().has(word))
-}
+fn is_among(word: Str, words: Str) -> Bool { words.words().list().has(word) }
 
 table words_for(part: Part) -> Str {
   :mass      => "mass church misa iglesia"
@@ -57,5 +86,6 @@ table words_for(part: Part) -> Str {
 }
 
 pub fn read_part(cell: Str) -> Part? {
-  Part.all.first_where(part => has_one_of(cell, words_for(part)))
+  words = words_in(cell)
+  Part.all.first_where(part => words.any(word => is_among(word, words_for(part))))
 }

@@ -112,7 +112,8 @@ fn cell_at(cells: [Text], column: Size?) -> Str { cells.get(column else return "
 // When people come last, their names may run on into further cells.
 fn people_cell(cells: [Text], columns: Columns) -> Text {
   further = cells[min(columns.count, cells.size)..]
-  if further.any(cell => not cell.is_empty()) and not columns.people.has(columns.count - 1) {
+  are_people_last = columns.people.any(column => column + 1 == columns.count)
+  if further.any(cell => not cell.is_empty()) and not are_people_last {
     fail BadLine { why: "it has more cells than there are headings" }
   }
 
