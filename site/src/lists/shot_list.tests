@@ -54,7 +54,12 @@ test "a shot whose cells sound like headings is still a shot" {
 }
 
 test "a bad line that sounds like headings is reported, and the next line keeps its columns" {
-  bad = each("Foto 2,sin hora,4,Ana", "Foto 2,sin hora", "Foto del pastel,sin hora,4")
+  bad = each(
+    "Foto 2,sin hora,4,Ana",
+    "Foto 2,sin hora",
+    "Foto del pastel,sin hora,4",
+    "Foto del pastel,sin hora,★★★,Ana",
+  )
   text = "{bad}\nFoto 3,16:05,5,Luz"
   expect described(text) == ["Foto 3 16:05:00 mass 5 [Luz]"]
   expect complaints(text) == ["1: “sin hora” isn't a time"]
