@@ -212,6 +212,16 @@ test "a sheet reads back whatever its columns' order and wording" (drawn: List<D
   expect_to_read(lines.join("\n"), shots_for(drawn))
 }
 
+test "a shot with no time is reported, and changes nothing about the others" {
+  name = each("", "IMG_7", "Foto", "Foto del pastel", "Toma grupal", "Group photo")
+  time = each("", "?", "sin hora", "no time", "hora loca", "sin fecha")
+  rating = each("", "4", "★★★", "***", "cinco estrellas")
+  who = each("", "Ana", "Hora loca", "varias personas")
+  text = "a,16:00,3,Luz\n{name},{time},{rating},{who}\nb,16:05,5,Ana"
+  expect described(text) == described("a,16:00,3,Luz\nb,16:05,5,Ana")
+  expect complaints(text).size == if "{name}{time}{rating}{who}".is_empty() { 0 } else { 1 }
+}
+
 test "any text can be pasted" (before: Text, cells: List<Text>) {
   _ = described("{before}\na,16:00,3,{cells.join(",")}\n{cells.join(",")}")
 }
