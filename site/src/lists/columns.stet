@@ -29,10 +29,13 @@ const filler_words = "and appears capture in is of original the aparece aparecen
 // A plain heading has no words but the topics' and the fillers.
 type Heading { column: Size, topic: Topic, is_plain: Bool }
 
-// Returns none if these cells aren't headings, since they don't name both a shot and its time.
+// Returns none if these cells aren't headings. Those name both a shot and its time, and at least
+// two are plain. "Foto del pastel, sin hora" has the words of headings, but taking it for them
+// would lose that shot without a word, and the ratings and people of every shot below it.
 pub fn Columns.from_headings(cells: [Text]) -> Columns? {
   var headings = List<Heading>()
   for column, cell in cells { headings.push(read_heading(cell, column) else continue) }
+  if headings.count(heading => heading.is_plain) < 2 { return none }
   Columns {
     name: try column_for(headings, [:name]),
     time: try column_for(headings, [:time, :taken, :date]),

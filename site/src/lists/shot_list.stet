@@ -48,7 +48,7 @@ fn read_rows(text: Str) -> (List<Row>, List<Skipped>) {
     {
       cells = read_cells(line, separator)
       if cells.all(cell => cell.is_empty()) { continue }
-      if Columns.from_headings(cells) is some(named) and not looks_like_a_shot(cells, named) {
+      if Columns.from_headings(cells) is some(named) and not has_a_time(cells) {
         columns = named
         continue
       }
@@ -65,12 +65,7 @@ fn read_rows(text: Str) -> (List<Row>, List<Skipped>) {
   (rows.values(), skipped)
 }
 
-// "Foto 2, sin hora, 4" has the words of headings. Taking it for them would lose that shot without
-// a word, and the ratings and people of every shot below it.
-fn looks_like_a_shot(cells: [Text], named: Columns) -> Bool {
-  cells[named.name].bytes.any(byte => byte.is_digit())
-    or cells.any(cell => read_time(cell) is not none or cell.to_int() is not none)
-}
+fn has_a_time(cells: [Text]) -> Bool { cells.any(cell => read_time(cell) is not none) }
 
 // People are listed with commas or semicolons too, so this goes by which comes first in most lines.
 fn find_separator(lines: [Str]) -> csv.Separator {
