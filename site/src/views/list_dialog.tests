@@ -218,3 +218,10 @@ test "a list without seconds or without ratings gets a caution" {
   expect tab.texts(css("dialog .alert"))
     == ["No ratings were found, so shots will be chosen only by who is in them."]
 }
+
+test "a column that isn't read is named" {
+  tab = open_small()
+  tab.click("Paste a new list")
+  tab.type("List of shots", "File,Date,Time,People 1,People 2\na,2026-11-07,17:00:05,Ana,Luz")
+  expect tab.is_visible("These columns aren't read: Date, People 2.")
+}
