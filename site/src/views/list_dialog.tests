@@ -225,3 +225,22 @@ test "a column that isn't read is named" {
   tab.type("List of shots", "File,Date,Time,People 1,People 2\na,2026-11-07,17:00:05,Ana,Luz")
   expect tab.is_visible("These columns aren't read: Date, People 2.")
 }
+
+test "whatever a further column is headed, its cells are read or it's named" {
+  set_time_limit(120s)
+  tab = open_small()
+  tab.click("Paste a new list")
+  for heading in ["", "Notas", "Nombre", "Hora", "Fecha", "Rating", "People", "Keywords"] {
+    for start in [
+      "name,time,rating,people,{heading}\na,17:00:05,4,",
+      "name,people,time,rating,{heading}\na,,17:00:05,4",
+    ] {
+      tab.type("List of shots", "{start},Luz")
+      is_read = tab.has_text(css(".findings"), "1 shot of 1 person")
+      label = if heading.is_empty() { "column 5" } else { heading }
+      expect is_read != tab.is_visible("This column isn't read: {label}.")
+      tab.type("List of shots", "{start},")
+      expect not tab.has_text(css("dialog"), "n't read")
+    }
+  }
+}
