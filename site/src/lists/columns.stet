@@ -8,7 +8,7 @@ pub data Columns {
   rating: Size? = 2,
   people: List<Size> = [3],
   part: Size? = none,
-  count: Size = 4,
+  headings: List<Text> = ["name", "time", "rating", "people"],
 }
 
 // A heading is about the first of these that it mentions, so "Photo time" is about the time.
@@ -33,17 +33,29 @@ type Heading { column: Size, topic: Topic, is_plain: Bool }
 // two are plain. "Foto del pastel, sin hora" has the words of headings, but taking it for them
 // would lose that shot without a word, and the ratings and people of every shot below it.
 pub fn Columns.from_headings(cells: [Text]) -> Columns? {
-  var headings = List<Heading>()
-  for column, cell in cells { headings.push(read_heading(cell, column) else continue) }
-  if headings.count(heading => heading.is_plain) < 2 { return none }
+  var known = List<Heading>()
+  for column, cell in cells { known.push(read_heading(cell, column) else continue) }
+  if known.count(heading => heading.is_plain) < 2 { return none }
   Columns {
-    name: try column_for(headings, [:name]),
-    time: try column_for(headings, [:time, :taken, :date]),
-    rating: column_for(headings, [:rating]),
-    people: with_blanks_after(column_for(headings, [:people, :keywords]), cells),
-    part: column_for(headings, [:part]),
-    count: cells.size,
+    name: try column_for(known, [:name]),
+    time: try column_for(known, [:time, :taken, :date]),
+    rating: column_for(known, [:rating]),
+    people: with_blanks_after(column_for(known, [:people, :keywords]), cells),
+    part: column_for(known, [:part]),
+    headings: cells,
   }
+}
+
+// Names the columns that aren't read, but in which this line has something.
+pub fn Columns.unread_in(self, cells: [Text]) -> List<Text> {
+  used = [some(@name), some(@time), @rating, @part].filter_map(column => column) + @people
+  var unread = List<Text>()
+  for column, heading in @headings {
+    if used.has(column) or (cells.get(column) else "").is_empty() { continue }
+    unread.push(if heading.is_empty() { "column {column + 1}" } else { heading })
+  }
+
+  unread
 }
 
 fn read_heading(cell: Str, column: Size) -> Heading? {

@@ -17,7 +17,13 @@ pub ShotList is Json
 pub data Skipped { key line: Int, why: Text }
 
 // `uses_schedule` is false if every line names its own part.
-pub data Reading { roll: Roll, skipped: List<Skipped>, schedule: Schedule, uses_schedule: Bool }
+pub data Reading {
+  roll: Roll,
+  skipped: List<Skipped>,
+  unread_columns: List<Text>,
+  schedule: Schedule,
+  uses_schedule: Bool,
+}
 
 type Row { name: Text, time: Seconds, rating: Rating, people: List<Person>, part: Part? }
 type BadLine { why: Text }
@@ -26,22 +32,24 @@ pub fn ShotList.reading(self) -> Reading {
   // A shot that's listed twice is read once, even if its name is typed another way.
   claim result.roll.shots.all_distinct(shot => unicode.name_key(shot.name))
 
-  (rows, skipped) = read_rows(@text)
+  (rows, skipped, unread_columns) = read_rows(@text)
   schedule = @schedule else Schedule.guess(rows.map(row => row.time))
   shots = rows.map(row => {
     part = row.part else schedule.part_at(row.time)
     Shot { name: row.name, time: row.time, part, rating: row.rating, people: row.people }
   })
 
-  Reading { roll: Roll(shots), skipped, schedule, uses_schedule: rows.any(row => row.part is none) }
+  uses_schedule = rows.any(row => row.part is none)
+  Reading { roll: Roll(shots), skipped, unread_columns, schedule, uses_schedule }
 }
 
-fn read_rows(text: Str) -> (List<Row>, List<Skipped>) {
+fn read_rows(text: Str) -> (List<Row>, List<Skipped>, List<Text>) {
   claim result.0.all_distinct(row => unicode.name_key(row.name))
 
   lines = text.lines()
   separator = find_separator(lines)
   var columns = Columns {}, rows = Map<Text, Row>(), skipped = List<Skipped>()
+  var unread_columns = Set<Text>()
   for index, line in lines {
     invariant every id, kept in rows { unicode.name_key(kept.name) == id }
 
@@ -57,12 +65,13 @@ fn read_rows(text: Str) -> (List<Row>, List<Skipped>) {
       name_key = unicode.name_key(row.name)
       if rows.has(name_key) { fail BadLine { why: "{row.name} is already in the list" } }
       rows[name_key] = row
+      for heading in columns.unread_in(cells) { unread_columns.add(heading) }
     } catch bad {
       skipped.push(Skipped { line: index + 1, why: bad.why })
     }
   }
 
-  (rows.values(), skipped)
+  (rows.values(), skipped, unread_columns.keys())
 }
 
 fn has_a_time(cells: [Text]) -> Bool { cells.any(cell => read_time(cell) is not none) }
@@ -106,8 +115,8 @@ fn cell_at(cells: [Text], column: Size?) -> Str { cells.get(column else return "
 
 // When people come last, their names may run on into further cells.
 fn people_cell(cells: [Text], columns: Columns) -> Text {
-  further = cells[min(columns.count, cells.size)..]
-  are_people_last = columns.people.any(column => column + 1 == columns.count)
+  further = cells[min(columns.headings.size, cells.size)..]
+  are_people_last = columns.people.any(column => column + 1 == columns.headings.size)
   if further.any(cell => not cell.is_empty()) and not are_people_last {
     fail BadLine { why: "it has more cells than there are headings" }
   }

@@ -143,6 +143,11 @@ view Findings(reading: Reading, names_her: Bool) {
       " The quinceañera seems to be {her.name}."
     }
   </p>
+  match reading.unread_columns {
+    [] => {}
+    [heading] => <p class="muted">"This column isn't read: {heading}."</p>
+    else => <p class="muted">"These columns aren't read: {reading.unread_columns.join(", ")}."</p>
+  }
   if shots.size > 1 and shots.all(shot => shot.time % 60 == 0) {
     <p class="alert warning">
       "The times have no seconds, so all the shots from one minute count as a burst."
