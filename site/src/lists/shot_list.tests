@@ -49,6 +49,16 @@ test "a heading that only mentions the photo or the file isn't the shot's name" 
   expect described(text) == ["a 16:00:00 mass 4 [Ana]"]
 }
 
+test "people can be the first column" {
+  text = "People\tFile\tTime\nAna, Luz\ta\t16:00:00\nAna, Eva\tb\t16:00:10"
+  expect described(text) == ["a 16:00:00 mass 0 [Ana, Luz]", "b 16:00:10 mass 0 [Ana, Eva]"]
+}
+
+test "a file from Excel's “CSV (Macintosh)” has a shot on each line" {
+  text = "a,16:00:00,4,Ana\rb,16:00:10,5,Luz"
+  expect described(text) == ["a 16:00:00 mass 4 [Ana]", "b 16:00:10 mass 5 [Luz]"]
+}
+
 test "a shot whose cells sound like headings is still a shot" {
   expect described("Foto 1,23:00,3,Hora loca") == ["Foto 1 23:00:00 mass 3 [Hora loca]"]
 }
