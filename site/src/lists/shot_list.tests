@@ -204,22 +204,32 @@ const other_headings: List<Text> = [
 fn shuffled_sheet(shots: [Shot], edit rng: random.Rng) -> List<List<Text>> {
   var order = List.filled_by(7, at => at)
   rng.shuffle(edit order)
+  between_people = ["; ", ", ", " | "][rng.below(3)]
   var rows: List<List<Text>> = [
     spellings.map(ways => ways[rng.below(ways.size)]) + rng.sample(other_headings, 2),
   ]
   for shot in shots {
-    who = shot.people.map(person => person.name).join("; ")
+    who = shot.people.map(person => person.name).join(between_people)
     rows.push([shot.name, to_second(shot.time), shot.part.label, "{shot.rating}", who, "x", "y"])
   }
 
   rows.map(cells => order.map(at => cells[at]))
 }
 
-test "a sheet reads back whatever its columns' order and wording" (drawn: List<Drawn>, seed: u64) {
+test "a sheet reads back whatever its columns' order and wording, and however it's cut up" (
+  drawn: List<Drawn>,
+  separator: Separator,
+  seed: u64,
+) {
   var rng = random.new(seed)
   rows = shuffled_sheet(shots_for(drawn), edit rng)
-  lines = rows.map(cells => "\t{cells.join("\t")}")
-  expect_to_read(lines.join("\n"), shots_for(drawn))
+  lines = rows.map(cells => {
+    cells
+      .map(cell => if cell.contains(separator.text) { "\"{cell}\"" } else { cell })
+      .join(separator.text)
+  })
+
+  expect_to_read(lines.join(["\n", "\r\n", "\r"][rng.below(3)]), shots_for(drawn))
 }
 
 test "a shot with no time is reported, and changes nothing about the others" {
