@@ -46,7 +46,9 @@ pub fn ShotList.reading(self) -> Reading {
 fn read_rows(text: Str) -> (List<Row>, List<Skipped>, List<Text>) {
   claim result.0.all_distinct(row => unicode.name_key(row.name))
 
-  lines = text.lines()
+  // Excel on a Mac can end its lines with a lone CR.
+  unified = text.replace("\r\n", "\n").replace("\r", "\n")
+  lines = unified.lines()
   separator = find_separator(lines)
   var columns = Columns {}, rows = Map<Text, Row>(), skipped = List<Skipped>()
   var unread_columns = Set<Text>()
@@ -56,7 +58,7 @@ fn read_rows(text: Str) -> (List<Row>, List<Skipped>, List<Text>) {
     {
       cells = read_cells(line, separator)
       if cells.all(cell => cell.is_empty()) { continue }
-      if Columns.from_headings(cells) is some(named) and not has_a_time(cells) {
+      if Columns.from_headings(cells) is some(named) and not cells.any(cell => is_a_time(cell)) {
         columns = named
         continue
       }
@@ -74,14 +76,19 @@ fn read_rows(text: Str) -> (List<Row>, List<Skipped>, List<Text>) {
   (rows.values(), skipped, unread_columns.keys())
 }
 
-fn has_a_time(cells: [Text]) -> Bool { cells.any(cell => read_time(cell) is not none) }
-
-// People are listed with commas or semicolons too, so this goes by which comes first in most lines.
+// People are listed with commas or semicolons too, so this goes by which sets off a time in most
+// lines. If no time can be read, the one that comes first in most lines gives the best complaints.
 fn find_separator(lines: [Str]) -> csv.Separator {
   separators: [csv.Separator; 4] = [',', '\t', ';', '|']
   firsts = lines.filter_map(line => line.bytes.first_where(byte => byte is ',' | '\t' | ';' | '|'))
-  separators.max_by(separator => firsts.count(byte => byte == separator))
-    else panic("there are four")
+  separators.max_by(separator => {
+    timed = lines.count(line => line.split(separator).list().any(cell => is_a_time(cell)))
+    (timed, firsts.count(byte => byte == separator))
+  }) else panic("there are four")
+}
+
+fn is_a_time(cell: Str) -> Bool {
+  cell.has(':') and read_time(cell.replace("\"", "").trim()) is not none
 }
 
 fn read_cells(line: Str, separator: csv.Separator) -> List<Text> {
