@@ -75,6 +75,11 @@ test "a bad line that sounds like headings is reported, and the next line keeps 
   expect complaints(text) == ["1: “sin hora” isn't a time"]
 }
 
+test "portraits in the church are portraits" {
+  text = "name,time,part\na,14:00,Retratos en la iglesia"
+  expect described(text) == ["a 14:00:00 portraits 0 []"]
+}
+
 test "the schedule places the shots that don't name their part" {
   schedule = Schedule { starts: [none, 12 * 3600, 20 * 3600, none] }
   expect described("name,time,part\na,13:00\nb,21:00\nc,13:05,party", schedule: schedule)
