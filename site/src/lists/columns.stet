@@ -24,7 +24,8 @@ table Topic | words: Str {
 }
 
 // These don't change what a heading means, as "size" does in "File size".
-const filler_words = "and appears capture in is of original the aparece aparecen captura de del el en la las y"
+const filler_words =
+  "and appears capture in is of original the aparece aparecen captura de del el en la las y"
 
 // A plain heading has no words but the topics' and the fillers.
 type Heading { column: Size, topic: Topic, is_plain: Bool }
