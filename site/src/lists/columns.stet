@@ -101,7 +101,7 @@ table words_for(part: Part) -> Str {
   :party     => "party reception fiesta recepcion"
 }
 
+// The first word that names a part decides, as in "Retratos en la iglesia".
 pub fn read_part(cell: Str) -> Part? {
-  words = words_in(cell)
-  Part.all.first_where(part => words.any(word => is_among(word, words_for(part))))
+  words_in(cell).flat_map(word => Part.all.filter(part => is_among(word, words_for(part)))).first()
 }
