@@ -86,6 +86,13 @@ test "the schedule places the shots that don't name their part" {
     == ["a 13:00:00 portraits 0 []", "b 21:00:00 waltz 0 []", "c 13:05:00 party 0 []"]
 }
 
+test "a shot that's typed without its date joins the others' day" {
+  text =
+    "name,time,part\na,2026-11-14 22:00:00,party\nb,2026-11-14 23:00:00,party\nc,23:00:01,party"
+  roll = ShotList { text }.reading().roll
+  expect roll.shots.map(shot => shot.name) == ["a", "b", "c"] and roll.bursts(2) == [0, 1, 1]
+}
+
 test "each bad line is reported, and the others are read" {
   text = "a,16:00,3\n\n,16:01\nb\nc,soon\nd,16:02,6\ne,16:03,-1\nf,16:04,3,\"Ana\nA,16:05\ng,16:06"
   expect described(text).size == 2
