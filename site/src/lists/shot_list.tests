@@ -244,6 +244,23 @@ test "a sheet reads back whatever its columns' order and wording, and however it
   expect_to_read(lines.join(["\n", "\r\n", "\r"][rng.below(3)]), shots_for(drawn))
 }
 
+type SinceDawn = Int where 0 <= it < 24 * 3600
+
+test "leaving out some of the dates moves no shot" (drawn: List<(Part, SinceDawn, Bool)>) {
+  // The portraits were taken a week before the rest.
+  var full = "name,time,part\np,2026-11-07 12:00:00,portraits\nm,2026-11-14 12:00:00,mass"
+  full.add("\nw,2026-11-14 20:00:00,waltz\nf,2026-11-15 01:00:00,party")
+  var mixed = copy full
+  for at, (part, seconds, has_date) in drawn {
+    time = 5 * 3600 + seconds
+    date = "2026-11-{(if part == :portraits { 7 } else { 14 }) + time / (24 * 3600)} "
+    full.add("\ns{at},{date}{to_second(time)},{part.name}")
+    mixed.add("\ns{at},{if has_date { date } else { "" }}{to_second(time)},{part.name}")
+  }
+
+  expect_to_read(mixed, ShotList { text: full }.reading().roll.shots)
+}
+
 test "a shot with no time is reported, and changes nothing about the others" {
   name = each("", "IMG_7", "Foto", "Foto del pastel", "Toma grupal", "Group photo")
   time = each("", "?", "sin hora", "no time", "hora loca", "sin fecha")
