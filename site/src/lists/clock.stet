@@ -9,6 +9,9 @@ const dawn = 5 * 3600
 
 pub fn since_dawn(moment: Seconds) -> Seconds { (moment % day + day - dawn) % day }
 
+// The day that a time belongs to, counted from 1970. It's 0 for one that was read without a date.
+pub fn day_of(moment: Seconds) -> Size { max(moment - dawn, 0) / day }
+
 // Reads a time such as "16:05", "4:05:09 p. m." or "2026:11:14 16:05:09".
 pub fn read_time(text: Str) -> Seconds? {
   spelled = text.lower_ascii().replace("\u{a0}", " ").replace("\u{202f}", " ").replace("t", " ")

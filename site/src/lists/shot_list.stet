@@ -5,7 +5,7 @@ import unicode
 import ../rules/bursts { Roll }
 import ../rules/part { Part }
 import ../rules/shot { Person, Rating, Seconds, Shot, without_repeats }
-import ./clock { read_time }
+import ./clock { day, day_of, read_time }
 import ./columns { Columns, read_part }
 import ./schedule { Schedule }
 
@@ -40,7 +40,24 @@ pub fn ShotList.reading(self) -> Reading {
   })
 
   uses_schedule = rows.any(row => row.part is none)
-  Reading { roll: Roll(shots), skipped, unread_columns, schedule, uses_schedule }
+  Reading { roll: Roll(with_dates(shots)), skipped, unread_columns, schedule, uses_schedule }
+}
+
+// A time without a date is from the same day as the rest of its part, or else of the whole list.
+fn with_dates(shots: [Shot]) -> List<Shot> {
+  days = Part.all.map(part => {
+    middle_day(shots.filter(shot => shot.part == part)) else middle_day(shots) else 0
+  })
+
+  shots.map(shot => {
+    added = if day_of(shot.time) == 0 { days[Int(shot.part)] * day } else { 0 }
+    Shot { ..shot, time: shot.time + added }
+  })
+}
+
+fn middle_day(shots: [Shot]) -> Size? {
+  days = shots.map(shot => day_of(shot.time)).filter(number => number > 0).sorted()
+  days.get(days.size / 2)
 }
 
 fn read_rows(text: Str) -> (List<Row>, List<Skipped>, List<Text>) {
