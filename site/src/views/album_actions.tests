@@ -1,5 +1,5 @@
 import test_tabs { css }
-import ./helpers { open_small }
+import ./helpers { open_small, small_list }
 
 with test_tabs
 
@@ -31,4 +31,17 @@ test "a photograph takes the place of the sketch that has its name" {
   tab.type(css("input[type=file]"), "M3.JPG")
   expect tab.is_visible("File names match 1 of the list's 9 shots.")
   expect tab.count(css("#page-2 img")) == 1 and tab.count(css(".leaf .sketch")) == 4
+}
+
+test "a shot with a dot in its name gets its own photograph, and no other" {
+  tab = open_small()
+  tab.click("Edit the list")
+  tab.type("List of shots", small_list.replace("m1", "XV.Misa_1").replace("m3", "XV.Misa_3"))
+  tab.click("Use this list")
+  for name in ["XV.jpg", "XV.Misa_3.jpg"] {
+    tab.add_file(name, "image/jpeg", [0xff, 0xd8])
+    tab.type(css("input[type=file]"), name)
+  }
+
+  expect tab.count(css("#page-1 img")) == 0 and tab.count(css("#page-2 img")) == 1
 }
