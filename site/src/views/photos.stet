@@ -1,15 +1,18 @@
 // The photographs themselves, if she chooses their files. They stay on her computer, and the page
 // forgets them when it's closed.
+import unicode
 import ../rules/shot { Shot }
 import ./sketch { Sketch }
 
 var files = Map<Text, File>()
 
+const picture_endings = "jpg jpeg png webp avif heic heif hif tif tiff psd dng raw crw cr2 cr3 nef nrw arw srf sr2 raf orf rw2 rwl pef srw x3f 3fr fff iiq"
+
 // A list may name the raw file while the picture is a JPEG, so a picture's ending is ignored.
 fn stem(name: Str) -> Text {
-  lowered = name.lower_ascii()
-  (start, ending) = lowered.cut_last('.')
-  if ending is some(letters) and letters.to_int() is none { start } else { lowered }
+  folded = unicode.name_key(name)
+  (start, ending) = folded.cut_last('.')
+  if picture_endings.words().list().has(ending else "") { start } else { folded }
 }
 
 expect stem("IMG_7.CR3") == stem("img_7.jpg") and stem("IMG_7") == stem("IMG_7.JPG")
