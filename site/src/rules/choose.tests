@@ -65,6 +65,18 @@ test "the essential person with the fewest shots chooses first" {
   expect chosen(shots, 2, plan: plan) == "ana-other chuy"
 }
 
+test "an essential person keeps their only burst from someone who has another" {
+  shots = [
+    taken("ana-best", 0, rating: 5, who: "Ana"),
+    taken("chuy-1", 1, who: "Chuy"),
+    taken("chuy-2", 2, who: "Chuy"),
+    taken("chuy-3", 3, who: "Chuy"),
+    taken("ana-other", 60, who: "Ana"),
+  ]
+  plan = Plan { essential: people(each("Ana Chuy", "Chuy Ana")) }
+  expect chosen(shots, 30, plan: plan) == "ana-other chuy-1"
+}
+
 test "essential people share a poorer shot only when frames are scarce" {
   shots = [
     taken("ana", 0, rating: 5, who: "Ana"),
