@@ -80,12 +80,17 @@ fn Model.seated(self, favors_company: Bool) -> Model {
   model
 }
 
-fn plain_choice(shots: [Shot], plan: Plan, frames: [Size; 4]) -> Model {
+fn with_pins(shots: [Shot], plan: Plan, frames: [Size; 4]) -> Model {
   var pinned = Model { shots, plan, frames }
   for shot in shots {
     if plan.marks.get(shot.name) == Mark.pinned { pinned.add(shot, :pinned) }
   }
 
+  pinned
+}
+
+fn plain_choice(shots: [Shot], plan: Plan, frames: [Size; 4]) -> Model {
+  pinned = with_pins(shots, plan, frames)
   (apart, together) = (pinned.seated(false), pinned.seated(true))
   var model = if together.missing().size < apart.missing().size { together } else { apart }
   while model.fitting().max_by(shot => model.score(shot)) is some(best) {
@@ -131,6 +136,29 @@ test "the model agrees when essential people compete for a few frames" (seed: u6
   for _ in 0..10 {
     (roll, plan) = crowded_celebration(edit rng)
     expect_the_model(roll, plan, [rng.below(2), rng.below(3), rng.below(4), rng.below(5)])
+  }
+}
+
+// Tries every way to give each of them a shot, with no regard for the order or the scores.
+fn Model.can_seat_everyone(self) -> Bool {
+  person = @missing().first() else return true
+  @fitting().any(shot => {
+    if not shot.people.has(person) { return false }
+    var next = self
+    next.add(shot, :essential(person))
+    next.can_seat_everyone()
+  })
+}
+
+test "two essential people both appear if any album that the rules allow shows both" (seed: u64) {
+  var rng = random.new(seed)
+  for _ in 0..30 {
+    (roll, drawn) = crowded_celebration(edit rng)
+    plan = Plan { ..drawn, essential: people("Abuelo Chuy") }
+    frames: [Size; 4] = [rng.below(2), rng.below(3), rng.below(4), rng.below(30)]
+    picks = choose(roll.shots, roll.bursts(plan.burst_gap), plan, frames)
+    are_shown = plan.essential.all(person => picks.any(pick => roll.shots[pick.at].shows(person)))
+    expect are_shown == with_pins(roll.shots, plan, frames).can_seat_everyone()
   }
 }
 
