@@ -99,10 +99,7 @@ spec fn has_no_open_shot(person: Person, picker: Picker, shots: [Shot]) -> Bool 
   }
 }
 
-type Preference = best_shot | most_people
-
-// Each person's best shot makes the better album. But when frames are scarce, shots of several of
-// them together may leave fewer out.
+// Whoever is left without a shot gets a second try, in which they choose before the others.
 fn with_essential_people(pinned: Picker, shots: [Shot], plan: Plan) -> Picker {
   proved require pinned.picks.all(pick => pick.reason == :pinned)
   claim follows(result, pinned)
@@ -110,31 +107,58 @@ fn with_essential_people(pinned: Picker, shots: [Shot], plan: Plan) -> Picker {
   claim are_seats_fair(result.picks, shots, plan)
   claim every person in plan.essential { has_had_a_turn(person, result, shots) }
 
-  (by_score, left_by_score) = seat_essential_people(pinned, shots, plan, :best_shot)
-  if left_by_score == 0 { return by_score }
-  (together, left_together) = seat_essential_people(pinned, shots, plan, :most_people)
-  if left_together < left_by_score { together } else { by_score }
+  (seated, left) = better_seating(pinned, shots, plan, [])
+  if left.is_empty() { return seated }
+  (reseated, still_left) = better_seating(pinned, shots, plan, left)
+  if still_left.size < left.size { reseated } else { seated }
 }
 
-// Also returns how many people were left without a shot.
-fn seat_essential_people(
+type Preference = best_shot | most_people
+
+// Each person's best shot makes the better album. But when frames are scarce, shots of several of
+// them together may leave fewer out.
+fn better_seating(
   pinned: Picker,
   shots: [Shot],
   plan: Plan,
-  preference: Preference,
-) -> (Picker, Int) {
+  first: [Person],
+) -> (Picker, List<Person>) {
   proved require pinned.picks.all(pick => pick.reason == :pinned)
   claim follows(result.0, pinned)
   claim result.0.picks.all(pick => pick.reason != :best_score)
   claim are_seats_fair(result.0.picks, shots, plan)
   claim every person in plan.essential { has_had_a_turn(person, result.0, shots) }
 
-  var picker = pinned, scores = scores_after(pinned.picks, shots, plan), left = 0
+  (by_score, left_by_score) = seat_essential_people(pinned, shots, plan, first, :best_shot)
+  if left_by_score.is_empty() { return (by_score, left_by_score) }
+  (together, left_together) = seat_essential_people(pinned, shots, plan, first, :most_people)
+  if left_together.size < left_by_score.size {
+    (together, left_together)
+  } else {
+    (by_score, left_by_score)
+  }
+}
+
+// Those in `first` choose before the rest. Also returns who was left without a shot.
+fn seat_essential_people(
+  pinned: Picker,
+  shots: [Shot],
+  plan: Plan,
+  first: [Person],
+  preference: Preference,
+) -> (Picker, List<Person>) {
+  proved require pinned.picks.all(pick => pick.reason == :pinned)
+  claim follows(result.0, pinned)
+  claim result.0.picks.all(pick => pick.reason != :best_score)
+  claim are_seats_fair(result.0.picks, shots, plan)
+  claim every person in plan.essential { has_had_a_turn(person, result.0, shots) }
+
+  var picker = pinned, scores = scores_after(pinned.picks, shots, plan), left = List<Person>()
   var waiting =
     plan.essential.filter(person => not pinned.picks.any(pick => shots[pick.at].shows(person)))
 
   // Whoever is in the fewest shots comes off the end first, before others use up their chances.
-  waiting.sort_by(person => -shots.count(shot => shot.shows(person)))
+  waiting.sort_by(person => (first.has(person), -shots.count(shot => shot.shows(person))))
   while waiting.pop() is some(person) {
     invariant are_seats_fair(picker.picks, shots, plan)
     invariant every other in waiting {
@@ -153,7 +177,7 @@ fn seat_essential_people(
       scores.record(at)
       waiting.retain(other => not shots[at].shows(other))
     } else {
-      left += 1
+      left.push(person)
     }
   }
 

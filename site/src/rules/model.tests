@@ -61,11 +61,12 @@ fn Model.missing(self) -> List<Person> {
   @plan.essential.filter(person => not @album.any(shot => shot.people.has(person)))
 }
 
-// Whoever is in the fewest shots goes first, and of two who tie, the one who was marked last.
-fn Model.seated(self, favors_company: Bool) -> Model {
+// After those in `first`, whoever is in the fewest shots goes next, and of two who tie, the one who
+// was marked last.
+fn Model.seated(self, first: [Person], favors_company: Bool) -> Model {
   var model = self
-  turns =
-    @plan.essential.reversed().sorted_by(person => @shots.count(shot => shot.people.has(person)))
+  turns = @plan.essential.reversed()
+    .sorted_by(person => (not first.has(person), @shots.count(shot => shot.people.has(person))))
   for person in turns {
     missing = model.missing()
     if not missing.has(person) { continue }
@@ -91,8 +92,15 @@ fn with_pins(shots: [Shot], plan: Plan, frames: [Size; 4]) -> Model {
 
 fn plain_choice(shots: [Shot], plan: Plan, frames: [Size; 4]) -> Model {
   pinned = with_pins(shots, plan, frames)
-  (apart, together) = (pinned.seated(false), pinned.seated(true))
-  var model = if together.missing().size < apart.missing().size { together } else { apart }
+  var model = pinned.seated([], false)
+  for is_second_try in [false, true] {
+    first = if is_second_try { model.missing() } else { [] }
+    for favors_company in [false, true] {
+      tried = pinned.seated(first, favors_company)
+      if tried.missing().size < model.missing().size { model = tried }
+    }
+  }
+
   while model.fitting().max_by(shot => model.score(shot)) is some(best) {
     model.add(best, :best_score)
   }
