@@ -75,7 +75,7 @@ fn read_rows(text: Str) -> (List<Row>, List<Skipped>, List<Text>) {
     {
       cells = read_cells(line, separator)
       if cells.all(cell => cell.is_empty()) { continue }
-      if Columns.from_headings(cells) is some(named) and not cells.any(cell => is_a_time(cell)) {
+      if not cells.any(cell => is_a_time(cell)) and Columns.from_headings(cells) is some(named) {
         columns = named
         continue
       }
