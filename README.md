@@ -7,6 +7,16 @@ A web page that divides a forty-page album among the Mass, the portraits, the wa
     stet prove          # proves the claims
     stet release        # writes the site to site/dist
 
+## Questions for the owner
+
+1. **Should a burst run on from one part into the next?** It doesn't. If the party starts at 21:45, near duplicates at 21:44:59 and 21:45:00 can both be chosen. Joining them could also join the Mass with undated portraits from another day.
+2. **Should a burst end when its people change?** It goes by time alone, so three minutes of waltz shot every two seconds give one photograph, unless she shortens the pause or pins more.
+3. **May a pinned burst give one more shot for an essential person?** The brief allows that, but the page warns of them instead.
+4. **Should a left-out shot stay out for good?** It comes back, with no warning, if she restores an earlier version or its name changes in the list, even from `m3` to `M3`.
+5. **Should editing the list keep the guessed times of the parts?** They're guessed again unless she has corrected one, so adding one shot at 09:00 to the sample turns its Mass into the portraits. The dialog shows the new times. Keeping them would misplace the rest of a list that's pasted in pieces.
+6. **Is a warning enough when three or more essential people compete?** The search can miss an album that shows them all, even with frames to spare. A pin settles it, and a full search could slow the sliders.
+7. **Should there be a backup?** The browser has the only copy, and once Undo has gone, so has a replaced celebration.
+
 ## Using it
 
 It opens on a made-up celebration of 900 shots.
@@ -28,7 +38,7 @@ These are **proved** for every list of shots and every setting.
 - The parts come in their usual order. Each shot is on a page of its own part, and each part runs in order of time.
 - No shot appears twice, no two shots have one name, and a shot that she left out doesn't appear.
 - Every pinned shot in the list appears. A part has more shots than frames only if all of them are pinned.
-- Two shots come from one burst only if both are pinned.
+- Two shots come from one burst only if both are pinned. Shots of different parts never count as one burst.
 - An essential person is listed as missing exactly when no page shows them. That happens only if each of their shots is left out, is in a part with no pages, or has lost its burst or all its part's frames to pins and to other essential people's seats. A seat is a frame that's given to an essential person, and shows them. Nobody gets two, or gets one as well as a pin.
 - A shot is passed over only if it's left out, its burst is already in the album, or its part's frames are full.
 - The list of shots that's saved, compared and copied is just what the pages hold, in their order.
@@ -38,7 +48,7 @@ These are **proved** for every list of shots and every setting.
 
 - Pinning a shot pins it, and leaving it out leaves it out. Changing a setting, or marking another shot, leaves it as it was.
 - Marking someone essential makes them so, and leaves everyone else as they were. Changing any other setting changes only that one, and never who is essential.
-- Editing the list keeps the pins, the essential people, the settings and the versions.
+- Editing the list keeps the pins, the essential people, the settings and the versions. A shot is pinned or left out by its exact name.
 - A version is saved with the album that its settings give. After that only its name can change, and only deleting it removes it.
 - Restoring a version brings back its settings, and adds nothing but the current pins and essential people.
 
@@ -51,10 +61,10 @@ These are **proved** for every list of shots and every setting.
 
 The proofs stop there, and these are **only tested**:
 
-- Reading a list: its cells and times, matching the spellings of a person's name, and placing shots in parts. Only that no name is read twice is proved.
+- Reading a list: its headings, cells, times and dates, matching the spellings of a person's name, and placing shots in parts. Only that no name is read twice is proved.
 - Which of the allowed shots are chosen, and the reason that's shown for one that isn't. Both are compared with a slow model, in rules/model.tests, on generated celebrations with pins, essential people, left-out shots, shots of nobody and bursts.
-- Who is seated when essential people compete, by the same model. The search is greedy, so with very few frames it can warn of someone whom a cleverer choice would fit in. A pin settles it.
-- How many pages each of the other parts gives or takes when a share moves, how many shots go on each page, and that blank pages get a warning.
+- Who is seated when essential people compete, by the same model. If there are just two, both appear whenever any album could show both, which is compared with a search of every choice.
+- How many pages each of the other parts gives or takes when a share moves, where a handle of the ribbon lands, how many shots go on each page, and that blank pages get a warning.
 - That each control asks for the right change, and that the page hands the rules the current list and settings.
 - All that the page draws and exports, saving, and two tabs. So are Undo and pasting a new list, which replace the whole celebration, pins and versions included.
 - That nothing panics, and that nothing else hangs. The other proofs are about calls that return.
@@ -63,13 +73,15 @@ This is **checked at run time**: a saved celebration is refused, with a notice, 
 
 ## What the brief left open
 
-- **Parts.** A list needn't name them. The page takes the three longest pauses as the breaks, and she can correct the times or reorder them. That goes by the time of day, so portraits from another day need a `part` column. Without a date, a time before 05:00 is after midnight.
-- **Lists.** A shot whose name is repeated is skipped and reported, even if its case differs, or how its accents were typed. A pin goes by the exact name. A line isn't taken for headings if a cell is a time or a whole number, or its name has a digit.
+- **Parts.** A list needn't name them. The page takes the three longest pauses as the breaks, and she can correct the times or reorder them. That goes by the time of day, so portraits from another day need a `part` column. A time without a date is from the same day as the rest of its part, and is after midnight if it's before 05:00. A part's cell that mentions two parts means the first.
+- **Lists.** A shot whose name is repeated is skipped and reported, even if its case differs, or how its accents were typed.
+- **Headings.** A line is taken for headings if it has no time, heads both a name and a time, and has two cells that are plainly headings, as "File name" is and "Foto del pastel" isn't. People can run on under blank headings. The dialog names each column that isn't read, such as a date that's apart from its time.
 - **Bursts.** A burst is a run of one part's shots, each at most two seconds after the last. She can set that from 0 to 10. A burst with a pin gives no unpinned shot, which is stricter than the brief, so that pinning swaps a shot and doesn't double it.
 - **Pins against shares.** A part with a pin keeps at least one page. If its pins outnumber its frames, it gets more frames and a warning. A part with too few shots keeps its pages, and blank ones get a warning.
 - **Scores.** A shot scores its stars times one more than the sum of its people's worth. At 50%, a person is worth their weight, then a half of it, a third and so on, counted over the whole album. An unrated shot has one star. A weight of zero stops favoring a group, but doesn't ban it.
 - **People.** Names match whatever their case or accents. A title such as Mamá, Padrino, Tía or Dama sets a person's first group, and the most photographed person without one is taken for the quinceañera.
-- **Versions.** Restoring one brings back its settings, and keeps the current pins and essential people too. Editing the list keeps everything, and warns of a pin whose shot has gone. A new list starts over.
+- **Versions.** Restoring one brings back its settings, and keeps the current pins and essential people too. Editing the list keeps everything, and warns of a pin whose shot has gone. It asks first if another tab has changed the list or the title meanwhile. A new list starts over.
+- **Undo** goes back 100 steps, until she leaves the page or changes anything in another tab.
 
 ## The code
 
