@@ -46,3 +46,21 @@ pub fn make_essential(tab: BrowserTab, name: Str) {
   tab.type("Essential people", name)
   tab.press("enter")
 }
+
+// Makes a new album from a list, with the usual settings and the times that are guessed.
+pub fn open_pasted(list: Str) -> BrowserTab {
+  tab = open_small()
+  tab.click("Paste a new list")
+  tab.type("List of shots", list)
+  tab.click("Make the album")
+  tab
+}
+
+// Presses one of the buttons in a shot's dialog, and returns to the album.
+pub fn mark_shot(tab: BrowserTab, name: Str, button: Str) {
+  tab.click("Shots")
+  tab.click(name)
+  tab.click(button)
+  tab.click("Close")
+  tab.click("Album")
+}

@@ -1,5 +1,7 @@
-import test_tabs { css }
-import ./helpers { framed, open_small, slide }
+import test_tabs { BrowserTab, css }
+import ./helpers {
+  framed, make_essential, mark_shot, open_pasted, open_small, shown_dangers, slide,
+}
 
 with test_tabs
 
@@ -29,4 +31,72 @@ test "a shot that's left out gives up its frame until it's let back" {
   expect tab.texts(css(".why")) == ["Not in the album, since you left it out."]
   tab.click("Automatic")
   expect framed(tab) == "m1 m3 r1 w1 p1"
+}
+
+// A is the last shot of the waltz, and B is the first of the party, a second later.
+fn open_across_a_start(who_is_in_b: Str) -> BrowserTab {
+  tab = open_small()
+  tab.click("Paste a new list")
+  tab.type("List of shots", "A, 21:44:59, 5, Sofía\nB, 21:45:00, 4, {who_is_in_b}")
+  tab.type("Time of the Mass", "13:00")
+  tab.type("Time of the portraits", "16:00")
+  tab.type("Time of the waltz", "21:00")
+  tab.type("Time of the party", "21:45")
+  tab.click("Make the album")
+  tab
+}
+
+test "a burst across a part's start gives one shot, on a page of its own part" {
+  set_time_limit(120s)
+  tab = open_across_a_start("Sofía")
+  expect framed(tab) == "A" and tab.texts(css(".leaf.part-waltz .shot-name")) == ["A"]
+  tab.click("Shots")
+  tab.click("B")
+  expect tab.has_text(css(".inspector h3"), "One of a burst of 2.")
+  expect tab.texts(css(".why")) == ["Not in the album, which has A from the same burst."]
+  tab.click("Pin")
+  tab.click("Close")
+  tab.click("Album")
+  expect framed(tab) == "B" and tab.texts(css(".leaf.part-party .shot-name")) == ["B"]
+  mark_shot(tab, "A", "Pin")
+  expect framed(tab) == "A B"
+}
+
+test "a burst's shot comes from a part that has pages, and a shorter pause divides the burst" {
+  set_time_limit(120s)
+  tab = open_across_a_start("Sofía")
+  slide(tab, "Pages for the waltz", 0)
+  expect framed(tab) == "B"
+  tab.click("Undo")
+  slide(tab, "Longest pause in a burst", 0)
+  expect framed(tab) == "A B"
+}
+
+test "a burst that goes back and forth between parts is shown whole, in order of time" {
+  set_time_limit(120s)
+  list = """
+    name,time,part,rating,people
+    A,21:44:58,waltz,5,Sofía
+    B,21:45:00,party,3,Sofía
+    C,21:45:02,waltz,4,Sofía
+    D,21:45:05,party,3,Sofía
+    """
+  tab = open_pasted(list)
+  expect framed(tab) == "A D"
+  tab.click("A: Sofía")
+  for name in ["B", "C", "A"] {
+    tab.click("Look at {name}")
+    expect tab.texts(css(".burst .shot-name")) == ["A", "B", "C"]
+    expect tab.texts(css(".burst [aria-current=true] .shot-name")) == [name]
+  }
+}
+
+test "an essential person takes a burst from another part's better shot, but not from its pin" {
+  set_time_limit(120s)
+  tab = open_across_a_start("Abuela Tere")
+  make_essential(tab, "Abuela Tere")
+  expect framed(tab) == "B" and shown_dangers(tab) == []
+  mark_shot(tab, "A", "Pin")
+  expect framed(tab) == "A"
+  expect tab.has_text(css(".alerts .danger"), "Abuela Tere is essential but isn't in the album.")
 }
