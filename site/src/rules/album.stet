@@ -80,7 +80,7 @@ pub fn compose(roll: Roll, plan: Plan) -> Album {
     }
   }
 
-  // Two shots come from one burst only if both are pinned.
+  // Two shots come from one burst only if both are pinned, whatever their parts.
   claim every a in placed {
     every b in placed {
       if a.at != b.at and are_in_one_burst(roll, plan, a.at, b.at) {

@@ -24,7 +24,7 @@ pub fn Roll.new(shots: [Shot]) -> Roll {
 }
 
 pub spec fn are_near_duplicates(a: Shot, b: Shot, gap: Int) -> Bool {
-  a.part == b.part and a.time - b.time <= gap and b.time - a.time <= gap
+  a.time - b.time <= gap and b.time - a.time <= gap
 }
 
 // Returns each shot's burst, which is known by the position of its first shot.

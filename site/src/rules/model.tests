@@ -27,9 +27,9 @@ fn Model.add(edit self, shot: Shot, reason: Reason) {
 
 // They are if each shot from the earlier one onward has another close behind it.
 fn Model.are_in_one_burst(self, a: Shot, b: Shot) -> Bool {
-  times = @shots.filter(shot => shot.part == a.part).map(shot => shot.time)
+  times = @shots.map(shot => shot.time)
   between = times.filter(time => min(a.time, b.time) <= time < max(a.time, b.time))
-  a.part == b.part and between.all(time => times.any(next => time < next <= time + @plan.burst_gap))
+  between.all(time => times.any(next => time < next <= time + @plan.burst_gap))
 }
 
 fn Model.fitting(self) -> List<Shot> {
