@@ -7,16 +7,6 @@ A web page that divides a forty-page album among the Mass, the portraits, the wa
     stet prove          # proves the claims
     stet release        # writes the site to site/dist
 
-## Questions for the owner
-
-1. **Should a burst run on from one part into the next?** It doesn't. If the party starts at 21:45, near duplicates at 21:44:59 and 21:45:00 can both be chosen. Joining them could also join the Mass with undated portraits from another day.
-2. **Should a burst end when its people change?** It goes by time alone, so three minutes of waltz shot every two seconds give one photograph, unless she shortens the pause or pins more.
-3. **May a pinned burst give one more shot for an essential person?** The brief allows that, but the page warns of them instead.
-4. **Should a left-out shot stay out for good?** It comes back, with no warning, if she restores an earlier version or its name changes in the list, even from `m3` to `M3`.
-5. **Should editing the list keep the guessed times of the parts?** They're guessed again unless she has corrected one, so adding one shot at 09:00 to the sample turns its Mass into the portraits. The dialog shows the new times. Keeping them would misplace the rest of a list that's pasted in pieces.
-6. **Is a warning enough when three or more essential people compete?** The search can miss an album that shows them all, even with frames to spare. A pin settles it, and a full search could slow the sliders.
-7. **Should there be a backup?** The browser has the only copy, and once Undo has gone, so has a replaced celebration.
-
 ## Using it
 
 It opens on a made-up celebration of 900 shots.
@@ -82,6 +72,13 @@ This is **checked at run time**: a saved celebration is refused, with a notice, 
 - **People.** Names match whatever their case or accents. A title such as Mamá, Padrino, Tía or Dama sets a person's first group, and the most photographed person without one is taken for the quinceañera.
 - **Versions.** Restoring one brings back its settings, and keeps the current pins and essential people too. Editing the list keeps everything, and warns of a pin whose shot has gone. It asks first if another tab has changed the list or the title meanwhile. A new list starts over.
 - **Undo** goes back 100 steps, until she leaves the page or changes anything in another tab.
+
+## Limits
+
+- **Bursts go by time,** and not by who is in them. Three minutes of waltz shot every two seconds give one photograph, unless she shortens the pause or pins more.
+- **A pinned burst gives no unpinned shot,** even for an essential person, who is named in a warning instead. That's stricter than the brief, so that pinning swaps a shot and doesn't double it.
+- **When three or more essential people compete,** the search can miss an album that shows them all, even with frames to spare. Whoever is missing is named in a warning, and a pin settles it.
+- **There's no backup.** The browser has the only copy, and once Undo has gone, so has a replaced celebration.
 
 ## The code
 
