@@ -28,7 +28,7 @@ These are **proved** for every list of shots and every setting.
 - The parts come in their usual order. Each shot is on a page of its own part, and each part runs in order of time.
 - No shot appears twice, no two shots have one name, and a shot that she left out doesn't appear.
 - Every pinned shot in the list appears. A part has more shots than frames only if all of them are pinned.
-- Two shots come from one burst only if both are pinned. Shots of different parts never count as one burst.
+- Two shots come from one burst only if both are pinned, whatever their parts.
 - An essential person is listed as missing exactly when no page shows them. That happens only if each of their shots is left out, is in a part with no pages, or has lost its burst or all its part's frames to pins and to other essential people's seats. A seat is a frame that's given to an essential person, and shows them. Nobody gets two, or gets one as well as a pin.
 - A shot is passed over only if it's left out, its burst is already in the album, or its part's frames are full.
 - The list of shots that's saved, compared and copied is just what the pages hold, in their order.
@@ -66,7 +66,7 @@ This is **checked at run time**: a saved celebration is refused, with a notice, 
 - **Parts.** A list needn't name them. The page takes the three longest pauses as the breaks, and she can correct the times or reorder them. That goes by the time of day, so portraits from another day need a `part` column. A time without a date is from the same day as the rest of its part, and is after midnight if it's before 05:00. A part's cell that mentions two parts means the first.
 - **Lists.** A shot whose name is repeated is skipped and reported, even if its case differs, or how its accents were typed.
 - **Headings.** A line is taken for headings if it has no time, heads both a name and a time, and has two cells that are plainly headings, as "File name" is and "Foto del pastel" isn't. People can run on under blank headings. The dialog names each column that isn't read, such as a date that's apart from its time.
-- **Bursts.** A burst is a run of one part's shots, each at most two seconds after the last. She can set that from 0 to 10. A burst with a pin gives no unpinned shot, which is stricter than the brief, so that pinning swaps a shot and doesn't double it.
+- **Bursts.** A burst is a run of shots, each at most two seconds after the last, whatever their parts and however they were placed in them. She can set that pause from 0 to 10. A shot's dialog shows its whole burst, in order of time. Undated portraits from another day may join a burst of the Mass, and dating every line keeps them apart.
 - **Pins against shares.** A part with a pin keeps at least one page. If its pins outnumber its frames, it gets more frames and a warning. A part with too few shots keeps its pages, and blank ones get a warning.
 - **Scores.** A shot scores its stars times one more than the sum of its people's worth. At 50%, a person is worth their weight, then a half of it, a third and so on, counted over the whole album. An unrated shot has one star. A weight of zero stops favoring a group, but doesn't ban it.
 - **People.** Names match whatever their case or accents. A title such as Mamá, Padrino, Tía or Dama sets a person's first group, and the most photographed person without one is taken for the quinceañera.

@@ -90,7 +90,15 @@ test "a shot that's typed without its date joins the others' day" {
   text =
     "name,time,part\na,2026-11-14 22:00:00,party\nb,2026-11-14 23:00:00,party\nc,23:00:01,party"
   roll = ShotList { text }.reading().roll
-  expect roll.shots.map(shot => shot.name) == ["a", "b", "c"] and roll.bursts(2) == [0, 1, 1]
+  expect roll.shots.map(shot => shot.name) == ["a", "b", "c"]
+  expect roll.bursts(2) == [0, 1, 1].map(first => roll.shots[first].time)
+}
+
+test "portraits from another day stay out of a burst of the Mass only if they're dated" {
+  dated = "name,time,part\nm,2026-11-14 13:00:00,mass\nr,2026-11-07 13:00:01,portraits"
+  expect Set.of(ShotList { text: dated }.reading().roll.bursts(2)).size == 2
+  undated = dated.replace("2026-11-07 ", "")
+  expect Set.of(ShotList { text: undated }.reading().roll.bursts(2)).size == 1
 }
 
 test "each bad line is reported, and the others are read" {

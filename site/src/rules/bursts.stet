@@ -1,5 +1,5 @@
-// A burst is a run of near duplicates: shots of one part, each taken just after the one before.
-import ./shot { Shot }
+// A burst is a run of near duplicates: shots of any parts, each taken just after the one before.
+import ./shot { Seconds, Shot }
 
 // The longest pause within a burst, in seconds.
 pub type BurstGap = Int where 0 <= it <= 10
@@ -27,10 +27,11 @@ pub spec fn are_near_duplicates(a: Shot, b: Shot, gap: Int) -> Bool {
   a.time - b.time <= gap and b.time - a.time <= gap
 }
 
-// Returns each shot's burst, which is known by the position of its first shot.
-pub fn Roll.bursts(self, gap: BurstGap) -> List<Size> {
+// Returns each shot's burst, which is known by the time of its first shot. A burst's shots needn't
+// be next to each other in the roll, since they can be of different parts.
+pub fn Roll.bursts(self, gap: BurstGap) -> List<Seconds> {
   claim result.size == @shots.size
-  claim every at in 0..result.size { result[at] <= at }
+  claim every at in 0..result.size { result[at] <= @shots[at].time }
   claim every later in 0..@shots.size {
     every earlier in 0..later {
       if are_near_duplicates(@shots[earlier], @shots[later], gap) {
@@ -39,15 +40,52 @@ pub fn Roll.bursts(self, gap: BurstGap) -> List<Size> {
     }
   }
 
-  claim every at in 1..@shots.size {
-    if not are_near_duplicates(@shots[at - 1], @shots[at], gap) { result[at] == at }
+  // A shot that comes after a longer pause begins a new burst.
+  claim every at, shot in @shots {
+    if not @shots.any(other => other.time < shot.time and are_near_duplicates(other, shot, gap)) {
+      result[at] == shot.time
+    }
   }
 
-  var bursts = List<Size>()
-  for at, shot in @shots {
-    follows = at > 0 and @shots[at - 1].part == shot.part and shot.time <= @shots[at - 1].time + gap
-    bursts.push(if follows { bursts[at - 1] } else { at })
+  times = @shots.map(shot => shot.time).sorted()
+  starts = burst_starts(times, gap)
+  @shots.map(shot => starts[first_position(times, shot.time)])
+}
+
+// Returns the time at which each one's burst began.
+fn burst_starts(times: [Seconds], gap: BurstGap) -> List<Seconds> {
+  proved require is_rising(times)
+  claim result.size == times.size
+  claim every at in 0..times.size { result[at] <= times[at] }
+  claim every later in 0..times.size {
+    every earlier in 0..later {
+      if times[later] <= times[earlier] + gap { result[earlier] == result[later] }
+    }
   }
 
-  bursts
+  claim every at in 0..times.size {
+    if at == 0 or times[at] > times[at - 1] + gap { result[at] == times[at] }
+  }
+
+  var starts = List<Seconds>()
+  for at, time in times {
+    follows = at > 0 and time <= times[at - 1] + gap
+    starts.push(if follows { starts[at - 1] } else { time })
+  }
+
+  starts
+}
+
+fn first_position(times: [Seconds], wanted: Seconds) -> Size {
+  proved require is_rising(times) and times.has(wanted)
+  claim result < times.size and times[result] == wanted
+  claim result == 0 or times[result - 1] < wanted
+
+  times.partition_point(time => time < wanted)
+}
+
+spec fn is_rising(times: [Seconds]) -> Bool {
+  every later in 0..times.size {
+    every earlier in 0..later { times[earlier] <= times[later] }
+  }
 }

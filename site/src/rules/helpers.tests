@@ -30,10 +30,11 @@ pub fn crowded_celebration(edit rng: random.Rng) -> (Roll, Plan) {
 
   for edit weight in plan.weights { weight = rng.between(0, 10) }
   var shots = List<Shot>()
+  seconds = rng.between(60, 240)
   for at in 0..rng.below(30) {
     who = rng.sample(cast, rng.below(4)).join(" ")
     part = Part.all[rng.below(4)]
-    shots.push(taken("s{at}", rng.below(60), rating: rng.below(6), who: who, part: part))
+    shots.push(taken("s{at}", rng.below(seconds), rating: rng.below(6), who: who, part: part))
     match rng.below(12) {
       0 => plan.marks["s{at}"] = :pinned
       1 | 2 => plan.marks["s{at}"] = :left_out

@@ -62,15 +62,18 @@ view MarkButton(name: Str, mark: Mark?, children: view()) {
 
 view Burst(at: Size) {
   live bursts = studio.roll.bursts(studio.plan.burst_gap)
-  live first = @bursts[at]
-  live count = @bursts.count(burst => burst == @first)
+  live members = List
+    .filled_by(@bursts.size, other => other)
+    .filter(other => @bursts[other] == @bursts[at])
+    .sorted_by(other => studio.roll.shots[other].time)
 
-  if @count > 1 {
+  if @members.size > 1 {
     <h3>
-      "One of a burst of {@count}. " <span class="muted">"Pin the one that you prefer."</span>
+      "One of a burst of {@members.size}. "
+      <span class="muted">"Pin the one that you prefer."</span>
     </h3>
     <div class="burst contact-sheet">
-      for other in @first..@first + @count {
+      for other in @members {
         shot = studio.roll.shots[other]
         <Frame
           shot={shot}
