@@ -87,3 +87,14 @@ test "essential people share a poorer shot only when frames are scarce" {
   expect chosen(shots, 2, plan: plan) == "ana chuy"
   expect chosen(shots, 1, plan: plan) == "both"
 }
+
+test "two essential people both take poorer shots if each one's best would shut the other out" {
+  shots = [
+    taken("ana-best", 0, rating: 5, who: "Ana", part: :waltz),
+    taken("chuy-best", 1, rating: 5, who: "Chuy", part: :waltz),
+    taken("chuy-other", 2, who: "Chuy", part: :party),
+    taken("ana-other", 60, who: "Ana", part: :waltz),
+  ]
+  plan = Plan { essential: people(each("Ana Chuy", "Chuy Ana")) }
+  expect chosen(shots, 1, plan: plan) == "ana-other chuy-other"
+}
