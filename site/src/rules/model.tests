@@ -158,15 +158,32 @@ fn Model.can_seat_everyone(self) -> Bool {
   })
 }
 
+fn expect_everyone_if_possible(roll: Roll, plan: Plan, frames: [Size; 4]) {
+  picks = choose(roll.shots, roll.bursts(plan.burst_gap), plan, frames)
+  are_shown = plan.essential.all(person => picks.any(pick => roll.shots[pick.at].shows(person)))
+  expect are_shown == with_pins(roll.shots, plan, frames).can_seat_everyone()
+}
+
 test "two essential people both appear if any album that the rules allow shows both" (seed: u64) {
   var rng = random.new(seed)
   for _ in 0..30 {
     (roll, drawn) = crowded_celebration(edit rng)
     plan = Plan { ..drawn, essential: people("Abuelo Chuy") }
     frames: [Size; 4] = [rng.below(2), rng.below(3), rng.below(4), rng.below(30)]
-    picks = choose(roll.shots, roll.bursts(plan.burst_gap), plan, frames)
-    are_shown = plan.essential.all(person => picks.any(pick => roll.shots[pick.at].shows(person)))
-    expect are_shown == with_pins(roll.shots, plan, frames).can_seat_everyone()
+    expect_everyone_if_possible(roll, plan, frames)
+  }
+}
+
+test "two essential people are seated if they can be, in any three bursts and three parts" {
+  plan = Plan { essential: people("Abuelo Chuy") }
+  for way in 0..9.pow(4) {
+    shots = List.filled_by(4, at => {
+      place = way / 9.pow(at) % 9
+      who = plan.essential[at % 2].name
+      taken("s{at}", place / 3 * 60, rating: 5 - at, who: who, part: Part.all[place % 3])
+    })
+
+    expect_everyone_if_possible(Roll(shots), plan, [1, 1, 2, 0])
   }
 }
 
