@@ -110,10 +110,21 @@ fn with_essential_people(pinned: Picker, shots: [Shot], plan: Plan) -> Picker {
   (seated, left) = better_seating(pinned, shots, plan, [])
   if left.is_empty() { return seated }
   (reseated, still_left) = better_seating(pinned, shots, plan, left)
-  if still_left.size < left.size { reseated } else { seated }
+  better = if still_left.size < left.size { reseated } else { seated }
+  if still_left.is_empty() or not has_burst_across_parts(pinned.candidates) { return better }
+
+  // One shot can take both a part's last frame and a burst that reaches into another part, so two
+  // people may shut each other out whichever chooses first. The last try looks ahead for that.
+  (careful, left_at_last) = seat_essential_people(pinned, shots, plan, [], :room_for_others)
+  if left_at_last.size < min(left.size, still_left.size) { careful } else { better }
 }
 
-type Preference = best_shot | most_people
+fn has_burst_across_parts(candidates: [Candidate]) -> Bool {
+  parts = Map.of(candidates, candidate => (candidate.burst, candidate.part))
+  candidates.any(candidate => parts.get(candidate.burst) != candidate.part)
+}
+
+type Preference = best_shot | most_people | room_for_others
 
 // Each person's best shot makes the better album. But when frames are scarce, shots of several of
 // them together may leave fewer out.
@@ -170,7 +181,8 @@ fn seat_essential_people(
     }
 
     company = if preference == :most_people { waiting[..] } else { [] }
-    best = best_shot_of(person, company, picker, shots, scores)
+    rivals = if preference == :room_for_others { waiting[..] } else { [] }
+    best = best_shot_of(person, company, rivals, picker, shots, scores)
 
     if best is some(at) {
       picker.add(at, :essential(person))
@@ -184,10 +196,12 @@ fn seat_essential_people(
   (picker, left)
 }
 
-// Returns the person's open shot that has the most of `company` in it, and then the best score.
+// Returns the person's open shot that has the most of `company` in it, or that leaves the most of
+// `rivals` a way into the album, and then the best score.
 fn best_shot_of(
   person: Person,
   company: [Person],
+  rivals: [Person],
   picker: Picker,
   shots: [Shot],
   scores: Scores,
@@ -198,10 +212,17 @@ fn best_shot_of(
     has_no_open_shot(person, picker, shots)
   }
 
+  chances = rivals.map(rival => open_shots_of(rival, picker, shots))
   best_open(picker, at => {
     if not shots[at].shows(person) { return none }
-    some((company.count(other => shots[at].shows(other)), scores.of(at)))
+    shown = company.count(other => shots[at].shows(other))
+    spared = chances.count(open => open.any(next => next == at or picker.allows_both(at, next)))
+    some((shown + spared, scores.of(at)))
   })
+}
+
+fn open_shots_of(person: Person, picker: Picker, shots: [Shot]) -> List<Int> {
+  List.filled_by(shots.size, at => at).filter(at => picker.is_open(at) and shots[at].shows(person))
 }
 
 fn fill(edit picker: Picker, take scores: Scores) {

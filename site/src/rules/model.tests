@@ -61,9 +61,19 @@ fn Model.missing(self) -> List<Person> {
   @plan.essential.filter(person => not @album.any(shot => shot.people.has(person)))
 }
 
+// How many essential people would be in the album, or have a shot that fits, with this one added.
+fn Model.hopefuls_after(self, shot: Shot) -> Int {
+  var next = self
+  next.add(shot, :best_score)
+  possible = next.album + next.fitting()
+  @plan.essential.count(person => possible.any(other => other.people.has(person)))
+}
+
+type Favoring = score | company | hopefuls
+
 // After those in `first`, whoever is in the fewest shots goes next, and of two who tie, the one who
 // was marked last.
-fn Model.seated(self, first: [Person], favors_company: Bool) -> Model {
+fn Model.seated(self, first: [Person], favoring: Favoring) -> Model {
   var model = self
   turns = @plan.essential.reversed()
     .sorted_by(person => (not first.has(person), @shots.count(shot => shot.people.has(person))))
@@ -71,8 +81,13 @@ fn Model.seated(self, first: [Person], favors_company: Bool) -> Model {
     missing = model.missing()
     if not missing.has(person) { continue }
     best = model.fitting().filter(shot => shot.people.has(person)).max_by(shot => {
-      company = if favors_company { missing.count(other => shot.people.has(other)) } else { 0 }
-      (company, model.score(shot))
+      favor = match favoring {
+        :score => 0
+        :company => missing.count(other => shot.people.has(other))
+        :hopefuls => model.hopefuls_after(shot)
+      }
+
+      (favor, model.score(shot))
     })
 
     if best is some(shot) { model.add(shot, :essential(person)) }
@@ -92,13 +107,18 @@ fn with_pins(shots: [Shot], plan: Plan, frames: [Size; 4]) -> Model {
 
 fn plain_choice(shots: [Shot], plan: Plan, frames: [Size; 4]) -> Model {
   pinned = with_pins(shots, plan, frames)
-  var model = pinned.seated([], false)
+  var model = pinned.seated([], :score)
   for is_second_try in [false, true] {
     first = if is_second_try { model.missing() } else { [] }
-    for favors_company in [false, true] {
-      tried = pinned.seated(first, favors_company)
+    for favoring in [Favoring.score, :company] {
+      tried = pinned.seated(first, favoring)
       if tried.missing().size < model.missing().size { model = tried }
     }
+  }
+
+  if shots.any(a => shots.any(b => a.part != b.part and pinned.are_in_one_burst(a, b))) {
+    tried = pinned.seated([], :hopefuls)
+    if tried.missing().size < model.missing().size { model = tried }
   }
 
   while model.fitting().max_by(shot => model.score(shot)) is some(best) {

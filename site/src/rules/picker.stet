@@ -103,6 +103,12 @@ pub fn Picker.is_open(self, at: Size) -> Bool {
     and not @used_bursts.has(candidate.burst)
 }
 
+// Whether one open shot would still be open once another had been added.
+pub fn Picker.allows_both(self, first: Size, second: Size) -> Bool {
+  (a, b) = (@candidates[first], @candidates[second])
+  a.burst != b.burst and (a.part != b.part or @room[Int(a.part)] >= 2)
+}
+
 pub fn Picker.add(edit self, at: Size, reason: Reason) {
   proved require at < @candidates.size
   proved require if reason == :pinned {
