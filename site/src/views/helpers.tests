@@ -47,6 +47,15 @@ pub fn make_essential(tab: BrowserTab, name: Str) {
   tab.press("enter")
 }
 
+// The parts are guessed to begin at 13:00, 16:00, 20:00 and 22:00.
+pub const five_shots = """
+  M1, 13:00:00, 4, Sofía
+  M2, 13:20:00, 4, Sofía
+  R1, 16:00:00, 4, Sofía
+  W1, 20:00:00, 4, Sofía
+  F1, 22:00:00, 4, Sofía
+  """
+
 // Makes a new album from a list, with the usual settings and the times that are guessed.
 pub fn open_pasted(list: Str) -> BrowserTab {
   tab = open_small()

@@ -1,7 +1,8 @@
 import json
 import test_tabs { BrowserTab, css, open_tab }
 import ../project { Project }
-import ./helpers { framed, make_essential, open_small, slide, small_list }
+import ../rules/part { Part }
+import ./helpers { five_shots, open_pasted, framed, make_essential, open_small, slide, small_list }
 
 with test_tabs
 
@@ -243,4 +244,38 @@ test "whatever a further column is headed, its cells are read or it's named" {
       expect not tab.has_text(css("dialog"), "n't read")
     }
   }
+}
+
+const getting_ready = "H1, 09:00:00, 4, Sofía"
+
+fn shown_times(tab: BrowserTab) -> Text {
+  Part.all.map(part => tab.value("Time of {part.phrase}")).join(" ")
+}
+
+fn shown_counts(tab: BrowserTab) -> Text { tab.texts(css(".starts small")).join(", ") }
+
+test "adding a shot keeps the times that were accepted, until she asks for a new guess" {
+  set_time_limit(120s)
+  tab = open_pasted(five_shots)
+  tab.reload()
+  tab.click("Edit the list")
+  tab.type("List of shots", "{five_shots}\n{getting_ready}")
+  expect shown_times(tab) == "13:00 16:00 20:00 22:00"
+  expect shown_counts(tab) == "3 shots, 1 shot, 1 shot, 1 shot"
+  tab.click("Use this list")
+  expect tab.texts(css(".leaf.part-mass .shot-name")) == ["H1", "M1", "M2"]
+  tab.click("Edit the list")
+  tab.click("Guess again")
+  expect shown_times(tab) == "09:00 13:00 16:00 20:00"
+  expect shown_counts(tab) == "1 shot, 2 shots, 1 shot, 2 shots"
+}
+
+test "a shot that's added to the sample moves none of the others" {
+  set_time_limit(120s)
+  tab = open_tab("/")
+  tab.click("Edit the list")
+  expect shown_counts(tab) == "180 shots, 230 shots, 180 shots, 310 shots"
+  tab.press_in("List of shots", "ctrl+end")
+  tab.paste("List of shots", getting_ready)
+  expect shown_counts(tab) == "181 shots, 230 shots, 180 shots, 310 shots"
 }
