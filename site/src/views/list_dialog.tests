@@ -1,7 +1,13 @@
 import json
+import random
 import test_tabs { BrowserTab, css, open_tab }
+import ../lists/clock { to_minute }
+import ../lists/schedule { Schedule }
+import ../lists/shot_list { ShotList }
 import ../project { Project }
 import ../rules/part { Part }
+import ../rules/plan { Plan }
+import ../rules/shot { Seconds }
 import ./helpers { five_shots, open_pasted, framed, make_essential, open_small, slide, small_list }
 
 with test_tabs
@@ -278,4 +284,61 @@ test "a shot that's added to the sample moves none of the others" {
   tab.press_in("List of shots", "ctrl+end")
   tab.paste("List of shots", getting_ready)
   expect shown_counts(tab) == "181 shots, 230 shots, 180 shots, 310 shots"
+}
+
+// Returns a list of four shots at any hours, and their times.
+fn draw_list(names_parts: Bool, edit rng: random.Rng) -> (Text, List<Seconds>) {
+  times = List.filled_by(4, _ => Size(rng.between(6, 23) * 3600))
+  part = if names_parts { "mass" } else { "" }
+  lines = List.filled_by(4, at => "{at},{to_minute(times[at])},{part}")
+  ("name,time,part\n{lines.join("\n")}", times)
+}
+
+type Origin = pasted | saved_without_times
+
+test "through any edits, the times are the last accepted unless she changes them or guesses again" {
+  set_time_limit(240s)
+  (origin, names_parts) = (each(Origin.pasted, Origin.saved_without_times), each(false, true))
+  var rng = random.new(2 * u64(Int(origin)) + if names_parts { 1 } else { 0 })
+  (first_text, first_times) = draw_list(names_parts, edit rng)
+  tab = if origin == :pasted { open_pasted(first_text) } else { open_small() }
+  if origin == :saved_without_times {
+    project = Project.with_plan("Older", ShotList { text: first_text }, Plan {})
+    tab.store(:local, "project", json.encode(project))
+  }
+
+  var accepted: Schedule? = if names_parts { none } else { Schedule.guess(first_times) }
+  for round in 0..8 {
+    if rng.below(3) == 0 { tab.reload() }
+    tab.click("Edit the list")
+    needs_times = round % 3 != 1
+    (text, times) = draw_list(not needs_times, edit rng)
+    tab.type("List of shots", text)
+    var shown = copy accepted
+    if needs_times {
+      var schedule = accepted else Schedule.guess(times)
+      if rng.below(3) == 0 {
+        tab.click("Guess again")
+        schedule = Schedule.guess(times)
+      }
+
+      if rng.below(4) == 0 {
+        tab.type("Time of the waltz", "19:0{round}")
+        tab.press_in("Album title", "end")
+        schedule.starts[Int(Part.waltz)] = 19 * 3600 + round * 60
+      }
+
+      expect shown_times(tab)
+        == schedule.starts.map(start => start.map(to_minute) else "").join(" ")
+      shown = schedule
+    }
+
+    if rng.below(4) == 0 {
+      tab.click("Cancel")
+      tab.click("Discard")
+    } else {
+      tab.click("Use this list")
+      accepted = shown
+    }
+  }
 }
