@@ -39,6 +39,7 @@ These are **proved** for every list of shots and every setting.
 - Pinning a shot pins it, and leaving it out leaves it out. Changing a setting, or marking another shot, leaves it as it was.
 - Marking someone essential makes them so, and leaves everyone else as they were. Changing any other setting changes only that one, and never who is essential.
 - Editing the list keeps the pins, the essential people, the settings and the versions. A shot is pinned or left out by its exact name.
+- Accepting a list stores the times that it was read with, if any line needed them. A list that has times is read with those, whatever its text.
 - A version is saved with the album that its settings give. After that only its name can change, and only deleting it removes it.
 - Restoring a version brings back its settings, and adds nothing but the current pins and essential people.
 
@@ -55,6 +56,7 @@ The proofs stop there, and these are **only tested**:
 - Which of the allowed shots are chosen, and the reason that's shown for one that isn't. Both are compared with a slow model, in rules/model.tests, on generated celebrations with pins, essential people, left-out shots, shots of nobody and bursts.
 - Who is seated when essential people compete, by the same model. If there are just two, both appear whenever any album could show both, which is compared with a search of every choice.
 - How many pages each of the other parts gives or takes when a share moves, where a handle of the ribbon lands, how many shots go on each page, and that blank pages get a warning.
+- That an edit begins with the accepted times, and changes them only when she asks. That's tested on drawn runs of edits and reloads.
 - That each control asks for the right change, and that the page hands the rules the current list and settings.
 - All that the page draws and exports, saving, and two tabs. So are Undo and pasting a new list, which replace the whole celebration, pins and versions included.
 - That nothing panics, and that nothing else hangs. The other proofs are about calls that return.
@@ -63,7 +65,7 @@ This is **checked at run time**: a saved celebration is refused, with a notice, 
 
 ## What the brief left open
 
-- **Parts.** A list needn't name them. The page takes the three longest pauses as the breaks, and she can correct the times or reorder them. That goes by the time of day, so portraits from another day need a `part` column. A time without a date is from the same day as the rest of its part, and is after midnight if it's before 05:00. A part's cell that mentions two parts means the first.
+- **Parts.** A list needn't name them. The page takes the three longest pauses as the breaks, and she can correct the times or reorder them. The times with which a list was accepted, guessed or not, stay through every edit and reload, until she changes one or presses *Guess again*. She can press that in any edit that shows the times, and the guess then follows the list until it's accepted. Otherwise only a new list is guessed, or one that has never needed times because every line named its part. Placing goes by the time of day, so portraits from another day need a `part` column. A time without a date is from the same day as the rest of its part, and is after midnight if it's before 05:00. A part's cell that mentions two parts means the first.
 - **Lists.** A shot whose name is repeated is skipped and reported, even if its case differs, or how its accents were typed.
 - **Headings.** A line is taken for headings if it has no time, heads both a name and a time, and has two cells that are plainly headings, as "File name" is and "Foto del pastel" isn't. People can run on under blank headings. The dialog names each column that isn't read, such as a date that's apart from its time.
 - **Bursts.** A burst is a run of shots, each at most two seconds after the last, whatever their parts and however they were placed in them. She can set that pause from 0 to 10. A shot's dialog shows its whole burst, in order of time. Undated portraits from another day may join a burst of the Mass, and dating every line keeps them apart.

@@ -35,7 +35,9 @@ pub type Project {
 pub Project is Json
 
 pub fn Project.new(title: Str, list: ShotList) -> Project {
-  var project = Project { title: "Mis XV años", list }
+  claim if list.with_times_kept() returns kept { result.list == kept }
+
+  var project = Project { title: "Mis XV años", list: list.with_times_kept() }
   if guess_quinceanera(list.reading().roll.shots) is some(her) {
     project.title = "Los XV de {her.name}"
     project.plan.groups[her.id] = :quinceanera
@@ -75,10 +77,10 @@ pub fn Project.restore(edit self, version: Version) {
 }
 
 pub fn Project.correct_list(edit self, title: Str, list: ShotList) {
-  claim @list == list
+  claim if list.with_times_kept() returns kept { @list == kept }
 
   if not title.is_blank() { @title = title.trim() }
-  @list = list
+  @list = list.with_times_kept()
 }
 
 // Saves the plan with the album that it gives, so that the two can't disagree.

@@ -9,7 +9,7 @@ import ./clock { day, day_of, read_time }
 import ./columns { Columns, read_part }
 import ./schedule { Schedule }
 
-// The schedule is guessed from the times until she corrects it.
+// With no schedule, one is guessed from the text as it stands.
 pub data ShotList { text: Text, schedule: Schedule? = none }
 
 pub ShotList is Json
@@ -32,6 +32,9 @@ pub fn ShotList.reading(self) -> Reading {
   // A shot that's listed twice is read once, even if its name is typed another way.
   claim result.roll.shots.all_distinct(shot => unicode.name_key(shot.name))
 
+  // Whatever the text is, times that were kept aren't guessed again.
+  claim if @schedule is some(kept) { result.schedule == kept }
+
   (rows, skipped, unread_columns) = read_rows(@text)
   schedule = @schedule else Schedule.guess(rows.map(row => row.time))
   shots = rows.map(row => {
@@ -41,6 +44,20 @@ pub fn ShotList.reading(self) -> Reading {
 
   uses_schedule = rows.any(row => row.part is none)
   Reading { roll: Roll(with_dates(shots)), skipped, unread_columns, schedule, uses_schedule }
+}
+
+// Turns a guess into the list's own times, so that they outlast a change to its text. A list whose
+// lines all name their parts has shown her no guess, and so has none to keep.
+pub fn ShotList.with_times_kept(self) -> ShotList {
+  claim result.text == @text
+  claim if @schedule is not none { result.schedule == @schedule }
+  claim if @schedule is none and @reading() returns shown {
+    result.schedule == if shown.uses_schedule { some(shown.schedule) } else { none }
+  }
+
+  if @schedule is not none { return self }
+  reading = @reading()
+  ShotList { text: @text, schedule: if reading.uses_schedule { reading.schedule } else { none } }
 }
 
 // A time without a date is from the same day as the rest of its part, or else of the whole list.

@@ -25,8 +25,9 @@ const example = """
   """
 
 pub view ListDialog(purpose: Purpose, on.close) {
+  // The sample and older celebrations were saved without their guessed times.
   live current = if purpose == :correction {
-    (studio.title, studio.list)
+    (studio.title, studio.list.with_times_kept())
   } else {
     ("", ShotList { text: "" })
   }
@@ -58,7 +59,7 @@ pub view ListDialog(purpose: Purpose, on.close) {
     }
 
     match purpose {
-      :correction => studio.correct_list(@title, @list)
+      :correction => if (@title, @list) != @current { studio.correct_list(@title, @list) }
       :new_celebration => {
         studio.replace_project(Project(@title, @list))
         navigation.start_over()
@@ -109,7 +110,9 @@ pub view ListDialog(purpose: Purpose, on.close) {
         value={edit @list.text}
       ></textarea>
       <Findings reading={@reading} names_her={purpose == :new_celebration}/>
-      if @reading.uses_schedule { <Starts reading={@reading} list={edit @list}/> }
+      if @reading.uses_schedule {
+        <Starts purpose={purpose} reading={@reading} list={edit @list}/>
+      }
       <label>"Album title" <input placeholder="Optional" value={edit @title}/></label>
       if purpose == :new_celebration {
         <p class="muted">
@@ -168,7 +171,7 @@ view Findings(reading: Reading, names_her: Bool) {
   }
 }
 
-view Starts(reading: Reading, edit list: ShotList) {
+view Starts(purpose: Purpose, reading: Reading, edit list: ShotList) {
   fn set_start(part: Part, start: TimeOfDay?) {
     var schedule = reading.schedule
     schedule.starts[Int(part)] = start.map(chosen => chosen.ms_since_midnight() / 1000)
@@ -199,8 +202,11 @@ view Starts(reading: Reading, edit list: ShotList) {
     <small class="muted">
       "Clear a part that wasn't held. "
       if @list.schedule is none {
-        "These times are guessed from the longest pauses."
+        "These times are guessed from the longest pauses. "
       } else {
+        "These times stay as the list changes. "
+      }
+      if purpose == :correction or @list.schedule is not none {
         <button type="button" class="link" on.click={@list.schedule = none}>"Guess again"</button>
       }
     </small>

@@ -286,6 +286,29 @@ test "a shot that's added to the sample moves none of the others" {
   expect shown_counts(tab) == "181 shots, 230 shots, 180 shots, 310 shots"
 }
 
+test "a list that's pasted in pieces can be guessed again after each" {
+  set_time_limit(120s)
+  tab = open_pasted("M1, 13:00:00, 4, Sofía")
+  tab.click("Edit the list")
+  tab.type("List of shots", "M1, 13:00:00\nR1, 16:00:00")
+  expect shown_times(tab) == "13:00   "
+  tab.click("Guess again")
+  expect shown_times(tab) == "13:00 16:00  "
+  tab.type("List of shots", five_shots)
+  tab.click("Guess again")
+  tab.click("Use this list")
+  expect saved_in(tab).list.schedule
+    == Schedule { starts: [13 * 3600, 16 * 3600, 20 * 3600, 22 * 3600] }
+}
+
+test "accepting the sample's list as it is leaves nothing to undo" {
+  set_time_limit(120s)
+  tab = open_tab("/")
+  tab.click("Edit the list")
+  tab.click("Use this list")
+  expect tab.count(css("dialog")) == 0 and tab.is_disabled("Undo")
+}
+
 // Returns a list of four shots at any hours, and their times.
 fn draw_list(names_parts: Bool, edit rng: random.Rng) -> (Text, List<Seconds>) {
   times = List.filled_by(4, _ => Size(rng.between(6, 23) * 3600))
