@@ -1,5 +1,7 @@
 import test_tabs { BrowserTab, css, wait }
-import ./helpers { framed, make_essential, open_small, shown_shares, slide }
+import ./helpers {
+  five_shots, mark_shot, open_pasted, framed, make_essential, open_small, shown_shares, slide,
+}
 
 with test_tabs
 
@@ -100,6 +102,22 @@ test "restoring a version keeps later pins and essential people, and says so" {
   expect tab.has_text(css(".toasts"), "Your other pins and essential people were kept.")
   tab.click("Album")
   expect framed(tab) == "m1 m5 r1 w2 p1"
+}
+
+test "restoring a version keeps out a shot that it had pinned, and says so" {
+  set_time_limit(120s)
+  tab = open_pasted(five_shots)
+  mark_shot(tab, "M1", "Pin")
+  tab.click("Save version")
+  mark_shot(tab, "M1", "Leave out")
+  tab.click("Versions")
+  tab.click("Restore Version 1")
+  tab.click("Album")
+  expect framed(tab) == "M2 R1 W1 F1"
+  expect tab.is_visible("Restored the settings of Version 1. Your left-out shots were kept out.")
+  tab.click("Versions")
+  tab.click("1 shot dropped")
+  expect tab.texts(css(".shots-dropped .shot-name")) == ["M1"]
 }
 
 test "a version counts the page that a pin borrowed" {
