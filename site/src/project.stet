@@ -25,6 +25,10 @@ pub type Project {
   }
   // The pins, the essential people and the settings outlast all else, such as editing the list.
   claim every method except [apply, restore] { identical(@plan, old @plan) }
+  // Only her own change unpins a shot, or lets back one that she left out.
+  claim every method except [apply] {
+    every name, mark in (old @plan).marks { @plan.marks.get(name) == mark }
+  }
   claim every method except [correct_list] { @list == old @list and @title == old @title }
   // A saved version stays as it was saved.
   claim every method except [rename_version, delete_version] {

@@ -18,12 +18,16 @@ pub fn Version.restored_over(self, current: Plan) -> Plan {
     if mark == :pinned { result.marks.get(name) == Mark.pinned }
   }
 
+  claim every shot: Shot {
+    if current.is_left_out(shot) { result.is_left_out(shot) }
+  }
+
   claim every person in current.essential { result.is_essential(person) }
 
   // All else is as the version had it.
   claim identical(result, Plan { ..@plan, marks: result.marks, essential: result.essential })
   claim every name: Text {
-    current.marks.get(name) == Mark.pinned or result.marks.get(name) == @plan.marks.get(name)
+    current.marks.has(name) or result.marks.get(name) == @plan.marks.get(name)
   }
 
   claim every person: Person {
