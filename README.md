@@ -38,10 +38,10 @@ These are **proved** for every list of shots and every setting.
 
 - Pinning a shot pins it, and leaving it out leaves it out. Changing a setting, or marking another shot, leaves it as it was.
 - Marking someone essential makes them so, and leaves everyone else as they were. Changing any other setting changes only that one, and never who is essential.
-- Editing the list keeps the pins, the essential people, the settings and the versions. A shot is pinned or left out by its exact name.
+- Editing the list keeps the pins, the left-out shots, the essential people, the settings and the versions. A shot is pinned or left out by its exact name.
 - Accepting a list stores the times that it was read with, if any line needed them. A list that has times is read with those, whatever its text.
 - A version is saved with the album that its settings give. After that only its name can change, and only deleting it removes it.
-- Restoring a version brings back its settings, and adds nothing but the current pins and essential people.
+- Restoring a version keeps every shot that's pinned or left out now as it is, whatever the version had, and keeps the essential people. All else goes back to the version's settings.
 
 **What she's told,** in rules/warnings.stet and rules/comparison.stet:
 
@@ -72,7 +72,7 @@ This is **checked at run time**: a saved celebration is refused, with a notice, 
 - **Pins against shares.** A part with a pin keeps at least one page. If its pins outnumber its frames, it gets more frames and a warning. A part with too few shots keeps its pages, and blank ones get a warning.
 - **Scores.** A shot scores its stars times one more than the sum of its people's worth. At 50%, a person is worth their weight, then a half of it, a third and so on, counted over the whole album. An unrated shot has one star. A weight of zero stops favoring a group, but doesn't ban it.
 - **People.** Names match whatever their case or accents. A title such as Mamá, Padrino, Tía or Dama sets a person's first group, and the most photographed person without one is taken for the quinceañera.
-- **Versions.** Restoring one brings back its settings, and keeps the current pins and essential people too. Editing the list keeps everything, and warns of a pin whose shot has gone. It asks first if another tab has changed the list or the title meanwhile. A new list starts over.
+- **Versions.** Restoring one brings back its settings, and keeps the current pins, left-out shots and essential people too. Its message says that left-out shots were kept out whenever the version didn't leave out one of them. Editing the list keeps everything, and warns of a pin whose shot has gone. It asks first if another tab has changed the list or the title meanwhile. A new list starts over.
 - **Undo** goes back 100 steps, until she leaves the page or changes anything in another tab.
 
 ## Limits

@@ -12,12 +12,10 @@ pub fn Version.is_same_as(self, other: Version) -> Bool {
   @plan == other.plan and @shots == other.shots
 }
 
-// Returns the version's plan. Going back to it never unpins a shot or forgets an essential person.
+// Returns the version's plan. Going back to it never unpins a shot, lets back one that's left out,
+// or forgets an essential person.
 pub fn Version.restored_over(self, current: Plan) -> Plan {
-  claim every name, mark in current.marks {
-    if mark == :pinned { result.marks.get(name) == Mark.pinned }
-  }
-
+  claim every name, mark in current.marks { result.marks.get(name) == mark }
   claim every shot: Shot {
     if current.is_left_out(shot) { result.is_left_out(shot) }
   }
@@ -35,10 +33,12 @@ pub fn Version.restored_over(self, current: Plan) -> Plan {
   }
 
   var plan = @plan
-  for name, mark in current.marks {
-    if mark == :pinned { plan.marks[name] = :pinned }
-  }
-
+  for name, mark in current.marks { plan.marks[name] = mark }
   plan.essential += current.essential.filter(person => not @plan.is_essential(person))
   plan
+}
+
+// Whether the plan gives this mark to a shot that the version didn't give it to.
+pub fn Version.lacks(self, mark: Mark, plan: Plan) -> Bool {
+  plan.marks.any((name, given) => given == mark and @plan.marks.get(name) != mark)
 }

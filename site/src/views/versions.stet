@@ -93,11 +93,11 @@ pub fn save_version() {
 
 fn restore(version: Version) {
   studio.restore(version)
-  kept = if studio.plan == version.plan {
-    ""
-  } else {
-    " Your other pins and essential people were kept."
+  var message = "Restored the settings of {version.name}."
+  if version.lacks(:pinned, studio.plan) or studio.plan.essential != version.plan.essential {
+    message.add(" Your other pins and essential people were kept.")
   }
 
-  toasts.show("Restored the settings of {version.name}.{kept}")
+  if version.lacks(:left_out, studio.plan) { message.add(" Your left-out shots were kept out.") }
+  toasts.show(message)
 }

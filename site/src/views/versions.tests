@@ -120,6 +120,41 @@ test "restoring a version keeps out a shot that it had pinned, and says so" {
   expect tab.texts(css(".shots-dropped .shot-name")) == ["M1"]
 }
 
+test "a restore says just what it kept, whatever a shot's mark was then and is now" {
+  set_time_limit(240s)
+  tab = open_small()
+  then = each("Automatic", "Pin", "Leave out")
+  mark_shot(tab, "m3", then)
+  tab.click("Save version")
+  for now in ["Automatic", "Pin", "Leave out"] {
+    mark_shot(tab, "m3", now)
+    tab.click("Versions")
+    tab.click("Restore Version 1")
+    kept = match now {
+      "Pin" if then != now => " Your other pins and essential people were kept."
+      "Leave out" if then != now => " Your left-out shots were kept out."
+      else => ""
+    }
+
+    expect tab.is_visible("Restored the settings of Version 1.{kept}")
+    tab.click("Album")
+    is_left_out = (if now == "Automatic" { then } else { now }) == "Leave out"
+    expect framed(tab) == if is_left_out { "m1 m4 r1 w1 p1" } else { "m1 m3 r1 w1 p1" }
+    wait(1m)
+  }
+}
+
+test "a restore mentions both an essential person and a left-out shot that it kept" {
+  set_time_limit(120s)
+  tab = open_small()
+  tab.click("Save version")
+  make_essential(tab, "Abuelo")
+  mark_shot(tab, "r1", "Leave out")
+  tab.click("Versions")
+  tab.click("Restore Version 1")
+  expect tab.has_text(css(".toasts"), "people were kept. Your left-out shots were kept out.")
+}
+
 test "a version counts the page that a pin borrowed" {
   tab = open_small()
   slide(tab, "Pages for the Mass", 0)
