@@ -1,5 +1,7 @@
-import test_tabs { css, open_tab }
-import ./helpers { framed, make_essential, open_small, shown_dangers, slide }
+import test_tabs { BrowserTab, css, open_tab }
+import ./helpers {
+  five_shots, mark_shot, open_pasted, framed, make_essential, open_small, shown_dangers, slide,
+}
 
 with test_tabs
 
@@ -56,4 +58,29 @@ test "saved shares that don't add up to forty are refused, and the page says so"
     "The album that this browser saved couldn't be read, so this is the sample."
   )
   expect tab.count(css(".leaf")) == 40
+}
+
+fn edit_list(tab: BrowserTab, list: Str) {
+  tab.click("Edit the list")
+  tab.type("List of shots", list)
+  tab.click("Use this list")
+}
+
+fn left_out_warnings(tab: BrowserTab) -> List<Text> {
+  tab.texts(css(".alerts .warning span")).filter(text => text.contains("left out"))
+}
+
+test "renaming shots that were left out gets a warning, until she forgets them or they return" {
+  set_time_limit(120s)
+  tab = open_pasted(five_shots)
+  for name in ["M1", "M2"] { mark_shot(tab, name, "Leave out") }
+  edit_list(tab, five_shots.replace("M1", "M1-edit").replace("M2", "M2-edit"))
+  warning = "2 shots that you left out are no longer in the list: M1, M2. A renamed shot can be chosen again."
+  expect framed(tab) == "M1-edit M2-edit R1 W1 F1" and left_out_warnings(tab) == [warning]
+  tab.click("Forget them")
+  expect left_out_warnings(tab) == []
+  tab.click("Undo")
+  expect left_out_warnings(tab) == [warning]
+  edit_list(tab, five_shots)
+  expect framed(tab) == "R1 W1 F1" and left_out_warnings(tab) == []
 }
