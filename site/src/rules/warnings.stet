@@ -22,6 +22,11 @@ pub fn warnings_for(album: Album, shots: [Shot], plan: Plan) -> List<Warning> {
     }
   }
 
+  // Nor can a shot that she left out return under another name without one.
+  claim every name, _ in plan.marks {
+    shots.any(shot => shot.name == name) or result.any(warning => warning.names_shot(name))
+  }
+
   claim every part: Part {
     if shots_in(album, part) > planned_frames(plan, album.shares, part) {
       result.any(warning => warning is :overfull(named, _, _) and named == part)
@@ -46,6 +51,8 @@ pub fn warnings_for(album: Album, shots: [Shot], plan: Plan) -> List<Warning> {
 spec fn Warning.names(self, person: Person) -> Bool {
   self is :missing(named, _) and named == person
 }
+
+spec fn Warning.names_shot(self, name: Str) -> Bool { self is :lost_pin(named) and named == name }
 
 spec fn shots_in(album: Album, part: Part) -> Int {
   album.pages.filter(page => page.part == part).sum(page => page.picks.size)
