@@ -37,6 +37,7 @@ These are **proved** for every list of shots and every setting.
 **Her changes,** in rules/change.stet, rules/version.stet and project.stet:
 
 - Pinning a shot pins it, and leaving it out leaves it out. Changing a setting, or marking another shot, leaves it as it was.
+- Forgetting the left-out names that are no longer in the list forgets all of those, and changes nothing else.
 - Marking someone essential makes them so, and leaves everyone else as they were. Changing any other setting changes only that one, and never who is essential.
 - Editing the list keeps the pins, the left-out shots, the essential people, the settings and the versions. A shot is pinned or left out by its exact name.
 - Accepting a list stores the times that it was read with, if any line needed them. A list that has times is read with those, whatever its text.
@@ -45,7 +46,7 @@ These are **proved** for every list of shots and every setting.
 
 **What she's told,** in rules/warnings.stet and rules/comparison.stet:
 
-- There's a warning for each missing person, each pin whose shot has left the list, and each overfilled part. Every warning has the right person, cause and numbers.
+- There's a warning for each missing person, each pin whose shot has left the list, and each overfilled part. Whenever left-out names are no longer in the list, one warning holds all of them. Every warning has the right person, shots, cause and numbers.
 - A comparison lists everyone whose number of shots differs, once, with both numbers, and nobody else. Someone *vanishes* if they were shown and now aren't, *arrives* if it's the other way round, and otherwise *gains* or *loses*. The shots that it calls added or dropped are those whose names are in just one of the two.
 
 **Repeats,** in rules/scores.stet: for someone whose weight isn't zero, the formula gives each appearance less than the one before, through the 240th.
@@ -73,6 +74,7 @@ This is **checked at run time**: a saved celebration is refused, with a notice, 
 - **Scores.** A shot scores its stars times one more than the sum of its people's worth. At 50%, a person is worth their weight, then a half of it, a third and so on, counted over the whole album. An unrated shot has one star. A weight of zero stops favoring a group, but doesn't ban it.
 - **People.** Names match whatever their case or accents. A title such as Mamá, Padrino, Tía or Dama sets a person's first group, and the most photographed person without one is taken for the quinceañera.
 - **Versions.** Restoring one brings back its settings, and keeps the current pins, left-out shots and essential people too. Its message says that left-out shots were kept out whenever the version didn't leave out one of them. Editing the list keeps everything, and warns of a pin whose shot has gone. It asks first if another tab has changed the list or the title meanwhile. A new list starts over.
+- **Left-out shots** are known by their exact names, so one that's renamed, even from `m3` to `M3`, can be chosen again. One warning counts the left-out names that are no longer in the list, and gives up to five. Its button forgets them all, as one step for Undo. Until then, a name that returns to the list is still left out.
 - **Undo** goes back 100 steps, until she leaves the page or changes anything in another tab.
 
 ## Limits

@@ -16,14 +16,17 @@ pub type Change =
   | repeat_percent(RepeatPercent)
   | burst_gap(BurstGap)
   | mark(name: Text, Mark?)
+  | forget_lost_left_out
   | group(Person, Group)
   | essential(Person, Bool)
   | essential_people(List<Person>)
 
 pub fn Change.applied_to(self, take plan: Plan, roll: Roll) -> Plan {
-  // A pin goes only when that very shot is marked otherwise.
+  // A mark goes only when that very shot is marked otherwise, or is forgotten.
   claim every name, mark in (old plan).marks {
-    (self is :mark(marked, _) and marked == name) or result.marks.get(name) == mark
+    (self is :mark(marked, _) and marked == name)
+      or @forgets(name, old plan, roll)
+      or result.marks.get(name) == mark
   }
 
   // Pinning a shot pins it, leaving it out leaves it out, and no other shot's mark changes.
@@ -31,6 +34,8 @@ pub fn Change.applied_to(self, take plan: Plan, roll: Roll) -> Plan {
     if self is :mark(name, mark) and name == shot.name {
       result.is_pinned(shot) == (mark == Mark.pinned)
         and result.is_left_out(shot) == (mark == Mark.left_out)
+    } else if @forgets(shot.name, old plan, roll) {
+      not result.marks.has(shot.name)
     } else {
       result.marks.get(shot.name) == (old plan).marks.get(shot.name)
     }
@@ -66,7 +71,8 @@ pub fn Change.applied_to(self, take plan: Plan, roll: Roll) -> Plan {
           result.groups.get(other.id) == (old plan).groups.get(other.id)
         }
       }
-    :mark(_, _) => identical(result, Plan { ..old plan, marks: result.marks })
+    :mark(_, _) | :forget_lost_left_out =>
+      identical(result, Plan { ..old plan, marks: result.marks })
     :essential(_, _) | :essential_people(_) =>
       identical(result, Plan { ..old plan, essential: result.essential })
   }
@@ -100,6 +106,9 @@ pub fn Change.applied_to(self, take plan: Plan, roll: Roll) -> Plan {
     :repeat_percent(percent) => plan.repeat_percent = percent
     :burst_gap(seconds) => plan.burst_gap = seconds
     :mark(name, mark) => plan.set_mark(name, mark)
+    :forget_lost_left_out => plan.marks.retain(
+      (name, mark) => mark == :pinned or roll.shots.any(shot => shot.name == name)
+    )
     :group(person, group) => plan.groups[person.id] = group
     :essential(person, is_essential) => plan.set_essential(person, is_essential)
     :essential_people(people) => {
@@ -109,4 +118,11 @@ pub fn Change.applied_to(self, take plan: Plan, roll: Roll) -> Plan {
   }
 
   plan
+}
+
+// Only a name that's left out and no longer in the list can be forgotten, and never a pin.
+spec fn Change.forgets(self, name: Str, plan: Plan, roll: Roll) -> Bool {
+  self is :forget_lost_left_out
+    and plan.marks.get(name) == Mark.left_out
+    and roll.shots.all(shot => shot.name != name)
 }

@@ -9,6 +9,7 @@ pub type Cause = in_no_shot | all_left_out | no_pages(Part) | crowded_out
 pub type Warning =
   | missing(Person, Cause)
   | lost_pin(name: Text)
+  | lost_left_out(names: List<Text>)
   | overfull(Part, pins: Int, frames: Int)
   | blank_pages(Part, count: Int)
 
@@ -27,6 +28,7 @@ pub fn warnings_for(album: Album, shots: [Shot], plan: Plan) -> List<Warning> {
     shots.any(shot => shot.name == name) or result.any(warning => warning.names_shot(name))
   }
 
+  claim result.count(warning => warning is :lost_left_out(_)) <= 1
   claim every part: Part {
     if shots_in(album, part) > planned_frames(plan, album.shares, part) {
       result.any(warning => warning is :overfull(named, _, _) and named == part)
@@ -39,20 +41,51 @@ pub fn warnings_for(album: Album, shots: [Shot], plan: Plan) -> List<Warning> {
     album.missing.map(person => Warning.missing(person, cause(person, album, shots, plan)))
   for name, mark in plan.marks {
     invariant every warning in warnings { warning.is_true_of(album, shots, plan) }
+    invariant every warning in warnings { warning is not :lost_left_out(_) }
+    invariant every other, given in plan.marks {
+      if given == :pinned and not _rest.has(other) {
+        shots.any(shot => shot.name == other) or warnings.has(:lost_pin(other))
+      }
+    }
 
     if mark == :pinned and not shots.any(shot => shot.name == name) {
       warnings.push(:lost_pin(name))
     }
   }
 
-  warnings + Part.all.filter_map(part => misfit(part, album, plan))
+  misfits = Part.all.filter_map(part => misfit(part, album, plan))
+  prove misfits.all(warning => warning.is_true_of(album, shots, plan))
+  prove misfits.count(warning => warning is :lost_left_out(_)) == 0
+  prove warnings.count(warning => warning is :lost_left_out(_)) == 0
+
+  unlisted = unlisted_left_out(shots, plan)
+  if not unlisted.is_empty() { warnings.push(:lost_left_out(unlisted)) }
+  warnings + misfits
+}
+
+fn unlisted_left_out(shots: [Shot], plan: Plan) -> List<Text> {
+  claim result.all_distinct(name => name)
+  claim every name: Text { result.has(name) == is_lost_left_out(name, shots, plan) }
+
+  listed = Set.of(shots.map(shot => shot.name))
+  plan.marks.keys().filter(name => plan.marks.get(name) == Mark.left_out and not listed.has(name))
+}
+
+spec fn is_lost_left_out(name: Str, shots: [Shot], plan: Plan) -> Bool {
+  plan.marks.get(name) == Mark.left_out and shots.all(shot => shot.name != name)
 }
 
 spec fn Warning.names(self, person: Person) -> Bool {
   self is :missing(named, _) and named == person
 }
 
-spec fn Warning.names_shot(self, name: Str) -> Bool { self is :lost_pin(named) and named == name }
+spec fn Warning.names_shot(self, name: Str) -> Bool {
+  match self {
+    :lost_pin(named) => named == name
+    :lost_left_out(names) => names.has(name)
+    else => false
+  }
+}
 
 spec fn shots_in(album: Album, part: Part) -> Int {
   album.pages.filter(page => page.part == part).sum(page => page.picks.size)
@@ -62,6 +95,9 @@ spec fn Warning.is_true_of(self, album: Album, shots: [Shot], plan: Plan) -> Boo
   match self {
     :missing(person, why) => album.missing.has(person) and why.explains(person, album, shots, plan)
     :lost_pin(name) => plan.marks.get(name) == Mark.pinned and shots.all(shot => shot.name != name)
+    :lost_left_out(names) => not names.is_empty()
+      and names.all_distinct(name => name)
+      and names.all(name => is_lost_left_out(name, shots, plan))
     :overfull(part, pins, frames) => pins == shots_in(album, part)
       and frames == planned_frames(plan, album.shares, part)
       and pins > frames

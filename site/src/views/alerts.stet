@@ -37,6 +37,9 @@ view Remedy(warning: Warning) {
     :lost_pin(name) => <button class="link" on.click={studio.apply(:mark(name, none))}>
       "Unpin {name}"
     </button>
+    :lost_left_out(names) => <button class="link" on.click={studio.apply(:forget_lost_left_out)}>
+      if names.size == 1 { "Forget it" } else { "Forget them" }
+    </button>
     else => {}
   }
 }
@@ -45,9 +48,19 @@ fn describe(warning: Warning) -> Text {
   match warning {
     :missing(person, cause) => "{person.name} is essential but isn't in the album. {explain(cause)}"
     :lost_pin(name) => "{name} is pinned, but is no longer in the list."
+    :lost_left_out(names) => "{describe_lost(names)} A renamed shot can be chosen again."
     :overfull(part, pins, frames) => "You pinned {pins} shots of {part.phrase}, which had {frames.with_noun("frame", "frames")}, so frames were added."
     :blank_pages(part, count) => "There are too few different shots of {part.phrase}, which leaves {count.with_noun("page", "pages")} blank."
   }
+}
+
+const most_names_shown = 5
+
+fn describe_lost(names: [Text]) -> Text {
+  shown = names[..min(names.size, most_names_shown)]
+  more = if names.size > shown.size { " and {names.size - shown.size} more" } else { "" }
+  subject = names.size.with_noun("shot that you left out is", "shots that you left out are")
+  "{subject} no longer in the list: {shown.join(", ")}{more}."
 }
 
 fn explain(cause: Cause) -> Text {

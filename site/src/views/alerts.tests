@@ -1,4 +1,8 @@
+import json
 import test_tabs { BrowserTab, css, open_tab }
+import ../lists/shot_list { ShotList }
+import ../project { Project }
+import ../rules/plan { Plan }
 import ./helpers {
   five_shots, mark_shot, open_pasted, framed, make_essential, open_small, shown_dangers, slide,
 }
@@ -83,4 +87,41 @@ test "renaming shots that were left out gets a warning, until she forgets them o
   expect left_out_warnings(tab) == [warning]
   edit_list(tab, five_shots)
   expect framed(tab) == "R1 W1 F1" and left_out_warnings(tab) == []
+}
+
+test "the warning counts all the lost names and gives five, and its button forgets just those" {
+  set_time_limit(120s)
+  (count, start) = each(
+    (1, "1 shot that you left out is no longer in the list: x0."),
+    (5, "5 shots that you left out are no longer in the list: x0, x1, x2, x3, x4."),
+    (7, "7 shots that you left out are no longer in the list: x0, x1, x2, x3, x4 and 2 more."),
+  )
+  var others = Plan {}
+  others.set_mark("M1", :left_out)
+  others.set_mark("gone", :pinned)
+  var plan = copy others
+  for at in 0..count { plan.set_mark("x{at}", :left_out) }
+  tab = open_small()
+  tab.store(
+    :local,
+    "project",
+    json.encode(Project.with_plan("XV", ShotList { text: five_shots }, plan)),
+  )
+  expect left_out_warnings(tab) == ["{start} A renamed shot can be chosen again."]
+  tab.click(if count == 1 { "Forget it" } else { "Forget them" })
+  saved = json.decode<Project>(tab.stored(:local, "project") else panic("it was stored"))
+  expect saved.plan == others and left_out_warnings(tab) == []
+}
+
+test "a left-out shot whose name changes only in case is warned of, even after a restore" {
+  set_time_limit(120s)
+  tab = open_pasted(five_shots)
+  tab.click("Save version")
+  mark_shot(tab, "M1", "Leave out")
+  edit_list(tab, five_shots.replace("M1", "m1"))
+  tab.click("Versions")
+  tab.click("Restore Version 1")
+  tab.reload()
+  expect framed(tab) == "m1 M2 R1 W1 F1"
+  expect tab.has_text(css(".alerts"), "1 shot that you left out is no longer in the list: M1.")
 }
