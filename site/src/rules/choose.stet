@@ -111,7 +111,8 @@ fn with_essential_people(pinned: Picker, shots: [Shot], plan: Plan) -> Picker {
   if left.is_empty() { return seated }
   (reseated, still_left) = better_seating(pinned, shots, plan, left)
   better = if still_left.size < left.size { reseated } else { seated }
-  if still_left.is_empty() or not has_burst_across_parts(pinned.candidates) { return better }
+  has_hope = still_left.any(person => not open_shots_of(person, pinned, shots).is_empty())
+  if not has_hope or not has_burst_across_parts(pinned.candidates) { return better }
 
   // One shot can take both a part's last frame and a burst that reaches into another part, so two
   // people may shut each other out whichever chooses first. The last try looks ahead for that.
