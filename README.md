@@ -11,7 +11,7 @@ A web page that divides a forty-page album among the Mass, the portraits, the wa
 
 It opens on a made-up celebration of 900 shots.
 
-1. **Paste a new list,** with a line for each shot: `IMG_0412, 13:05:10, 5, Sofía; Mamá Elena`. Check the times at which the page thinks each part began.
+1. **Paste a new list,** with a line for each shot: `IMG_0412, 13:05:10, 5, Sofía; Mamá Elena`. Check the times at which the page thinks each part began. They stay when you edit the list, unless you press *Guess again*.
 2. **Divide the pages** by the ribbon's handles or the sliders, and choose how full each part's pages are.
 3. **Favor people** by their group's weight, and mark those who are essential. *People* shows each one's share, and changes their group.
 4. **Open a frame** to see why it was chosen, pin it, leave it out or pin another from its burst. *Shots* has all the rest.
@@ -53,7 +53,7 @@ These are **proved** for every list of shots and every setting.
 
 The proofs stop there, and these are **only tested**:
 
-- Reading a list: its headings, cells, times and dates, matching the spellings of a person's name, and placing shots in parts. Only that no name is read twice is proved.
+- Reading a list: its headings, cells, times and dates, matching the spellings of a person's name, and placing shots in parts. All that's proved is that no name is read twice, and that stored times aren't guessed again.
 - Which of the allowed shots are chosen, and the reason that's shown for one that isn't. Both are compared with a slow model, in rules/model.tests, on generated celebrations with pins, essential people, left-out shots, shots of nobody and bursts.
 - Who is seated when essential people compete, by the same model. If there are just two, both appear whenever any album could show both, which is compared with a search of every choice.
 - How many pages each of the other parts gives or takes when a share moves, where a handle of the ribbon lands, how many shots go on each page, and that blank pages get a warning.
@@ -73,7 +73,7 @@ This is **checked at run time**: a saved celebration is refused, with a notice, 
 - **Pins against shares.** A part with a pin keeps at least one page. If its pins outnumber its frames, it gets more frames and a warning. A part with too few shots keeps its pages, and blank ones get a warning.
 - **Scores.** A shot scores its stars times one more than the sum of its people's worth. At 50%, a person is worth their weight, then a half of it, a third and so on, counted over the whole album. An unrated shot has one star. A weight of zero stops favoring a group, but doesn't ban it.
 - **People.** Names match whatever their case or accents. A title such as Mamá, Padrino, Tía or Dama sets a person's first group, and the most photographed person without one is taken for the quinceañera.
-- **Versions.** Restoring one brings back its settings, and keeps the current pins, left-out shots and essential people too. Its message says that left-out shots were kept out whenever the version didn't leave out one of them. Editing the list keeps everything, and warns of a pin whose shot has gone. It asks first if another tab has changed the list or the title meanwhile. A new list starts over.
+- **Versions.** Restoring one brings back its settings, and keeps the current pins, left-out shots and essential people too. If a shot is left out now and the version didn't leave it out, the message says that left-out shots were kept out, even if that shot wouldn't have been chosen. Editing the list keeps everything, and warns of a pin whose shot has gone. It asks first if another tab has changed the list or the title meanwhile. A new list starts over.
 - **Left-out shots** are known by their exact names, so one that's renamed, even from `m3` to `M3`, can be chosen again. One warning counts the left-out names that are no longer in the list, and gives up to five. Its button forgets them all, as one step for Undo. Until then, a name that returns to the list is still left out.
 - **Undo** goes back 100 steps, until she leaves the page or changes anything in another tab.
 
