@@ -14,9 +14,21 @@ It opens on a made-up celebration of 900 shots.
 1. **Paste a new list,** with a line for each shot: `IMG_0412, 13:05:10, 5, Sofía; Mamá Elena`. Check the times at which the page thinks each part began. They stay when you edit the list, unless you press *Guess again*.
 2. **Divide the pages** by the ribbon's handles or the sliders, and choose how full each part's pages are.
 3. **Favor people** by their group's weight, and mark those who are essential. *People* shows each one's share, and changes their group.
-4. **Open a frame** to see why it was chosen, pin it, leave it out or pin another from its burst. *Shots* has all the rest.
-5. **Save versions,** and see who gains or vanishes between any two.
-6. **Copy the names or download a CSV.** *Show my photos* puts pictures from your computer in the frames, by file name, until the page is reloaded.
+4. **Add moments,** such as the last doll or the cake, so that each gets its photographs.
+5. **Open a frame** to see why it was chosen, pin it, leave it out or pin another from its burst. *Shots* has all the rest.
+6. **Save versions,** and see who gains or vanishes between any two.
+7. **Copy the names or download a CSV.** *Show my photos* puts pictures from your computer in the frames, by file name, until the page is reloaded.
+
+## Moments
+
+A moment has a name, a part, a number of shots wanted from 0 to 20, a tick for *her alone*, and perhaps a first and a last minute, in a day that runs from 05:00. Adding, changing or removing one is one step for Undo. It's refused, with the reason, if its name is blank or is another's whatever the case or accents, if it has just one time, or if its last minute is before its first.
+
+- **Its shots.** A moment with times *covers* the shots taken in those minutes, both included, on any date. One without covers whatever ends up in its part. When ticked, it covers only shots of exactly one person, who is in the Quinceañera group. Its *own* shots are those that it covers and that end up in its part, and moments can share them.
+- **Moving.** A moment with times moves the shots that it covers to its part, unless their lines name a part. Where several cover a shot, the shortest decides, and then the first added. A changed moment keeps its place in that order. The accepted times don't change, and the list's dialog counts each part's shots before any are moved.
+- **Choosing.** Pins come first, then essential people, then moments, then scores. Every shot in the album counts for its moments, however it was chosen. Of the moments that are short and can still take a shot, the one with the fewest chooses next, or the first added if they tie. It takes its allowed shot with the most stars, where an unrated shot has one. Among equals it takes the one farthest in time from the nearest that it has, and then goes by score. It adds no frames and borrows no page, and if it stays short, a warning gives both numbers and the cause.
+- **Seeing.** *Moments* counts each one's own shots in the list and in the album. A shot's dialog, *Shots* and the CSV's last column name the moments whose own shot it is. A comparison lists each current moment whose count differs, going by the names of its own shots now.
+- **Keeping.** Moments outlast reloads and edits to the list. Restoring a version keeps the current ones, and says so if the version's were different.
+- **To begin with,** the sample has "Her alone", which wants six portraits of her. A new list has it too if at least six bursts have such a portrait, and otherwise has none. A celebration that was saved before there were moments has none.
 
 ## The rules
 
