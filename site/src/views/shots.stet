@@ -85,6 +85,7 @@ fn status_of(standing: Standing) -> Text {
     :placed(_, _) => "Chosen"
     :left_out => "Left out"
     :duplicate_of(_) => "Near duplicate"
-    :no_pages | :no_room => "No room"
+    :no_pages => "No pages"
+    :no_room => "No room"
   }
 }

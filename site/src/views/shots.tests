@@ -37,3 +37,12 @@ test "a warning leads to the person's shots, where a pin borrows a page until it
   tab.click("Album")
   expect shown_shares(tab) == "0 1 1 38" and framed(tab) == "r1 w1 p1"
 }
+
+test "a shot whose part has no pages says so, and has no room once a pin has borrowed one" {
+  tab = open_small()
+  slide(tab, "Pages for the waltz", 0)
+  tab.click("Shots")
+  expect tab.has_text(css("tbody tr:nth-child(7)"), "No pages")
+  tab.click("Pin w2")
+  expect tab.has_text(css("tbody tr:nth-child(7)"), "No room")
+}
