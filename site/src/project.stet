@@ -29,6 +29,8 @@ pub type Project {
   claim every method except [apply] {
     every name, mark in (old @plan).marks { @plan.marks.get(name) == mark }
   }
+  // Nor does anything else add, change or remove a moment.
+  claim every method except [apply] { @plan.moments == old @plan.moments }
   claim every method except [correct_list] { @list == old @list and @title == old @title }
   // A saved version stays as it was saved.
   claim every method except [rename_version, delete_version] {

@@ -2,6 +2,7 @@
 import ./album { parts_with_pins }
 import ./bursts { BurstGap, Roll }
 import ./group { Group }
+import ./moment { Moments }
 import ./pace { Pace }
 import ./part { Part }
 import ./plan { Mark, Plan, RepeatPercent, Weight }
@@ -20,6 +21,7 @@ pub type Change =
   | group(Person, Group)
   | essential(Person, Bool)
   | essential_people(List<Person>)
+  | moments(Moments)
 
 pub fn Change.applied_to(self, take plan: Plan, roll: Roll) -> Plan {
   // A mark goes only when that very shot is marked otherwise, or is forgotten.
@@ -75,6 +77,7 @@ pub fn Change.applied_to(self, take plan: Plan, roll: Roll) -> Plan {
       identical(result, Plan { ..old plan, marks: result.marks })
     :essential(_, _) | :essential_people(_) =>
       identical(result, Plan { ..old plan, essential: result.essential })
+    :moments(moments) => identical(result, Plan { ..old plan, moments })
   }
 
   claim if self is :share(part, pages) {
@@ -115,6 +118,7 @@ pub fn Change.applied_to(self, take plan: Plan, roll: Roll) -> Plan {
       plan.essential.clear()
       for person in people { plan.set_essential(person, true) }
     }
+    :moments(moments) => plan.moments = moments
   }
 
   plan

@@ -2,6 +2,7 @@
 import json { Json }
 import ./bursts { BurstGap }
 import ./group { Group }
+import ./moment { Moments }
 import ./pace { Pace }
 import ./part { Part }
 import ./shares { Shares }
@@ -25,6 +26,7 @@ pub data Plan {
   marks: Map<Text, Mark> = Map(),
   groups: Map<Text, Group> = Map(),
   essential: List<Person> = [],
+  moments: Moments = Moments(),
 }
 
 pub Plan is Json

@@ -13,7 +13,7 @@ pub fn Version.is_same_as(self, other: Version) -> Bool {
 }
 
 // Returns the version's plan. Going back to it never unpins a shot, lets back one that's left out,
-// or forgets an essential person.
+// forgets an essential person or changes a moment.
 pub fn Version.restored_over(self, current: Plan) -> Plan {
   claim every name, mark in current.marks { result.marks.get(name) == mark }
   claim every shot: Shot {
@@ -21,9 +21,10 @@ pub fn Version.restored_over(self, current: Plan) -> Plan {
   }
 
   claim every person in current.essential { result.is_essential(person) }
+  claim result.moments == current.moments
 
   // All else is as the version had it.
-  claim identical(result, Plan { ..@plan, marks: result.marks, essential: result.essential })
+  claim identical(result, Plan { ..@plan, marks: result.marks, essential: result.essential, moments: result.moments })
   claim every name: Text {
     current.marks.has(name) or result.marks.get(name) == @plan.marks.get(name)
   }
@@ -35,6 +36,7 @@ pub fn Version.restored_over(self, current: Plan) -> Plan {
   var plan = @plan
   for name, mark in current.marks { plan.marks[name] = mark }
   plan.essential += current.essential.filter(person => not @plan.is_essential(person))
+  plan.moments = current.moments
   plan
 }
 
