@@ -9,6 +9,7 @@ import ./views/alerts { Alerts }
 import ./views/controls { Controls }
 import ./views/differences { SinceSaved }
 import ./views/inspector { Inspector }
+import ./views/moments { MomentList }
 import ./views/navigation { Screen }
 import ./views/people { People }
 import ./views/ribbon { Ribbon }
@@ -70,6 +71,7 @@ view Screens() {
         <Spreads/>
       }
       :people => <div class="listing"><People/></div>
+      :moments => <div class="listing"><MomentList/></div>
       :shots => <div class="listing"><Shots/></div>
       :versions => <Versions/>
     }

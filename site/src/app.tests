@@ -29,7 +29,7 @@ test "every screen fits a phone" {
   tab = open_tab("/")
   tab.resize(360, 800)
   tab.click("Save version")
-  for screen in ["Album", "People", "Shots", "Versions"] {
+  for screen in ["Album", "People", "Moments", "Shots", "Versions"] {
     tab.click(screen)
     expect not tab.overflows_horizontally(css("html"))
   }

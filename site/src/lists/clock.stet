@@ -5,7 +5,7 @@ import ../rules/shot { Seconds }
 pub const day = 24 * 3600
 
 // The party goes on past midnight, so the celebration's day runs from five in the morning.
-const dawn = 5 * 3600
+pub const dawn = 5 * 3600
 
 pub fn since_dawn(moment: Seconds) -> Seconds { (moment % day + day - dawn) % day }
 

@@ -1,5 +1,5 @@
 import json
-import test_tabs { BrowserTab, css, open_tab }
+import test_tabs { BrowserTab, css, open_tab, role }
 import ../lists/shot_list { ShotList }
 import ../project { Project }
 import ../rules/plan { Plan }
@@ -72,4 +72,59 @@ pub fn mark_shot(tab: BrowserTab, name: Str, button: Str) {
   tab.click(button)
   tab.click("Close")
   tab.click("Album")
+}
+
+pub const poses = """
+  P1, 16:00:00, 5, Sofía
+  P2, 16:01:00, 5, Sofía
+  P3, 16:20:00, 5, Sofía
+  P4, 16:30:00, 4, Sofía
+  G1, 16:40:00, 4, Sofía; Mamá Elena; Papá Raúl
+  G2, 16:45:00, 4, Sofía; Madrina Lupe; Padrino Beto
+  G3, 16:50:30, 4, Sofía; Abuela Tere; Tía Rosa
+  """
+
+pub const night = """
+  H1, 19:00:00, 4, Sofía
+  H2, 20:59:59, 4, Sofía
+  W1, 21:10:00, 4, Sofía
+  C1, 23:59:59, 5, Sofía
+  C2, 00:00:00, 4, Sofía
+  C3, 00:05:00, 3, Sofía
+  """
+
+// Makes a new album from a list whose parts begin at 13:00, 16:00, 21:00 and 21:45.
+pub fn open_timed(list: Str) -> BrowserTab {
+  tab = open_small()
+  tab.click("Paste a new list")
+  tab.type("List of shots", list)
+  tab.type("Time of the Mass", "13:00")
+  tab.type("Time of the portraits", "16:00")
+  tab.type("Time of the waltz", "21:00")
+  tab.type("Time of the party", "21:45")
+  tab.click("Make the album")
+  tab
+}
+
+pub fn show_screen(tab: BrowserTab, name: Str) { tab.click(role(:tab, name)) }
+
+// Fills in a new moment and tries to save it, which leaves the list of moments showing.
+pub fn add_moment(
+  tab: BrowserTab,
+  name: Str,
+  part: Str,
+  wanted: Int,
+  is_her_alone: Bool = false,
+  first: Str = "",
+  last: Str = "",
+) {
+  show_screen(tab, "Moments")
+  tab.click("Add a moment")
+  tab.type("Name", name)
+  tab.type("Part of the day", part)
+  tab.type("Shots wanted", "{wanted}")
+  if is_her_alone { tab.click("Only shots of her alone") }
+  if not first.is_empty() { tab.type("First minute", first) }
+  if not last.is_empty() { tab.type("Last minute", last) }
+  tab.click("Save the moment")
 }

@@ -1,6 +1,6 @@
 import test_tabs { BrowserTab, css }
 import ./helpers {
-  framed, make_essential, mark_shot, open_pasted, open_small, shown_dangers, slide,
+  framed, make_essential, mark_shot, open_pasted, open_small, open_timed, shown_dangers, slide,
 }
 
 with test_tabs
@@ -35,15 +35,7 @@ test "a shot that's left out gives up its frame until it's let back" {
 
 // A is the last shot of the waltz, and B is the first of the party, a second later.
 fn open_across_a_start(who_is_in_b: Str) -> BrowserTab {
-  tab = open_small()
-  tab.click("Paste a new list")
-  tab.type("List of shots", "A, 21:44:59, 5, Sofía\nB, 21:45:00, 4, {who_is_in_b}")
-  tab.type("Time of the Mass", "13:00")
-  tab.type("Time of the portraits", "16:00")
-  tab.type("Time of the waltz", "21:00")
-  tab.type("Time of the party", "21:45")
-  tab.click("Make the album")
-  tab
+  open_timed("A, 21:44:59, 5, Sofía\nB, 21:45:00, 4, {who_is_in_b}")
 }
 
 test "a burst across a part's start gives one shot, on a page of its own part" {

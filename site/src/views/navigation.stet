@@ -4,6 +4,7 @@ import extra/data_table { Query }
 pub table Screen | label: Str {
   album          | "Album"
   people         | "People"
+  moments        | "Moments"
   shots          | "Shots"
   versions       | "Versions"
 }

@@ -1,0 +1,32 @@
+import ../lists/clock { read_time }
+import ./helpers { taken }
+import ./moment { Span }
+
+fn at(time: Str) -> Seconds { read_time(time) else panic("it's a time") }
+
+fn between(first: Str, last: Str) -> Moment {
+  span = Span { first: minute_of(at(first)), last: minute_of(at(last)) }
+  Moment { name: first, part: :party, wanted: 0, is_her_alone: false, span }
+}
+
+test "a moment has the whole of its first and last minutes, past midnight and on any date" {
+  date = each("", "2026-11-14 ", "2027-02-01 ")
+  times = ["11:58:00", "23:54:59", "23:55:00", "00:00:00", "00:05:59", "00:06:00"]
+  cake = between("23:55", "00:05")
+  expect times.filter(time => is_own(taken("a", at("{date}{time}")), cake, Plan {}))
+    == ["23:55:00", "00:00:00", "00:05:59"]
+  expect times.all(
+    time => is_own(taken("a", at("{date}{time}")), between("05:00", "04:59"), Plan {})
+  )
+}
+
+test "a shot of her alone shows just one person, who is in her group" {
+  var plan = Plan {}
+  plan.groups["sofia"] = :quinceanera
+  plan.groups["luz"] = :quinceanera
+  solo = Moment { name: "Solo", part: :party, wanted: 0, is_her_alone: true, span: none }
+  casts = ["", "Sofía", "Luz", "Festejada", "Mamá", "Sofía Mamá", "Sofía Luz"]
+  expect casts.filter(who => is_own(taken("a", 0, who: who), solo, plan))
+    == ["Sofía", "Luz", "Festejada"]
+  expect not is_own(taken("a", 0, who: "Sofía", part: :waltz), solo, plan)
+}

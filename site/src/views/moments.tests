@@ -1,0 +1,85 @@
+import test_tabs { BrowserTab, css, open_tab }
+import ./helpers { add_moment, night, open_timed, poses, show_screen }
+
+with test_tabs
+
+// Returns each moment's name, part and cover, the shots that it wants, and its two counts.
+fn rows(tab: BrowserTab) -> List<Text> {
+  show_screen(tab, "Moments")
+  tab.texts(css("tbody .fact")).chunks(6).list().map(cells => cells.join("|"))
+}
+
+test "adding, changing and removing a moment are each one step for Undo" {
+  set_time_limit(120s)
+  tab = open_timed(poses)
+  tab.reload()
+  add_moment(tab, "Solo", "Portraits", 2, is_her_alone: true)
+  add_moment(tab, "Family", "Portraits", 2, first: "16:40", last: "16:50")
+  solo = "Solo|Portraits|The whole part, her alone|2|4|4"
+  family = "Family|Portraits|16:40 to 16:50|2|3|3"
+  expect rows(tab) == [solo, family]
+  tab.click("Change Solo")
+  expect tab.value("Name") == "Solo" and tab.is_checked("Only shots of her alone")
+  tab.type("Name", "Alone")
+  tab.type("First minute", "16:01")
+  tab.type("Last minute", "16:20")
+  tab.click("Save the moment")
+  alone = "Alone|Portraits|16:01 to 16:20, her alone|2|2|2"
+  expect rows(tab) == [alone, family]
+  tab.click("Remove Alone")
+  steps: List<List<Text>> = [[family], [alone, family], [solo, family], [solo]]
+  for expected in steps {
+    expect rows(tab) == expected
+    tab.click("Undo")
+  }
+
+  expect rows(tab) == [] and tab.is_disabled("Undo")
+  expect tab.has_text(css("main"), "No moments yet.")
+}
+
+test "a moment that makes no sense is refused with its reason, and leaves no step for Undo" {
+  set_time_limit(120s)
+  tab = open_timed(night)
+  add_moment(tab, "Cake", "Party", 3, first: "23:55", last: "00:05")
+  tab.reload()
+  backwards = "The last minute is before the first, in a day that runs from 05:00."
+  for (name, first, last, reason) in [
+    ("   ", "", "", "A moment needs a name."),
+    ("CAKE", "", "", "There's already a moment called “Cake”."),
+    ("Vals", "21:10", "", "Give both a first and a last minute, or neither."),
+    ("Vals", "21:10", "21:06", backwards),
+    ("Vals", "04:50", "05:10", backwards),
+  ] {
+    add_moment(tab, name, "Waltz", 1, first: first, last: last)
+    expect tab.texts(css("dialog .alert")) == [reason]
+    tab.click("Cancel")
+  }
+
+  for wanted in [-1, 21] {
+    add_moment(tab, "Vals", "Waltz", wanted)
+    tab.click("Cancel")
+  }
+
+  expect tab.is_disabled("Undo")
+  add_moment(tab, "Vals", "Waltz", 1, first: "21:10", last: "21:10")
+  expect rows(tab) == ["Cake|Party|23:55 to 00:05|3|3|2", "Vals|Waltz|21:10 to 21:10|1|1|1"]
+}
+
+test "an edit loses nothing that another tab has done to the moments meanwhile" {
+  set_time_limit(120s)
+  editing = open_timed(poses)
+  add_moment(editing, "Solo", "Portraits", 2)
+  other = open_tab("/")
+  show_screen(editing, "Moments")
+  editing.click("Change Solo")
+  editing.type("Shots wanted", "5")
+  add_moment(other, "Misa", "Mass", 0)
+  editing.click("Save the moment")
+  misa = "Misa|Mass|The whole part|0|0|0"
+  expect rows(other) == ["Solo|Portraits|The whole part|5|7|7", misa]
+  editing.click("Change Solo")
+  other.click("Remove Solo")
+  editing.click("Save the moment")
+  expect editing.has_text(css("dialog .alert"), "changed or removed since you opened it")
+  expect rows(other) == [misa]
+}
