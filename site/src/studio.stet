@@ -24,7 +24,8 @@ pub live is_unreadable = @saved.is_unreadable
 pub live has_unsaved_work = @saved.has_failed
 pub live title = @saved.value.title
 pub live list = @saved.value.list
-pub live roll = @list.reading().roll
+live reading = @list.reading()
+pub live roll = @reading.roll_for(@saved_plan)
 
 pub live everyone = everyone_in(@roll.shots)
 

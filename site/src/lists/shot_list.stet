@@ -3,7 +3,9 @@ import csv
 import json { Json }
 import unicode
 import ../rules/bursts { Roll }
+import ../rules/coverage { part_after_moves }
 import ../rules/part { Part }
+import ../rules/plan { Plan }
 import ../rules/shot { Person, Rating, Seconds, Shot, without_repeats }
 import ./clock { day, day_of, read_time }
 import ./columns { Columns, read_part }
@@ -16,14 +18,20 @@ pub ShotList is Json
 
 pub data Skipped { key line: Int, why: Text }
 
+// `roll` has the shots where their lines and the schedule put them, before any moment moves them.
 // `uses_schedule` is false if every line names its own part.
-pub data Reading {
-  roll: Roll,
-  skipped: List<Skipped>,
-  unread_columns: List<Text>,
-  schedule: Schedule,
-  uses_schedule: Bool,
+pub type Reading {
+  pub readonly roll: Roll,
+  pub readonly skipped: List<Skipped>,
+  pub readonly unread_columns: List<Text>,
+  pub readonly schedule: Schedule,
+  pub readonly uses_schedule: Bool,
+  lines: List<Line>,
 }
+  claim @lines.all_distinct(line => line.shot.name)
+
+// A shot as it was listed, which may be without its date.
+type Line { shot: Shot, names_part: Bool }
 
 type Row { name: Text, time: Seconds, rating: Rating, people: List<Person>, part: Part? }
 type BadLine { why: Text }
@@ -37,13 +45,27 @@ pub fn ShotList.reading(self) -> Reading {
 
   (rows, skipped, unread_columns) = read_rows(@text)
   schedule = @schedule else Schedule.guess(rows.map(row => row.time))
-  shots = rows.map(row => {
+  lines = rows.map(row => {
     part = row.part else schedule.part_at(row.time)
-    Shot { name: row.name, time: row.time, part, rating: row.rating, people: row.people }
+    shot = Shot { name: row.name, time: row.time, part, rating: row.rating, people: row.people }
+    Line { shot, names_part: row.part is not none }
   })
 
+  roll = Roll(with_dates(lines.map(line => line.shot)))
   uses_schedule = rows.any(row => row.part is none)
-  Reading { roll: Roll(with_dates(shots)), skipped, unread_columns, schedule, uses_schedule }
+  Reading { roll, skipped, unread_columns, schedule, uses_schedule, lines }
+}
+
+// Returns the shots in the parts where they end up. They're moved before they're dated, since a
+// time without a date takes the day of its part.
+pub fn Reading.roll_for(self, plan: Plan) -> Roll {
+  Roll(with_dates(@lines.map(line => {
+    if line.names_part {
+      line.shot
+    } else {
+      Shot { ..line.shot, part: part_after_moves(line.shot, plan) }
+    }
+  })))
 }
 
 // Turns a guess into the list's own times, so that they outlast a change to its text. A list whose

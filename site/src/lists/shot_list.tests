@@ -1,4 +1,5 @@
 import random
+import ../rules/helpers { drafted, plan_with }
 import ../rules/shot { names_of }
 import ./clock { to_second }
 
@@ -281,4 +282,20 @@ test "a shot with no time is reported, and changes nothing about the others" {
 
 test "any text can be pasted" (before: Text, cells: List<Text>) {
   _ = described("{before}\na,16:00,3,{cells.join(",")}\n{cells.join(",")}")
+}
+
+test "a moment moves no shot whose line names its part, and gives an undated one its new part's day" {
+  text = """
+    name, time, part
+    studio, 2026-11-01 19:10:00, portraits
+    dinner, 2026-11-14 19:20:00, party
+    toast, 19:30:00,
+    dance, 2026-11-14 22:00:00,
+    """
+  schedule = Schedule { starts: [13 * 3600, 16 * 3600, 21 * 3600, 22 * 3600] }
+  reading = ShotList { text, schedule }.reading()
+  roll = reading.roll_for(plan_with([drafted("Hall", times: "19:00 20:59")]))
+  expect roll.shots.map(shot => "{shot.name} {shot.part.name}")
+    == ["studio portraits", "dinner party", "toast party", "dance party"]
+  expect reading.roll_for(Plan {}) == reading.roll
 }

@@ -1,6 +1,7 @@
 // Which shots belong to which moment.
 import ../lists/clock { dawn, since_dawn }
 import ./moment { Minute, Moment }
+import ./part { Part }
 import ./plan { Plan }
 import ./shot { Seconds, Shot }
 
@@ -19,10 +20,7 @@ pub fn start_of(minute: Minute) -> Seconds {
 // Whether it's one of the moment's own shots. The album's claims call this, so it says what it
 // means.
 pub fn is_own(shot: Shot, moment: Moment, plan: Plan) -> Bool {
-  spec is_in_time = if moment.span is some(span) { span.first <= minute_of(shot.time) <= span.last }
-  spec is_of_her_alone = shot.people.size == 1 and plan.group_of(shot.people[0]) == :quinceanera
-  claim result
-    == (shot.part == moment.part and is_in_time and (is_of_her_alone or not moment.is_her_alone))
+  claim result == (shot.part == moment.part and covers(moment, shot, plan))
 
   shot.part == moment.part and matches(shot, moment, plan)
 }
@@ -32,6 +30,48 @@ pub fn count_own(shots: [Shot], moment: Moment, plan: Plan) -> Int {
 
   shots.count(shot => is_own(shot, moment, plan))
 }
+
+// Where a shot ends up if its line doesn't name a part.
+pub fn part_after_moves(shot: Shot, plan: Plan) -> Part {
+  spec moments = plan.moments.all
+  claim if not moments.any(moment => moves(moment, shot, plan)) { result == shot.part }
+
+  // The shortest decides, and then the first added.
+  claim every at, moment in moments {
+    if moves(moment, shot, plan) and every other_at, other in moments {
+      if moves(other, shot, plan) {
+        length(moment) < length(other) or (length(moment) == length(other) and at <= other_at)
+      }
+    } {
+      result == moment.part
+    }
+  }
+
+  var part = shot.part, shortest: Int? = none
+  for moment in plan.moments.all {
+    span = moment.span else continue
+    if shortest is some(minutes) and span.last - span.first >= minutes { continue }
+    if matches(shot, moment, plan) { (part, shortest) = (moment.part, span.last - span.first) }
+  }
+
+  part
+}
+
+spec fn covers(moment: Moment, shot: Shot, plan: Plan) -> Bool {
+  is_within = match moment.span {
+    some(span) => span.first <= minute_of(shot.time) <= span.last
+    none => shot.part == moment.part
+  }
+
+  is_of_her_alone = shot.people.size == 1 and plan.group_of(shot.people[0]) == :quinceanera
+  is_within and (is_of_her_alone or not moment.is_her_alone)
+}
+
+spec fn moves(moment: Moment, shot: Shot, plan: Plan) -> Bool {
+  moment.span is not none and covers(moment, shot, plan)
+}
+
+spec fn length(moment: Moment) -> Int { (moment.span?.last else 0) - (moment.span?.first else 0) }
 
 // Whether the shot has the times and the person that the moment asks for, whatever its part.
 fn matches(shot: Shot, moment: Moment, plan: Plan) -> Bool {

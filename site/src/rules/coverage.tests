@@ -1,12 +1,10 @@
 import ../lists/clock { read_time }
-import ./helpers { taken }
-import ./moment { Span }
+import ./helpers { drafted, plan_with, taken }
 
 fn at(time: Str) -> Seconds { read_time(time) else panic("it's a time") }
 
 fn between(first: Str, last: Str) -> Moment {
-  span = Span { first: minute_of(at(first)), last: minute_of(at(last)) }
-  Moment { name: first, part: :party, wanted: 0, is_her_alone: false, span }
+  plan_with([drafted("a", times: "{first} {last}")]).moments.all[0]
 }
 
 test "a moment has the whole of its first and last minutes, past midnight and on any date" {
@@ -29,4 +27,21 @@ test "a shot of her alone shows just one person, who is in her group" {
   expect casts.filter(who => is_own(taken("a", 0, who: who), solo, plan))
     == ["Sofía", "Luz", "Festejada"]
   expect not is_own(taken("a", 0, who: "Sofía", part: :waltz), solo, plan)
+}
+
+test "the shortest moment that covers a shot moves it, or the first added of those that tie" {
+  hall = drafted("Hall", times: "19:00 01:00", part: :party)
+  vals = drafted("Vals", times: "21:00 21:44", part: :waltz)
+  solo = drafted("Solo", times: "21:10 21:54", part: :portraits, is_her_alone: true)
+  whole = drafted("Whole", part: :portraits)
+  shots = [
+    taken("a", at("18:59:59"), who: "Sofía", part: :mass),
+    taken("b", at("21:20"), who: "Sofía", part: :mass),
+    taken("c", at("21:50"), who: "Sofía", part: :mass),
+    taken("d", at("21:50"), who: "Sofía Mamá", part: :mass),
+  ]
+  expect shots.map(shot => part_after_moves(shot, plan_with([whole, hall, vals, solo])))
+    == [:mass, :waltz, :portraits, :party]
+  expect shots.map(shot => part_after_moves(shot, plan_with([solo, vals, hall, whole])))
+    == [:mass, :portraits, :portraits, :party]
 }

@@ -1,5 +1,8 @@
 import random
 import ./bursts { Roll }
+import ../lists/clock { read_time }
+import ./coverage { minute_of }
+import ./moment { Draft, Wanted }
 import ./part { Part }
 import ./plan { Plan }
 import ./shot { Person, Rating, Seconds, Shot }
@@ -15,6 +18,26 @@ pub fn taken(
   part: Part = :party,
 ) -> Shot {
   Shot { name, time, part, rating, people: people(who) }
+}
+
+// `times` is blank, or like "23:55 00:05".
+pub fn drafted(
+  name: Str,
+  times: Str = "",
+  part: Part = :party,
+  wanted: Wanted = 0,
+  is_her_alone: Bool = false,
+) -> Draft {
+  minutes = times.words().list().map(time => minute_of(read_time(time) else panic("it's a time")))
+  Draft { name, part, wanted, is_her_alone, first: minutes.first(), last: minutes.last() }
+}
+
+// The usual settings, with these moments and with Sofía as the quinceañera.
+pub fn plan_with(drafts: [Draft]) -> Plan {
+  var plan = Plan {}
+  plan.groups["sofia"] = :quinceanera
+  for draft in drafts { plan.moments = plan.moments.with_added(draft) }
+  plan
 }
 
 const cast = ["Mamá", "Papá", "Madrina", "Abuelo", "Amiga", "Chuy", "Luz"]

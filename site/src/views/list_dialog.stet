@@ -201,6 +201,9 @@ view Starts(purpose: Purpose, reading: Reading, edit list: ShotList) {
     </div>
     <small class="muted">
       "Clear a part that wasn't held. "
+      if purpose == :correction and studio.plan.moments.all.any(moment => moment.span is not none) {
+        "The counts are from before your moments move any shots. "
+      }
       if @list.schedule is none {
         "These times are guessed from the longest pauses. "
       } else {

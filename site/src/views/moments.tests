@@ -1,5 +1,6 @@
 import test_tabs { BrowserTab, css, open_tab }
-import ./helpers { add_moment, night, open_timed, poses, show_screen }
+import ../rules/part { Part }
+import ./helpers { add_moment, mark_shot, slide, night, open_timed, poses, show_screen }
 
 with test_tabs
 
@@ -82,4 +83,63 @@ test "an edit loses nothing that another tab has done to the moments meanwhile" 
   editing.click("Save the moment")
   expect editing.has_text(css("dialog .alert"), "changed or removed since you opened it")
   expect rows(other) == [misa]
+}
+
+// Returns the shots on the pages of the portraits, the waltz and the party.
+fn by_part(tab: BrowserTab) -> List<Text> {
+  show_screen(tab, "Album")
+  ["portraits", "waltz", "party"].map(
+    part => tab.texts(css(".leaf.part-{part} .shot-name")).join(" ")
+  )
+}
+
+test "a moment with times moves its shots, unless a shorter one or their own line says otherwise" {
+  set_time_limit(120s)
+  tab = open_timed(night)
+  expect by_part(tab) == ["H1 H2", "W1", "C1 C3"]
+  add_moment(tab, "Hall", "Party", 0, first: "19:00", last: "20:59")
+  expect by_part(tab) == ["", "W1", "H1 H2 C1 C3"]
+  show_screen(tab, "Moments")
+  tab.click("Change Hall")
+  tab.type("Last minute", "01:00")
+  tab.click("Save the moment")
+  expect by_part(tab) == ["", "", "H1 H2 W1 C1 C3"]
+  add_moment(tab, "Vals", "Waltz", 1, first: "21:00", last: "21:44")
+  expect by_part(tab) == ["", "W1", "H1 H2 C1 C3"]
+
+  tab.click("Edit the list")
+  tab.type(
+    "List of shots",
+    "name, time, rating, people, part\n{night.replace("Sofía\nH2", "Sofía, portraits\nH2")}",
+  )
+  tab.click("Use this list")
+  expect by_part(tab) == ["H1", "W1", "H2 C1 C3"]
+  expect rows(tab) == ["Hall|Party|19:00 to 01:00|0|4|3", "Vals|Waltz|21:00 to 21:44|1|1|1"]
+  tab.click("Edit the list")
+  expect Part.all.map(part => tab.value("Time of {part.phrase}"))
+    == ["13:00", "16:00", "21:00", "21:45"]
+}
+
+test "a pin that a moment moves borrows a page for its new part" {
+  set_time_limit(120s)
+  tab = open_timed(night)
+  slide(tab, "Pages for the party", 0)
+  mark_shot(tab, "H1", "Pin")
+  show_screen(tab, "Shots")
+  expect tab.has_text(css("tbody tr", showing: "C3"), "No pages")
+  add_moment(tab, "Hall", "Party", 0, first: "19:00", last: "20:59")
+  expect by_part(tab) == ["", "W1", "H1"]
+  expect tab.count(css(".leaf.part-party")) == 1 and tab.count(css(".leaf")) == 40
+  show_screen(tab, "Shots")
+  expect tab.has_text(css("tbody tr", showing: "C3"), "No room")
+}
+
+test "changing who is in her group changes what a ticked moment moves" {
+  set_time_limit(120s)
+  tab = open_timed(night)
+  add_moment(tab, "Solo", "Portraits", 0, is_her_alone: true, first: "21:00", last: "21:30")
+  expect by_part(tab) == ["H1 H2 W1", "", "C1 C3"]
+  show_screen(tab, "People")
+  tab.type("Group of Sofía", "Friends")
+  expect by_part(tab) == ["H1 H2", "W1", "C1 C3"]
 }
