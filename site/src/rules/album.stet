@@ -1,9 +1,10 @@
 // The finished album. The claims of `compose` are the brief's rules, stated about its pages.
 import ./bursts { Roll, are_near_duplicates }
-import ./choose { are_seats_fair, choose }
+import ./choose { are_seats_fair, are_turns_fair, choose, held_by }
+import ./coverage { count_own, is_own }
 import ./layout { Page, lay_out, picks_on }
 import ./part { Part }
-import ./picker { Pick, count_in, is_picked_at_most_once, is_spoken_for, reserved_in }
+import ./picker { Pick, count_in, is_gone_before_scores, is_picked_at_most_once, is_spoken_for, reserved_in, unscored_in }
 import ./plan { Plan }
 import ./shares { Shares }
 import ./shot { Person, Shot }
@@ -115,18 +116,34 @@ pub fn compose(roll: Roll, plan: Plan) -> Album {
   claim every person in result.missing {
     every shot in shots {
       if shot.shows(person) and not plan.is_left_out(shot) and result.shares.of(shot.part) >= 1 {
-        placed.any(pick => pick.reason != :best_score)
+        placed.any(pick => pick.reason.is_reserved())
       }
     }
   }
 
-  // Those two rely on each pick's burst and reason, so these say that both are right.
+  // Moments come next. One is short only if each of its other shots is left out, or has lost its
+  // burst or all its part's frames to pins, essential people and moments.
+  claim every moment in plan.moments.all {
+    count_own(result.shots, moment, plan) >= moment.wanted or every at in 0..shots.size {
+      if is_own(shots[at], moment, plan) and not plan.is_left_out(shots[at]) {
+        is_gone_before_scores(
+          placed,
+          roll.bursts(plan.burst_gap)[at],
+          shots[at].part,
+          planned_frames(plan, result.shares, shots[at].part),
+        )
+      }
+    }
+  }
+
+  // Those three rely on each pick's burst and reason, so these say that both are right.
   claim every pick in placed {
     pick.burst == roll.bursts(plan.burst_gap)[pick.at]
       and (pick.reason == :pinned) == plan.is_pinned(shots[pick.at])
   }
 
   claim are_seats_fair(placed, shots, plan)
+  claim are_turns_fair(placed, shots, plan)
 
   // No frame is wasted: a shot is passed over only for one of these three reasons.
   claim every at in 0..shots.size {
@@ -171,7 +188,7 @@ pub fn compose(roll: Roll, plan: Plan) -> Album {
   // A part with a page has a frame, so it can't be spoken for without a pin or a seat.
   prove every part: Part {
     if shares.of(part) >= 1 and reserved_in(picks, part) >= frames[Int(part)] {
-      picks_on(pages).any(pick => pick.reason != :best_score)
+      picks_on(pages).any(pick => pick.reason.is_reserved())
     }
   }
 

@@ -1,8 +1,11 @@
-// Chooses the album's shots: first the pins, then one for each essential person, and then the best
-// of the rest until the frames are full.
+// Chooses the album's shots: first the pins, then one for each essential person, then those that
+// the moments want, and then the best of the rest until the frames are full.
+import ./coverage { is_own }
+import ./moment { Moment }
 import ./part { Part }
 import ./picker {
-  Candidate, Pick, Picker, are_compatible, count_in, is_allowed, is_spoken_for, reserved_in,
+  Candidate, Pick, Picker, are_compatible, count_in, is_allowed, is_gone_before_scores,
+  is_spoken_for, reserved_in, unscored_in,
 }
 import ./plan { Mark, Plan }
 import ./scores { Scores }
@@ -40,11 +43,22 @@ pub fn choose(shots: [Shot], bursts: [Size], plan: Plan, frames: [Size; 4]) -> L
 
   claim are_seats_fair(result, shots, plan)
 
-  // An essential person never loses a frame or a burst to a shot that merely scores well.
+  // An essential person never loses a frame or a burst to a moment, or to a shot that merely
+  // scores well.
   claim every person in plan.essential {
     result.any(pick => shots[pick.at].shows(person)) or every at in 0..shots.size {
       if shots[at].shows(person) and not plan.is_left_out(shots[at]) {
         is_spoken_for(result, bursts[at], shots[at].part, frames[Int(shots[at].part)])
+      }
+    }
+  }
+
+  // A moment never loses one to a score.
+  claim are_turns_fair(result, shots, plan)
+  claim every moment in plan.moments.all {
+    held_by(moment, result, shots, plan) >= moment.wanted or every at in 0..shots.size {
+      if is_own(shots[at], moment, plan) and not plan.is_left_out(shots[at]) {
+        is_gone_before_scores(result, bursts[at], shots[at].part, frames[Int(shots[at].part)])
       }
     }
   }
@@ -55,7 +69,9 @@ pub fn choose(shots: [Shot], bursts: [Size], plan: Plan, frames: [Size; 4]) -> L
 
   var picker = with_essential_people(Picker(candidates, frames), shots, plan)
   spec seated = picker.picks
-  fill(edit picker, scores_after(picker.picks, shots, plan))
+  var scores = scores_after(picker.picks, shots, plan)
+  serve_moments(edit picker, edit scores, shots, plan)
+  fill(edit picker, scores)
   prove every part: Part { reserved_in(picker.picks, part) == count_in(seated, part) }
 
   picker.picks
@@ -103,7 +119,7 @@ spec fn has_no_open_shot(person: Person, picker: Picker, shots: [Shot]) -> Bool 
 fn with_essential_people(pinned: Picker, shots: [Shot], plan: Plan) -> Picker {
   proved require pinned.picks.all(pick => pick.reason == :pinned)
   claim follows(result, pinned)
-  claim result.picks.all(pick => pick.reason != :best_score)
+  claim result.picks.all(pick => pick.reason.is_reserved())
   claim are_seats_fair(result.picks, shots, plan)
   claim every person in plan.essential { has_had_a_turn(person, result, shots) }
 
@@ -137,7 +153,7 @@ fn better_seating(
 ) -> (Picker, List<Person>) {
   proved require pinned.picks.all(pick => pick.reason == :pinned)
   claim follows(result.0, pinned)
-  claim result.0.picks.all(pick => pick.reason != :best_score)
+  claim result.0.picks.all(pick => pick.reason.is_reserved())
   claim are_seats_fair(result.0.picks, shots, plan)
   claim every person in plan.essential { has_had_a_turn(person, result.0, shots) }
 
@@ -161,7 +177,7 @@ fn seat_essential_people(
 ) -> (Picker, List<Person>) {
   proved require pinned.picks.all(pick => pick.reason == :pinned)
   claim follows(result.0, pinned)
-  claim result.0.picks.all(pick => pick.reason != :best_score)
+  claim result.0.picks.all(pick => pick.reason.is_reserved())
   claim are_seats_fair(result.0.picks, shots, plan)
   claim every person in plan.essential { has_had_a_turn(person, result.0, shots) }
 
@@ -218,7 +234,7 @@ fn best_shot_of(
     if not shots[at].shows(person) { return none }
     shown = company.count(other => shots[at].shows(other))
     spared = chances.count(open => open.any(next => next == at or picker.allows_both(at, next)))
-    some((shown + spared, scores.of(at)))
+    some((shown + spared, 0, scores.of(at)))
   })
 }
 
@@ -226,16 +242,99 @@ fn open_shots_of(person: Person, picker: Picker, shots: [Shot]) -> List<Int> {
   List.filled_by(shots.size, at => at).filter(at => picker.is_open(at) and shots[at].shows(person))
 }
 
+// A pick that's made for a moment is one of its own shots, and it makes no more than it wants.
+pub spec fn are_turns_fair(picks: [Pick], shots: [Shot], plan: Plan) -> Bool {
+  every pick in picks {
+    if pick.reason is :moment(name) {
+      any moment in plan.moments.all {
+        moment.name == name
+          and is_own_pick(pick, moment, shots, plan)
+          and picks.count(other => other.reason == pick.reason) <= moment.wanted
+      }
+    }
+  }
+}
+
+fn is_own_pick(pick: Pick, moment: Moment, shots: [Shot], plan: Plan) -> Bool {
+  pick.at < shots.size and is_own(shots[pick.at], moment, plan)
+}
+
+// Every pick counts for its moments, however it was made.
+pub fn held_by(moment: Moment, picks: [Pick], shots: [Shot], plan: Plan) -> Int {
+  picks.count(pick => is_own_pick(pick, moment, shots, plan))
+}
+
+// It has all that it wants, or else the rules allow no more of its shots.
+spec fn is_served(moment: Moment, picker: Picker, shots: [Shot], plan: Plan) -> Bool {
+  held_by(moment, picker.picks, shots, plan) >= moment.wanted
+    or every at in 0..min(shots.size, picker.candidates.size) {
+      not (is_own(shots[at], moment, plan) and picker.is_open(at))
+    }
+}
+
+// The moment with the fewest shots chooses next, or the first added of those that tie.
+fn serve_moments(edit picker: Picker, edit scores: Scores, shots: [Shot], plan: Plan) {
+  proved require picker.picks.all(pick => pick.reason.is_reserved())
+  claim follows(picker, old picker)
+  claim every pick in picker.picks { pick.reason is :moment(_) or (old picker).picks.has(pick) }
+  claim every part: Part {
+    reserved_in(picker.picks, part) == reserved_in((old picker).picks, part)
+  }
+
+  claim are_turns_fair(picker.picks, shots, plan)
+  claim every moment in plan.moments.all { is_served(moment, picker, shots, plan) }
+
+  var waiting = plan.moments.all
+  while waiting.min_by(other => held_by(other, picker.picks, shots, plan)) is some(moment) {
+    decreases picker.free_frames() + waiting.size
+
+    if next_shot_for(moment, picker, scores, shots, plan) is some(at) {
+      picker.add(at, :moment(moment.name))
+      scores.record(at)
+    } else {
+      waiting = waiting.filter(other => other != moment)
+    }
+  }
+}
+
+// A moment that's short takes the most stars, then the shot that's farthest from the nearest that
+// it has, so that poses vary, and then the best score.
+fn next_shot_for(
+  moment: Moment,
+  picker: Picker,
+  scores: Scores,
+  shots: [Shot],
+  plan: Plan,
+) -> Size? {
+  claim if result is some(at) {
+    at < min(shots.size, picker.candidates.size)
+      and is_own(shots[at], moment, plan)
+      and picker.is_open(at)
+      and held_by(moment, picker.picks, shots, plan) < moment.wanted
+  } else {
+    is_served(moment, picker, shots, plan)
+  }
+
+  held = picker.picks.filter(pick => is_own_pick(pick, moment, shots, plan))
+  if held.size >= moment.wanted { return none }
+  best_open(picker, at => {
+    if not is_own(shots[at], moment, plan) { return none }
+    distance = held.map(pick => (shots[pick.at].time - shots[at].time).abs()).min() else 0
+    some((scores.stars(at), distance, scores.of(at)))
+  })
+}
+
 fn fill(edit picker: Picker, take scores: Scores) {
   claim follows(picker, old picker)
   claim every pick in picker.picks { pick.reason == :best_score or (old picker).picks.has(pick) }
   claim every part: Part {
     reserved_in(picker.picks, part) == reserved_in((old picker).picks, part)
+      and unscored_in(picker.picks, part) == unscored_in((old picker).picks, part)
   }
 
   claim every at in 0..picker.candidates.size { not picker.is_open(at) }
 
-  while best_open(picker, at => some((0, scores.of(at)))) is some(best) {
+  while best_open(picker, at => some((0, 0, scores.of(at)))) is some(best) {
     decreases picker.free_frames()
 
     picker.add(best, :best_score)
@@ -245,8 +344,8 @@ fn fill(edit picker: Picker, take scores: Scores) {
 
 // Returns the open shot that ranks highest, or the earliest of those that tie. One with no rank is
 // passed over.
-fn best_open(picker: Picker, rank: fn(Size) -> (Int, Int)?) -> Size? {
-  var best: Size? = none, best_rank = (0, 0)
+fn best_open(picker: Picker, rank: fn(Size) -> (Int, Int, Int)?) -> Size? {
+  var best: Size? = none, best_rank = (0, 0, 0)
   for at in 0..picker.candidates.size {
     if not picker.is_open(at) { continue }
     ranked = rank(at) else continue

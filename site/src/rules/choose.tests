@@ -1,5 +1,5 @@
 import ./bursts { Roll }
-import ./helpers { people, taken }
+import ./helpers { drafted, people, plan_with, taken }
 
 // Returns the names of the shots that are chosen when each part has this many frames.
 fn chosen(shots: [Shot], frames: Size, plan: Plan = Plan {}) -> Text {
@@ -97,4 +97,29 @@ test "two essential people both take poorer shots if each one's best would shut 
   ]
   plan = Plan { essential: people(each("Ana Chuy", "Chuy Ana")) }
   expect chosen(shots, 1, plan: plan) == "ana-other chuy-other"
+}
+
+test "a moment goes by stars, then by distance from the nearest shot that it has, then by score" {
+  shots = [
+    taken("first", 0, rating: 5),
+    taken("near", 60, rating: 4, who: "Mamá Papá"),
+    taken("middle", 280, rating: 4),
+    taken("middle-crowd", 320, rating: 4, who: "Amiga"),
+    taken("far", 600, rating: 4),
+    taken("farthest", 900, rating: 3),
+  ]
+  plan = plan_with([drafted("All", wanted: 20)])
+  expect [1, 2, 3].map(frames => chosen(shots, frames, plan: plan))
+    == ["first", "far first", "far first middle-crowd"]
+}
+
+test "one shot counts for every moment that has it, and scores fill what's left" {
+  shots = [
+    taken("solo", 0, rating: 5, who: "Sofía"),
+    taken("other-solo", 30, rating: 4, who: "Sofía"),
+    taken("crowd", 600, rating: 3, who: "Sofía Mamá Papá Madrina"),
+  ]
+  alone = drafted("Alone", wanted: 1, is_her_alone: true)
+  plan = plan_with([alone, drafted("Midnight", times: "00:00 00:00", wanted: 1)])
+  expect chosen(shots, 2, plan: plan) == "crowd solo"
 }

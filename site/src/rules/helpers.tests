@@ -67,3 +67,26 @@ pub fn crowded_celebration(edit rng: random.Rng) -> (Roll, Plan) {
 
   (Roll(shots), plan)
 }
+
+// Adds up to five moments, which overlap in the few minutes that a crowded celebration lasts.
+pub fn with_drawn_moments(take plan: Plan, edit rng: random.Rng) -> Plan {
+  for name in ["chuy", "luz"] { plan.groups[name] = :quinceanera }
+  plan.essential.truncate(rng.below(4))
+  for at in 0..rng.between(1, 5) {
+    var draft = drafted(
+      "m{at}",
+      part: Part.all[rng.between(1, 3)],
+      wanted: rng.below(6),
+      is_her_alone: rng.below(5) == 0,
+    )
+    if rng.below(2) == 0 {
+      first = rng.below(3)
+      draft.first = minute_of(first * 60)
+      draft.last = minute_of((first + rng.below(3)) * 60)
+    }
+
+    plan.moments = plan.moments.with_added(draft)
+  }
+
+  plan
+}

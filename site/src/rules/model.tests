@@ -4,7 +4,8 @@ import random
 import ./album { compose }
 import ./bursts { Roll }
 import ./choose { choose }
-import ./helpers { crowded_celebration, people, taken }
+import ./helpers { crowded_celebration, people, taken, with_drawn_moments }
+import ./moment { Moment }
 import ./pace { Pace }
 import ./part { Part }
 import ./picker { Reason }
@@ -96,6 +97,39 @@ fn Model.seated(self, first: [Person], favoring: Favoring) -> Model {
   model
 }
 
+fn Model.own(self, moment: Moment, shots: [Shot]) -> List<Shot> {
+  shots.filter(shot => {
+    minute = (shot.time / 60 + 19 * 60) % (24 * 60)
+    groups = shot.people.map(person => @plan.group_of(person).name)
+    shot.part == moment.part
+      and (moment.span?.first else minute) <= minute <= (moment.span?.last else minute)
+      and (groups.join(" ") == "quinceanera" or not moment.is_her_alone)
+  })
+}
+
+fn Model.next_moment(self) -> Moment? {
+  able = @plan.moments.all.filter(moment => {
+    @own(moment, @album).size < moment.wanted and not @own(moment, @fitting()).is_empty()
+  })
+
+  fewest = able.map(moment => @own(moment, @album).size).min()
+  able.first_where(moment => @own(moment, @album).size == fewest)
+}
+
+fn keep_highest(shots: [Shot], measure: fn(Shot) -> Int) -> List<Shot> {
+  shots.filter(shot => shots.all(other => measure(other) <= measure(shot)))
+}
+
+fn Model.choice_of(self, moment: Moment) -> Shot {
+  starred = keep_highest(@own(moment, @fitting()), shot => max(shot.rating, 1))
+  varied = keep_highest(starred, shot => {
+    gaps = @own(moment, @album).map(had => max(had.time, shot.time) - min(had.time, shot.time))
+    gaps.sorted().first() else 0
+  })
+
+  keep_highest(varied, shot => @score(shot))[0]
+}
+
 fn with_pins(shots: [Shot], plan: Plan, frames: [Size; 4]) -> Model {
   var pinned = Model { shots, plan, frames }
   for shot in shots {
@@ -119,6 +153,10 @@ fn plain_choice(shots: [Shot], plan: Plan, frames: [Size; 4]) -> Model {
   if shots.any(a => shots.any(b => a.part != b.part and pinned.are_in_one_burst(a, b))) {
     tried = pinned.seated([], :hopefuls)
     if tried.missing().size < model.missing().size { model = tried }
+  }
+
+  while model.next_moment() is some(moment) {
+    model.add(model.choice_of(moment), :moment(moment.name))
   }
 
   while model.fitting().max_by(shot => model.score(shot)) is some(best) {
@@ -167,6 +205,22 @@ test "the model agrees when essential people compete for a few frames" (seed: u6
   }
 }
 
+test "the model agrees when moments compete for frames, and share shots and bursts" (seed: u64) {
+  var rng = random.new(seed)
+  for _ in 0..10 {
+    (roll, drawn) = crowded_celebration(edit rng)
+    plan = with_drawn_moments(Plan { ..drawn, burst_gap: rng.below(4) }, edit rng)
+    frames: [Size; 4] = [rng.below(2), rng.below(4), rng.below(6), rng.below(8)]
+    expect_the_model(roll, plan, frames)
+
+    // The moments change nothing about the pins and the seats.
+    bursts = roll.bursts(plan.burst_gap)
+    without = choose(roll.shots, bursts, Plan { ..plan, moments: drawn.moments }, frames)
+    reserved = without.filter(pick => pick.reason != :best_score)
+    expect choose(roll.shots, bursts, plan, frames)[..reserved.size] == reserved
+  }
+}
+
 // Tries every way to give each of them a shot, with no regard for the order or the scores.
 fn Model.can_seat_everyone(self) -> Bool {
   person = @missing().first() else return true
@@ -210,7 +264,7 @@ test "two essential people are seated if they can be, in any three bursts and th
 test "the pages hold the model's shots, and each shot is given its true standing" (seed: u64) {
   var rng = random.new(seed)
   (roll, drawn) = crowded_celebration(edit rng)
-  var plan = drawn
+  var plan = if each(false, true) { with_drawn_moments(drawn, edit rng) } else { drawn }
   for edit pace in plan.paces { pace = Pace.all[rng.below(4)] }
   for part in Part.all[..3] {
     plan.shares.move(part, :party, plan.shares.of(part) - rng.below(4))

@@ -7,7 +7,10 @@ import ./shot { Person }
 // All that the rules need to know about a shot.
 pub data Candidate { part: Part, burst: Size, mark: Mark? }
 
-pub type Reason = pinned | essential(Person) | best_score
+pub type Reason = pinned | essential(Person) | moment(name: Text) | best_score
+
+// Whether a pick is a pin or an essential person's seat.
+pub spec fn Reason.is_reserved(self) -> Bool { self is :pinned | :essential(_) }
 
 // `at` is the shot's position in the roll.
 pub data Pick { key at: Size, part: Part, burst: Size, reason: Reason }
@@ -59,13 +62,24 @@ pub spec fn count_in(picks: [Pick], part: Part) -> Int { picks.count(pick => pic
 
 // How many of a part's frames went to pins and essential people.
 pub spec fn reserved_in(picks: [Pick], part: Part) -> Int {
-  picks.count(pick => pick.reason != :best_score and pick.part == part)
+  picks.count(pick => pick.reason.is_reserved() and pick.part == part)
 }
 
 // Pins and essential people alone have taken this burst, or all of this part's frames.
 pub spec fn is_spoken_for(picks: [Pick], burst: Size, part: Part, frames: Int) -> Bool {
-  picks.any(pick => pick.reason != :best_score and pick.burst == burst)
+  picks.any(pick => pick.reason.is_reserved() and pick.burst == burst)
     or reserved_in(picks, part) >= frames
+}
+
+// How many of a part's frames went to pins, essential people and moments.
+pub spec fn unscored_in(picks: [Pick], part: Part) -> Int {
+  picks.count(pick => pick.reason != :best_score and pick.part == part)
+}
+
+// Pins, essential people and moments alone have taken this burst, or all of this part's frames.
+pub spec fn is_gone_before_scores(picks: [Pick], burst: Size, part: Part, frames: Int) -> Bool {
+  picks.any(pick => pick.reason != :best_score and pick.burst == burst)
+    or unscored_in(picks, part) >= frames
 }
 
 // Begins with every pinned shot, whether or not there's room for it.

@@ -53,6 +53,8 @@ pub fn Scores.new(shots: [Shot], plan: Plan) -> Scores {
   Scores { entries, tallies, repeat: plan.repeat_percent }
 }
 
+pub fn Scores.stars(self, shot: Size) -> Int { @entries[shot].stars }
+
 pub fn Scores.of(self, shot: Size) -> Int {
   entry = @entries[shot]
   entry.stars * (scene_worth + entry.people.sum(person => @tallies[person].next_worth))

@@ -1,6 +1,8 @@
 import test_tabs { BrowserTab, css, open_tab }
 import ../rules/part { Part }
-import ./helpers { add_moment, mark_shot, slide, night, open_timed, poses, show_screen }
+import ./helpers {
+  add_moment, framed, make_essential, mark_shot, slide, night, open_timed, poses, show_screen,
+}
 
 with test_tabs
 
@@ -142,4 +144,44 @@ test "changing who is in her group changes what a ticked moment moves" {
   show_screen(tab, "People")
   tab.type("Group of Sofía", "Friends")
   expect by_part(tab) == ["H1 H2", "W1", "C1 C3"]
+}
+
+// The portraits have two pages, which is three frames.
+fn open_poses() -> BrowserTab {
+  tab = open_timed(poses)
+  slide(tab, "Pages for the portraits", 2)
+  tab
+}
+
+fn album(tab: BrowserTab) -> Text {
+  show_screen(tab, "Album")
+  framed(tab)
+}
+
+test "a moment takes its best shots, far apart, and counts those that she pins" {
+  set_time_limit(120s)
+  tab = open_poses()
+  expect album(tab) == "G1 G2 G3"
+  add_moment(tab, "Solo", "Portraits", 2, is_her_alone: true)
+  expect rows(tab) == ["Solo|Portraits|The whole part, her alone|2|4|2"]
+  expect album(tab) == "P1 P3 G1"
+  tab.click("P3: Sofía")
+  expect tab.texts(css(".why")) == ["On page 12, since the moment “Solo” chose it."]
+  tab.click("Leave out")
+  tab.click("Close")
+  expect album(tab) == "P1 P2 G1"
+  mark_shot(tab, "P4", "Pin")
+  expect album(tab) == "P1 P4 G1"
+}
+
+test "moments take turns at scarce frames, after essential people, and borrow no page" {
+  set_time_limit(120s)
+  tab = open_poses()
+  add_moment(tab, "Solo", "Portraits", 3, is_her_alone: true)
+  add_moment(tab, "Family", "Portraits", 2, first: "16:40", last: "16:50")
+  expect album(tab) == "P1 P3 G1"
+  make_essential(tab, "Abuela Tere")
+  expect album(tab) == "P1 P3 G3"
+  slide(tab, "Pages for the portraits", 0)
+  expect album(tab) == "" and tab.count(css(".leaf.part-portraits")) == 0
 }
