@@ -1,31 +1,41 @@
 // What the photographer needs to be told about an album.
 import ./album { Album, planned_frames }
+import ./bursts { Roll }
+import ./coverage { count_own }
 import ./part { Part }
 import ./plan { Mark, Plan }
+import ./shortfall { Shortfall, shortfall_of }
 import ./shot { Person, Shot }
 
 pub type Cause = in_no_shot | all_left_out | no_pages(Part) | crowded_out
 
 pub type Warning =
   | missing(Person, Cause)
+  | short(Shortfall)
   | lost_pin(name: Text)
   | lost_left_out(names: List<Text>)
   | overfull(Part, pins: Int, frames: Int)
   | blank_pages(Part, count: Int)
 
-pub fn warnings_for(album: Album, shots: [Shot], plan: Plan) -> List<Warning> {
+pub fn warnings_for(album: Album, roll: Roll, plan: Plan) -> List<Warning> {
   claim every person in album.missing { result.any(warning => warning.names(person)) }
+
+  // A moment is warned of exactly when it's short.
+  claim every moment in plan.moments.all {
+    result.any(warning => warning is :short(shortfall) and shortfall.moment == moment)
+      == (count_own(album.shots, moment, plan) < moment.wanted)
+  }
 
   // A pin is never lost, nor a part overfilled, without a word.
   claim every name, mark in plan.marks {
     if mark == :pinned {
-      shots.any(shot => shot.name == name) or result.has(:lost_pin(name))
+      roll.shots.any(shot => shot.name == name) or result.has(:lost_pin(name))
     }
   }
 
   // Nor can a shot that she left out return under another name without one.
   claim every name, _ in plan.marks {
-    shots.any(shot => shot.name == name) or result.any(warning => warning.names_shot(name))
+    roll.shots.any(shot => shot.name == name) or result.any(warning => warning.names_shot(name))
   }
 
   claim result.count(warning => warning is :lost_left_out(_)) <= 1
@@ -35,30 +45,32 @@ pub fn warnings_for(album: Album, shots: [Shot], plan: Plan) -> List<Warning> {
     }
   }
 
-  claim every warning in result { warning.is_true_of(album, shots, plan) }
+  claim every warning in result { warning.is_true_of(album, roll, plan) }
 
   var warnings =
-    album.missing.map(person => Warning.missing(person, cause(person, album, shots, plan)))
+    album.missing.map(person => Warning.missing(person, cause(person, album, roll.shots, plan)))
+  shortfalls = plan.moments.all.filter_map(moment => shortfall_of(moment, album, roll, plan))
+  warnings += shortfalls.map(shortfall => Warning.short(shortfall))
   for name, mark in plan.marks {
-    invariant every warning in warnings { warning.is_true_of(album, shots, plan) }
+    invariant every warning in warnings { warning.is_true_of(album, roll, plan) }
     invariant every warning in warnings { warning is not :lost_left_out(_) }
     invariant every other, given in plan.marks {
       if given == :pinned and not _rest.has(other) {
-        shots.any(shot => shot.name == other) or warnings.has(:lost_pin(other))
+        roll.shots.any(shot => shot.name == other) or warnings.has(:lost_pin(other))
       }
     }
 
-    if mark == :pinned and not shots.any(shot => shot.name == name) {
+    if mark == :pinned and not roll.shots.any(shot => shot.name == name) {
       warnings.push(:lost_pin(name))
     }
   }
 
   misfits = Part.all.filter_map(part => misfit(part, album, plan))
-  prove misfits.all(warning => warning.is_true_of(album, shots, plan))
+  prove misfits.all(warning => warning.is_true_of(album, roll, plan))
   prove misfits.count(warning => warning is :lost_left_out(_)) == 0
   prove warnings.count(warning => warning is :lost_left_out(_)) == 0
 
-  unlisted = unlisted_left_out(shots, plan)
+  unlisted = unlisted_left_out(roll.shots, plan)
   if not unlisted.is_empty() { warnings.push(:lost_left_out(unlisted)) }
   warnings + misfits
 }
@@ -91,9 +103,11 @@ spec fn shots_in(album: Album, part: Part) -> Int {
   album.pages.filter(page => page.part == part).sum(page => page.picks.size)
 }
 
-spec fn Warning.is_true_of(self, album: Album, shots: [Shot], plan: Plan) -> Bool {
+spec fn Warning.is_true_of(self, album: Album, roll: Roll, plan: Plan) -> Bool {
+  shots = roll.shots
   match self {
     :missing(person, why) => album.missing.has(person) and why.explains(person, album, shots, plan)
+    :short(shortfall) => plan.moments.all.has(shortfall.moment) and shortfall.is_true_of(album, roll, plan)
     :lost_pin(name) => plan.marks.get(name) == Mark.pinned and shots.all(shot => shot.name != name)
     :lost_left_out(names) => not names.is_empty()
       and names.all_distinct(name => name)

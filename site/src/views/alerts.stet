@@ -1,4 +1,5 @@
 // The warnings, which stay above every screen for as long as they're true.
+import ../rules/shortfall { Shortfall }
 import ../rules/warnings { Cause, Warning, warnings_for }
 import ../studio
 import ./navigation
@@ -10,7 +11,7 @@ pub view Alerts() {
         "The album that this browser saved couldn't be read, so this is the sample."
       </p>
     }
-    for at, warning in warnings_for(studio.album, studio.roll.shots, studio.plan) key at {
+    for at, warning in warnings_for(studio.album, studio.roll, studio.plan) key at {
       <p
         class="alert"
         class.danger={warning is :missing(_, _)}
@@ -47,11 +48,27 @@ view Remedy(warning: Warning) {
 fn describe(warning: Warning) -> Text {
   match warning {
     :missing(person, cause) => "{person.name} is essential but isn't in the album. {explain(cause)}"
+    :short(shortfall) => describe_short(shortfall)
     :lost_pin(name) => "{name} is pinned, but is no longer in the list."
     :lost_left_out(names) => "{describe_lost(names)} A renamed shot can be chosen again."
     :overfull(part, pins, frames) => "You pinned {pins} shots of {part.phrase}, which had {frames.with_noun("frame", "frames")}, so frames were added."
     :blank_pages(part, count) => "There are too few different shots of {part.phrase}, which leaves {count.with_noun("page", "pages")} blank."
   }
+}
+
+fn describe_short(shortfall: Shortfall) -> Text {
+  moment = shortfall.moment
+  cause: Text = match shortfall.cause {
+    :no_shots => "The list has no shots of it in {moment.part.phrase}."
+    :no_more_shots => "The list has no more shots of it in {moment.part.phrase}."
+    :rest_left_out => "You left out the rest of its shots."
+    :no_pages => "There are no pages for {moment.part.phrase}."
+    :bursts_taken(false) => "Its other shots are in bursts that the album already has."
+    :bursts_taken(true) => "Its other shots are left out, or in bursts that the album already has."
+    :frames_taken => "Pins, essential people and moments fill the frames of {moment.part.phrase}."
+  }
+
+  "{moment.name} has {shortfall.placed} of {moment.wanted.with_noun("shot", "shots")}. {cause}"
 }
 
 const most_names_shown = 5

@@ -158,6 +158,11 @@ fn album(tab: BrowserTab) -> Text {
   framed(tab)
 }
 
+// These lists are so short that they always leave pages blank.
+fn warnings(tab: BrowserTab) -> List<Text> {
+  tab.texts(css(".alerts .alert span")).filter(text => not text.ends_with("blank."))
+}
+
 test "a moment takes its best shots, far apart, and counts those that she pins" {
   set_time_limit(120s)
   tab = open_poses()
@@ -179,9 +184,27 @@ test "moments take turns at scarce frames, after essential people, and borrow no
   tab = open_poses()
   add_moment(tab, "Solo", "Portraits", 3, is_her_alone: true)
   add_moment(tab, "Family", "Portraits", 2, first: "16:40", last: "16:50")
-  expect album(tab) == "P1 P3 G1"
+  full = "Pins, essential people and moments fill the frames of the portraits."
+  both = ["Solo has 2 of 3 shots. {full}", "Family has 1 of 2 shots. {full}"]
+  expect album(tab) == "P1 P3 G1" and warnings(tab) == both
   make_essential(tab, "Abuela Tere")
-  expect album(tab) == "P1 P3 G3"
+  expect album(tab) == "P1 P3 G3" and warnings(tab) == both
   slide(tab, "Pages for the portraits", 0)
   expect album(tab) == "" and tab.count(css(".leaf.part-portraits")) == 0
+  expect warnings(tab) == [
+    "Abuela Tere is essential but isn't in the album. Try giving a page to the portraits.",
+    "Solo has 0 of 3 shots. There are no pages for the portraits.",
+    "Family has 0 of 2 shots. There are no pages for the portraits.",
+  ]
+}
+
+test "a moment takes one shot of a burst, and is short until she pins both" {
+  set_time_limit(120s)
+  tab = open_timed(night)
+  add_moment(tab, "Cake", "Party", 3, first: "23:55", last: "00:05")
+  expect by_part(tab)[2] == "C1 C3"
+  expect warnings(tab)
+    == ["Cake has 2 of 3 shots. Its other shots are in bursts that the album already has."]
+  for name in ["C1", "C2"] { mark_shot(tab, name, "Pin") }
+  expect by_part(tab)[2] == "C1 C2 C3" and warnings(tab) == []
 }
