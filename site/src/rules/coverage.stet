@@ -31,6 +31,11 @@ pub fn count_own(shots: [Shot], moment: Moment, plan: Plan) -> Int {
   shots.count(shot => is_own(shot, moment, plan))
 }
 
+// Returns the names of the moments whose own shot it is.
+pub fn moments_of(shot: Shot, plan: Plan) -> List<Text> {
+  plan.moments.all.filter(moment => is_own(shot, moment, plan)).map(moment => moment.name)
+}
+
 // Where a shot ends up if its line doesn't name a part.
 pub fn part_after_moves(shot: Shot, plan: Plan) -> Part {
   spec moments = plan.moments.all

@@ -41,5 +41,5 @@ action copy_names() {
 }
 
 fn download() {
-  Files.download(File([write_sheet(studio.album, studio.roll.shots)], "album.csv"))
+  Files.download(File([write_sheet(studio.album, studio.roll.shots, studio.plan)], "album.csv"))
 }

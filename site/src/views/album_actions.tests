@@ -13,13 +13,13 @@ test "the copied names and the spreadsheet have just the album's shots, in its o
   // Reading the file as text drops the mark that Excel needs, so that's looked for in its bytes.
   expect tab.downloads()[0].body.starts_with([0xef, 0xbb, 0xbf])
   expect tab.downloads()[0].text().lines() == [
-    "page,frame,part,name,time,rating,people",
-    `1,1,Mass,m1,13:00:00,5,"Sofía, Mamá"`,
-    "2,1,Mass,m3,13:10:00,3,Madrina",
-    "3,1,Portraits,r1,16:00:00,4,Sofía",
-    `4,1,Waltz,w1,20:00:00,5,"Sofía, Papá"`,
-    `4,2,Waltz,w2,20:05:00,2,"sofia, Amiga"`,
-    "5,1,Party,p1,22:00:00,3,",
+    "page,frame,part,name,time,rating,people,moments",
+    `1,1,Mass,m1,13:00:00,5,"Sofía, Mamá",`,
+    "2,1,Mass,m3,13:10:00,3,Madrina,",
+    "3,1,Portraits,r1,16:00:00,4,Sofía,",
+    `4,1,Waltz,w1,20:00:00,5,"Sofía, Papá",`,
+    `4,2,Waltz,w2,20:05:00,2,"sofia, Amiga",`,
+    "5,1,Party,p1,22:00:00,3,,",
   ]
 }
 

@@ -3,6 +3,7 @@ import icons { Icon }
 import widgets/dialog
 import widgets/toasts
 import ../lists/clock { to_second }
+import ../rules/coverage { moments_of }
 import ../rules/plan { Mark }
 import ../rules/standing { Standing }
 import ../studio
@@ -24,6 +25,7 @@ pub view Inspector() {
 
   if @position is some(at) {
     shot = studio.roll.shots[at]
+    moments = moments_of(shot, studio.plan)
     <dialog.Dialog class="inspector" aria-label="About {shot.name}" on.close={@inspected = none}>
       <div class="stack">
         <div class="row">
@@ -37,6 +39,11 @@ pub view Inspector() {
         </div>
         <div class="large"><Picture shot={shot}/></div>
         <p class="people">{who_is_in(shot)}</p>
+        if not moments.is_empty() {
+          <p class="moments">
+            if moments.size == 1 { "Moment: " } else { "Moments: " } {moments.join(", ")}
+          </p>
+        }
         <p class="why" role="status">{explain(studio.standings[at])}</p>
         <div class="segmented" role="group" aria-label="What to do with this shot">
           <MarkButton name={shot.name} mark={:pinned}><Icon name={icons.pin}/>"Pin"</MarkButton>

@@ -108,6 +108,9 @@ test "a moment with times moves its shots, unless a shorter one or their own lin
   expect by_part(tab) == ["", "", "H1 H2 W1 C1 C3"]
   add_moment(tab, "Vals", "Waltz", 1, first: "21:00", last: "21:44")
   expect by_part(tab) == ["", "W1", "H1 H2 C1 C3"]
+  tab.click("W1: Sofía")
+  expect tab.texts(css(".inspector .moments")) == ["Moment: Vals"]
+  tab.click("Close")
 
   tab.click("Edit the list")
   tab.type(
@@ -116,6 +119,9 @@ test "a moment with times moves its shots, unless a shorter one or their own lin
   )
   tab.click("Use this list")
   expect by_part(tab) == ["H1", "W1", "H2 C1 C3"]
+  tab.click("H1: Sofía")
+  expect tab.count(css(".inspector .moments")) == 0
+  tab.click("Close")
   expect rows(tab) == ["Hall|Party|19:00 to 01:00|0|4|3", "Vals|Waltz|21:00 to 21:44|1|1|1"]
   tab.click("Edit the list")
   expect Part.all.map(part => tab.value("Time of {part.phrase}"))
@@ -207,4 +213,28 @@ test "a moment takes one shot of a burst, and is short until she pins both" {
     == ["Cake has 2 of 3 shots. Its other shots are in bursts that the album already has."]
   for name in ["C1", "C2"] { mark_shot(tab, name, "Pin") }
   expect by_part(tab)[2] == "C1 C2 C3" and warnings(tab) == []
+  tab.click("Download CSV")
+  expect tab.downloads()[0].text().lines()[3..] == [
+    "19,1,Waltz,W1,21:10:00,4,Sofía,",
+    "27,1,Party,C1,23:59:59,5,Sofía,Cake",
+    "28,1,Party,C2,00:00:00,4,Sofía,Cake",
+    "29,1,Party,C3,00:05:00,3,Sofía,Cake",
+  ]
+}
+
+test "a shot that moments share names them all, in Shots, in its dialog and in the CSV" {
+  set_time_limit(120s)
+  tab = open_poses()
+  add_moment(tab, "Solo", "Portraits", 0, is_her_alone: true)
+  add_moment(tab, "Garden", "Portraits", 1, first: "16:20", last: "16:40")
+  show_screen(tab, "Shots")
+  expect tab.texts(css("tbody tr > :nth-child(6)"))
+    == ["Solo", "Solo", "Solo, Garden", "Solo, Garden", "Garden", "", ""]
+  tab.click("P3")
+  expect tab.texts(css(".inspector .moments")) == ["Moments: Solo, Garden"]
+  expect tab.texts(css(".why")) == ["On page 11, since the moment “Garden” chose it."]
+  tab.click("Close")
+  show_screen(tab, "Album")
+  tab.click("Download CSV")
+  expect tab.downloads()[0].text().lines()[1] == `11,1,Portraits,P3,16:20:00,5,Sofía,"Solo, Garden"`
 }

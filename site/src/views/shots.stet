@@ -2,6 +2,8 @@
 import fields
 import extra/data_table { DataTable, column }
 import ../lists/clock { to_second }
+import ../rules/coverage { moments_of }
+import ../rules/plan { Plan }
 import ../rules/shot { Rating, Seconds, Shot, names_of }
 import ../rules/standing { Standing }
 import ../studio
@@ -15,6 +17,7 @@ pub data ShotRow {
   part: Text,
   rating: Rating,
   people: Text,
+  moments: Text,
   status: Text,
   page: Int?,
 }
@@ -24,7 +27,7 @@ pub ShotRow is fields.Fields
 pub view Shots() {
   live rows = List.filled_by(
     studio.roll.shots.size,
-    at => row_for(studio.roll.shots[at], studio.standings[at]),
+    at => row_for(studio.roll.shots[at], studio.standings[at], studio.plan),
   )
   live columns = [
     column("name", "Shot"),
@@ -32,6 +35,7 @@ pub view Shots() {
     column("part", "Part", filter: true),
     column("rating", "Rating", searchable: false),
     column("people", "Who appears", cell_class: "wrap"),
+    column("moments", "Moments", cell_class: "wrap"),
     column("status", "Status", filter: true),
     column("page", "Page", searchable: false),
     column("pin", "Pin", has_data: false),
@@ -67,13 +71,14 @@ view PinBox(name: Str) {
   />
 }
 
-fn row_for(shot: Shot, standing: Standing) -> ShotRow {
+fn row_for(shot: Shot, standing: Standing, plan: Plan) -> ShotRow {
   ShotRow {
     name: shot.name,
     time: shot.time,
     part: shot.part.label,
     rating: shot.rating,
     people: names_of(shot.people),
+    moments: moments_of(shot, plan).join(", "),
     status: status_of(standing),
     page: if standing is :placed(number, _) { number } else { none },
   }

@@ -9,16 +9,16 @@ test "each shot is listed with what became of it" {
   tab.click("m5")
   tab.click("Leave out")
   tab.click("Close")
-  expect tab.texts(css("tbody tr > *")).chunks(8).list().map(cells => cells.join("|")) == [
-    "m1|13:00:00|Mass|5★|Sofía, Mamá|Chosen|1|",
-    "m2|13:00:01|Mass|4★|Sofía, Mamá|Near duplicate||",
-    "m3|13:10:00|Mass|3★|Madrina|Chosen|2|",
-    "m4|13:20:00|Mass|3★|Amiga|No room||",
-    "m5|13:30:00|Mass|1★|Abuelo|Left out||",
-    "r1|16:00:00|Portraits|4★|Sofía|Chosen|3|",
-    "w1|20:00:00|Waltz|5★|Sofía, Papá|Chosen|4|",
-    "w2|20:05:00|Waltz|2★|sofia, Amiga|No room||",
-    "p1|22:00:00|Party|3★||Chosen|5|",
+  expect tab.texts(css("tbody tr > *")).chunks(9).list().map(cells => cells.join("|")) == [
+    "m1|13:00:00|Mass|5★|Sofía, Mamá||Chosen|1|",
+    "m2|13:00:01|Mass|4★|Sofía, Mamá||Near duplicate||",
+    "m3|13:10:00|Mass|3★|Madrina||Chosen|2|",
+    "m4|13:20:00|Mass|3★|Amiga||No room||",
+    "m5|13:30:00|Mass|1★|Abuelo||Left out||",
+    "r1|16:00:00|Portraits|4★|Sofía||Chosen|3|",
+    "w1|20:00:00|Waltz|5★|Sofía, Papá||Chosen|4|",
+    "w2|20:05:00|Waltz|2★|sofia, Amiga||No room||",
+    "p1|22:00:00|Party|3★|||Chosen|5|",
   ]
 }
 
