@@ -1,4 +1,7 @@
-// Who gains and who vanishes between two albums.
+// Who gains and who vanishes between two albums, and which moments gain or lose.
+import ./coverage { is_own }
+import ./moment { Moment }
+import ./plan { Plan }
 import ./shot { Person, Shot, appearances, everyone_in }
 
 pub type Fate = vanishes | loses | arrives | gains
@@ -68,4 +71,44 @@ pub fn shots_only_in(shots: [Shot], others: [Shot]) -> List<Shot> {
 
   names = Set.of(others.map(shot => shot.name))
   shots.filter(shot => not names.has(shot.name))
+}
+
+// How many of a moment's shots there are in each album.
+pub data MomentShift { moment: Moment, before: Int, after: Int }
+
+// Returns each of the plan's moments whose count differs. `listed` is the list's shots as they are
+// now, and an older album's shots are matched with them by name.
+pub fn moment_shifts(
+  before: [Shot],
+  after: [Shot],
+  listed: [Shot],
+  plan: Plan,
+) -> List<MomentShift> {
+  claim every shift in result {
+    plan.moments.all.has(shift.moment)
+      and shift.before == count_by_name(before, shift.moment, listed, plan)
+      and shift.after == count_by_name(after, shift.moment, listed, plan)
+      and shift.before != shift.after
+  }
+
+  claim every moment in plan.moments.all {
+    count_by_name(before, moment, listed, plan) == count_by_name(after, moment, listed, plan)
+      or result.any(shift => shift.moment == moment)
+  }
+
+  shifts = plan.moments.all.map(moment => MomentShift {
+    moment,
+    before: count_by_name(before, moment, listed, plan),
+    after: count_by_name(after, moment, listed, plan),
+  })
+
+  shifts.filter(shift => shift.before != shift.after)
+}
+
+fn count_by_name(album: [Shot], moment: Moment, listed: [Shot], plan: Plan) -> Int {
+  claim result
+    == album.count(shot => listed.any(now => now.name == shot.name and is_own(now, moment, plan)))
+
+  names = Set.of(listed.filter(shot => is_own(shot, moment, plan)).map(shot => shot.name))
+  album.count(shot => names.has(shot.name))
 }

@@ -13,6 +13,8 @@
 .fate ul, .fate p { margin: 0; padding: 0 }
 .fate li { display: flex; justify-content: space-between; gap: 0.5rem; padding-block: 0.15rem }
 .fate b { font-variant-numeric: tabular-nums; white-space: nowrap }
+.moment-changes { margin-top: 0.75rem; overflow-wrap: anywhere }
+.moment-changes ul { columns: 13rem; column-gap: 2.5rem }
 .page-changes { --gap: 0.3rem 1.5rem; margin-block: 0.9rem }
 
 .since { display: flex; flex-wrap: wrap; gap: 0.3rem; align-items: baseline; color: var(--muted-foreground); font-size: 0.85rem }

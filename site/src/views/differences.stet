@@ -1,5 +1,5 @@
-// What differs between two versions: their people first, and then their pages and shots.
-import ../rules/comparison { Fate, Shift, shifts_between, shots_only_in }
+// What differs between two versions: their people first, and then their moments, pages and shots.
+import ../rules/comparison { Fate, MomentShift, Shift, moment_shifts, shifts_between, shots_only_in }
 import ../rules/part { Part }
 import ../rules/shot { Shot }
 import ../rules/version { Version }
@@ -16,6 +16,7 @@ pub view Differences(before: Version, after: Version) {
       <FateCard fate={fate} shifts={@shifts.filter(shift => shift.fate() == fate)}/>
     }
   </div>
+  <MomentCard shifts={moment_shifts(before.shots, after.shots, studio.roll.shots, studio.plan)}/>
   <p class="row page-changes">
     for part in Part.all {
       (was, now) = (before.shares.of(part), after.shares.of(part))
@@ -45,6 +46,21 @@ view FateCard(fate: Fate, shifts: [Shift]) {
           <span class="toned group-{studio.plan.group_of(shift.person).name}">
             {shift.person.name}
           </span>
+          <b>" {shift.before} → {shift.after}"</b>
+        </li>
+      }
+    </ul>
+  </section>
+}
+
+view MomentCard(shifts: [MomentShift]) {
+  if shifts.is_empty() { return }
+  <section class="fate moment-changes">
+    <h2>"Moments"</h2>
+    <ul>
+      for shift in shifts key shift.moment.name {
+        <li>
+          <span class="toned part-{shift.moment.part.name}">{shift.moment.name}</span>
           <b>" {shift.before} → {shift.after}"</b>
         </li>
       }

@@ -99,5 +99,6 @@ fn restore(version: Version) {
   }
 
   if version.lacks(:left_out, studio.plan) { message.add(" Your left-out shots were kept out.") }
+  if version.plan.moments != studio.plan.moments { message.add(" Your current moments were kept.") }
   toasts.show(message)
 }

@@ -1,6 +1,7 @@
 import test_tabs { BrowserTab, css, wait }
 import ./helpers {
-  five_shots, mark_shot, open_pasted, framed, make_essential, open_small, shown_shares, slide,
+  add_moment, five_shots, night, open_timed, poses, show_screen, mark_shot, open_pasted, framed,
+  make_essential, open_small, shown_shares, slide,
 }
 
 with test_tabs
@@ -178,4 +179,38 @@ test "a version that's saved in the middle of a drag restores the album that it 
   expect tab.texts(css(".division > *")).join(" ") == "2 1 7 30"
   tab.click("Restore Version 1")
   expect shown_shares(tab) == "2 1 7 30"
+}
+
+test "moments are compared, and outlast a restore, a reload and an edit, but not a new list" {
+  set_time_limit(120s)
+  tab = open_timed(poses)
+  slide(tab, "Pages for the portraits", 2)
+  tab.click("Save version")
+  add_moment(tab, "Solo", "Portraits", 2, is_her_alone: true)
+  add_moment(tab, "All", "Portraits", 0)
+  tab.click("Versions")
+  expect tab.texts(css(".moment-changes li")) == ["Solo 0 → 2"]
+  tab.click("Restore Version 1")
+  expect tab.is_visible("Restored the settings of Version 1. Your current moments were kept.")
+  tab.click("Album")
+  expect framed(tab) == "P1 P3 G1"
+
+  tab.reload()
+  tab.click("Edit the list")
+  tab.type("List of shots", "{poses}\nP5, 16:25:00, 2, Sofía")
+  tab.click("Use this list")
+  expect framed(tab) == "P1 P3 G1"
+  tab.click("Save version")
+  tab.click("Versions")
+  tab.click("Restore Version 2")
+  expect tab.is_visible("Restored the settings of Version 2.")
+  expect tab.count(css(".moment-changes")) == 0
+  show_screen(tab, "Moments")
+  expect tab.is_visible("Change Solo")
+
+  tab.click("Paste a new list")
+  tab.type("List of shots", night)
+  tab.click("Make the album")
+  show_screen(tab, "Moments")
+  expect tab.has_text(css("main"), "No moments yet.")
 }
