@@ -5,7 +5,9 @@ import ./lists/shot_list { ShotList }
 import ./rules/album { compose }
 import ./rules/bursts { Roll }
 import ./rules/change { Change }
+import ./rules/coverage { is_own }
 import ./rules/group { Group }
+import ./rules/moment { Moments }
 import ./rules/plan { Plan }
 import ./rules/shot { Person, Shot, appearances, everyone_in }
 import ./rules/version { Version }
@@ -44,13 +46,27 @@ pub fn Project.new(title: Str, list: ShotList) -> Project {
   claim if list.with_times_kept() returns kept { result.list == kept }
 
   var project = Project { title: "Mis XV años", list: list.with_times_kept() }
-  if guess_quinceanera(list.reading().roll.shots) is some(her) {
+  roll = list.reading().roll
+  if guess_quinceanera(roll.shots) is some(her) {
     project.title = "Los XV de {her.name}"
     project.plan.groups[her.id] = :quinceanera
   }
 
+  if has_bursts_for(Moments.her_alone(), roll, project.plan) {
+    project.plan.moments = Moments.her_alone()
+  }
+
   if not title.is_blank() { project.title = title.trim() }
   project
+}
+
+// A new list doesn't start with a moment that it has too few different shots for.
+fn has_bursts_for(moments: Moments, roll: Roll, plan: Plan) -> Bool {
+  bursts = roll.bursts(plan.burst_gap)
+  moments.all.all(moment => {
+    own = List.filled_by(bursts.size, at => at).filter(at => is_own(roll.shots[at], moment, plan))
+    Set.of(own.map(at => bursts[at])).size >= moment.wanted
+  })
 }
 
 pub fn Project.with_plan(title: Str, list: ShotList, plan: Plan) -> Project {
@@ -66,6 +82,7 @@ pub fn guess_quinceanera(shots: [Shot]) -> Person? {
 pub fn Project.sample() -> Project {
   var plan = Plan { essential: [Person.named("Abuela Carmen"), Person.named("Abuelo Chuy")] }
   plan.groups["sofia"] = :quinceanera
+  plan.moments = Moments.her_alone()
   plan.set_mark("XV_415", :pinned)
   Project.with_plan("Los XV de Sofía", ShotList { text: sample_text }, plan)
 }

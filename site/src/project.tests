@@ -36,3 +36,31 @@ test "no part can be made to start before the first page, nor the Mass after it"
   project.apply(:start(:waltz, Int.min_value()), Roll([]))
   expect Part.all.map(part => project.plan.shares.of(part)) == [0, 0, 26, 14]
 }
+
+test "a new list starts with Her alone only if six bursts have a portrait of her alone" {
+  five = List.filled_by(5, at => "p{at}, 16:0{at}:00, portraits, Sofía").join("\n")
+  (sixth, starts_with_it) = each(
+    ("16:30:00, portraits, Sofía", true),
+    ("16:04:03, portraits, Sofía", true),
+    ("16:04:02, portraits, Sofía", false),
+    ("16:30:00, waltz, Sofía", false),
+    ("16:30:00, portraits, Sofía; Mamá", false),
+    ("16:30:00, portraits, Luz", false),
+  )
+  project = Project("", ShotList { text: "name, time, part, people\n{five}\nx, {sixth}" })
+  expect project.plan.moments == if starts_with_it { Moments.her_alone() } else { Moments() }
+}
+
+test "the sample's text, pasted as a new list, starts with Her alone too" {
+  expect Project("", ShotList { text: sample_text }).plan.moments == Project.sample().plan.moments
+}
+
+test "a celebration that was saved before there were moments opens with none" {
+  var project = Project.sample()
+  project.add_version(project.list.reading().roll)
+  older = json.encode(project).replace(`,"moments":` + json.encode(project.plan.moments), "")
+  expect not older.contains("moments")
+  opened = json.decode<Project>(older)
+  expect opened.plan == Plan { ..project.plan, moments: Moments() }
+  expect opened.versions.map(version => version.plan) == [opened.plan]
+}

@@ -37,6 +37,11 @@ pub type Refusal = blank_name | name_taken(by: Text) | one_time | ends_first | o
 
 pub fn Moments.new() -> Moments { Moments { all: [] } }
 
+// What the sample starts with, and any new list that has the shots for it.
+pub fn Moments.her_alone() -> Moments {
+  Moments { all: [Moment { name: "Her alone", part: :portraits, wanted: 6, is_her_alone: true, span: none }] }
+}
+
 pub fn Moments.with_added(self, draft: Draft) -> Moments {
   claim succeeds == draft.is_fit_to_join(@all)
   claim if succeeds {

@@ -238,3 +238,22 @@ test "a shot that moments share names them all, in Shots, in its dialog and in t
   tab.click("Download CSV")
   expect tab.downloads()[0].text().lines()[1] == `11,1,Portraits,P3,16:20:00,5,Sofía,"Solo, Garden"`
 }
+
+// Returns the ratings of the portraits that show Sofía alone.
+fn solo_stars(tab: BrowserTab) -> List<Text> {
+  show_screen(tab, "Album")
+  tab.texts(css(`.leaf.part-portraits .frame[aria-label$=": Sofía"] .stars`))
+}
+
+test "the sample has six fine portraits of her alone, for as long as it has that moment" {
+  set_time_limit(120s)
+  tab = open_tab("/")
+  six = List.filled(6, Text("5★"))
+  expect solo_stars(tab) == six and warnings(tab) == []
+  expect rows(tab).map(row => row.starts_with("Her alone|Portraits|The whole part, her alone|6|"))
+    == [true]
+  tab.click("Remove Her alone")
+  expect solo_stars(tab) == []
+  tab.click("Undo")
+  expect solo_stars(tab) == six
+}
