@@ -11,6 +11,8 @@
 .line { stroke: var(--tone); stroke-width: 1.4 }
 .figure { fill: var(--tone) }
 .hair { fill: #3a2320 }
+.trousers { fill: color-mix(in srgb, var(--tone) 55%, black) }
+.shirt { fill: #fffaf0 }
 .face { fill: #cf9468 }
 .arms { fill: none; stroke: #cf9468; stroke-width: 2.2; stroke-linecap: round }
 .gold { fill: #dfa21c }
