@@ -27,12 +27,16 @@
 .frames:not(.crowded) { contain: size; content-visibility: auto; overflow-clip-margin: 0.4rem }
 
 @media (width < 32rem) {
-  .frames { aspect-ratio: 4 / 5 }
+  .frames { aspect-ratio: 2 / 3 }
 }
 
 .frames-3, .frames-4, .frames-5, .frames-6 { --columns: 2 }
 .frames-3 > :global(:first-child), .frames-5 > :global(:first-child) { grid-column: span 2 }
-.crowded { --columns: 3; grid-auto-rows: 5rem; aspect-ratio: auto }
+.crowded { --columns: 3; grid-auto-rows: 6rem; aspect-ratio: auto }
+
+@media (width < 32rem) {
+  .crowded { --columns: 2 }
+}
 
 .blank {
   display: grid;
