@@ -1,3 +1,4 @@
+import browser
 import widgets/dialog
 import widgets/shortcuts { Command }
 import widgets/tabs
@@ -39,10 +40,7 @@ view Page() {
     <Ribbon on.open={navigation.show_page(value)}/>
     <div class="desk">
       <Controls/>
-      <main>
-        <Alerts/>
-        <Screens/>
-      </main>
+      <Screens/>
     </div>
     <Inspector/>
     <dialog.ConfirmDialog/>
@@ -52,28 +50,41 @@ view Page() {
 }
 
 view Screens() {
-  <div class="row screen-bar">
-    <tabs.Tabs
-      id="screens"
-      aria-label="Screens"
-      items={Screen.all}
-      selected={navigation.screen}
-      on.select={navigation.show(value)}
-    >
-      view label(screen) { {screen.label} }
-    </tabs.Tabs>
-    <SinceSaved/>
-  </div>
-  <tabs.Panel id="screens">
-    match navigation.screen {
-      :album => {
-        <AlbumActions/>
-        <Spreads/>
+  // The tabs and the warnings stay at the top, so whatever is scrolled to has to stop below them.
+  var head_height = 0.0
+
+  fn measure(head: HTMLElement) {
+    ResizeObserver(_ => @head_height = head.get_bounding_client_rect().height).observe(head)
+  }
+
+  <main id="screen" style.--head-height="{@head_height}px">
+    <div class="screen-head" on.mount={measure(element)}>
+      <div class="row screen-bar">
+        <tabs.Tabs
+          id="screens"
+          class="screen-tabs"
+          aria-label="Screens"
+          items={Screen.all}
+          selected={navigation.screen}
+          on.select={navigation.show(value)}
+        >
+          view label(screen) { {screen.label} }
+        </tabs.Tabs>
+        <SinceSaved/>
+      </div>
+      <Alerts/>
+    </div>
+    <tabs.Panel id="screens" class="screen">
+      match navigation.screen {
+        :album => {
+          <AlbumActions/>
+          <Spreads/>
+        }
+        :people => <div class="listing"><People/></div>
+        :moments => <div class="listing"><MomentList/></div>
+        :shots => <div class="listing"><Shots/></div>
+        :versions => <Versions/>
       }
-      :people => <div class="listing"><People/></div>
-      :moments => <div class="listing"><MomentList/></div>
-      :shots => <div class="listing"><Shots/></div>
-      :versions => <Versions/>
-    }
-  </tabs.Panel>
+    </tabs.Panel>
+  </main>
 }

@@ -35,6 +35,34 @@ test "every screen fits a phone" {
   }
 }
 
+test "the tabs stay in view, clear of any number of warnings, which leave room for the album" {
+  set_time_limit(120s)
+  (width, height) = each((1280, 700), (360, 700))
+  var plan = Project.sample().plan
+  plan.essential = List.filled_by(30, at => Person.named("Tía {at}"))
+  tab = open_tab("/")
+  tab.store(:local, "project", json.encode(Project.with_plan("XV", Project.sample().list, plan)))
+  tab.resize(width, height)
+  expect tab.is_visible("30 warnings in all")
+  for distance in [0.0, 500.0, 1500.0, 99_000.0] {
+    tab.scroll_by(css("html"), 0.0, distance)
+    (tabs, alerts) = (tab.bounding_box(css("[role=tablist]")), tab.bounding_box(css(".alerts")))
+    expect 0.0 <= tabs.y and tabs.y + tabs.height <= F64(height)
+    expect tab.bounding_box(css(".screen-head")).height <= F64(height) / 4.0
+    expect alerts.y >= 0.0
+    expect tabs.y + tabs.height <= alerts.y
+      or alerts.y + alerts.height <= tabs.y
+      or alerts.y >= F64(height)
+  }
+
+  // A screen, or a page, comes into view just below the warnings.
+  for (control, target) in [("Shots", ".listing"), ("Go to the waltz", "#page-19")] {
+    tab.click(control)
+    head = tab.bounding_box(css(".screen-head"))
+    expect -1.0 <= tab.bounding_box(css(target)).y - (head.y + head.height) < 20.0
+  }
+}
+
 // Compares what's drawn with the pins and the essential people that were saved.
 fn expect_pins_and_people(tab: BrowserTab) {
   plan = json.decode<Project>(tab.stored(:local, "project") else panic("it was stored")).plan

@@ -36,7 +36,7 @@ pub fn Version.restored_over(self, current: Plan) -> Plan {
   var plan = @plan
   for name, mark in current.marks { plan.marks[name] = mark }
   plan.essential += current.essential.filter(person => not @plan.is_essential(person))
-  plan.moments = current.moments
+  plan.moments = copy current.moments
   plan
 }
 

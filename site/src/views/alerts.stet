@@ -4,14 +4,19 @@ import ../rules/warnings { Cause, Warning, warnings_for }
 import ../studio
 import ./navigation
 
+// Their box scrolls if there are more than about this many, so that they never hide the album.
+const most_warnings_in_view = 2
+
 pub view Alerts() {
+  live warnings = warnings_for(studio.album, studio.roll, studio.plan)
+
   <div class="alerts" role="status">
     if studio.is_unreadable {
       <p class="alert danger">
         "The album that this browser saved couldn't be read, so this is the sample."
       </p>
     }
-    for at, warning in warnings_for(studio.album, studio.roll, studio.plan) key at {
+    for at, warning in @warnings key at {
       <p
         class="alert"
         class.danger={warning is :missing(_, _)}
@@ -22,6 +27,9 @@ pub view Alerts() {
       </p>
     }
   </div>
+  if @warnings.size > most_warnings_in_view {
+    <p class="muted warning-count">"{@warnings.size} warnings in all"</p>
+  }
 }
 
 view Remedy(warning: Warning) {

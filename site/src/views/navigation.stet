@@ -1,4 +1,5 @@
 // Which screen is showing beside the controls.
+import page
 import extra/data_table { Query }
 
 pub table Screen | label: Str {
@@ -12,7 +13,14 @@ pub table Screen | label: Str {
 pub var screen = Screen.album
 pub var shot_query = Query {}
 
-pub fn show(chosen: Screen) { @screen = chosen }
+// The tabs can be pressed from anywhere on the page, so this brings the screen's top into view.
+pub fn show(chosen: Screen) {
+  @screen = chosen
+  (_, height) = Window.size()
+  if page.rect("#screen") is some(box) and not (0.0 <= box.y < F64(height) / 2.0) {
+    Window.scroll_to("screen")
+  }
+}
 
 pub fn show_shots(query: Query) {
   @screen = :shots

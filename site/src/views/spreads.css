@@ -11,7 +11,7 @@
   break-inside: avoid;
 }
 
-.leaf { scroll-margin-top: 4rem; padding: 0.75rem 0.75rem 0.3rem; background: var(--paper) }
+.leaf { padding: 0.75rem 0.75rem 0.3rem; background: var(--paper) }
 .leaf:first-child { box-shadow: inset -14px 0 12px -12px #3a1d2838 }
 .leaf:last-child { box-shadow: inset 14px 0 12px -12px #3a1d2828 }
 
