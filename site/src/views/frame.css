@@ -39,6 +39,10 @@
   .time { display: none }
 }
 
+@container (width < 5rem) {
+  .who { font-size: 0.6rem }
+}
+
 /* A letter is about half an em wide. A caption that's wider after all wraps, and is never cut off. */
 .who { overflow-wrap: anywhere; white-space: normal }
 .more { display: inline-block }

@@ -1,4 +1,4 @@
-import test_tabs { css }
+import test_tabs { css, open_tab }
 import ./helpers { framed, make_essential, open_small, shown_dangers, shown_shares, slide }
 
 with test_tabs
@@ -45,4 +45,13 @@ test "a shot whose part has no pages says so, and has no room once a pin has bor
   expect tab.has_text(css("tbody tr:nth-child(7)"), "No pages")
   tab.click("Pin w2")
   expect tab.has_text(css("tbody tr:nth-child(7)"), "No room")
+}
+
+test "every column fits a laptop's screen" {
+  set_time_limit(120s)
+  tab = open_tab("/")
+  tab.resize(1280, 800)
+  tab.click("Shots")
+  (pin, listing) = (tab.bounding_box("Pin XV_001"), tab.bounding_box(css(".listing")))
+  expect pin.x + pin.width < listing.x + listing.width - 20.0
 }
