@@ -67,6 +67,7 @@ view Screens() {
           items={Screen.all}
           selected={navigation.screen}
           on.select={navigation.show(value)}
+          on.pointerup={navigation.bring_into_view()}
         >
           view label(screen) { {screen.label} }
         </tabs.Tabs>

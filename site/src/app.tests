@@ -56,7 +56,9 @@ test "the tabs stay in view, clear of any number of warnings, which leave room f
   }
 
   // A screen, or a page, comes into view just below the warnings.
-  for (control, target) in [("Shots", ".listing"), ("Go to the waltz", "#page-19")] {
+  for (control, target) in [
+    ("Album", ".screen"), ("Shots", ".listing"), ("Go to the waltz", "#page-19"),
+  ] {
     tab.click(control)
     head = tab.bounding_box(css(".screen-head"))
     expect -1.0 <= tab.bounding_box(css(target)).y - (head.y + head.height) < 20.0

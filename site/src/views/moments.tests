@@ -257,3 +257,18 @@ test "the sample has six fine portraits of her alone, for as long as it has that
   tab.click("Undo")
   expect solo_stars(tab) == six
 }
+
+test "a minute can be typed key by key, and cleared again" {
+  set_time_limit(120s)
+  tab = open_timed(night)
+  add_moment(tab, "Hall", "Party", 0, first: "19:00", last: "20:59")
+  tab.click("Change Hall")
+  tab.focus("Last minute")
+  for key in ["1", "0", "3", "5"] { tab.press(key) }
+  tab.click("Save the moment")
+  expect rows(tab) == ["Hall|Party|19:00 to 22:35|0|3|3"]
+  tab.click("Change Hall")
+  for field in ["First minute", "Last minute"] { tab.type(field, "") }
+  tab.click("Save the moment")
+  expect rows(tab) == ["Hall|Party|The whole part|0|3|2"]
+}

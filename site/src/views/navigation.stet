@@ -13,9 +13,13 @@ pub table Screen | label: Str {
 pub var screen = Screen.album
 pub var shot_query = Query {}
 
-// The tabs can be pressed from anywhere on the page, so this brings the screen's top into view.
 pub fn show(chosen: Screen) {
   @screen = chosen
+  bring_into_view()
+}
+
+// The tabs can be pressed from anywhere on the page, where the screen's top may be out of sight.
+pub fn bring_into_view() {
   (_, height) = Window.size()
   if page.rect("#screen") is some(box) and not (0.0 <= box.y < F64(height) / 2.0) {
     Window.scroll_to("screen")
