@@ -7,7 +7,9 @@ import ../rules/shot { Shot, names_of }
 import ./clock { to_second }
 
 pub fn write_sheet(album: Album, shots: [Shot], plan: Plan) -> Text {
-  var sheet = csv.Writer.for_people(',', columns: [:general, :general, :general, :words, :general, :general, :general, :words])
+  var sheet = csv.Writer.for_people(',', columns: [
+    :general, :general, :general, :words, :general, :general, :general, :words,
+  ])
   sheet.write_row(["page", "frame", "part", "name", "time", "rating", "people", "moments"])
   for page_index, page in album.pages {
     for frame_index, pick in page.picks {

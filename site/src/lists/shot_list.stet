@@ -59,6 +59,16 @@ pub fn ShotList.reading(self) -> Reading {
 // Returns the shots in the parts where they end up. They're moved before they're dated, since a
 // time without a date takes the day of its part.
 pub fn Reading.roll_for(self, plan: Plan) -> Roll {
+  // No shot is lost or doubled, and one whose line names a part stays there.
+  claim result.shots.size == @lines.size
+  claim every line in @lines {
+    any shot in result.shots {
+      shot.name == line.shot.name
+        and shot.part
+          == if line.names_part { line.shot.part } else { part_after_moves(line.shot, plan) }
+    }
+  }
+
   Roll(with_dates(@lines.map(line => {
     if line.names_part {
       line.shot

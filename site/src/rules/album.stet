@@ -1,10 +1,13 @@
 // The finished album. The claims of `compose` are the brief's rules, stated about its pages.
 import ./bursts { Roll, are_near_duplicates }
-import ./choose { are_seats_fair, are_turns_fair, choose, held_by }
+import ./choose { are_seats_fair, are_turns_fair, choose, held_by, turns_of }
 import ./coverage { count_own, is_own }
 import ./layout { Page, lay_out, picks_on }
 import ./part { Part }
-import ./picker { Pick, count_in, is_gone_before_scores, is_picked_at_most_once, is_spoken_for, reserved_in, unscored_in }
+import ./picker {
+  Pick, count_in, is_gone_before_scores, is_picked_at_most_once, is_spoken_for, reserved_in,
+  unscored_in,
+}
 import ./plan { Plan }
 import ./shares { Shares }
 import ./shot { Person, Shot }
@@ -183,6 +186,12 @@ pub fn compose(roll: Roll, plan: Plan) -> Album {
     frames[Int(part)] == planned_frames(plan, shares, part)
       and count_in(picks_on(pages), part) == count_in(picks, part)
       and reserved_in(picks_on(pages), part) == reserved_in(picks, part)
+      and unscored_in(picks_on(pages), part) == unscored_in(picks, part)
+  }
+
+  prove every moment in plan.moments.all {
+    turns_of(moment, picks_on(pages)) == turns_of(moment, picks)
+      and held_by(moment, picks_on(pages), shots, plan) == held_by(moment, picks, shots, plan)
   }
 
   // A part with a page has a frame, so it can't be spoken for without a pin or a seat.
@@ -205,7 +214,20 @@ pub fn compose(roll: Roll, plan: Plan) -> Album {
     }
   }
 
-  Album { shares, pages, shots: shots_on(pages, roll), missing }
+  prove every part: Part {
+    every burst: Size {
+      if is_gone_before_scores(picks, burst, part, frames[Int(part)]) {
+        is_gone_before_scores(picks_on(pages), burst, part, planned_frames(plan, shares, part))
+      }
+    }
+  }
+
+  chosen = shots_on(pages, roll)
+  prove every moment in plan.moments.all {
+    count_own(chosen, moment, plan) == held_by(moment, picks_on(pages), shots, plan)
+  }
+
+  Album { shares, pages, shots: chosen, missing }
 }
 
 fn shots_on(pages: [Page], roll: Roll) -> List<Shot> {
@@ -214,6 +236,7 @@ fn shots_on(pages: [Page], roll: Roll) -> List<Shot> {
   proved require placed.all_distinct(pick => pick.at)
   claim result.size == placed.size
   claim every frame in 0..placed.size { result[frame] == roll.shots[placed[frame].at] }
+  claim result == placed.map(pick => roll.shots[pick.at])
   claim result.all_distinct(shot => shot.name)
 
   pages.flat_map(page => page.picks).map(pick => roll.shots[pick.at])

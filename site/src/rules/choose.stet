@@ -4,12 +4,12 @@ import ./coverage { is_own }
 import ./moment { Moment }
 import ./part { Part }
 import ./picker {
-  Candidate, Pick, Picker, are_compatible, count_in, is_allowed, is_gone_before_scores,
+  Candidate, Pick, Picker, Reason, are_compatible, count_in, is_allowed, is_gone_before_scores,
   is_spoken_for, reserved_in, unscored_in,
 }
 import ./plan { Mark, Plan }
 import ./scores { Scores }
-import ./shot { Person, Shot }
+import ./shot { Person, Seconds, Shot }
 
 // `frames` is how many each part has.
 pub fn choose(shots: [Shot], bursts: [Size], plan: Plan, frames: [Size; 4]) -> List<Pick> {
@@ -71,8 +71,36 @@ pub fn choose(shots: [Shot], bursts: [Size], plan: Plan, frames: [Size; 4]) -> L
   spec seated = picker.picks
   var scores = scores_after(picker.picks, shots, plan)
   serve_moments(edit picker, edit scores, shots, plan)
+  spec served = picker
   fill(edit picker, scores)
   prove every part: Part { reserved_in(picker.picks, part) == count_in(seated, part) }
+  prove every part: Part {
+    unscored_in(picker.picks, part) == count_in(served.picks, part)
+  }
+
+  prove every moment in plan.moments.all {
+    held_by(moment, picker.picks, shots, plan) >= held_by(moment, served.picks, shots, plan)
+  }
+
+  // What was closed to the moments had gone before any score was counted.
+  prove served.picks.all(pick => pick.reason != :best_score and picker.picks.has(pick))
+  prove every at in 0..shots.size {
+    served.is_open(at)
+      or plan.is_left_out(shots[at])
+      or served.picks.any(pick => pick.burst == bursts[at])
+      or count_in(served.picks, shots[at].part) >= frames[Int(shots[at].part)]
+  }
+
+  prove every at in 0..shots.size {
+    served.is_open(at)
+      or plan.is_left_out(shots[at])
+      or is_gone_before_scores(
+        picker.picks,
+        bursts[at],
+        shots[at].part,
+        frames[Int(shots[at].part)],
+      )
+  }
 
   picker.picks
 }
@@ -234,7 +262,7 @@ fn best_shot_of(
     if not shots[at].shows(person) { return none }
     shown = company.count(other => shots[at].shows(other))
     spared = chances.count(open => open.any(next => next == at or picker.allows_both(at, next)))
-    some((shown + spared, 0, scores.of(at)))
+    some((shown + spared, scores.of(at)))
   })
 }
 
@@ -244,15 +272,17 @@ fn open_shots_of(person: Person, picker: Picker, shots: [Shot]) -> List<Int> {
 
 // A pick that's made for a moment is one of its own shots, and it makes no more than it wants.
 pub spec fn are_turns_fair(picks: [Pick], shots: [Shot], plan: Plan) -> Bool {
-  every pick in picks {
-    if pick.reason is :moment(name) {
-      any moment in plan.moments.all {
-        moment.name == name
-          and is_own_pick(pick, moment, shots, plan)
-          and picks.count(other => other.reason == pick.reason) <= moment.wanted
-      }
+  are_own = every pick in picks {
+    if pick.reason is :moment(moment) {
+      plan.moments.all.has(moment) and is_own_pick(pick, moment, shots, plan)
     }
   }
+
+  are_own and every moment in plan.moments.all { turns_of(moment, picks) <= moment.wanted }
+}
+
+pub spec fn turns_of(moment: Moment, picks: [Pick]) -> Int {
+  picks.count(pick => pick.reason == Reason.moment(moment))
 }
 
 fn is_own_pick(pick: Pick, moment: Moment, shots: [Shot], plan: Plan) -> Bool {
@@ -287,9 +317,18 @@ fn serve_moments(edit picker: Picker, edit scores: Scores, shots: [Shot], plan: 
   var waiting = plan.moments.all
   while waiting.min_by(other => held_by(other, picker.picks, shots, plan)) is some(moment) {
     decreases picker.free_frames() + waiting.size
+    invariant waiting.all(other => plan.moments.all.has(other))
+    invariant are_turns_fair(picker.picks, shots, plan)
+    invariant every other in plan.moments.all {
+      turns_of(other, picker.picks) <= held_by(other, picker.picks, shots, plan)
+    }
+
+    invariant every other in plan.moments.all {
+      waiting.has(other) or is_served(other, picker, shots, plan)
+    }
 
     if next_shot_for(moment, picker, scores, shots, plan) is some(at) {
-      picker.add(at, :moment(moment.name))
+      picker.add(at, :moment(moment))
       scores.record(at)
     } else {
       waiting = waiting.filter(other => other != moment)
@@ -315,17 +354,28 @@ fn next_shot_for(
     is_served(moment, picker, shots, plan)
   }
 
+  if held_by(moment, picker.picks, shots, plan) >= moment.wanted { return none }
   held = picker.picks.filter(pick => is_own_pick(pick, moment, shots, plan))
-  if held.size >= moment.wanted { return none }
-  best_open(picker, at => {
-    if not is_own(shots[at], moment, plan) { return none }
-    distance = held.map(pick => (shots[pick.at].time - shots[at].time).abs()).min() else 0
-    some((scores.stars(at), distance, scores.of(at)))
-  })
+  times = held.map(pick => shots[pick.at].time)
+  open = List
+    .filled_by(shots.size, at => at)
+    .filter(at => is_own(shots[at], moment, plan) and picker.is_open(at))
+  open.max_by(at => (scores.stars(at), distance_to_nearest(shots[at].time, times), scores.of(at)))
+}
+
+// With no others, every time is as far as the next.
+fn distance_to_nearest(time: Seconds, others: [Seconds]) -> Int {
+  others.map(other => (other - time).abs()).min() else 0
 }
 
 fn fill(edit picker: Picker, take scores: Scores) {
   claim follows(picker, old picker)
+  claim picker.picks.size >= (old picker).picks.size
+    and picker.picks[..(old picker).picks.size] == (old picker).picks
+  claim every moment: Moment {
+    turns_of(moment, picker.picks) == turns_of(moment, (old picker).picks)
+  }
+
   claim every pick in picker.picks { pick.reason == :best_score or (old picker).picks.has(pick) }
   claim every part: Part {
     reserved_in(picker.picks, part) == reserved_in((old picker).picks, part)
@@ -334,7 +384,7 @@ fn fill(edit picker: Picker, take scores: Scores) {
 
   claim every at in 0..picker.candidates.size { not picker.is_open(at) }
 
-  while best_open(picker, at => some((0, 0, scores.of(at)))) is some(best) {
+  while best_open(picker, at => some((0, scores.of(at)))) is some(best) {
     decreases picker.free_frames()
 
     picker.add(best, :best_score)
@@ -344,8 +394,8 @@ fn fill(edit picker: Picker, take scores: Scores) {
 
 // Returns the open shot that ranks highest, or the earliest of those that tie. One with no rank is
 // passed over.
-fn best_open(picker: Picker, rank: fn(Size) -> (Int, Int, Int)?) -> Size? {
-  var best: Size? = none, best_rank = (0, 0, 0)
+fn best_open(picker: Picker, rank: fn(Size) -> (Int, Int)?) -> Size? {
+  var best: Size? = none, best_rank = (0, 0)
   for at in 0..picker.candidates.size {
     if not picker.is_open(at) { continue }
     ranked = rank(at) else continue

@@ -110,5 +110,9 @@ fn count_by_name(album: [Shot], moment: Moment, listed: [Shot], plan: Plan) -> I
     == album.count(shot => listed.any(now => now.name == shot.name and is_own(now, moment, plan)))
 
   names = Set.of(listed.filter(shot => is_own(shot, moment, plan)).map(shot => shot.name))
+  prove every name: Text {
+    names.has(name) == listed.any(now => now.name == name and is_own(now, moment, plan))
+  }
+
   album.count(shot => names.has(shot.name))
 }

@@ -52,14 +52,25 @@ pub fn part_after_moves(shot: Shot, plan: Plan) -> Part {
     }
   }
 
-  var part = shot.part, shortest: Int? = none
-  for moment in plan.moments.all {
-    span = moment.span else continue
-    if shortest is some(minutes) and span.last - span.first >= minutes { continue }
-    if matches(shot, moment, plan) { (part, shortest) = (moment.part, span.last - span.first) }
+  var decider: Size? = none
+  for at, moment in plan.moments.all {
+    invariant if decider is some(best) {
+      best < at and moves(moments[best], shot, plan) and every earlier in 0..at {
+        if moves(moments[earlier], shot, plan) {
+          length(moments[best]) < length(moments[earlier])
+            or (length(moments[best]) == length(moments[earlier]) and best <= earlier)
+        }
+      }
+    } else {
+      every earlier in 0..at { not moves(moments[earlier], shot, plan) }
+    }
+
+    if moment.span is none or not matches(shot, moment, plan) { continue }
+    if decider is some(best) and length(plan.moments.all[best]) <= length(moment) { continue }
+    decider = at
   }
 
-  part
+  plan.moments.all[decider else return shot.part].part
 }
 
 spec fn covers(moment: Moment, shot: Shot, plan: Plan) -> Bool {
@@ -76,7 +87,12 @@ spec fn moves(moment: Moment, shot: Shot, plan: Plan) -> Bool {
   moment.span is not none and covers(moment, shot, plan)
 }
 
-spec fn length(moment: Moment) -> Int { (moment.span?.last else 0) - (moment.span?.first else 0) }
+// In minutes, or 0 if it has no times.
+fn length(moment: Moment) -> Int {
+  claim if moment.span is some(span) { result == span.last - span.first + 1 }
+
+  moment.span.map(span => span.last - span.first + 1) else 0
+}
 
 // Whether the shot has the times and the person that the moment asks for, whatever its part.
 fn matches(shot: Shot, moment: Moment, plan: Plan) -> Bool {

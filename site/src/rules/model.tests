@@ -155,9 +155,7 @@ fn plain_choice(shots: [Shot], plan: Plan, frames: [Size; 4]) -> Model {
     if tried.missing().size < model.missing().size { model = tried }
   }
 
-  while model.next_moment() is some(moment) {
-    model.add(model.choice_of(moment), :moment(moment.name))
-  }
+  while model.next_moment() is some(moment) { model.add(model.choice_of(moment), :moment(moment)) }
 
   while model.fitting().max_by(shot => model.score(shot)) is some(best) {
     model.add(best, :best_score)

@@ -18,7 +18,9 @@ pub data Moment { key name: Text, part: Part, wanted: Wanted, is_her_alone: Bool
 pub type Moments { pub readonly all: List<Moment> }
   claim every moment in @all { not name_key(moment.name).is_empty() }
   // allow(slow-guard): She types each moment by hand, so there are a few dozen at most.
-  claim @all.all_distinct(moment => name_key(moment.name))
+  claim every later in 0..@all.size {
+    every earlier in 0..later { name_key(@all[earlier].name) != name_key(@all[later].name) }
+  }
 
 pub Moments is Json
 
@@ -39,7 +41,8 @@ pub fn Moments.new() -> Moments { Moments { all: [] } }
 
 // What the sample starts with, and any new list that has the shots for it.
 pub fn Moments.her_alone() -> Moments {
-  Moments { all: [Moment { name: "Her alone", part: :portraits, wanted: 6, is_her_alone: true, span: none }] }
+  draft = Draft { name: "Her alone", part: :portraits, wanted: 6, is_her_alone: true }
+  Moments().with_added(draft) catch _ { panic("it has a name and no times") }
 }
 
 pub fn Moments.with_added(self, draft: Draft) -> Moments {

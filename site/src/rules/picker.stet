@@ -1,5 +1,6 @@
 // The shots that have been chosen so far. Whatever is asked of a Picker, it keeps the album's
 // rules.
+import ./moment { Moment }
 import ./part { Part }
 import ./plan { Mark }
 import ./shot { Person }
@@ -7,7 +8,7 @@ import ./shot { Person }
 // All that the rules need to know about a shot.
 pub data Candidate { part: Part, burst: Size, mark: Mark? }
 
-pub type Reason = pinned | essential(Person) | moment(name: Text) | best_score
+pub type Reason = pinned | essential(Person) | moment(Moment) | best_score
 
 // Whether a pick is a pin or an essential person's seat.
 pub spec fn Reason.is_reserved(self) -> Bool { self is :pinned | :essential(_) }

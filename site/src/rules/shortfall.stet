@@ -4,7 +4,9 @@ import ./bursts { Roll }
 import ./coverage { count_own, is_own }
 import ./layout { picks_on }
 import ./moment { Moment }
+import ./picker { Pick }
 import ./plan { Plan }
+import ./shot { Shot }
 
 pub type Shortage =
   | no_shots
@@ -24,57 +26,113 @@ pub fn shortfall_of(moment: Moment, album: Album, roll: Roll, plan: Plan) -> Sho
 
   placed = count_own(album.shots, moment, plan)
   if placed >= moment.wanted { return none }
-  Shortfall { moment, placed, cause: shortage(moment, album, roll, plan) }
+  picks = album.pages.flat_map(page => page.picks)
+  has_pages = album.shares.of(moment.part) > 0
+  cause = shortage(moment, picks, roll.shots, roll.bursts(plan.burst_gap), has_pages, plan)
+  Shortfall { moment, placed, cause }
 }
 
 pub spec fn Shortfall.is_true_of(self, album: Album, roll: Roll, plan: Plan) -> Bool {
   @placed == count_own(album.shots, @moment, plan)
     and @placed < @moment.wanted
-    and @cause.explains(@moment, album, roll, plan)
+    and @cause.explains(
+      @moment,
+      picks_on(album.pages),
+      roll.shots,
+      roll.bursts(plan.burst_gap),
+      album.shares.of(@moment.part) > 0,
+      plan,
+    )
 }
 
 // `compose` proves the rest of `:frames_taken`: a shot that hasn't lost its burst has lost all its
 // part's frames to pins, essential people and moments.
-spec fn Shortage.explains(self, moment: Moment, album: Album, roll: Roll, plan: Plan) -> Bool {
-  shots = roll.shots
-  placed = picks_on(album.pages)
-  bursts = roll.bursts(plan.burst_gap)
-  own = range_list(0, shots.size).filter(at => is_own(shots[at], moment, plan))
-  others = own.filter(at => not placed.any(pick => pick.at == at))
-  usable = others.filter(at => not plan.is_left_out(shots[at]))
-  has_pages = album.shares.of(moment.part) > 0
-  are_bursts_taken =
-    usable.all(at => placed.any(pick => pick.reason != :best_score and pick.burst == bursts[at]))
+spec fn Shortage.explains(
+  self,
+  moment: Moment,
+  placed: [Pick],
+  shots: [Shot],
+  bursts: [Size],
+  has_pages: Bool,
+  plan: Plan,
+) -> Bool {
+  has_own = shots.any(shot => is_own(shot, moment, plan))
+  has_left_out = any at in 0..shots.size {
+    is_passed_over(at, moment, placed, shots, plan) and plan.is_left_out(shots[at])
+  }
+
+  has_usable = any at in 0..shots.size {
+    is_passed_over(at, moment, placed, shots, plan) and not plan.is_left_out(shots[at])
+  }
+
+  are_bursts_taken = every at in 0..shots.size {
+    if is_passed_over(at, moment, placed, shots, plan) and not plan.is_left_out(shots[at]) {
+      placed.any(pick => pick.reason != :best_score and pick.burst == bursts[at])
+    }
+  }
 
   match self {
-    :no_shots => own.is_empty()
-    :no_more_shots => others.is_empty() and not own.is_empty()
-    :rest_left_out => usable.is_empty() and not others.is_empty()
-    :no_pages => not usable.is_empty() and not has_pages
-    :bursts_taken(are_some_left_out) => not usable.is_empty()
-      and are_bursts_taken
-      and are_some_left_out == (usable.size < others.size)
+    :no_shots => not has_own
+    :no_more_shots => has_own and not has_left_out and not has_usable
+    :rest_left_out => has_left_out and not has_usable
+    :no_pages => has_usable and not has_pages
+    :bursts_taken(are_some_left_out) =>
+      has_usable and are_bursts_taken and are_some_left_out == has_left_out
     :frames_taken => has_pages and not are_bursts_taken
   }
 }
 
-fn shortage(moment: Moment, album: Album, roll: Roll, plan: Plan) -> Shortage {
-  claim result.explains(moment, album, roll, plan)
+spec fn is_passed_over(
+  at: Size,
+  moment: Moment,
+  placed: [Pick],
+  shots: [Shot],
+  plan: Plan,
+) -> Bool {
+  is_own(shots[at], moment, plan) and not placed.any(pick => pick.at == at)
+}
 
-  placed = album.pages.flat_map(page => page.picks)
-  own = List.filled_by(roll.shots.size, at => at).filter(at => is_own(roll.shots[at], moment, plan))
-  if own.is_empty() { return :no_shots }
-  others = own.filter(at => not placed.any(pick => pick.at == at))
+fn shortage(
+  moment: Moment,
+  placed: [Pick],
+  shots: [Shot],
+  bursts: [Size],
+  has_pages: Bool,
+  plan: Plan,
+) -> Shortage {
+  proved require bursts.size == shots.size
+  claim result.explains(moment, placed, shots, bursts, has_pages, plan)
+
+  if not shots.any(shot => is_own(shot, moment, plan)) { return :no_shots }
+  others = passed_over(moment, placed, shots, plan)
   if others.is_empty() { return :no_more_shots }
-  usable = others.filter(at => not plan.is_left_out(roll.shots[at]))
-  if usable.is_empty() { return :rest_left_out }
-  if album.shares.of(moment.part) == 0 { return :no_pages }
+  if others.all(at => plan.is_left_out(shots[at])) { return :rest_left_out }
+  if not has_pages { return :no_pages }
 
   // More frames wouldn't help if every burst is taken, so that's the cause even in a full part.
-  bursts = roll.bursts(plan.burst_gap)
-  if usable.all(at => placed.any(pick => pick.reason != :best_score and pick.burst == bursts[at])) {
-    :bursts_taken(usable.size < others.size)
+  are_bursts_taken = others.all(at => {
+    plan.is_left_out(shots[at])
+      or placed.any(pick => pick.reason != :best_score and pick.burst == bursts[at])
+  })
+
+  if are_bursts_taken {
+    :bursts_taken(others.any(at => plan.is_left_out(shots[at])))
   } else {
     :frames_taken
   }
+}
+
+// Returns the positions of the moment's own shots that aren't in the album.
+fn passed_over(moment: Moment, placed: [Pick], shots: [Shot], plan: Plan) -> List<Size> {
+  claim every at in result {
+    at < shots.size and is_passed_over(at, moment, placed, shots, plan)
+  }
+
+  claim every at in 0..shots.size {
+    if is_passed_over(at, moment, placed, shots, plan) { result.has(at) }
+  }
+
+  List
+    .filled_by(shots.size, at => Size(at))
+    .filter(at => is_own(shots[at], moment, plan) and not placed.any(pick => pick.at == at))
 }

@@ -24,7 +24,13 @@ pub fn Version.restored_over(self, current: Plan) -> Plan {
   claim result.moments == current.moments
 
   // All else is as the version had it.
-  claim identical(result, Plan { ..@plan, marks: result.marks, essential: result.essential, moments: result.moments })
+  claim identical(result, Plan {
+    ..@plan,
+    marks: result.marks,
+    essential: result.essential,
+    moments: result.moments,
+  })
+
   claim every name: Text {
     current.marks.has(name) or result.marks.get(name) == @plan.marks.get(name)
   }

@@ -107,7 +107,8 @@ spec fn Warning.is_true_of(self, album: Album, roll: Roll, plan: Plan) -> Bool {
   shots = roll.shots
   match self {
     :missing(person, why) => album.missing.has(person) and why.explains(person, album, shots, plan)
-    :short(shortfall) => plan.moments.all.has(shortfall.moment) and shortfall.is_true_of(album, roll, plan)
+    :short(shortfall) =>
+      plan.moments.all.has(shortfall.moment) and shortfall.is_true_of(album, roll, plan)
     :lost_pin(name) => plan.marks.get(name) == Mark.pinned and shots.all(shot => shot.name != name)
     :lost_left_out(names) => not names.is_empty()
       and names.all_distinct(name => name)

@@ -1,5 +1,7 @@
 // What differs between two versions: their people first, and then their moments, pages and shots.
-import ../rules/comparison { Fate, MomentShift, Shift, moment_shifts, shifts_between, shots_only_in }
+import ../rules/comparison {
+  Fate, MomentShift, Shift, moment_shifts, shifts_between, shots_only_in,
+}
 import ../rules/part { Part }
 import ../rules/shot { Shot }
 import ../rules/version { Version }

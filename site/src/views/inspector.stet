@@ -98,7 +98,8 @@ fn explain(standing: Standing) -> Text {
   match standing {
     :placed(number, :pinned) => "Pinned on page {number}. It stays however the shares move."
     :placed(number, :essential(person)) => "On page {number}, so that {person.name} appears."
-    :placed(number, :moment(name)) => "On page {number}, since the moment “{name}” chose it."
+    :placed(number, :moment(moment)) =>
+      "On page {number}, since the moment “{moment.name}” chose it."
     :placed(number, :best_score) => "On page {number}, for its rating and who is in it."
     :left_out => "Not in the album, since you left it out."
     :duplicate_of(name) => "Not in the album, which has {name} from the same burst."

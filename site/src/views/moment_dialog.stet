@@ -64,7 +64,8 @@ pub view MomentDialog(original: Moment?, on.close) {
 }
 
 view MinuteField(label: Str, edit minute: Minute?) {
-  live shown = @minute.map(chosen => TimeOfDay.from_ms_since_midnight(start_of(chosen) % day * 1000))
+  live shown =
+    @minute.map(chosen => TimeOfDay.from_ms_since_midnight(start_of(chosen) % day * 1000))
 
   <label>
     {label}
@@ -82,6 +83,7 @@ fn explain(refusal: Refusal) -> Text {
     :name_taken(name) => "There's already a moment called “{name}”."
     :one_time => "Give both a first and a last minute, or neither."
     :ends_first => "The last minute is before the first, in a day that runs from 05:00."
-    :outdated => "This moment has been changed or removed since you opened it. Cancel, and look again."
+    :outdated =>
+      "This moment has been changed or removed since you opened it. Cancel, and look again."
   }
 }
