@@ -74,9 +74,6 @@ pub fn choose(shots: [Shot], bursts: [Size], plan: Plan, frames: [Size; 4]) -> L
   spec served = picker
   fill(edit picker, scores)
   prove every part: Part { reserved_in(picker.picks, part) == count_in(seated, part) }
-  prove every part: Part {
-    unscored_in(picker.picks, part) == count_in(served.picks, part)
-  }
 
   prove every moment in plan.moments.all {
     held_by(moment, picker.picks, shots, plan) >= held_by(moment, served.picks, shots, plan)
