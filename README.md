@@ -41,51 +41,62 @@ These are **proved** for every list of shots and every setting.
 - No shot appears twice, no two shots have one name, and a shot that she left out doesn't appear.
 - Every pinned shot in the list appears. A part has more shots than frames only if all of them are pinned.
 - Two shots come from one burst only if both are pinned, whatever their parts.
-- An essential person is listed as missing exactly when no page shows them. That happens only if each of their shots is left out, is in a part with no pages, or has lost its burst or all its part's frames to pins and to other essential people's seats. A seat is a frame that's given to an essential person, and shows them. Nobody gets two, or gets one as well as a pin.
+- An essential person is listed as missing exactly when no page shows them. That happens only if each of their shots is left out, is in a part with no pages, or has lost its burst or all its part's frames to pins and to other essential people's seats. A seat is a frame that's given to an essential person, and shows them. Nobody gets two, or gets one as well as a pin. So a shot that a moment chose never takes an essential person's frame or burst.
+- A moment is short only if each of its other shots is left out, is in a part with no pages, or has lost its burst or all its part's frames to pins, essential people and moments. It chooses only its own shots, and no more than it wants.
 - A shot is passed over only if it's left out, its burst is already in the album, or its part's frames are full.
 - The list of shots that's saved, compared and copied is just what the pages hold, in their order.
 - Choosing it never hangs.
+
+**Moments,** in rules/moment.stet, rules/coverage.stet and lists/shot_list.stet:
+
+- A moment is refused exactly when its name is blank or taken, it has one time, its last minute is before its first, or it has changed since she opened it. Otherwise it's kept as entered, apart from spare spaces, and the others stay as they were. Which names count as blank or the same is only tested.
+- Its own shots are those described above.
+- A shot whose line names a part stays there. Any other goes to the part of the shortest timed moment that covers it, or the first added of those that tie, and stays if there's none. No shot is lost or doubled.
 
 **Her changes,** in rules/change.stet, rules/version.stet and project.stet:
 
 - Pinning a shot pins it, and leaving it out leaves it out. Changing a setting, or marking another shot, leaves it as it was.
 - Forgetting the left-out names that are no longer in the list forgets all of those, and changes nothing else.
 - Marking someone essential makes them so, and leaves everyone else as they were. Changing any other setting changes only that one, and never who is essential.
-- Editing the list keeps the pins, the left-out shots, the essential people, the settings and the versions. A shot is pinned or left out by its exact name.
+- Editing the list keeps the pins, the left-out shots, the essential people, the moments, the settings and the versions. A shot is pinned or left out by its exact name.
 - Accepting a list stores the times that it was read with, if any line needed them. A list that has times is read with those, whatever its text.
 - A version is saved with the album that its settings give. After that only its name can change, and only deleting it removes it.
-- Restoring a version keeps every shot that's pinned or left out now as it is, whatever the version had, and keeps the essential people. All else goes back to the version's settings.
+- Restoring a version keeps every shot that's pinned or left out now as it is, whatever the version had, and keeps the essential people and the moments. All else goes back to the version's settings.
 
-**What she's told,** in rules/warnings.stet and rules/comparison.stet:
+**What she's told,** in rules/warnings.stet, rules/shortfall.stet and rules/comparison.stet:
 
 - There's a warning for each missing person, each pin whose shot has left the list, and each overfilled part. Whenever left-out names are no longer in the list, one warning holds all of them. Every warning has the right person, shots, cause and numbers.
-- A comparison lists everyone whose number of shots differs, once, with both numbers, and nobody else. Someone *vanishes* if they were shown and now aren't, *arrives* if it's the other way round, and otherwise *gains* or *loses*. The shots that it calls added or dropped are those whose names are in just one of the two.
+- A moment is warned of exactly when it's short, with both numbers and a cause that's true.
+- A comparison lists everyone whose number of shots differs, once, with both numbers, and nobody else. Someone *vanishes* if they were shown and now aren't, *arrives* if it's the other way round, and otherwise *gains* or *loses*. The shots that it calls added or dropped are those whose names are in just one of the two. It lists the current moments whose counts differ, with both numbers, and no others.
 
 **Repeats,** in rules/scores.stet: for someone whose weight isn't zero, the formula gives each appearance less than the one before, through the 240th.
 
 The proofs stop there, and these are **only tested**:
 
-- Reading a list: its headings, cells, times and dates, matching the spellings of a person's name, and placing shots in parts. All that's proved is that no name is read twice, and that stored times aren't guessed again.
-- Which of the allowed shots are chosen, and the reason that's shown for one that isn't. Both are compared with a slow model, in rules/model.tests, on generated celebrations with pins, essential people, left-out shots, shots of nobody and bursts.
+- Reading a list: its headings, cells, times and dates, matching the spellings of a person's name, and placing shots in parts by the accepted times. All that's proved is that no name is read twice, that stored times aren't guessed again, and how moments then move the shots.
+- Which of the allowed shots are chosen, including the order of the moments' turns, and the reason that's shown for one that isn't. Both are compared with a slow model, in rules/model.tests, on generated celebrations with pins, essential people, moments, left-out shots, shots of nobody and bursts.
 - Who is seated when essential people compete, by the same model. If there are just two, both appear whenever any album could show both, which is compared with a search of every choice.
 - How many pages each of the other parts gives or takes when a share moves, where a handle of the ribbon lands, how many shots go on each page, and that blank pages get a warning.
 - That an edit begins with the accepted times, and changes them only when she asks. That's tested on drawn runs of edits and reloads.
+- Which celebrations start with "Her alone", and that older ones open with no moments.
 - That each control asks for the right change, and that the page hands the rules the current list and settings.
 - All that the page draws and exports, saving, and two tabs. So are Undo and pasting a new list, which replace the whole celebration, pins and versions included.
 - That nothing panics, and that nothing else hangs. The other proofs are about calls that return.
 
-This is **checked at run time**: a saved celebration is refused, with a notice, if its shares don't add up to forty, a setting is out of range, or its versions' numbers don't rise. The shots in its versions aren't checked again.
+This is **checked at run time**: a saved celebration is refused, with a notice, if its shares don't add up to forty, a setting is out of range, a moment is one that would be refused, or its versions' numbers don't rise. The shots in its versions aren't checked again.
 
 ## What the brief left open
 
-- **Parts.** A list needn't name them. The page takes the three longest pauses as the breaks, and she can correct the times or reorder them. The times with which a list was accepted, guessed or not, stay through every edit and reload, until she changes one or presses *Guess again*. She can press that in any edit that shows the times, and the guess then follows the list until it's accepted. Otherwise only a new list is guessed, or one that has never needed times because every line named its part. Placing goes by the time of day, so portraits from another day need a `part` column. A time without a date is from the same day as the rest of its part, and is after midnight if it's before 05:00. A part's cell that mentions two parts means the first.
+- **Parts.** A list needn't name them. The page takes the three longest pauses as the breaks, and she can correct the times or reorder them. The times with which a list was accepted, guessed or not, stay through every edit and reload, until she changes one or presses *Guess again*. She can press that in any edit that shows the times, and the guess then follows the list until it's accepted. Otherwise only a new list is guessed, or one that has never needed times because every line named its part. Placing goes by the time of day, so portraits from another day need a `part` column. A time without a date is from the same day as the rest of the part where it ends up, and is after midnight if it's before 05:00. A part's cell that mentions two parts means the first.
 - **Lists.** A shot whose name is repeated is skipped and reported, even if its case differs, or how its accents were typed.
 - **Headings.** A line is taken for headings if it has no time, heads both a name and a time, and has two cells that are plainly headings, as "File name" is and "Foto del pastel" isn't. People can run on under blank headings. The dialog names each column that isn't read, such as a date that's apart from its time.
 - **Bursts.** A burst is a run of shots, each at most two seconds after the last, whatever their parts and however they were placed in them. She can set that pause from 0 to 10. A shot's dialog shows its whole burst, in order of time. Undated portraits from another day may join a burst of the Mass, and dating every line keeps them apart.
 - **Pins against shares.** A part with a pin keeps at least one page. If its pins outnumber its frames, it gets more frames and a warning. A part with too few shots keeps its pages, and blank ones get a warning.
 - **Scores.** A shot scores its stars times one more than the sum of its people's worth. At 50%, a person is worth their weight, then a half of it, a third and so on, counted over the whole album. An unrated shot has one star. A weight of zero stops favoring a group, but doesn't ban it.
-- **People.** Names match whatever their case or accents. A title such as Mamá, Padrino, Tía or Dama sets a person's first group, and the most photographed person without one is taken for the quinceañera.
-- **Versions.** Restoring one brings back its settings, and keeps the current pins, left-out shots and essential people too. If a shot is left out now and the version didn't leave it out, the message says that left-out shots were kept out, even if that shot wouldn't have been chosen. Editing the list keeps everything, and warns of a pin whose shot has gone. It asks first if another tab has changed the list or the title meanwhile. A new list starts over.
+- **People.** Names match whatever their case or accents. A title such as Mamá, Padrino, Tía or Dama sets a person's first group, and the most photographed person without one is taken for the quinceañera. A sketch draws a woman or a man if the title tells which, and otherwise a plain figure.
+- **Captions** give as many whole names as suit the frame's width, and end like "and 4 more". In a narrow frame that can take another line. Pointing at one shows everyone.
+- **Tabs and warnings** stay in view as the page scrolls, and in a narrow window the tabs are at the bottom. The warnings have room for two or three lines, and the rest are counted and scroll.
+- **Versions.** Restoring one brings back its settings, and keeps the current pins, left-out shots, essential people and moments too. If a shot is left out now and the version didn't leave it out, the message says that left-out shots were kept out, even if that shot wouldn't have been chosen. Editing the list keeps everything, and warns of a pin whose shot has gone. It asks first if another tab has changed the list or the title meanwhile. A new list starts over.
 - **Left-out shots** are known by their exact names, so one that's renamed, even from `m3` to `M3`, can be chosen again. One warning counts the left-out names that are no longer in the list, and gives up to five. Its button forgets them all, as one step for Undo. Until then, a name that returns to the list is still left out.
 - **Undo** goes back 100 steps, until she leaves the page or changes anything in another tab.
 
@@ -94,10 +105,11 @@ This is **checked at run time**: a saved celebration is refused, with a notice, 
 - **Bursts go by time,** and not by who is in them. Three minutes of waltz shot every two seconds give one photograph, unless she shortens the pause or pins more.
 - **A pinned burst gives no unpinned shot,** even for an essential person, who is named in a warning instead. That's stricter than the brief, so that pinning swaps a shot and doesn't double it.
 - **When three or more essential people compete,** the search can miss an album that shows them all, even with frames to spare. Whoever is missing is named in a warning, and a pin settles it.
+- **A moment moves shots before any are chosen.** If it moves an essential person's only shot to a part with no room for it, they're named in a warning.
 - **There's no backup.** The browser has the only copy, and once Undo has gone, so has a replaced celebration.
 
 ## The code
 
 site/src/rules has the rules and their proofs, site/src/lists reads and writes lists, site/src/studio.stet holds the state, and site/src/views draws it.
 
-It uses Stet's look, data_table, undo, the divider from panes, MultiSelect, dialog, tabs, toasts, tooltips, shortcuts, uploads and icons. It leaves out `Panes`, whose sizes are pixels and not whole pages; diff_view, which compares text and not counts of people; sortable, since the album follows the order of the day; and zoomable, since the page chooses photographs but doesn't crop them.
+It uses Stet's look, data_table, undo, the divider from panes, MultiSelect, dialog, tabs, toasts, tooltips, shortcuts, uploads and icons. It leaves out `Panes`, whose sizes are pixels and not whole pages; diff_view, which compares text and not counts of people; sortable, since the album follows the order of the day and moments keep the order in which they were added; and zoomable, since the page chooses photographs but doesn't crop them.
