@@ -18,12 +18,11 @@ pub fn show(chosen: Screen) {
   bring_into_view()
 }
 
-// The tabs can be pressed from anywhere on the page, where the screen's top may be out of sight.
+// The tabs are always in view, so the screen's top may be out of sight unless it's next to them.
 pub fn bring_into_view() {
-  (_, height) = Window.size()
-  if page.rect("#screen") is some(box) and not (0.0 <= box.y < F64(height) / 2.0) {
-    Window.scroll_to("screen")
-  }
+  top = page.rect("#screen") else return
+  tabs = page.rect(".screen-tabs") else return
+  if (tabs.y - top.y).abs() > tabs.height { Window.scroll_to("screen") }
 }
 
 pub fn show_shots(query: Query) {
