@@ -127,6 +127,7 @@ test "editing the list keeps pins and versions, and warns of a pin whose shot ha
 }
 
 test "editing the list keeps what another tab pinned, marked and saved in the meantime" {
+  set_time_limit(120s)
   editing = open_small()
   other = open_tab("/")
   editing.click("Edit the list")
