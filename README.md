@@ -12,12 +12,22 @@ A web page that divides a forty-page album among the Mass, the portraits, the wa
 It opens on a made-up celebration of 900 shots.
 
 1. **Paste a new list,** with a line for each shot: `IMG_0412, 13:05:10, 5, Sofía; Mamá Elena`. Check the times at which the page thinks each part began. They stay when you edit the list, unless you press *Guess again*.
-2. **Divide the pages** by the ribbon's handles or the sliders, and choose how full each part's pages are.
+2. **Divide the pages** by the ribbon's handles or the sliders, and choose how full each part's pages are. Raise *Fewest stars* to keep weak shots out.
 3. **Favor people** by their group's weight, and mark those who are essential. *People* shows each one's share, and changes their group.
 4. **Add moments,** such as the last doll or the cake, so that each gets its photographs.
 5. **Open a frame** to see why it was chosen, pin it, leave it out or pin another from its burst. *Shots* has all the rest.
 6. **Save versions,** and see who gains or vanishes between any two.
 7. **Copy the names or download a CSV.** *Show my photos* puts pictures from your computer in the frames, by file name, until the page is reloaded.
+
+## Fewest stars
+
+This setting goes from 1 to 5. The page never chooses a shot with fewer stars, whether for its score, for a moment or for an essential person. An unrated shot counts as one star, so at 1 the album is as it was before there was a setting. A move is one step for Undo, and moving it back gives the same album again.
+
+- **Pins stay,** however few stars they have, since it's she who chose them.
+- **Choosing.** The rest are chosen just as if she had left the weak shots out. So a weak shot gives way to a better one of its burst, but still links that burst together.
+- **Seeing.** In *Shots*, a weak shot that's neither pinned nor left out has the status "Too few stars", before "Near duplicate", "No pages" and "No room". Its dialog says why.
+- **Warnings.** A part that runs out of shots keeps its pages. A warning of blank pages, or of a short moment, counts that part's or that moment's own shots with this status, if there are any. An essential person who is only in such shots is named in a warning that says so, and a pin settles it.
+- **Keeping.** It outlasts reloads and edits to the list. A version saves it, and restoring brings it back. The sample, a new list, and celebrations and versions that were saved before there was a setting all have 1.
 
 ## Moments
 
