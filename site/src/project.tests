@@ -64,3 +64,17 @@ test "a celebration that was saved before there were moments opens with none" {
   expect opened.plan == Plan { ..project.plan, moments: Moments() }
   expect opened.versions.map(version => version.plan) == [opened.plan]
 }
+
+// The build before there was a setting for stars chose these from the sample.
+const first_album = """
+  004 026 028 030 034 055 060 083 099 102 106 116 121 124 138 152 155 166 170 180 204 246 282 296
+  307 310 313 333 353 366 368 383 401 404 407 415 423 427 430 432 433 438 444 445 456 469 497 506
+  521 528 537 541 564 568 572 596 600 619 626 630 635 640 641 644 648 665 668 671 692 703 705 708
+  721 732 741 744 747 757 787 792 795 797 822 824 843 849 855 872 889
+  """
+
+test "at one star, the sample's album is as it was before there was a setting" {
+  project = Project.sample()
+  album = compose(project.list.reading().roll_for(project.plan), project.plan)
+  expect album.shots.map(shot => shot.name) == first_album.words().list().map(n => "XV_{n}")
+}

@@ -51,6 +51,11 @@ pub fn compose(roll: Roll, plan: Plan) -> Album {
     pick.at < shots.size and not plan.is_left_out(shots[pick.at])
   }
 
+  // A shot with too few stars is printed only if she pinned it.
+  claim every shot in result.shots {
+    shot.rating >= plan.fewest_stars or plan.fewest_stars == 1 or plan.is_pinned(shot)
+  }
+
   // The parts come in their usual order, and each shot is on a page of its own part.
   claim every later in 0..result.pages.size {
     every earlier in 0..later {
@@ -100,11 +105,11 @@ pub fn compose(roll: Roll, plan: Plan) -> Album {
 
   claim every person in result.missing { plan.essential.has(person) }
 
-  // Essential people are seated first. One is missing only if each of their shots is left out, or
+  // Essential people are seated first. One is missing only if each of their shots is ruled out, or
   // has lost its burst or all its part's frames to pins and to other essential people's seats.
   claim every person in result.missing {
     every at in 0..shots.size {
-      if shots[at].shows(person) and not plan.is_left_out(shots[at]) {
+      if shots[at].shows(person) and not plan.rules_out(shots[at]) {
         is_spoken_for(
           placed,
           roll.bursts(plan.burst_gap)[at],
@@ -118,17 +123,17 @@ pub fn compose(roll: Roll, plan: Plan) -> Album {
   // So a warning never stands in for a seat that nobody else needed.
   claim every person in result.missing {
     every shot in shots {
-      if shot.shows(person) and not plan.is_left_out(shot) and result.shares.of(shot.part) >= 1 {
+      if shot.shows(person) and not plan.rules_out(shot) and result.shares.of(shot.part) >= 1 {
         placed.any(pick => pick.reason.is_reserved())
       }
     }
   }
 
-  // Moments come next. One is short only if each of its other shots is left out, or has lost its
+  // Moments come next. One is short only if each of its other shots is ruled out, or has lost its
   // burst or all its part's frames to pins, essential people and moments.
   claim every moment in plan.moments.all {
     count_own(result.shots, moment, plan) >= moment.wanted or every at in 0..shots.size {
-      if is_own(shots[at], moment, plan) and not plan.is_left_out(shots[at]) {
+      if is_own(shots[at], moment, plan) and not plan.rules_out(shots[at]) {
         is_gone_before_scores(
           placed,
           roll.bursts(plan.burst_gap)[at],
@@ -150,7 +155,7 @@ pub fn compose(roll: Roll, plan: Plan) -> Album {
 
   // No frame is wasted: a shot is passed over only for one of these three reasons.
   claim every at in 0..shots.size {
-    plan.is_left_out(shots[at])
+    plan.rules_out(shots[at])
       or placed.any(pick => are_in_one_burst(roll, plan, pick.at, at))
       or placed.count(pick => pick.part == shots[at].part)
         >= planned_frames(plan, result.shares, shots[at].part)

@@ -20,7 +20,7 @@ pub fn choose(shots: [Shot], bursts: [Size], plan: Plan, frames: [Size; 4]) -> L
       and pick.part == shots[pick.at].part
       and pick.burst == bursts[pick.at]
       and (pick.reason == :pinned) == plan.is_pinned(shots[pick.at])
-      and not plan.is_left_out(shots[pick.at])
+      and not plan.rules_out(shots[pick.at])
   }
 
   claim every at in 0..shots.size {
@@ -36,7 +36,7 @@ pub fn choose(shots: [Shot], bursts: [Size], plan: Plan, frames: [Size; 4]) -> L
 
   // No frame stays empty while a shot could fill it.
   claim every at in 0..shots.size {
-    plan.is_left_out(shots[at])
+    plan.rules_out(shots[at])
       or count_in(result, shots[at].part) >= frames[Int(shots[at].part)]
       or any pick in result { pick.burst == bursts[at] }
   }
@@ -47,7 +47,7 @@ pub fn choose(shots: [Shot], bursts: [Size], plan: Plan, frames: [Size; 4]) -> L
   // scores well.
   claim every person in plan.essential {
     result.any(pick => shots[pick.at].shows(person)) or every at in 0..shots.size {
-      if shots[at].shows(person) and not plan.is_left_out(shots[at]) {
+      if shots[at].shows(person) and not plan.rules_out(shots[at]) {
         is_spoken_for(result, bursts[at], shots[at].part, frames[Int(shots[at].part)])
       }
     }
@@ -57,14 +57,19 @@ pub fn choose(shots: [Shot], bursts: [Size], plan: Plan, frames: [Size; 4]) -> L
   claim are_turns_fair(result, shots, plan)
   claim every moment in plan.moments.all {
     held_by(moment, result, shots, plan) >= moment.wanted or every at in 0..shots.size {
-      if is_own(shots[at], moment, plan) and not plan.is_left_out(shots[at]) {
+      if is_own(shots[at], moment, plan) and not plan.rules_out(shots[at]) {
         is_gone_before_scores(result, bursts[at], shots[at].part, frames[Int(shots[at].part)])
       }
     }
   }
 
   candidates = List.filled_by(shots.size, at => {
-    Candidate { part: shots[at].part, burst: bursts[at], mark: plan.marks.get(shots[at].name) }
+    Candidate {
+      part: shots[at].part,
+      burst: bursts[at],
+      mark: plan.marks.get(shots[at].name),
+      has_too_few_stars: plan.has_too_few_stars(shots[at]),
+    }
   })
 
   var picker = with_essential_people(Picker(candidates, frames), shots, plan)
@@ -83,14 +88,14 @@ pub fn choose(shots: [Shot], bursts: [Size], plan: Plan, frames: [Size; 4]) -> L
   prove served.picks.all(pick => pick.reason != :best_score and picker.picks.has(pick))
   prove every at in 0..shots.size {
     served.is_open(at)
-      or plan.is_left_out(shots[at])
+      or plan.rules_out(shots[at])
       or served.picks.any(pick => pick.burst == bursts[at])
       or count_in(served.picks, shots[at].part) >= frames[Int(shots[at].part)]
   }
 
   prove every at in 0..shots.size {
     served.is_open(at)
-      or plan.is_left_out(shots[at])
+      or plan.rules_out(shots[at])
       or is_gone_before_scores(
         picker.picks,
         bursts[at],

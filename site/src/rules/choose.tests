@@ -34,6 +34,24 @@ test "a shot that's left out gives way to the next of its burst" {
   expect chosen(burst_and_one_more, 4, plan: marking("b", :left_out)) == "a d"
 }
 
+test "a shot with too few stars is chosen for nobody, but stays if she pins it" {
+  shots = [taken("good", 0, rating: 4), taken("poor", 60, rating: 3, who: "Chuy")]
+  var plan = Plan {
+    ..plan_with([drafted("Cake", wanted: 2)]),
+    essential: people("Chuy"),
+    fewest_stars: 4,
+  }
+
+  expect chosen(shots, 4, plan: plan) == "good"
+  plan.set_mark("poor", :pinned)
+  expect chosen(shots, 4, plan: plan) == "good poor"
+}
+
+test "a shot with too few stars still links its burst together" {
+  shots = [taken("a", 0, rating: 5), taken("link", 2, rating: 1), taken("b", 4, rating: 4)]
+  expect chosen(shots, 4, plan: Plan { fewest_stars: 4 }) == "a"
+}
+
 test "weights decide between equally good shots" {
   shots = [taken("mother", 0, who: "Mamá"), taken("friend", 60, who: "Amiga")]
   expect chosen(shots, 1) == "mother"

@@ -10,7 +10,7 @@ import ./pace { Pace }
 import ./part { Part }
 import ./picker { Reason }
 import ./plan { Mark, Plan, RepeatPercent, Weight }
-import ./shot { Person, Rating, Shot }
+import ./shot { Person, Rating, Shot, Stars }
 import ./standing { Standing, standings_in }
 
 type Model {
@@ -33,9 +33,14 @@ fn Model.are_in_one_burst(self, a: Shot, b: Shot) -> Bool {
   between.all(time => times.any(next => time < next <= time + @plan.burst_gap))
 }
 
+fn Model.is_weak(self, shot: Shot) -> Bool {
+  @plan.fewest_stars > if shot.rating == 0 { 1 } else { shot.rating }
+}
+
 fn Model.fitting(self) -> List<Shot> {
   @shots.filter(shot => {
     not @plan.marks.has(shot.name)
+      and not @is_weak(shot)
       and @album.count(other => other.part == shot.part) < @frames[Int(shot.part)]
       and not @album.any(other => @are_in_one_burst(shot, other))
   })
@@ -183,6 +188,7 @@ test "pins, essential people and then the best shots that fit are chosen, in tha
   weights: [Weight; 6],
   repeat_percent: RepeatPercent,
   burst_gap: Few,
+  fewest_stars: Stars,
   frames: [Few; 4],
 ) {
   var plan = Plan { weights, repeat_percent, burst_gap, essential: people(names(essential)) }
@@ -192,7 +198,10 @@ test "pins, essential people and then the best shots that fit are chosen, in tha
     plan.set_mark("s{at}", mark)
   }
 
-  expect_the_model(Roll(shots), plan, [frames[0], frames[1], frames[2], frames[3]])
+  for stars in [1, fewest_stars] {
+    plan.fewest_stars = stars
+    expect_the_model(Roll(shots), plan, [frames[0], frames[1], frames[2], frames[3]])
+  }
 }
 
 test "the model agrees when essential people compete for a few frames" (seed: u64) {
@@ -216,6 +225,27 @@ test "the model agrees when moments compete for frames, and share shots and burs
     without = choose(roll.shots, bursts, Plan { ..plan, moments: drawn.moments }, frames)
     reserved = without.filter(pick => pick.reason != :best_score)
     expect choose(roll.shots, bursts, plan, frames)[..reserved.size] == reserved
+  }
+}
+
+test "the model agrees when weak shots are passed over, just as if they were left out" (seed: u64) {
+  var rng = random.new(seed)
+  for _ in 0..10 {
+    (roll, drawn) = crowded_celebration(edit rng)
+    usual = if rng.below(2) == 0 { with_drawn_moments(drawn, edit rng) } else { drawn }
+    plan = Plan { ..usual, fewest_stars: rng.between(2, 5) }
+    frames: [Size; 4] = [rng.below(2), rng.below(4), rng.below(6), rng.below(8)]
+    expect_the_model(roll, plan, frames)
+
+    var by_hand = usual
+    for shot in roll.shots {
+      if shot.rating < plan.fewest_stars and not plan.is_pinned(shot) {
+        by_hand.set_mark(shot.name, :left_out)
+      }
+    }
+
+    bursts = roll.bursts(plan.burst_gap)
+    expect choose(roll.shots, bursts, plan, frames) == choose(roll.shots, bursts, by_hand, frames)
   }
 }
 
@@ -263,6 +293,7 @@ test "the pages hold the model's shots, and each shot is given its true standing
   var rng = random.new(seed)
   (roll, drawn) = crowded_celebration(edit rng)
   var plan = if each(false, true) { with_drawn_moments(drawn, edit rng) } else { drawn }
+  if each(false, true) { plan.fewest_stars = rng.between(2, 5) }
   for edit pace in plan.paces { pace = Pace.all[rng.below(4)] }
   for part in Part.all[..3] {
     plan.shares.move(part, :party, plan.shares.of(part) - rng.below(4))
@@ -290,6 +321,8 @@ test "the pages hold the model's shots, and each shot is given its true standing
         and album.pages[number - 1].picks.any(pick => pick.at == at)
     } else if plan.marks.has(shot.name) {
       expect standing == :left_out
+    } else if model.is_weak(shot) {
+      expect standing == :too_few_stars
     } else if not twins.is_empty() {
       expect twins.any(twin => standing == Standing.duplicate_of(twin.name))
     } else {

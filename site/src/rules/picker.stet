@@ -6,7 +6,7 @@ import ./plan { Mark }
 import ./shot { Person }
 
 // All that the rules need to know about a shot.
-pub data Candidate { part: Part, burst: Size, mark: Mark? }
+pub data Candidate { part: Part, burst: Size, mark: Mark?, has_too_few_stars: Bool }
 
 pub type Reason = pinned | essential(Person) | moment(Moment) | best_score
 
@@ -38,7 +38,10 @@ pub type Picker {
 pub spec fn is_allowed(pick: Pick, candidates: [Candidate]) -> Bool {
   candidate = candidates.get(pick.at) else return false
   mark: Mark? = if pick.reason == :pinned { :pinned } else { none }
-  pick.part == candidate.part and pick.burst == candidate.burst and candidate.mark == mark
+  pick.part == candidate.part
+    and pick.burst == candidate.burst
+    and candidate.mark == mark
+    and (pick.reason == :pinned or not candidate.has_too_few_stars)
 }
 
 // No shot is picked twice, and two picks share a burst only if both are pinned.
@@ -114,6 +117,7 @@ pub fn Picker.is_open(self, at: Size) -> Bool {
 
   candidate = @candidates[at]
   candidate.mark is none
+    and not candidate.has_too_few_stars
     and @room[Int(candidate.part)] > 0
     and not @used_bursts.has(candidate.burst)
 }

@@ -6,7 +6,7 @@ import ./moment { Moments }
 import ./pace { Pace }
 import ./part { Part }
 import ./shares { Shares }
-import ./shot { Person, Shot }
+import ./shot { Person, Shot, Stars }
 
 pub type Weight = Int where 0 <= it <= 10
 
@@ -27,6 +27,7 @@ pub data Plan {
   groups: Map<Text, Group> = Map(),
   essential: List<Person> = [],
   moments: Moments = Moments(),
+  fewest_stars: Stars = 1,
 }
 
 pub Plan is Json
@@ -42,6 +43,14 @@ pub fn Plan.group_of(self, person: Person) -> Group {
 pub fn Plan.is_pinned(self, shot: Shot) -> Bool { @marks.get(shot.name) == Mark.pinned }
 
 pub fn Plan.is_left_out(self, shot: Shot) -> Bool { @marks.get(shot.name) == Mark.left_out }
+
+// A shot that she has pinned or left out isn't judged by its stars.
+pub fn Plan.has_too_few_stars(self, shot: Shot) -> Bool {
+  shot.stars() < @fewest_stars and not @marks.has(shot.name)
+}
+
+// Whether the shot stays out of the album however much room there is.
+pub fn Plan.rules_out(self, shot: Shot) -> Bool { @is_left_out(shot) or @has_too_few_stars(shot) }
 
 pub fn Plan.is_essential(self, person: Person) -> Bool {
   @essential.any(other => other.id == person.id)

@@ -46,8 +46,7 @@ pub fn Scores.new(shots: [Shot], plan: Plan) -> Scores {
 
     if people.is_empty() { people.push(0) }
 
-    // An unrated shot counts as one star, so that weights still work in a list without ratings.
-    entries.push(Entry { stars: max(shot.rating, 1), people })
+    entries.push(Entry { stars: shot.stars(), people })
   }
 
   Scores { entries, tallies, repeat: plan.repeat_percent }

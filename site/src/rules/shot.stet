@@ -5,6 +5,8 @@ import ./part { Part }
 // Zero stands for a shot that hasn't been rated.
 pub type Rating = Int where 0 <= it <= 5
 
+pub type Stars = Int where 1 <= it <= 5
+
 // Seconds on the camera's clock, from the midnight that begins some day.
 pub type Seconds = Size
 
@@ -19,6 +21,9 @@ pub fn Person.named(name: Str) -> Person {
 }
 
 pub data Shot { key name: Text, time: Seconds, part: Part, rating: Rating, people: List<Person> }
+
+// An unrated shot counts as one star, so that weights still work in a list without ratings.
+pub fn Shot.stars(self) -> Stars { max(@rating, 1) }
 
 // The rules' claims call these two as well, so each says what it means.
 pub fn Shot.shows(self, person: Person) -> Bool {

@@ -7,6 +7,7 @@ import ./plan { Plan }
 pub type Standing =
   | placed(page_number: Int, reason: Reason)
   | left_out
+  | too_few_stars
   | duplicate_of(name: Text)
   | no_pages
   | no_room
@@ -25,6 +26,7 @@ pub fn standings_in(album: Album, roll: Roll, plan: Plan) -> List<Standing> {
   List.filled_by(roll.shots.size, at => {
     if placed.get(at) is some(standing) { return standing }
     if plan.is_left_out(roll.shots[at]) { return Standing.left_out }
+    if plan.has_too_few_stars(roll.shots[at]) { return Standing.too_few_stars }
     if chosen_by_burst.get(bursts[at]) is some(name) { return Standing.duplicate_of(name) }
     if album.shares.of(roll.shots[at].part) == 0 { Standing.no_pages } else { Standing.no_room }
   })

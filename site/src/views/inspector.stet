@@ -4,7 +4,8 @@ import widgets/dialog
 import widgets/toasts
 import ../lists/clock { to_second }
 import ../rules/coverage { moments_of }
-import ../rules/plan { Mark }
+import ../rules/plan { Mark, Plan }
+import ../rules/shot { Shot }
 import ../rules/standing { Standing }
 import ../studio
 import ./frame { Frame, stars, who_is_in }
@@ -44,7 +45,7 @@ pub view Inspector() {
             if moments.size == 1 { "Moment: " } else { "Moments: " } {moments.join(", ")}
           </p>
         }
-        <p class="why" role="status">{explain(studio.standings[at])}</p>
+        <p class="why" role="status">{explain(studio.standings[at], shot, studio.plan)}</p>
         <div class="segmented" role="group" aria-label="What to do with this shot">
           <MarkButton name={shot.name} mark={:pinned}><Icon name={icons.pin}/>"Pin"</MarkButton>
           <MarkButton name={shot.name} mark={none}>"Automatic"</MarkButton>
@@ -94,7 +95,7 @@ view Burst(at: Size) {
   }
 }
 
-fn explain(standing: Standing) -> Text {
+fn explain(standing: Standing, shot: Shot, plan: Plan) -> Text {
   match standing {
     :placed(number, :pinned) => "Pinned on page {number}. It stays however the shares move."
     :placed(number, :essential(person)) => "On page {number}, so that {person.name} appears."
@@ -102,6 +103,10 @@ fn explain(standing: Standing) -> Text {
       "On page {number}, since the moment “{moment.name}” chose it."
     :placed(number, :best_score) => "On page {number}, for its rating and who is in it."
     :left_out => "Not in the album, since you left it out."
+    :too_few_stars => {
+      had = if shot.rating == 0 { "it's unrated, which counts as" } else { "it has" }
+      "Not in the album, since {had} {shot.stars().with_noun("star", "stars")}, and you asked for at least {plan.fewest_stars}."
+    }
     :duplicate_of(name) => "Not in the album, which has {name} from the same burst."
     :no_pages => "Not in the album, since its part has no pages."
     :no_room => "Not in the album, since other shots fill its part's frames."

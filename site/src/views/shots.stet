@@ -89,6 +89,7 @@ fn status_of(standing: Standing) -> Text {
     :placed(_, :pinned) => "Pinned"
     :placed(_, _) => "Chosen"
     :left_out => "Left out"
+    :too_few_stars => "Too few stars"
     :duplicate_of(_) => "Near duplicate"
     :no_pages => "No pages"
     :no_room => "No room"
