@@ -7,7 +7,7 @@ import ./pace { Pace }
 import ./part { Part }
 import ./plan { Mark, Plan, RepeatPercent, Weight }
 import ./shares { Pages, page_count }
-import ./shot { Person, Shot }
+import ./shot { Person, Shot, Stars }
 
 pub type Change =
   | share(Part, Pages)
@@ -16,6 +16,7 @@ pub type Change =
   | weight(Group, Weight)
   | repeat_percent(RepeatPercent)
   | burst_gap(BurstGap)
+  | fewest_stars(Stars)
   | mark(name: Text, Mark?)
   | forget_lost_left_out
   | group(Person, Group)
@@ -65,6 +66,7 @@ pub fn Change.applied_to(self, take plan: Plan, roll: Roll) -> Plan {
       }
     :repeat_percent(percent) => identical(result, Plan { ..old plan, repeat_percent: percent })
     :burst_gap(seconds) => identical(result, Plan { ..old plan, burst_gap: seconds })
+    :fewest_stars(stars) => identical(result, Plan { ..old plan, fewest_stars: stars })
     :group(person, group) => identical(result, Plan { ..old plan, groups: result.groups })
       and every other: Person {
         if other.id == person.id {
@@ -108,6 +110,7 @@ pub fn Change.applied_to(self, take plan: Plan, roll: Roll) -> Plan {
     :weight(group, weight) => plan.weights[Int(group)] = weight
     :repeat_percent(percent) => plan.repeat_percent = percent
     :burst_gap(seconds) => plan.burst_gap = seconds
+    :fewest_stars(stars) => plan.fewest_stars = stars
     :mark(name, mark) => plan.set_mark(name, mark)
     :forget_lost_left_out => plan.marks.retain(
       (name, mark) => mark == :pinned or roll.shots.any(shot => shot.name == name)

@@ -33,6 +33,7 @@ pub view Controls() {
       <h2>"Essential people"</h2>
       <Essentials/>
     </section>
+    <FewestStars/>
     <Repeats/>
   </aside>
 }
@@ -57,6 +58,24 @@ view Share(part: Part) {
       for pace in Pace.all { <option value={pace.name}>{pace.label}</option> }
     </select>
   </div>
+}
+
+view FewestStars() {
+  <section>
+    <h2>"Ratings"</h2>
+    <p class="hint">"A shot with fewer is passed over, unless you pin it."</p>
+    <div class="line">
+      <span>"Fewest stars"</span>
+      <Slider
+        label="Fewest stars"
+        amount={studio.plan.fewest_stars}
+        least={1}
+        most={5}
+        on.move={studio.preview(:fewest_stars(value))}
+      />
+      <b>"{studio.plan.fewest_stars}"</b>
+    </div>
+  </section>
 }
 
 view Repeats() {

@@ -29,7 +29,7 @@ test "weights, repeats, bursts and frames each choose the album again" {
   expect framed(tab) == "m1 m2 r1 w1 p1"
   slide(tab, "Percent that a second appearance counts for", 10)
   expect framed(tab) == "m1 m4 r1 w1 p1"
-  expect tab.texts(css(".controls b")).join(" ") == "2 1 1 36 10 7 5 3 6 1 10% 0 seconds"
+  expect tab.texts(css(".controls b")).join(" ") == "2 1 1 36 10 7 5 3 6 1 1 10% 0 seconds"
   tab.type("Frames for the waltz", "Full")
   expect tab.texts(css("#page-4 .shot-name")) == ["w1", "w2"]
 }

@@ -93,6 +93,15 @@ pub const night = """
   C3, 00:05:00, 3, Sofía
   """
 
+pub const mixed = """
+  A, 16:00:00, 5, Sofía
+  B, 16:10:00, 4, Sofía
+  C, 16:20:00, 3, Sofía; Mamá Elena; Papá Raúl
+  D, 16:30:00, 2, Sofía; Mamá Elena; Madrina Lupe; Padrino Beto
+  E, 16:40:00, 3, Sofía
+  F, 16:50:00, , Sofía
+  """
+
 // Makes a new album from a list whose parts begin at 13:00, 16:00, 21:00 and 21:45.
 pub fn open_timed(list: Str) -> BrowserTab {
   tab = open_small()

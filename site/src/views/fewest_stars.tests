@@ -1,0 +1,155 @@
+import test_tabs { BrowserTab, css, open_tab }
+import ./helpers { framed, mark_shot, mixed, open_timed, show_screen, slide }
+
+with test_tabs
+
+// The portraits have two pages, which is three frames.
+fn open_mixed() -> BrowserTab {
+  tab = open_timed(mixed)
+  slide(tab, "Pages for the portraits", 2)
+  tab
+}
+
+fn album(tab: BrowserTab) -> Text {
+  show_screen(tab, "Album")
+  framed(tab)
+}
+
+fn album_at(tab: BrowserTab, stars: Int) -> Text {
+  slide(tab, "Fewest stars", stars)
+  album(tab)
+}
+
+fn statuses(tab: BrowserTab) -> Text {
+  show_screen(tab, "Shots")
+  tab.texts(css("tbody tr > :nth-child(7)")).join(", ")
+}
+
+fn why(tab: BrowserTab, name: Str) -> Text {
+  show_screen(tab, "Shots")
+  tab.click(name)
+  reason = tab.texts(css(".why")).join("")
+  tab.click("Close")
+  reason
+}
+
+test "at four stars the sample is still full, and one Undo brings back its weak shots" {
+  set_time_limit(120s)
+  tab = open_tab("/")
+  first = framed(tab)
+  before = tab.texts(css(".leaf .stars"))
+  expect tab.value("Fewest stars") == "1"
+  expect before.size == 89 and before.count(stars => stars == "3★") == 11
+  slide(tab, "Fewest stars", 4)
+  after = tab.texts(css(".leaf .stars"))
+  expect after.size == 89 and after.all(stars => stars == "4★" or stars == "5★")
+  expect tab.count(css(".leaf")) == 40 and tab.count(css(".alerts p")) == 0
+  tab.click("Undo")
+  expect framed(tab) == first and tab.value("Fewest stars") == "1" and tab.is_disabled("Undo")
+}
+
+test "raising the setting passes over weak shots and says why, and lowering it brings them back" {
+  set_time_limit(120s)
+  tab = open_mixed()
+  expect album(tab) == "A C D" and album_at(tab, 2) == "A C D"
+  expect album_at(tab, 3) == "A B C"
+  expect statuses(tab) == "Chosen, Chosen, Chosen, Too few stars, No room, Too few stars"
+  expect why(tab, "D") == "Not in the album, since it has 2 stars, and you asked for at least 3."
+  expect why(tab, "F")
+    == "Not in the album, since it's unrated, which counts as 1 star, and you asked for at least 3."
+  expect album_at(tab, 5) == "A"
+  expect album_at(tab, 1) == "A C D"
+}
+
+test "the album follows a drag of the setting, which is one step for Undo" {
+  set_time_limit(120s)
+  tab = open_mixed()
+  tab.reload()
+  tab.focus("Fewest stars")
+  width = tab.bounding_box("Fewest stars").width
+  tab.point_at("Fewest stars", 2.0, 12.0)
+  tab.pointer_down()
+  tab.point_at("Fewest stars", width / 2.0, 12.0)
+  expect framed(tab) == "A B C"
+  tab.point_at("Fewest stars", width + 20.0, 12.0)
+  tab.pointer_up()
+  expect framed(tab) == "A" and tab.value("Fewest stars") == "5"
+  tab.click("Undo")
+  expect framed(tab) == "A C D" and tab.is_disabled("Undo")
+}
+
+test "being left out comes before having too few stars, and outlasts lowering the setting" {
+  set_time_limit(120s)
+  tab = open_mixed()
+  slide(tab, "Fewest stars", 3)
+  for name in ["A", "D"] { mark_shot(tab, name, "Leave out") }
+  expect album(tab) == "B C E"
+  expect statuses(tab) == "Left out, Chosen, Chosen, Left out, Chosen, Too few stars"
+  slide(tab, "Fewest stars", 1)
+  expect statuses(tab) == "Left out, Chosen, Chosen, Left out, Chosen, No room"
+}
+
+test "having too few stars comes before being a near duplicate, or having no pages" {
+  set_time_limit(120s)
+  tab = open_timed("K1, 16:00:00, 3, Sofía; Mamá Elena; Papá Raúl\nK2, 16:00:01, 4, Sofía")
+  expect album(tab) == "K1" and statuses(tab) == "Chosen, Near duplicate"
+  expect album_at(tab, 4) == "K2" and statuses(tab) == "Too few stars, Chosen"
+  slide(tab, "Pages for the portraits", 0)
+  expect statuses(tab) == "Too few stars, No pages"
+}
+
+test "a weak shot stays for as long as it's pinned" {
+  set_time_limit(120s)
+  tab = open_mixed()
+  mark_shot(tab, "D", "Pin")
+  expect album_at(tab, 5) == "A D"
+  expect statuses(tab)
+    == "Chosen, Too few stars, Too few stars, Pinned, Too few stars, Too few stars"
+  mark_shot(tab, "D", "Automatic")
+  expect album(tab) == "A"
+}
+
+test "the setting outlasts reloads and edits, comes back with a version, and is 1 in a new list" {
+  set_time_limit(120s)
+  tab = open_mixed()
+  tab.click("Save version")
+  slide(tab, "Fewest stars", 3)
+  show_screen(tab, "Versions")
+  expect tab.texts(css(".fate-vanishes li")) == ["Madrina Lupe 1 → 0", "Padrino Beto 1 → 0"]
+  expect tab.texts(css(".fate-loses li")) == ["Mamá Elena 2 → 1"]
+  tab.reload()
+  tab.click("Edit the list")
+  tab.type("List of shots", "{mixed}\nG, 16:55:00, 1, Sofía")
+  tab.click("Use this list")
+  expect tab.value("Fewest stars") == "3"
+  show_screen(tab, "Versions")
+  tab.click("Restore Version 1")
+  expect tab.value("Fewest stars") == "1"
+  tab.click("Undo")
+  expect tab.value("Fewest stars") == "3"
+
+  tab.click("Save version")
+  slide(tab, "Fewest stars", 5)
+  tab.click("Restore Version 2")
+  expect tab.value("Fewest stars") == "3"
+  tab.click("Paste a new list")
+  tab.type("List of shots", mixed)
+  tab.click("Make the album")
+  expect tab.value("Fewest stars") == "1"
+}
+
+test "a celebration and a version that were saved before there was a setting both have 1" {
+  set_time_limit(120s)
+  tab = open_mixed()
+  tab.click("Save version")
+  saved = tab.stored(:local, "project") else panic("the project was stored")
+  older = saved.replace(`,"fewest_stars":1`, "")
+  expect older != saved and not older.contains("stars")
+  tab.store(:local, "project", older)
+  tab.reload()
+  expect tab.value("Fewest stars") == "1" and album(tab) == "A C D"
+  expect album_at(tab, 4) == "A B"
+  show_screen(tab, "Versions")
+  tab.click("Restore Version 1")
+  expect tab.value("Fewest stars") == "1" and album(tab) == "A C D"
+}
