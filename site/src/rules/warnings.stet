@@ -7,15 +7,21 @@ import ./plan { Mark, Plan }
 import ./shortfall { Shortfall, shortfall_of }
 import ./shot { Person, Shot }
 
-pub type Cause = in_no_shot | all_left_out | no_pages(Part) | crowded_out
+pub type Cause =
+  | in_no_shot
+  | all_left_out
+  | too_few_stars(are_some_left_out: Bool)
+  | no_pages(Part)
+  | crowded_out
 
+// `weak` counts the part's shots that have too few stars.
 pub type Warning =
   | missing(Person, Cause)
   | short(Shortfall)
   | lost_pin(name: Text)
   | lost_left_out(names: List<Text>)
   | overfull(Part, pins: Int, frames: Int)
-  | blank_pages(Part, count: Int)
+  | blank_pages(Part, count: Int, weak: Int)
 
 pub fn warnings_for(album: Album, roll: Roll, plan: Plan) -> List<Warning> {
   claim every person in album.missing { result.any(warning => warning.names(person)) }
@@ -65,7 +71,7 @@ pub fn warnings_for(album: Album, roll: Roll, plan: Plan) -> List<Warning> {
     }
   }
 
-  misfits = Part.all.filter_map(part => misfit(part, album, plan))
+  misfits = Part.all.filter_map(part => misfit(part, album, roll.shots, plan))
   prove misfits.all(warning => warning.is_true_of(album, roll, plan))
   prove misfits.count(warning => warning is :lost_left_out(_)) == 0
   prove warnings.count(warning => warning is :lost_left_out(_)) == 0
@@ -116,7 +122,8 @@ spec fn Warning.is_true_of(self, album: Album, roll: Roll, plan: Plan) -> Bool {
     :overfull(part, pins, frames) => pins == shots_in(album, part)
       and frames == planned_frames(plan, album.shares, part)
       and pins > frames
-    :blank_pages(part, count) => count > 0
+    :blank_pages(part, count, weak) => count > 0
+      and weak == shots.count(shot => shot.part == part and plan.has_too_few_stars(shot))
       and count
         == album.pages.filter(page => page.part == part).count(page => page.picks.is_empty())
   }
@@ -126,10 +133,13 @@ spec fn Warning.is_true_of(self, album: Album, roll: Roll, plan: Plan) -> Bool {
 // room.
 spec fn Cause.explains(self, person: Person, album: Album, shots: [Shot], plan: Plan) -> Bool {
   theirs = shots.filter(shot => shot.shows(person))
-  usable = theirs.filter(shot => not plan.is_left_out(shot))
+  usable = theirs.filter(shot => not plan.rules_out(shot))
   match self {
     :in_no_shot => theirs.is_empty()
-    :all_left_out => usable.is_empty() and not theirs.is_empty()
+    :all_left_out => theirs.all(shot => plan.is_left_out(shot)) and not theirs.is_empty()
+    :too_few_stars(are_some_left_out) => usable.is_empty()
+      and theirs.any(shot => plan.has_too_few_stars(shot))
+      and are_some_left_out == theirs.any(shot => plan.is_left_out(shot))
     :no_pages(part) => album.shares.of(part) == 0 and usable.any(shot => shot.part == part)
     :crowded_out => not usable.is_empty() and usable.all(shot => album.shares.of(shot.part) > 0)
   }
@@ -138,14 +148,16 @@ spec fn Cause.explains(self, person: Person, album: Album, shots: [Shot], plan: 
 fn cause(person: Person, album: Album, shots: [Shot], plan: Plan) -> Cause {
   claim result.explains(person, album, shots, plan)
 
-  if not shots.any(shot => shot.shows(person)) { return :in_no_shot }
-  usable = shots.filter(shot => shot.shows(person) and not plan.is_left_out(shot))
-  if usable.is_empty() { return :all_left_out }
+  theirs = shots.filter(shot => shot.shows(person))
+  if theirs.is_empty() { return :in_no_shot }
+  if theirs.all(shot => plan.is_left_out(shot)) { return :all_left_out }
+  usable = theirs.filter(shot => not plan.rules_out(shot))
+  if usable.is_empty() { return :too_few_stars(theirs.any(shot => plan.is_left_out(shot))) }
   homeless = usable.first_where(shot => album.shares.of(shot.part) == 0) else return :crowded_out
   :no_pages(homeless.part)
 }
 
-fn misfit(part: Part, album: Album, plan: Plan) -> Warning? {
+fn misfit(part: Part, album: Album, shots: [Shot], plan: Plan) -> Warning? {
   claim (result is some(:overfull(_, _, _)))
     == (shots_in(album, part) > planned_frames(plan, album.shares, part))
   claim if result is some(:overfull(named, pins, _)) {
@@ -157,5 +169,7 @@ fn misfit(part: Part, album: Album, plan: Plan) -> Warning? {
   frames = planned_frames(plan, album.shares, part)
   if placed > frames { return Warning.overfull(part, placed, frames) }
   blank = pages.count(page => page.picks.is_empty())
-  if blank > 0 { Warning.blank_pages(part, blank) } else { none }
+  if blank == 0 { return none }
+  weak = shots.count(shot => shot.part == part and plan.has_too_few_stars(shot))
+  Warning.blank_pages(part, blank, weak)
 }

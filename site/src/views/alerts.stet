@@ -60,7 +60,8 @@ fn describe(warning: Warning) -> Text {
     :lost_pin(name) => "{name} is pinned, but is no longer in the list."
     :lost_left_out(names) => "{describe_lost(names)} A renamed shot can be chosen again."
     :overfull(part, pins, frames) => "You pinned {pins} shots of {part.phrase}, which had {frames.with_noun("frame", "frames")}, so frames were added."
-    :blank_pages(part, count) => "There are too few different shots of {part.phrase}, which leaves {count.with_noun("page", "pages")} blank."
+    :blank_pages(part, count, 0) => "There are too few different shots of {part.phrase}, which leaves {count.with_noun("page", "pages")} blank."
+    :blank_pages(part, count, weak) => "Too few shots of {part.phrase} can be chosen, which leaves {count.with_noun("page", "pages")} blank. {describe_weak(weak, "that part's")}"
   }
 }
 
@@ -69,6 +70,7 @@ fn describe_short(shortfall: Shortfall) -> Text {
   cause: Text = match shortfall.cause {
     :no_shots => "The list has no shots of it in {moment.part.phrase}."
     :no_more_shots => "The list has no more shots of it in {moment.part.phrase}."
+    :too_few_stars => ""
     :rest_left_out => "You left out the rest of its shots."
     :no_pages => "There are no pages for {moment.part.phrase}."
     :bursts_taken(false) => "Its other shots are in bursts that the album already has."
@@ -76,7 +78,16 @@ fn describe_short(shortfall: Shortfall) -> Text {
     :frames_taken => "Pins, essential people and moments fill the frames of {moment.part.phrase}."
   }
 
-  "{moment.name} has {shortfall.placed} of {moment.wanted.with_noun("shot", "shots")}. {cause}"
+  var text = "{moment.name} has {shortfall.placed} of {moment.wanted.with_noun("shot", "shots")}."
+
+  // The weak shots come first, so that "the rest" and "its other shots" don't include them.
+  if shortfall.weak > 0 { text.add(" {describe_weak(shortfall.weak, "its")}") }
+  if not cause.is_empty() { text.add(" {cause}") }
+  text
+}
+
+fn describe_weak(count: Int, whose: Str) -> Text {
+  "{count} of {whose} shots {if count == 1 { "has" } else { "have" }} too few stars."
 }
 
 const most_names_shown = 5
@@ -92,6 +103,8 @@ fn explain(cause: Cause) -> Text {
   match cause {
     :in_no_shot => "No shot in the list has that name."
     :all_left_out => "You left out every shot of them."
+    :too_few_stars(false) => "Every shot of them has too few stars, so pin one."
+    :too_few_stars(true) => "Every shot of them is left out or has too few stars, so pin one."
     :no_pages(part) => "Try giving a page to {part.phrase}."
     :crowded_out =>
       "Pins or other essential people took their frames or bursts, so pin a shot of them."

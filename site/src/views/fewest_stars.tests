@@ -1,5 +1,8 @@
 import test_tabs { BrowserTab, css, open_tab }
-import ./helpers { framed, mark_shot, mixed, open_timed, show_screen, slide }
+import ./helpers {
+  add_moment, framed, make_essential, mark_shot, mixed, open_timed, show_screen, shown_dangers,
+  slide,
+}
 
 with test_tabs
 
@@ -152,4 +155,56 @@ test "a celebration and a version that were saved before there was a setting bot
   show_screen(tab, "Versions")
   tab.click("Restore Version 1")
   expect tab.value("Fewest stars") == "1" and album(tab) == "A C D"
+}
+
+fn warnings(tab: BrowserTab) -> List<Text> { tab.texts(css(".alerts .warning span")) }
+
+test "a part that runs out keeps its pages, and only its warning counts its weak shots" {
+  set_time_limit(120s)
+  tab = open_timed(mixed)
+  expect album(tab) == "A B C D E F" and not tab.has_text(css(".alerts"), "stars")
+  expect album_at(tab, 2) == "A B C D E"
+  expect warnings(tab)[1].ends_with("5 pages blank. 1 of that part's shots has too few stars.")
+  expect album_at(tab, 4) == "A B" and tab.count(css(".leaf")) == 40
+  expect warnings(tab) == [
+    "There are too few different shots of the Mass, which leaves 8 pages blank.",
+    "Too few shots of the portraits can be chosen, which leaves 8 pages blank. 4 of that part's shots have too few stars.",
+    "There are too few different shots of the waltz, which leaves 8 pages blank.",
+    "There are too few different shots of the party, which leaves 14 pages blank.",
+  ]
+
+  mark_shot(tab, "C", "Pin")
+  mark_shot(tab, "D", "Leave out")
+  expect warnings(tab)[1].ends_with("7 pages blank. 2 of that part's shots have too few stars.")
+}
+
+fn about_solo(tab: BrowserTab) -> List<Text> { warnings(tab).filter(text => text.contains("Solo")) }
+
+test "a moment takes no weak shot, and its warning counts them apart from those left out" {
+  set_time_limit(120s)
+  tab = open_mixed()
+  add_moment(tab, "Solo", "Portraits", 3, is_her_alone: true)
+  expect album_at(tab, 3) == "A B E" and about_solo(tab) == []
+  expect album_at(tab, 4) == "A B"
+  expect about_solo(tab) == ["Solo has 2 of 3 shots. 2 of its shots have too few stars."]
+  mark_shot(tab, "F", "Leave out")
+  expect about_solo(tab) == [
+    "Solo has 2 of 3 shots. 1 of its shots has too few stars. You left out the rest of its shots.",
+  ]
+}
+
+test "an essential person who is only in weak shots is named in a warning, until one is pinned" {
+  set_time_limit(120s)
+  tab = open_mixed()
+  make_essential(tab, "Mamá Elena")
+  expect album_at(tab, 3) == "A B C" and shown_dangers(tab) == []
+  missing = "Mamá Elena is essential but isn't in the album."
+  expect album_at(tab, 4) == "A B"
+  expect shown_dangers(tab) == ["{missing} Every shot of them has too few stars, so pin one."]
+  mark_shot(tab, "C", "Leave out")
+  expect shown_dangers(tab)
+    == ["{missing} Every shot of them is left out or has too few stars, so pin one."]
+  tab.click("Find shots of Mamá Elena")
+  tab.click("Pin D")
+  expect album(tab) == "A B D" and shown_dangers(tab) == []
 }
