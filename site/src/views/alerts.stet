@@ -4,8 +4,9 @@ import ../rules/warnings { Cause, Warning, warnings_for }
 import ../studio
 import ./navigation
 
-// Their box scrolls if there are more than about this many, so that they never hide the album.
-const most_warnings_in_view = 2
+// Their box scrolls, so that they never hide the album. One long warning can fill it, and then only
+// the count shows that there are more.
+const most_warnings_uncounted = 1
 
 pub view Alerts() {
   live warnings = warnings_for(studio.album, studio.roll, studio.plan)
@@ -27,7 +28,7 @@ pub view Alerts() {
       </p>
     }
   </div>
-  if @warnings.size > most_warnings_in_view {
+  if @warnings.size > most_warnings_uncounted {
     <p class="muted warning-count">"{@warnings.size} warnings in all"</p>
   }
 }

@@ -1,8 +1,9 @@
 import json
-import test_tabs { BrowserTab, css, open_tab }
+import test_tabs { BrowserTab, css, open_blank_tab, open_tab, wait }
 import ../lists/shot_list { ShotList }
 import ../project { Project }
 import ../rules/plan { Plan }
+import ../rules/shot { Person }
 import ./helpers {
   five_shots, mark_shot, open_pasted, framed, make_essential, open_small, shown_dangers, slide,
 }
@@ -124,4 +125,44 @@ test "a left-out shot whose name changes only in case is warned of, even after a
   tab.reload()
   expect framed(tab) == "m1 M2 R1 W1 F1"
   expect tab.has_text(css(".alerts"), "1 shot that you left out is no longer in the list: M1.")
+}
+
+test "two warnings are counted, since the first can hide the second" {
+  tab = open_small()
+  expect tab.count(css(".alerts p")) == 1 and tab.count(css(".warning-count")) == 0
+  make_essential(tab, "Tía Nena")
+  expect tab.texts(css(".warning-count")) == ["2 warnings in all"]
+}
+
+test "no line of a warning is sliced by the edge of their box, wherever it's scrolled to" {
+  set_time_limit(120s)
+  var plan = Plan { essential: [Person.named("Sofía"), Person.named("Tía Nena")], fewest_stars: 5 }
+  plan.set_mark("gone", :pinned)
+  project = Project.with_plan("XV", ShotList { text: five_shots }, plan)
+  tab = open_blank_tab()
+  if each(false, true) { tab.add_touch_screen() }
+  tab.visit("/")
+  tab.store(:local, "project", json.encode(project))
+  for (width, height) in [(1280, 800), (1000, 700), (740, 360), (360, 700)] {
+    tab.resize(width, height)
+    tab.click("Album")
+    line = tab.bounding_box("Unpin gone").height
+    for distance in [-9000.0, 41.0, 77.0, 9000.0] {
+      tab.scroll_by(css(".alerts"), 0.0, distance)
+      wait(1s)
+      box = tab.bounding_box(css(".alerts"))
+      for words in tab.bounding_boxes(css(".alerts .alert > *")) {
+        for edge in [box.y, box.y + box.height] {
+          lines_above = (edge - words.y).clamp(0.0, words.height) / line
+          expect (lines_above - lines_above.round()).abs() * line <= 1.0
+        }
+      }
+    }
+
+    // The last one can be reached.
+    last = tab.bounding_box(css(".alerts .alert:last-child"))
+    expect not tab.bounding_box(css(".alerts .alert:first-child"))
+      .overlaps(tab.bounding_box(css(".alerts")))
+    expect last.overlaps(tab.bounding_box(css(".alerts")))
+  }
 }

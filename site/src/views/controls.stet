@@ -63,7 +63,7 @@ view Share(part: Part) {
 view FewestStars() {
   <section>
     <h2>"Ratings"</h2>
-    <p class="hint">"A shot with fewer is passed over, unless you pin it."</p>
+    <p class="hint">"Weaker shots are passed over, unless you pin them."</p>
     <div class="line">
       <span>"Fewest stars"</span>
       <Slider
