@@ -127,6 +127,15 @@ pub fn Change.applied_to(self, take plan: Plan, roll: Roll) -> Plan {
   plan
 }
 
+// The album follows from the plan and the roll alone, so she gets the same album back too.
+pub proof fn moving_the_stars_back_loses_nothing(plan: Plan, roll: Roll, stars: Stars) {
+  claim if Change.fewest_stars(stars).applied_to(plan, roll) returns moved {
+    if Change.fewest_stars(plan.fewest_stars).applied_to(moved, roll) returns back {
+      identical(back, plan)
+    }
+  }
+}
+
 // Only a name that's left out and no longer in the list can be forgotten, and never a pin.
 spec fn Change.forgets(self, name: Str, plan: Plan, roll: Roll) -> Bool {
   self is :forget_lost_left_out

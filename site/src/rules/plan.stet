@@ -44,13 +44,24 @@ pub fn Plan.is_pinned(self, shot: Shot) -> Bool { @marks.get(shot.name) == Mark.
 
 pub fn Plan.is_left_out(self, shot: Shot) -> Bool { @marks.get(shot.name) == Mark.left_out }
 
-// A shot that she has pinned or left out isn't judged by its stars.
+// A shot that she has pinned or left out isn't judged by its stars. The album's claims call this,
+// so it says what it means.
 pub fn Plan.has_too_few_stars(self, shot: Shot) -> Bool {
+  claim result
+    == (@fewest_stars > 1
+      and shot.rating < @fewest_stars
+      and not @is_pinned(shot)
+      and not @is_left_out(shot))
+
   shot.stars() < @fewest_stars and not @marks.has(shot.name)
 }
 
 // Whether the shot stays out of the album however much room there is.
-pub fn Plan.rules_out(self, shot: Shot) -> Bool { @is_left_out(shot) or @has_too_few_stars(shot) }
+pub fn Plan.rules_out(self, shot: Shot) -> Bool {
+  claim if @fewest_stars == 1 { result == @is_left_out(shot) }
+
+  @is_left_out(shot) or @has_too_few_stars(shot)
+}
 
 pub fn Plan.is_essential(self, person: Person) -> Bool {
   @essential.any(other => other.id == person.id)

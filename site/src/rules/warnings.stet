@@ -152,7 +152,10 @@ fn cause(person: Person, album: Album, shots: [Shot], plan: Plan) -> Cause {
   if theirs.is_empty() { return :in_no_shot }
   if theirs.all(shot => plan.is_left_out(shot)) { return :all_left_out }
   usable = theirs.filter(shot => not plan.rules_out(shot))
-  if usable.is_empty() { return :too_few_stars(theirs.any(shot => plan.is_left_out(shot))) }
+  if usable.is_empty() {
+    return :too_few_stars(theirs.any(shot => plan.is_left_out(shot)))
+  }
+
   homeless = usable.first_where(shot => album.shares.of(shot.part) == 0) else return :crowded_out
   :no_pages(homeless.part)
 }
