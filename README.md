@@ -49,11 +49,12 @@ These are **proved** for every list of shots and every setting.
 - It has exactly forty pages, and each part has its share of them. The shares are the ones that she set, except that a part with a pin and no page borrows one.
 - The parts come in their usual order. Each shot is on a page of its own part, and each part runs in order of time.
 - No shot appears twice, no two shots have one name, and a shot that she left out doesn't appear.
+- A shot with fewer stars than she asked for appears only if she pinned it. Below, a shot is *ruled out* if it's left out, or has too few stars and no pin. At 1, only left-out shots are.
 - Every pinned shot in the list appears. A part has more shots than frames only if all of them are pinned.
 - Two shots come from one burst only if both are pinned, whatever their parts.
-- An essential person is listed as missing exactly when no page shows them. That happens only if each of their shots is left out, is in a part with no pages, or has lost its burst or all its part's frames to pins and to other essential people's seats. A seat is a frame that's given to an essential person, and shows them. Nobody gets two, or gets one as well as a pin. So a shot that a moment chose never takes an essential person's frame or burst.
-- A moment is short only if each of its other shots is left out, is in a part with no pages, or has lost its burst or all its part's frames to pins, essential people and moments. It chooses only its own shots, and no more than it wants.
-- A shot is passed over only if it's left out, its burst is already in the album, or its part's frames are full.
+- An essential person is listed as missing exactly when no page shows them. That happens only if each of their shots is ruled out, is in a part with no pages, or has lost its burst or all its part's frames to pins and to other essential people's seats. A seat is a frame that's given to an essential person, and shows them. Nobody gets two, or gets one as well as a pin. So a shot that a moment chose never takes an essential person's frame or burst.
+- A moment is short only if each of its other shots is ruled out, is in a part with no pages, or has lost its burst or all its part's frames to pins, essential people and moments. It chooses only its own shots, and no more than it wants.
+- A shot is passed over only if it's ruled out, its burst is already in the album, or its part's frames are full.
 - The list of shots that's saved, compared and copied is just what the pages hold, in their order.
 - Choosing it never hangs.
 
@@ -68,6 +69,7 @@ These are **proved** for every list of shots and every setting.
 - Pinning a shot pins it, and leaving it out leaves it out. Changing a setting, or marking another shot, leaves it as it was.
 - Forgetting the left-out names that are no longer in the list forgets all of those, and changes nothing else.
 - Marking someone essential makes them so, and leaves everyone else as they were. Changing any other setting changes only that one, and never who is essential.
+- Moving *Fewest stars* and moving it back leaves all her settings and marks exactly as they were, and the album is chosen from those and the list alone.
 - Editing the list keeps the pins, the left-out shots, the essential people, the moments, the settings and the versions. A shot is pinned or left out by its exact name.
 - Accepting a list stores the times that it was read with, if any line needed them. A list that has times is read with those, whatever its text.
 - A version is saved with the album that its settings give. After that only its name can change, and only deleting it removes it.
@@ -77,6 +79,7 @@ These are **proved** for every list of shots and every setting.
 
 - There's a warning for each missing person, each pin whose shot has left the list, and each overfilled part. Whenever left-out names are no longer in the list, one warning holds all of them. Every warning has the right person, shots, cause and numbers.
 - A moment is warned of exactly when it's short, with both numbers and a cause that's true.
+- A warning of a short moment, or of blank pages, has the right count of that moment's or that part's own shots that have too few stars and are neither pinned nor left out.
 - A comparison lists everyone whose number of shots differs, once, with both numbers, and nobody else. Someone *vanishes* if they were shown and now aren't, *arrives* if it's the other way round, and otherwise *gains* or *loses*. The shots that it calls added or dropped are those whose names are in just one of the two. It lists the current moments whose counts differ, with both numbers, and no others.
 
 **Repeats,** in rules/scores.stet: for someone whose weight isn't zero, the formula gives each appearance less than the one before, through the 240th.
@@ -84,11 +87,12 @@ These are **proved** for every list of shots and every setting.
 The proofs stop there, and these are **only tested**:
 
 - Reading a list: its headings, cells, times and dates, matching the spellings of a person's name, and placing shots in parts by the accepted times. All that's proved is that no name is read twice, that stored times aren't guessed again, and how moments then move the shots.
-- Which of the allowed shots are chosen, including the order of the moments' turns, and the reason that's shown for one that isn't. Both are compared with a slow model, in rules/model.tests, on generated celebrations with pins, essential people, moments, left-out shots, shots of nobody and bursts.
+- Which of the allowed shots are chosen, including the order of the moments' turns, and the reason that's shown for one that isn't. Both are compared with a slow model, in rules/model.tests, on generated celebrations with pins, essential people, moments, left-out shots, shots of nobody, bursts and each setting for stars.
+- That weak shots are passed over just as if they were left out, on such celebrations too, and that at 1 the sample's album is the one that the build before the setting chose.
 - Who is seated when essential people compete, by the same model. If there are just two, both appear whenever any album could show both, which is compared with a search of every choice.
 - How many pages each of the other parts gives or takes when a share moves, where a handle of the ribbon lands, how many shots go on each page, and that blank pages get a warning.
 - That an edit begins with the accepted times, and changes them only when she asks. That's tested on drawn runs of edits and reloads.
-- Which celebrations start with "Her alone", and that older ones open with no moments.
+- Which celebrations start with "Her alone", that older ones open with no moments, and that new and older ones have 1 for *Fewest stars*.
 - That each control asks for the right change, and that the page hands the rules the current list and settings.
 - All that the page draws and exports, saving, and two tabs. So are Undo and pasting a new list, which replace the whole celebration, pins and versions included.
 - That nothing panics, and that nothing else hangs. The other proofs are about calls that return.
@@ -105,7 +109,7 @@ This is **checked at run time**: a saved celebration is refused, with a notice, 
 - **Scores.** A shot scores its stars times one more than the sum of its people's worth. At 50%, a person is worth their weight, then a half of it, a third and so on, counted over the whole album. An unrated shot has one star. A weight of zero stops favoring a group, but doesn't ban it.
 - **People.** Names match whatever their case or accents. A title such as Mamá, Padrino, Tía or Dama sets a person's first group, and the most photographed person without one is taken for the quinceañera. A sketch draws a woman or a man if the title tells which, and otherwise a plain figure.
 - **Captions** give as many whole names as suit the frame's width, and end like "and 4 more". In a narrow frame that can take another line. Pointing at one shows everyone.
-- **Tabs and warnings** stay in view as the page scrolls, and in a narrow window the tabs are at the bottom. The warnings have room for two or three lines, and the rest are counted and scroll.
+- **Tabs and warnings** stay in view as the page scrolls, and in a narrow window the tabs are at the bottom. The warnings have room for three lines, or four in a narrow window, and the rest scroll. Two or more are counted. Their box ends between lines, and scrolling stops at a warning, except within one that's taller than the box.
 - **Versions.** Restoring one brings back its settings, and keeps the current pins, left-out shots, essential people and moments too. If a shot is left out now and the version didn't leave it out, the message says that left-out shots were kept out, even if that shot wouldn't have been chosen. Editing the list keeps everything, and warns of a pin whose shot has gone. It asks first if another tab has changed the list or the title meanwhile. A new list starts over.
 - **Left-out shots** are known by their exact names, so one that's renamed, even from `m3` to `M3`, can be chosen again. One warning counts the left-out names that are no longer in the list, and gives up to five. Its button forgets them all, as one step for Undo. Until then, a name that returns to the list is still left out.
 - **Undo** goes back 100 steps, until she leaves the page or changes anything in another tab.
