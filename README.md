@@ -42,19 +42,21 @@ A moment has a name, a part, a number of shots wanted from 0 to 20, a tick for *
 
 ## The rules
 
-These are **proved** for every list of shots and every setting.
+These are **proved** for every list of shots and every setting. They start from the shots as the page has read and dated them, and stop at what it works out. Reading the list, and drawing and wording the answers, are only tested.
 
 **The album,** by the claims of `compose` in site/src/rules/album.stet:
 
 - It has exactly forty pages, and each part has its share of them. The shares are the ones that she set, except that a part with a pin and no page borrows one.
 - The parts come in their usual order. Each shot is on a page of its own part, and each part runs in order of time.
 - No shot appears twice, no two shots have one name, and a shot that she left out doesn't appear.
-- A shot with fewer stars than she asked for appears only if she pinned it. Below, a shot is *ruled out* if it's left out, or has too few stars and no pin. At 1, only left-out shots are.
+- A shot with fewer stars than she asked for appears only if she pinned it. At 1, no shot has too few.
 - Every pinned shot in the list appears. A part has more shots than frames only if all of them are pinned.
-- Two shots come from one burst only if both are pinned, whatever their parts.
-- An essential person is listed as missing exactly when no page shows them. That happens only if each of their shots is ruled out, is in a part with no pages, or has lost its burst or all its part's frames to pins and to other essential people's seats. A seat is a frame that's given to an essential person, and shows them. Nobody gets two, or gets one as well as a pin. So a shot that a moment chose never takes an essential person's frame or burst.
-- A moment is short only if each of its other shots is ruled out, is in a part with no pages, or has lost its burst or all its part's frames to pins, essential people and moments. It chooses only its own shots, and no more than it wants.
-- A shot is passed over only if it's ruled out, its burst is already in the album, or its part's frames are full.
+- Two shots come from one burst only if both are pinned, whatever their parts. But if the parts are on different days, lines with no date can be given different days, and their burst is then taken for two.
+- A shot is passed over only if it's *ruled out*, its burst is already in the album, or its part's frames are full. Ruled out means left out, or with too few stars and no pin.
+- An essential person is listed as missing exactly when no page shows them.
+- They're missing only if each of their shots is ruled out, is in a part with no pages, or has lost its burst or all its part's frames to pins and other essential people. Another choice of shots might still have shown everyone (see Limits).
+- At most one shot is chosen for an essential person's sake, and it shows them. None is if a pin already shows them.
+- A moment is short only if each of its unchosen shots is ruled out, is in a part with no pages, or has lost its burst or all its part's frames to pins, essential people and moments. It chooses only its own shots, and no more than it wants.
 - The list of shots that's saved, compared and copied is just what the pages hold, in their order.
 - Choosing it never hangs.
 
@@ -64,37 +66,38 @@ These are **proved** for every list of shots and every setting.
 - Its own shots are those described above.
 - A shot whose line names a part stays there. Any other goes to the part of the shortest timed moment that covers it, or the first added of those that tie, and stays if there's none. No shot is lost or doubled.
 
-**Her changes,** in rules/change.stet, rules/version.stet and project.stet:
+**Her changes,** in rules/change.stet, rules/version.stet and project.stet. These don't cover Undo or pasting a new list, which replace the whole celebration, pins and versions included.
 
 - Pinning a shot pins it, and leaving it out leaves it out. Changing a setting, or marking another shot, leaves it as it was.
 - Forgetting the left-out names that are no longer in the list forgets all of those, and changes nothing else.
 - Marking someone essential makes them so, and leaves everyone else as they were. Changing any other setting changes only that one, and never who is essential.
-- Moving *Fewest stars* and moving it back leaves all her settings and marks exactly as they were, and the album is chosen from those and the list alone.
-- Editing the list keeps the pins, the left-out shots, the essential people, the moments, the settings and the versions. A shot is pinned or left out by its exact name.
+- Moving *Fewest stars* and moving it back gives the same settings, pins and left-out shots, and so the same album.
+- Editing the list keeps the pins, the left-out shots, the essential people, the moments, the settings and the versions. Shots and people are known by name, so a renamed shot is no longer pinned or left out, and a renamed person loses the group that they were given, even Quinceañera.
 - Accepting a list stores the times that it was read with, if any line needed them. A list that has times is read with those, whatever its text.
 - A version is saved with the album that its settings give. After that only its name can change, and only deleting it removes it.
-- Restoring a version keeps every shot that's pinned or left out now as it is, whatever the version had, and keeps the essential people and the moments. All else goes back to the version's settings.
+- Restoring a version keeps the current pins, left-out shots, essential people and moments, so the album may differ from the one that was saved. All else goes back to the version's, including people's groups, and any pin, left-out shot or essential person that she has since removed.
 
 **What she's told,** in rules/warnings.stet, rules/shortfall.stet and rules/comparison.stet:
 
-- There's a warning for each missing person, each pin whose shot has left the list, and each overfilled part. Whenever left-out names are no longer in the list, one warning holds all of them. Every warning has the right person, shots, cause and numbers.
+- There's a warning for each missing person, each pin whose shot has left the list, and each overfilled part. Whenever left-out names are no longer in the list, one warning holds all of them. Each has the right names and numbers, and a missing person's has a cause that's true.
 - A moment is warned of exactly when it's short, with both numbers and a cause that's true.
-- A warning of a short moment, or of blank pages, has the right count of that moment's or that part's own shots that have too few stars and are neither pinned nor left out.
+- A warning of blank pages has the right number of pages. Its cause isn't proved, and it says that there are too few different shots even when she has left the others out.
+- A warning of a short moment, or of blank pages, has the right count of that moment's or that part's shots with the status "Too few stars".
 - A comparison lists everyone whose number of shots differs, once, with both numbers, and nobody else. Someone *vanishes* if they were shown and now aren't, *arrives* if it's the other way round, and otherwise *gains* or *loses*. The shots that it calls added or dropped are those whose names are in just one of the two. It lists the current moments whose counts differ, with both numbers, and no others.
 
-**Repeats,** in rules/scores.stet: for someone whose weight isn't zero, the formula gives each appearance less than the one before, through the 240th.
+**Repeats,** in rules/scores.stet: for someone whose weight isn't zero, the formula gives each appearance less than the one before, through the 240th. That the choosing follows the formula is only tested.
 
 The proofs stop there, and these are **only tested**:
 
-- Reading a list: its headings, cells, times and dates, matching the spellings of a person's name, and placing shots in parts by the accepted times. All that's proved is that no name is read twice, that stored times aren't guessed again, and how moments then move the shots.
+- Reading a list: its headings, cells, times and dates, the day that's given to a line with no date, matching the spellings of a person's name, guessing people's groups and who the quinceañera is, and placing shots in parts by the accepted times. All that's proved is that no name is read twice, that stored times aren't guessed again, and how moments then move the shots.
 - Which of the allowed shots are chosen, including the order of the moments' turns, and the reason that's shown for one that isn't. Both are compared with a slow model, in rules/model.tests, on generated celebrations with pins, essential people, moments, left-out shots, shots of nobody, bursts and each setting for stars.
 - That weak shots are passed over just as if they were left out, on such celebrations too, and that at 1 the sample's album is the one that the build before the setting chose.
-- Who is seated when essential people compete, by the same model. If there are just two, both appear whenever any album could show both, which is compared with a search of every choice.
+- Who gets a shot when essential people compete, by the same model. If there are just two, both appear whenever any album could show both, which is compared with a search of every choice.
 - How many pages each of the other parts gives or takes when a share moves, where a handle of the ribbon lands, how many shots go on each page, and that blank pages get a warning.
 - That an edit begins with the accepted times, and changes them only when she asks. That's tested on drawn runs of edits and reloads.
 - Which celebrations start with "Her alone", that older ones open with no moments, and that new and older ones have 1 for *Fewest stars*.
 - That each control asks for the right change, and that the page hands the rules the current list and settings.
-- All that the page draws and exports, saving, and two tabs. So are Undo and pasting a new list, which replace the whole celebration, pins and versions included.
+- All that the page draws and exports, saving, two tabs, Undo and pasting a new list.
 - That nothing panics, and that nothing else hangs. The other proofs are about calls that return.
 
 This is **checked at run time**: a saved celebration is refused, with a notice, if its shares don't add up to forty, a setting is out of range, a moment is one that would be refused, or its versions' numbers don't rise. The shots in its versions aren't checked again.
