@@ -48,3 +48,36 @@ These follow README.md, or it leaves them open, but they could hurt.
 - **One girl's photographs can show in another's album.** Paste a new list, use *Show my photos*, and Undo. The earlier celebration shows the later one's pictures wherever their file names match.
 - **The CSV changes some names.** `0412` is written as `'0412`, and `20261114160509` as `'20261114160509`, so they no longer match their files.
 - **Arrow keys don't give shares back.** In the sample, ten steps up on the Mass's slider and ten down turn 8, 10, 8, 14 into 8, 7, 7, 18.
+
+## 2027-01-08, a second review, of 601a08f
+
+Two more bugs, neither of which loses saved work. The code hasn't changed since the review above, so its three stand, and these are numbered after them. Everything below was seen in the built page, in Chromium. A case with a list starts as it does above.
+
+**What I tried.** About 3,700 random actions in long runs, with the sliders and the ribbon dragged by mouse. After each, the page was compared with a second browser's fresh load of the same save, and each Undo and Redo with the state that it should give. The two pages always agreed, and the Undos led to bug 4. On 2,500 drawn celebrations, two competing essential people both appeared whenever any album could show both. By hand: 26 odd lists, files in other encodings, the CSV opened as a list, photographs replaced and damaged, *Copy names*, sorting and filtering *Shots*, double clicks, typing times, the ribbon's keys, going back to a page that wasn't cached, a burst of 900, dark mode and a phone's width. Printing wasn't checked.
+
+### Bugs
+
+**4. One drag of a slider can be two moves, so Undo gives an album that she never chose.** It happens when she has just used another slider, and presses the mouse on this one's track and not on its knob. A drag by touch was one move.
+
+- Input: in the sample, drag the Parents' weight from 7 to 8. Press the track of *Fewest stars* at 3, drag to 5 and let go. Press Undo.
+- Right: the setting is 1, and the album is as it was. The ticket and README.md both say that a move is one step for Undo.
+- Seen: the setting is 3, and it takes a second Undo to reach 1.
+- With the shares it changes the album too. After the same drag of the weight, press the Mass's track at 40, drag back to 8 and let go. The shares should still be 8, 10, 8, 14, as they are if no slider was used first. They're 8, 0, 32, 0, and Undo gives 39, 0, 1, 0. Pressing at 30 instead ends at 8, 10, 9, 13.
+
+**5. A line that's typed into a list from a spreadsheet is skipped, for a false reason.**
+
+- Input: paste two rows with tabs between their cells, as a spreadsheet copies them: `A`, `16:00:01`, `5`, `Sofía`, and `B`, `16:10:00`, `4`, `Sofía`. Make the album. In *Edit the list*, type a third line, `C, 16:20:00, 5, Abuela Tere`.
+- Right: three shots, since that's the form that README.md gives, and the dialog takes lines "as typed or as copied from a spreadsheet". At the least, a true reason that tells her what to change.
+- Seen: "Line 3: it has no time." She can't type a tab instead, since that key leaves the box. Once the list is accepted, C isn't in it, and no warning says so.
+
+### For the owner to decide
+
+These follow README.md, or it leaves them open, but they could hurt.
+
+- **Ticking and unticking *Pin* lets a left-out shot back.** Leave a chosen shot out, and in *Shots* tick its box and untick it. It's in the album again, and only its status shows that.
+- **One Backspace too many removes an essential person.** In the sample, type `Tia` in *Essential people*, and press Backspace four times. Abuelo Chuy is no longer essential, and only his missing chip shows it. Clicking the empty field and pressing Enter marks Sofía.
+- **Dates with the month first are misread without a word,** if their day is 12 or less. README.md doesn't say that the day comes first. `A, 11/7/2026 11:59:59 PM, 5, Sofía` and `B, 11/8/2026 12:00:00 AM, 4, Sofía` are a second apart, and both are in the album. Portraits of `9/12/2026` come after those of `10/3/2026`.
+- **A party that runs past 05:00 ends up in the Mass,** even with dates. After a Mass on `2026-11-14`, a shot at `2026-11-15 05:10:00` is on page 2. If undated lines name the party, its shots from 05:00 come first in it, and `04:59:59` and `05:00:00` are both chosen.
+- **Another "time" column beats "Date taken".** Under `File name, Date taken, Modified time, Rating, People`, shots are placed and put in bursts by when they were modified. The dialog does say that "Date taken" isn't read. With `Exposure time` there instead, every line is skipped.
+- **A cell with a line break loses its shot.** A spreadsheet's row with two people on two lines of one cell is skipped, since "its quotation marks don't match". So is one with a two-line note in a column that isn't read.
+- **Long file names lose their numbers.** With names like `20261114_XV_Sofia_0028`, every small frame is labeled `20261114_XV…`, in a window 1,440 pixels wide.
