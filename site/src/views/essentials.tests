@@ -26,3 +26,51 @@ test "Enter marks Luis, who was never photographed, and not Tía Luisa" {
   expect shown_dangers(tab)
     == ["Luis is essential but isn't in the album. No shot in the list has that name."]
 }
+
+// Each name is inside one that's listed before it.
+const alike = """
+  A, 16:00:01, 5, Mariana; Ana María; Tía Luisa
+  B, 16:10:00, 4, María; Ana; Luisa
+  """
+
+// What she types, and who that is. The last three were never photographed.
+const entries: List<(Text, Text)> = [
+  ("Ana", "Ana"), ("MARIA", "María"), (" luísa ", "Luisa"), ("ana  maria", "Ana María"),
+  ("mariana", "Mariana"), ("Luis", "Luis"), ("Tía", "Tía"), ("a", "a"),
+]
+
+type Beforehand = nothing | arrow_down | pointer_on_a_suggestion
+
+test "Enter adds just the person whose name is in the field, who appears or is named in a warning" {
+  set_time_limit(240s)
+  beforehand = each(Beforehand.nothing, Beforehand.arrow_down, Beforehand.pointer_on_a_suggestion)
+  tab = open_timed(alike)
+  slide(tab, "Pages for the portraits", 1)
+  tab.press_in("Essential people", "enter")
+  expect chips(tab) == []
+
+  // The second time round, each is already essential.
+  var expected = Set<Text>()
+  for (typed, name) in entries + entries {
+    tab.type("Essential people", "i")
+    match beforehand {
+      :nothing => {}
+      :arrow_down => tab.press("down")
+      :pointer_on_a_suggestion => tab.hover(role(:option, "Tía Luisa"))
+    }
+
+    make_essential(tab, typed)
+    expected.add(name)
+    expect chips(tab) == expected.keys()
+    is_shown = tab.texts(css(".leaf .who")).any(who => who.split_text(", ").list().has(name))
+    expect is_shown != shown_dangers(tab).any(text => text.starts_with("{name} is essential"))
+  }
+}
+
+test "the arrow keys pick a suggestion" {
+  set_time_limit(120s)
+  tab = open_timed(alike)
+  tab.type("Essential people", "ana")
+  for key in ["down", "down", "enter"] { tab.press(key) }
+  expect chips(tab) == ["Ana María"]
+}
