@@ -6,17 +6,46 @@ import ../studio
 
 pub view Essentials() {
   var typed = ""
-  live matches = studio.everyone.filter(person => text_search.contains(person.name, @typed))
+
+  fn choose(options: [Option]) {
+    people = options.map(option => person_named(option.label))
+    studio.apply(:essential_people(people.filter(person => not person.id.is_empty())))
+  }
 
   <MultiSelect
     aria-label="Essential people"
     placeholder="Add…"
     allows_custom={true}
     chosen={studio.plan.essential.map(option_for)}
-    options={@matches.map(option_for)}
+    options={suggestions(@typed)}
     on.search={@typed = value}
-    on.change={studio.apply(:essential_people(value.map(option => Person.named(option.label))))}
-  />
+    on.change={choose(value)}
+  >
+    view row(option) {
+      if option.label.is_empty() {
+        <span class="muted">"Type a name, or pick one"</span>
+      } else {
+        {option.label}
+      }
+    }
+  </MultiSelect>
+}
+
+// Enter picks the first suggestion, so that's always what she typed, even if she typed nothing.
+fn suggestions(typed: Str) -> List<Option> {
+  matches = studio.everyone.filter(person => text_search.contains(person.name, typed))
+  if matches.is_empty() { return [] }
+  named = person_named(typed)
+
+  // The field hides an option whose value is chosen. No id has a capital, so this one stays.
+  first = Option { value: "Typed", label: named.name }
+  [first] + matches.filter(person => person.id != named.id).map(option_for)
+}
+
+// Someone who is in the list keeps its spelling, however she typed their name.
+fn person_named(name: Str) -> Person {
+  named = Person.named(name)
+  studio.everyone.first_where(person => person.id == named.id) else named
 }
 
 fn option_for(person: Person) -> Option { Option { value: person.id, label: person.name } }

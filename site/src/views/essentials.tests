@@ -74,3 +74,16 @@ test "the arrow keys pick a suggestion" {
   for key in ["down", "down", "enter"] { tab.press(key) }
   expect chips(tab) == ["Ana María"]
 }
+
+test "once the field is empty again, Enter adds nobody" {
+  set_time_limit(120s)
+  tab = open_timed(alike)
+  tab.type("Essential people", "mari")
+  keys = each("down enter", "down tab", "enter backspace escape escape")
+  for key in keys.words() { tab.press(key) }
+  before = chips(tab)
+  tab.click("Essential people")
+  expect tab.value("Essential people") == "" and tab.is_visible("Type a name, or pick one")
+  tab.press("enter")
+  expect chips(tab) == before
+}
