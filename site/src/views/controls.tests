@@ -1,4 +1,4 @@
-import test_tabs { css, open_tab }
+import test_tabs { BrowserTab, css, open_tab }
 import ./helpers { framed, open_small, shown_shares, slide }
 
 with test_tabs
@@ -67,4 +67,43 @@ test "dragging a share away and back leaves the others as they were" {
   expect shown_shares(tab) == "0 1 1 38"
   tab.click("Undo")
   expect shown_shares(tab) == "2 1 1 36"
+}
+
+// Puts the mouse where the middle of the slider's knob is when it has this amount.
+fn point_to(tab: BrowserTab, label: Str, amount: Int) {
+  [least, most] = ["min", "max"].filter_map(name => tab.attribute(label, name)?.to_int())
+    else panic("a slider has two ends")
+  knob = 16.0
+  travel = tab.bounding_box(label).width - knob
+  tab.point_at(label, knob / 2.0 + travel * F64(amount - least) / F64(most - least), 12.0)
+}
+
+// Presses at the first amount, and lets go at the last.
+fn drag_through(tab: BrowserTab, label: Str, amounts: [Int]) {
+  for at, amount in amounts {
+    point_to(tab, label, amount)
+    if at == 0 { tab.pointer_down() }
+    expect tab.value(label) == "{amount}"
+  }
+
+  tab.pointer_up()
+}
+
+test "a drag that begins on the track is one move, just after another slider was used" {
+  set_time_limit(120s)
+  tab = open_tab("/")
+  tab.resize(1280, 1100)
+  drag_through(tab, "Weight of Parents", [7, 8])
+  drag_through(tab, "Fewest stars", [3, 5])
+  tab.click("Undo")
+  expect tab.value("Fewest stars") == "1" and tab.value("Weight of Parents") == "8"
+  drag_through(tab, "Weight of Parents", [8, 9])
+  point_to(tab, "Pages for the Mass", 40)
+  tab.pointer_down()
+  expect shown_shares(tab) == "39 0 1 0"
+  point_to(tab, "Pages for the Mass", 8)
+  tab.pointer_up()
+  expect shown_shares(tab) == "8 10 8 14"
+  tab.click("Undo")
+  expect shown_shares(tab) == "8 10 8 14" and tab.value("Weight of Parents") == "8"
 }
