@@ -82,6 +82,13 @@ pub fn Change.applied_to(self, take plan: Plan, roll: Roll) -> Plan {
     :moments(moments) => identical(result, Plan { ..old plan, moments })
   }
 
+  // A share that's moved to where it's shown changes nothing, even if a pin has borrowed a page.
+  claim if self is :share(part, pages) and parts_with_pins(roll, old plan) returns needy {
+    if (old plan).shares.with_a_page_for(needy) returns shown {
+      if shown.of(part) == pages { identical(result, old plan) }
+    }
+  }
+
   claim if self is :share(part, pages) {
     result.shares.of(part)
       == if pages == 0

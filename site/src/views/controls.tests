@@ -1,5 +1,5 @@
 import test_tabs { BrowserTab, css, open_tab }
-import ./helpers { framed, open_small, shown_shares, slide }
+import ./helpers { framed, mark_shot, open_small, shown_shares, slide }
 
 with test_tabs
 
@@ -106,4 +106,50 @@ test "a drag that begins on the track is one move, just after another slider was
   expect shown_shares(tab) == "8 10 8 14"
   tab.click("Undo")
   expect shown_shares(tab) == "8 10 8 14" and tab.value("Weight of Parents") == "8"
+}
+
+fn saved(tab: BrowserTab) -> Text { tab.stored(:local, "project") else panic("it was stored") }
+
+type Used = slider | handle | field
+
+fn use_control(tab: BrowserTab, used: Used) {
+  match used {
+    :slider => drag_through(tab, "Weight of Parents", [7, 8, 7])
+    :handle => tab.click("Start of the party")
+    :field => tab.focus("Essential people")
+  }
+}
+
+test "on every slider a drag is one step for Undo, and none if it ends where it began" {
+  set_time_limit(300s)
+  used = each(Used.slider, Used.handle, Used.field)
+  tab = open_small()
+  tab.resize(1280, 1100)
+
+  // The portraits only have a page because their pin borrows one.
+  slide(tab, "Pages for the portraits", 0)
+  mark_shot(tab, "r1", "Pin")
+  tab.reload()
+  before = saved(tab)
+  sliders: List<(Text, Int, Int)> = [
+    ("Pages for the Mass", 30, 20),
+    ("Pages for the portraits", 30, 20),
+    ("Weight of Friends", 9, 6),
+    ("Fewest stars", 3, 5),
+    ("Percent that a second appearance counts for", 80, 20),
+    ("Longest pause in a burst", 9, 6),
+  ]
+  for (label, pressed, last) in sliders {
+    start = tab.value(label).to_int() else panic("it's a number")
+    for amounts in [[pressed, last, start], [start, pressed, last], [pressed, start, last]] {
+      use_control(tab, used)
+      drag_through(tab, label, amounts)
+      if amounts[2] != start {
+        expect saved(tab) != before and tab.value(label) == "{last}"
+        tab.click("Undo")
+      }
+
+      expect saved(tab) == before and tab.is_disabled("Undo")
+    }
+  }
 }
