@@ -116,7 +116,7 @@ This is **checked at run time**: a saved celebration is refused, with a notice, 
 - **Tabs and warnings** stay in view as the page scrolls, and in a narrow window the tabs are at the bottom. The warnings have room for three lines, or four in a narrow window, and the rest scroll. Two or more are counted. Their box ends between lines, and scrolling stops at a warning, except within one that's taller than the box.
 - **Versions.** Restoring one brings back its settings, and keeps the current pins, left-out shots, essential people and moments too. If a shot is left out now and the version didn't leave it out, the message says that left-out shots were kept out, even if that shot wouldn't have been chosen. Editing the list keeps everything, and warns of a pin whose shot has gone. It asks first if another tab has changed the list or the title meanwhile. A new list starts over.
 - **Left-out shots** are known by their exact names, so one that's renamed, even from `m3` to `M3`, can be chosen again. One warning counts the left-out names that are no longer in the list, and gives up to five. Its button forgets them all, as one step for Undo. Until then, a name that returns to the list is still left out.
-- **Undo** goes back 100 steps, until she leaves the page or changes anything in another tab.
+- **Undo** goes back 100 steps, until she leaves the page or changes anything in another tab. A drag of a slider or a handle is one step, wherever it's pressed and whatever she used before. One that ends where it began changes nothing.
 
 ## Limits
 

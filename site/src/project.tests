@@ -37,6 +37,16 @@ test "no part can be made to start before the first page, nor the Mass after it"
   expect Part.all.map(part => project.plan.shares.of(part)) == [0, 0, 26, 14]
 }
 
+test "a handle that can't move changes nothing, even where a pin has borrowed a page" {
+  var project = Project("", ShotList { text: "name, time, part\nm, 13:00:00, mass" })
+  roll = project.list.reading().roll
+  project.apply(:share(:mass, 0), roll)
+  project.apply(:mark("m", :pinned), roll)
+  before = copy project
+  project.apply(:start(:portraits, -1), roll)
+  expect project == before
+}
+
 test "a new list starts with Her alone only if six bursts have a portrait of her alone" {
   five = List.filled_by(5, at => "p{at}, 16:0{at}:00, portraits, Sofía").join("\n")
   (sixth, starts_with_it) = each(

@@ -82,36 +82,35 @@ pub fn Change.applied_to(self, take plan: Plan, roll: Roll) -> Plan {
     :moments(moments) => identical(result, Plan { ..old plan, moments })
   }
 
-  // A share that's moved to where it's shown changes nothing, even if a pin has borrowed a page.
+  // A share gets the pages that she asks for, and at least one if it has a pin. If those are what
+  // it's shown with, nothing changes, even where a pin has borrowed a page.
   claim if self is :share(part, pages) and parts_with_pins(roll, old plan) returns needy {
+    has_pin = roll.shots.any(shot => shot.part == part and (old plan).is_pinned(shot))
+    wanted = if pages == 0 and has_pin { 1 } else { pages }
     if (old plan).shares.with_a_page_for(needy) returns shown {
-      if shown.of(part) == pages { identical(result, old plan) }
+      if shown.of(part) == wanted {
+        identical(result, old plan)
+      } else {
+        result.shares.of(part) == wanted
+      }
     }
-  }
-
-  claim if self is :share(part, pages) {
-    result.shares.of(part)
-      == if pages == 0
-          and roll.shots.any(shot => shot.part == part and (old plan).is_pinned(shot)) {
-            1
-          } else {
-            pages
-          }
   }
 
   match self {
     :share(part, pages) => {
       needy = parts_with_pins(roll, plan)
       shown = plan.shares.with_a_page_for(needy)
-      plan.shares =
-        shown.resized(part, max(pages, if needy.has(part) { 1 } else { 0 }), needy: needy)
+      wanted = max(pages, if needy.has(part) { 1 } else { 0 })
+      if wanted != shown.of(part) { plan.shares = shown.resized(part, wanted, needy: needy) }
     }
     // The Mass always starts on the first page.
     :start(_, 0) | :start(:mass, _) => {}
     :start(part, pages_later) => {
       needy = parts_with_pins(roll, plan)
-      plan.shares = plan.shares.with_a_page_for(needy)
-      plan.shares.shift_start(part, pages_later.clamp(-page_count, page_count), needy)
+      shown = plan.shares.with_a_page_for(needy)
+      var shifted = shown
+      shifted.shift_start(part, pages_later.clamp(-page_count, page_count), needy)
+      if shifted != shown { plan.shares = shifted }
     }
     :pace(part, pace) => plan.paces[Int(part)] = pace
     :weight(group, weight) => plan.weights[Int(group)] = weight

@@ -104,16 +104,29 @@ view Repeats() {
 
 // A browser sends no `change` for a drag that ends where it began, so other events end one too.
 view Slider(label: Str, amount: Int, least: Int = 0, most: Int, on.move: Int, ...input) {
+  var is_moving = false
+
+  fn move_to(chosen: Int) {
+    @is_moving = true
+    on.move(chosen)
+  }
+
+  // A press on another slider's track begins its drag before this one loses the focus.
+  fn end_own_move() {
+    if @is_moving { studio.settle() }
+    @is_moving = false
+  }
+
   <input
     type="range"
     aria-label={label}
     min={least}
     max={most}
     value={amount}
-    on.input={on.move(value)}
-    on.change={studio.settle()}
-    on.pointerup={studio.settle()}
-    on.blur={studio.settle()}
+    on.input={move_to(value)}
+    on.change={end_own_move()}
+    on.pointerup={end_own_move()}
+    on.blur={end_own_move()}
     ...
   />
 }

@@ -115,7 +115,10 @@ type Used = slider | handle | field
 fn use_control(tab: BrowserTab, used: Used) {
   match used {
     :slider => drag_through(tab, "Weight of Parents", [7, 8, 7])
-    :handle => tab.click("Start of the party")
+    :handle => {
+      tab.click("Start of the party")
+      expect tab.is_focused("Start of the party")
+    }
     :field => tab.focus("Essential people")
   }
 }
