@@ -1,0 +1,36 @@
+import test_tabs { BrowserTab, css }
+import ./helpers { add_moment, framed, open_timed, show_screen }
+
+with test_tabs
+
+const two_days = """
+  M1, 2026-11-14 13:00:00, 4, Sofía
+  R1, 2026-11-07 17:00:00, 4, Sofía
+  """
+
+fn status_of(tab: BrowserTab, name: Str) -> Text {
+  show_screen(tab, "Shots")
+  rows = tab.texts(css("tbody tr"))
+  at = rows.find_where(row => row.contains(name)) else panic("it's in the list")
+  tab.texts(css("tbody tr > :nth-child(7)"))[at]
+}
+
+test "a moment that moves half of a burst to the portraits of another day doesn't split it" {
+  set_time_limit(120s)
+  date = each("", "2026-11-14 ")
+  tab = open_timed("{two_days}\nK1, {date}13:30:59, 5, Sofía\nK2, 13:31:00, 5, Sofía")
+  expect framed(tab) == "M1 K1 R1"
+  add_moment(tab, "Garden", "Portraits", 1, first: "13:31", last: "13:40")
+  show_screen(tab, "Album")
+  expect framed(tab) == "M1 R1 K2" and status_of(tab, "K1") == "Near duplicate"
+  tab.click("K2")
+  expect tab.texts(css(".burst .shot-name")) == ["K1", "K2"]
+}
+
+test "an undated burst holds across the start of a part from another day" {
+  set_time_limit(120s)
+  undated = "K1, 15:59:59, 5, Sofía\nK2, 16:00:00, 4, Sofía\nR2, 17:00:01, 3, Sofía"
+  tab = open_timed("{two_days}\n{undated}")
+  expect framed(tab) == "M1 K1 R1"
+  for name in ["K2", "R2"] { expect status_of(tab, name) == "Near duplicate" }
+}
