@@ -2,7 +2,7 @@
 import csv
 import json { Json }
 import unicode
-import ../rules/bursts { Roll }
+import ../rules/bursts { BurstGap, Roll, are_near_duplicates, longest_gap }
 import ../rules/coverage { part_after_moves }
 import ../rules/part { Part }
 import ../rules/plan { Plan }
@@ -69,6 +69,15 @@ pub fn Reading.roll_for(self, plan: Plan) -> Roll {
     }
   }
 
+  // No moment changes a burst.
+  claim every gap: BurstGap {
+    every at, shot in result.shots {
+      every was_at, was in @roll.shots {
+        if was.name == shot.name { result.bursts(gap)[at] == @roll.bursts(gap)[was_at] }
+      }
+    }
+  }
+
   Roll(with_dates(@lines.map(line => {
     if line.names_part {
       line.shot
@@ -94,6 +103,19 @@ pub fn ShotList.with_times_kept(self) -> ShotList {
 
 // A time without a date is from the same day as the rest of its part, or else of the whole list.
 fn with_dates(shots: [Shot]) -> List<Shot> {
+  claim result.size == shots.size
+
+  // Undated shots that could be in one burst stay as close as they are, whatever their parts.
+  claim every at, shot in shots {
+    every other_at, other in shots {
+      if day_of(shot.time) == 0
+          and day_of(other.time) == 0
+          and are_near_duplicates(shot, other, longest_gap) {
+        result[at].time - result[other_at].time == shot.time - other.time
+      }
+    }
+  }
+
   days = Part.all.map(part => {
     middle_day(shots.filter(shot => shot.part == part)) else middle_day(shots) else 0
   })

@@ -1,5 +1,5 @@
 import random
-import ../rules/helpers { drafted, plan_with }
+import ../rules/helpers { drafted, plan_with, with_drawn_moments }
 import ../rules/shot { names_of }
 import ./clock { to_second }
 
@@ -298,4 +298,38 @@ test "a moment moves no shot whose line names its part, and gives an undated one
   expect roll.shots.map(shot => "{shot.name} {shot.part.name}")
     == ["studio portraits", "dinner party", "toast party", "dance party"]
   expect reading.roll_for(Plan {}) == reading.roll
+}
+
+fn bursts_by_name(roll: Roll, gap: BurstGap) -> Map<Text, Seconds> {
+  bursts = roll.bursts(gap)
+  Map.of(List.filled_by(bursts.size, at => at), at => (roll.shots[at].name, bursts[at]))
+}
+
+test "undated shots within the pause are one burst, and no moment changes any burst" (
+  gap: BurstGap,
+  seed: u64,
+) {
+  // Each part is on its own day, and all of them begin in the few minutes around midnight.
+  var rng = random.new(seed), undated = List<(Text, Seconds)>()
+  var text = "name,time,part,people"
+  for part in Part.all {
+    text.add("\n{part.name},2026-11-1{Int(part)} 12:00:00,{part.name}")
+  }
+
+  for at in 0..rng.below(60) {
+    time = day - 60 + rng.below(240)
+    date = if rng.below(4) == 0 { "2026-11-1{rng.below(5)} " } else { "" }
+    part = if rng.below(4) == 0 { Part.all[rng.below(4)].name } else { "" }
+    text.add("\ns{at},{date}{to_second(time)},{part},{["Luz", "Mamá"][rng.below(2)]}")
+    if date.is_empty() { undated.push(("s{at}", time)) }
+  }
+
+  reading = ShotList { text, schedule: Schedule { starts: [day - 60, 0, 60, 120] } }.reading()
+  listed = bursts_by_name(reading.roll, gap)
+  expect bursts_by_name(reading.roll_for(with_drawn_moments(Plan {}, edit rng)), gap) == listed
+  for (name, time) in undated {
+    for (other, other_time) in undated {
+      if (time - other_time).abs() <= gap { expect listed[name] == listed[other] }
+    }
+  }
 }

@@ -1,8 +1,10 @@
 // A burst is a run of near duplicates: shots of any parts, each taken just after the one before.
 import ./shot { Seconds, Shot }
 
+pub const longest_gap = 10
+
 // The longest pause within a burst, in seconds.
-pub type BurstGap = Int where 0 <= it <= 10
+pub type BurstGap = Int where 0 <= it <= longest_gap
 
 // A celebration's shots, part by part and then in the order that they were taken.
 pub type Roll { pub readonly shots: List<Shot> }
