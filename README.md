@@ -51,7 +51,7 @@ These are **proved** for every list of shots and every setting. They start from 
 - No shot appears twice, no two shots have one name, and a shot that she left out doesn't appear.
 - A shot with fewer stars than she asked for appears only if she pinned it. At 1, no shot has too few.
 - Every pinned shot in the list appears. A part has more shots than frames only if all of them are pinned.
-- Two shots come from one burst only if both are pinned, whatever their parts. But if the parts are on different days, lines with no date can be given different days, and their burst is then taken for two.
+- Two shots come from one burst only if both are pinned, whatever their parts.
 - A shot is passed over only if it's *ruled out*, its burst is already in the album, or its part's frames are full. Ruled out means left out, or with too few stars and no pin.
 - An essential person is listed as missing exactly when no page shows them.
 - They're missing only if each of their shots is ruled out, is in a part with no pages, or has lost its burst or all its part's frames to pins and other essential people. Another choice of shots might still have shown everyone (see Limits).
@@ -65,6 +65,9 @@ These are **proved** for every list of shots and every setting. They start from 
 - A moment is refused exactly when its name is blank or taken, it has one time, its last minute is before its first, or it has changed since she opened it. Otherwise it's kept as entered, apart from spare spaces, and the others stay as they were. Which names count as blank or the same is only tested.
 - Its own shots are those described above.
 - A shot whose line names a part stays there. Any other goes to the part of the shortest timed moment that covers it, or the first added of those that tie, and stays if there's none. No shot is lost or doubled.
+- No moment changes which shots form a burst, whatever the pause.
+
+**Dates,** by the claims of `with_dates` in lists/shot_list.stet: giving undated shots their days changes no dated shot and no time of day. Two undated shots that are within ten seconds, in the day that runs from 05:00, stay as close as they were, whatever their parts. So they're in one burst if they're within the pause.
 
 **Her changes,** in rules/change.stet, rules/version.stet and project.stet. These don't cover Undo or pasting a new list, which replace the whole celebration, pins and versions included.
 
@@ -89,7 +92,7 @@ These are **proved** for every list of shots and every setting. They start from 
 
 The proofs stop there, and these are **only tested**:
 
-- Reading a list: its headings, cells, times and dates, the day that's given to a line with no date, matching the spellings of a person's name, guessing people's groups and who the quinceañera is, and placing shots in parts by the accepted times. All that's proved is that no name is read twice, that stored times aren't guessed again, and how moments then move the shots.
+- Reading a list: its headings, cells, times and dates, which day is given to a line with no date, matching the spellings of a person's name, guessing people's groups and who the quinceañera is, and placing shots in parts by the accepted times. All that's proved is that no name is read twice, that stored times aren't guessed again, that dating keeps close undated shots together, and how moments then move the shots.
 - Which of the allowed shots are chosen, including the order of the moments' turns, and the reason that's shown for one that isn't. Both are compared with a slow model, in rules/model.tests, on generated celebrations with pins, essential people, moments, left-out shots, shots of nobody, bursts and each setting for stars.
 - That weak shots are passed over just as if they were left out, on such celebrations too, and that at 1 the sample's album is the one that the build before the setting chose.
 - Who gets a shot when essential people compete, by the same model. If there are just two, both appear whenever any album could show both, which is compared with a search of every choice.
@@ -104,7 +107,8 @@ This is **checked at run time**: a saved celebration is refused, with a notice, 
 
 ## What the brief left open
 
-- **Parts.** A list needn't name them. The page takes the three longest pauses as the breaks, and she can correct the times or reorder them. The times with which a list was accepted, guessed or not, stay through every edit and reload, until she changes one or presses *Guess again*. She can press that in any edit that shows the times, and the guess then follows the list until it's accepted. Otherwise only a new list is guessed, or one that has never needed times because every line named its part. Placing goes by the time of day, so portraits from another day need a `part` column. A time without a date is from the same day as the rest of the part where it ends up, and is after midnight if it's before 05:00. A part's cell that mentions two parts means the first.
+- **Parts.** A list needn't name them. The page takes the three longest pauses as the breaks, and she can correct the times or reorder them. The times with which a list was accepted, guessed or not, stay through every edit and reload, until she changes one or presses *Guess again*. She can press that in any edit that shows the times, and the guess then follows the list until it's accepted. Otherwise only a new list is guessed, or one that has never needed times because every line named its part. Placing goes by the time of day, so portraits from another day need a `part` column. A part's cell that mentions two parts means the first.
+- **Undated lines.** A time without a date is after midnight if it's before 05:00, and its day is a guess. Undated shots that follow each other within ten seconds, the longest pause that she can set, all take the day of the first one's part, before any moment moves them. A part's day is the middle one of its dated shots, or of the whole list's if it has none.
 - **Lists.** A shot whose name is repeated is skipped and reported, even if its case differs, or how its accents were typed.
 - **Headings.** A line is taken for headings if it has no time, heads both a name and a time, and has two cells that are plainly headings, as "File name" is and "Foto del pastel" isn't. People can run on under blank headings. The dialog names each column that isn't read, such as a date that's apart from its time.
 - **Bursts.** A burst is a run of shots, each at most two seconds after the last, whatever their parts and however they were placed in them. She can set that pause from 0 to 10. A shot's dialog shows its whole burst, in order of time. Undated portraits from another day may join a burst of the Mass, and dating every line keeps them apart.
@@ -121,6 +125,7 @@ This is **checked at run time**: a saved celebration is refused, with a notice, 
 ## Limits
 
 - **Bursts go by time,** and not by who is in them. Three minutes of waltz shot every two seconds give one photograph, unless she shortens the pause or pins more.
+- **An undated line can get the wrong day** when the parts are on different days, as when a moment moves it to another day's part. It's then out of order in its part, and may miss its burst of dated shots or join another. Giving the line a date settles it.
 - **A pinned burst gives no unpinned shot,** even for an essential person, who is named in a warning instead. That's stricter than the brief, so that pinning swaps a shot and doesn't double it.
 - **When three or more essential people compete,** the search can miss an album that shows them all, even with frames to spare. Whoever is missing is named in a warning, and a pin settles it.
 - **A moment moves shots before any are chosen.** If it moves an essential person's only shot to a part with no room for it, they're named in a warning.

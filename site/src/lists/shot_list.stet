@@ -2,7 +2,9 @@
 import csv
 import json { Json }
 import unicode
-import ../rules/bursts { BurstGap, Roll, are_near_duplicates, longest_gap }
+import ../rules/bursts {
+  BurstGap, Roll, are_near_duplicates, bursts_among, bursts_go_by_time, longest_gap,
+}
 import ../rules/coverage { part_after_moves }
 import ../rules/part { Part }
 import ../rules/plan { Plan }
@@ -29,8 +31,9 @@ pub type Reading {
   lines: List<Line>,
 }
   claim @lines.all_distinct(line => line.shot.name)
+  claim is_permutation(@roll.shots, @lines.map(line => line.shot))
 
-// A shot as it was listed, which may be without its date.
+// A shot as it was listed, and then dated.
 type Line { shot: Shot, names_part: Bool }
 
 type Row { name: Text, time: Seconds, rating: Rating, people: List<Person>, part: Part? }
@@ -45,19 +48,19 @@ pub fn ShotList.reading(self) -> Reading {
 
   (rows, skipped, unread_columns) = read_rows(@text)
   schedule = @schedule else Schedule.guess(rows.map(row => row.time))
-  lines = rows.map(row => {
+  shots = with_dates(rows.map(row => {
     part = row.part else schedule.part_at(row.time)
-    shot = Shot { name: row.name, time: row.time, part, rating: row.rating, people: row.people }
-    Line { shot, names_part: row.part is not none }
-  })
+    Shot { name: row.name, time: row.time, part, rating: row.rating, people: row.people }
+  }))
 
-  roll = Roll(with_dates(lines.map(line => line.shot)))
+  roll = Roll(shots)
+  lines =
+    List.filled_by(rows.size, at => Line { shot: shots[at], names_part: rows[at].part is not none })
   uses_schedule = rows.any(row => row.part is none)
   Reading { roll, skipped, unread_columns, schedule, uses_schedule, lines }
 }
 
-// Returns the shots in the parts where they end up. They're moved before they're dated, since a
-// time without a date takes the day of its part.
+// Returns the shots in the parts where they end up.
 pub fn Reading.roll_for(self, plan: Plan) -> Roll {
   // No shot is lost or doubled, and one whose line names a part stays there.
   claim result.shots.size == @lines.size
@@ -76,15 +79,17 @@ pub fn Reading.roll_for(self, plan: Plan) -> Roll {
         if was.name == shot.name { result.bursts(gap)[at] == @roll.bursts(gap)[was_at] }
       }
     }
+  } by {
+    bursts_go_by_time(result, @roll, gap, shot.time)
   }
 
-  Roll(with_dates(@lines.map(line => {
+  Roll(@lines.map(line => {
     if line.names_part {
       line.shot
     } else {
       Shot { ..line.shot, part: part_after_moves(line.shot, plan) }
     }
-  })))
+  }))
 }
 
 // Turns a guess into the list's own times, so that they outlast a change to its text. A list whose
@@ -101,9 +106,13 @@ pub fn ShotList.with_times_kept(self) -> ShotList {
   ShotList { text: @text, schedule: if reading.uses_schedule { reading.schedule } else { none } }
 }
 
-// A time without a date is from the same day as the rest of its part, or else of the whole list.
+// Undated shots that any pause could make one burst share a day. It's the day of the first one's
+// part, or else of the whole list.
 fn with_dates(shots: [Shot]) -> List<Shot> {
   claim result.size == shots.size
+  claim every at, shot in shots {
+    result[at].time % day == shot.time % day and (day_of(shot.time) == 0 or result[at] == shot)
+  }
 
   // Undated shots that could be in one burst stay as close as they are, whatever their parts.
   claim every at, shot in shots {
@@ -120,8 +129,12 @@ fn with_dates(shots: [Shot]) -> List<Shot> {
     middle_day(shots.filter(shot => shot.part == part)) else middle_day(shots) else 0
   })
 
-  shots.map(shot => {
-    added = if day_of(shot.time) == 0 { days[Int(shot.part)] * day } else { 0 }
+  // Of two shots at one time, the one that's listed first counts.
+  part_by_time = Map.of(shots.reversed(), shot => (shot.time, shot.part))
+  starts = bursts_among(shots, longest_gap)
+  List.filled_by(shots.size, at => {
+    shot = shots[at]
+    added = if day_of(shot.time) == 0 { days[Int(part_by_time[starts[at]])] * day } else { 0 }
     Shot { ..shot, time: shot.time + added }
   })
 }

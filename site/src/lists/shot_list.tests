@@ -255,14 +255,27 @@ test "a sheet reads back whatever its columns' order and wording, and however it
 
 type SinceDawn = Int where 0 <= it < 24 * 3600
 
-test "leaving out some of the dates moves no shot" (drawn: List<(Part, SinceDawn, Bool)>) {
+// Follows undated shots back, ten seconds or less at a time, and returns the first one's part.
+fn first_part(time: SinceDawn, undated: [(Part, SinceDawn, Bool)]) -> Part {
+  (part, earliest, _) = undated
+      .filter(((_, other, _)) => time - 10 <= other <= time)
+      .min_by(((_, other, _)) => other)
+    else panic("it's undated itself")
+  if earliest == time { part } else { first_part(earliest, undated) }
+}
+
+test "an undated shot has the day of its part, or of the part where its undated run began" (
+  drawn: List<(Part, SinceDawn, Bool)>,
+) {
   // The portraits were taken a week before the rest.
   var full = "name,time,part\np,2026-11-07 12:00:00,portraits\nm,2026-11-14 12:00:00,mass"
   full.add("\nw,2026-11-14 20:00:00,waltz\nf,2026-11-15 01:00:00,party")
   var mixed = copy full
+  undated = drawn.filter(((_, _, has_date)) => not has_date)
   for at, (part, seconds, has_date) in drawn {
     time = 5 * 3600 + seconds
-    date = "2026-11-{(if part == :portraits { 7 } else { 14 }) + time / (24 * 3600)} "
+    deciding = if has_date { part } else { first_part(seconds, undated) }
+    date = "2026-11-{(if deciding == :portraits { 7 } else { 14 }) + time / (24 * 3600)} "
     full.add("\ns{at},{date}{to_second(time)},{part.name}")
     mixed.add("\ns{at},{if has_date { date } else { "" }}{to_second(time)},{part.name}")
   }
@@ -284,7 +297,7 @@ test "any text can be pasted" (before: Text, cells: List<Text>) {
   _ = described("{before}\na,16:00,3,{cells.join(",")}\n{cells.join(",")}")
 }
 
-test "a moment moves no shot whose line names its part, and gives an undated one its new part's day" {
+test "a moment moves no shot whose line names its part, and leaves an undated one on its day" {
   text = """
     name, time, part
     studio, 2026-11-01 19:10:00, portraits
@@ -296,7 +309,7 @@ test "a moment moves no shot whose line names its part, and gives an undated one
   reading = ShotList { text, schedule }.reading()
   roll = reading.roll_for(plan_with([drafted("Hall", times: "19:00 20:59")]))
   expect roll.shots.map(shot => "{shot.name} {shot.part.name}")
-    == ["studio portraits", "dinner party", "toast party", "dance party"]
+    == ["studio portraits", "toast party", "dinner party", "dance party"]
   expect reading.roll_for(Plan {}) == reading.roll
 }
 

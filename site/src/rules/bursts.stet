@@ -49,9 +49,31 @@ pub fn Roll.bursts(self, gap: BurstGap) -> List<Seconds> {
     }
   }
 
-  times = @shots.map(shot => shot.time).sorted()
+  bursts_among(@shots, gap)
+}
+
+// The same for shots in any order.
+pub fn bursts_among(shots: [Shot], gap: BurstGap) -> List<Seconds> {
+  times = shots.map(shot => shot.time).sorted()
   starts = burst_starts(times, gap)
-  @shots.map(shot => starts[first_position(times, shot.time)])
+  shots.map(shot => starts[first_position(times, shot.time)])
+}
+
+// A shot's burst depends on the shots' times, and not on their parts or their order.
+pub proof fn bursts_go_by_time(a: Roll, b: Roll, gap: BurstGap, time: Seconds) {
+  require a.shots.all(shot => b.shots.any(other => other.time == shot.time))
+  require b.shots.all(shot => a.shots.any(other => other.time == shot.time))
+  claim every at, shot in a.shots {
+    every other_at, other in b.shots {
+      if shot.time == time and other.time == time { a.bursts(gap)[at] == b.bursts(gap)[other_at] }
+    }
+  }
+
+  decreases time
+
+  if a.shots.first_where(shot => shot.time < time <= shot.time + gap) is some(earlier) {
+    bursts_go_by_time(a, b, gap, earlier.time)
+  }
 }
 
 // Returns the time at which each one's burst began.
