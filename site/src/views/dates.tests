@@ -34,3 +34,25 @@ test "an undated burst holds across the start of a part from another day" {
   expect framed(tab) == "M1 K1 R1"
   for name in ["K2", "R2"] { expect status_of(tab, name) == "Near duplicate" }
 }
+
+const sheet = """
+  Archivo, Fecha, Hora, Estrellas, Personas
+  A, 07/11/2026, 17:00:00, 4, Sofía
+  B, 14/11/2026, 16:30:00, 4, Sofía
+  C, 14/11/2026, 17:00:01, 4, Abuela Tere
+  """
+
+test "a column of dates is read with the times, and a date that can't be read loses no shot" {
+  set_time_limit(120s)
+  tab = open_timed(sheet)
+  expect framed(tab) == "A B C"
+  tab.click("Edit the list")
+  expect not tab.has_text(css("dialog"), "n't read")
+  tab.type("List of shots", "{sheet}\nD, sábado, 18:00:00, 4, Sofía")
+  expect tab.texts(css(".findings")) == ["Found 4 shots of 2 people."]
+  expect tab.count(css(".skipped")) == 0
+  expect tab.texts(css(".unread-dates b")) == ["The page couldn't read 1 date"]
+  expect tab.texts(css(".unread-dates li")) == ["Line 5: “sábado”."]
+  tab.click("Use this list")
+  expect framed(tab) == "A B C D"
+}
