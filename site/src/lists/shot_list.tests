@@ -346,3 +346,41 @@ test "undated shots within the pause are one burst, and no moment changes any bu
     }
   }
 }
+
+table Written | date: Str             | joined: Str {
+  day_first   | "07/11/2026"          | "07/11/2026"
+  year_first  | "2026-11-14"          | "2026-11-14"
+  short       | "15/11/26"            | "15/11/26"
+  with_a_time | "2026-11-08 00:00:00" | "2026-11-08"
+  blank       | ""                    | ""
+  weekday     | "sábado"              | ""
+  impossible  | "11/31/2026"          | ""
+  number      | "1"                   | ""
+}
+
+type Dating = (Written, Daytime, Bool)
+
+const date_headings: List<(Text, Text)> = [
+  ("Fecha", "Hora"), ("Date", "Time taken"), ("Date taken", "Time"),
+  ("Fecha de la toma", "Hora de captura"),
+]
+
+test "a date's column and a time's read as one cell, and no date costs a line its shot" (
+  drawn: List<Dating>,
+  separator: Separator,
+  is_date_first: Bool,
+) {
+  (date_heading, time_heading) = date_headings[drawn.size % date_headings.size]
+  var rows: List<List<Text>> = [["name", date_heading, time_heading]], joined = "name,time"
+  for at, (written, seconds, has_own_date) in drawn {
+    // This takes in the small hours too.
+    time = "{if has_own_date { "2026-10-31 " } else { "" }}{to_second(seconds + 3 * 3600)}"
+    rows.push(["s{at}", written.date, time])
+    joined.add("\ns{at},{if has_own_date { "" } else { written.joined }} {time}")
+  }
+
+  order = if is_date_first { [0, 1, 2] } else { [2, 0, 1] }
+  text = rows.map(cells => order.map(at => cells[at]).join(separator.text)).join("\n")
+  expect_to_read(text, ShotList { text: joined }.reading().roll.shots)
+  expect ShotList { text }.reading().unread_columns == []
+}
