@@ -14,11 +14,27 @@ pub fn day_of(moment: Seconds) -> Size { max(moment - dawn, 0) / day }
 
 // Reads a time such as "16:05", "4:05:09 p. m." or "2026:11:14 16:05:09".
 pub fn read_time(text: Str) -> Seconds? {
-  spelled = text.lower_ascii().replace("\u{a0}", " ").replace("\u{202f}", " ").replace("t", " ")
+  spelled = respelled(text)
   if read_time_of_day(spelled) is some(seconds) { return dawn + since_dawn(seconds) }
   (date, hours) = spelled.trim().cut(' ')
   days = try read_date(date)
   days * day + try read_time_of_day(try hours)
+}
+
+pub fn is_a_time(cell: Str) -> Bool {
+  cell.has(':') and read_time(cell.replace("\"", "").trim()) is not none
+}
+
+// Gives a time the date in another cell, as if the two were one. A spreadsheet may write 00:00
+// after a date, so any time in that cell is ignored.
+pub fn on_date(moment: Seconds, cell: Str) -> Seconds? {
+  (date, _) = respelled(cell).trim().cut(' ')
+  days = try read_date(date)
+  days * day + moment % day
+}
+
+fn respelled(text: Str) -> Text {
+  text.lower_ascii().replace("\u{a0}", " ").replace("\u{202f}", " ").replace("t", " ")
 }
 
 // Returns the days since 1970. A date begins with its year, or else with its day, as in Mexico.

@@ -1,10 +1,15 @@
 // Which cell of a line holds what. Headings and parts may be in English or in Spanish.
 import text_search
 import ../rules/part { Part }
+import ./clock { is_a_time }
 
+// `date` is for dates that are apart from their times. `is_date_sure` says that the headings of
+// both are plain.
 pub data Columns {
   name: Size = 0,
   time: Size = 1,
+  date: Size? = none,
+  is_date_sure: Bool = false,
   rating: Size? = 2,
   people: List<Size> = [3],
   part: Size? = none,
@@ -28,7 +33,7 @@ const filler_words =
   "and appears capture in is of original the aparece aparecen captura de del el en la las y"
 
 // A plain heading has no words but the topics' and the fillers.
-type Heading { column: Size, topic: Topic, is_plain: Bool }
+type Heading { column: Size, topic: Topic, is_plain: Bool, names_a_date: Bool }
 
 // Returns none if these cells aren't headings. Those name both a shot and its time, and at least
 // two are plain. "Foto del pastel, sin hora" has the words of headings, but taking it for them
@@ -37,9 +42,16 @@ pub fn Columns.from_headings(cells: [Text]) -> Columns? {
   var known = List<Heading>()
   for column, cell in cells { known.push(read_heading(cell, column) else continue) }
   if known.count(heading => heading.is_plain) < 2 { return none }
+  time = try column_for(known, [:time, :taken, :date])
+  dates = known.filter(heading => heading.column != time and heading.names_a_date)
+  date = dates.min_by(heading => not heading.is_plain)?.column
   Columns {
     name: try column_for(known, [:name]),
-    time: try column_for(known, [:time, :taken, :date]),
+    time,
+    date,
+    is_date_sure: known.all(
+      heading => heading.is_plain or (heading.column != time and heading.column != date)
+    ),
     rating: column_for(known, [:rating]),
     people: with_blanks_after(column_for(known, [:people, :keywords]), cells),
     part: column_for(known, [:part]),
@@ -47,9 +59,17 @@ pub fn Columns.from_headings(cells: [Text]) -> Columns? {
   }
 }
 
+// Returns the column with the date of this line's time. Under headings such as "Date taken" and
+// "Modified time", a cell that has a time too is about something else.
+pub fn Columns.date_in(self, cells: [Text]) -> Size? {
+  cell = try cells.get(try @date)
+  if @is_date_sure or not is_a_time(cell) { @date } else { none }
+}
+
 // Names the columns that aren't read, but in which this line has something.
 pub fn Columns.unread_in(self, cells: [Text]) -> List<Text> {
-  used = [some(@name), some(@time), @rating, @part].filter_map(column => column) + @people
+  used = [some(@name), some(@time), @date_in(cells), @rating, @part].filter_map(column => column)
+    + @people
   var unread = List<Text>()
   for column, heading in @headings {
     if used.has(column) or (cells.get(column) else "").is_empty() { continue }
@@ -66,7 +86,8 @@ fn read_heading(cell: Str, column: Size) -> Heading? {
     is_among(word, filler_words) or Topic.all.any(other => is_among(word, other.words))
   })
 
-  Heading { column, topic, is_plain }
+  names_a_date = topic is :taken | :date and words.any(word => is_among(word, Topic.date.words))
+  Heading { column, topic, is_plain, names_a_date }
 }
 
 // Prefers the topic that's earlier in the table, and then a plain heading.

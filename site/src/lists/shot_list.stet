@@ -9,7 +9,7 @@ import ../rules/coverage { part_after_moves }
 import ../rules/part { Part }
 import ../rules/plan { Plan }
 import ../rules/shot { Person, Rating, Seconds, Shot, without_repeats }
-import ./clock { day, day_of, read_time }
+import ./clock { day, day_of, is_a_time, on_date, read_time }
 import ./columns { Columns, read_part }
 import ./schedule { Schedule }
 
@@ -19,6 +19,7 @@ pub data ShotList { text: Text, schedule: Schedule? = none }
 pub ShotList is Json
 
 pub data Skipped { key line: Int, why: Text }
+pub data UnreadDate { key line: Int, text: Text }
 
 // `roll` has the shots where their lines and the schedule put them, before any moment moves them.
 // `uses_schedule` is false if every line names its own part.
@@ -26,6 +27,7 @@ pub type Reading {
   pub readonly roll: Roll,
   pub readonly skipped: List<Skipped>,
   pub readonly unread_columns: List<Text>,
+  pub readonly unread_dates: List<UnreadDate>,
   pub readonly schedule: Schedule,
   pub readonly uses_schedule: Bool,
   lines: List<Line>,
@@ -36,7 +38,15 @@ pub type Reading {
 // A shot as it was listed, and then dated.
 type Line { shot: Shot, names_part: Bool }
 
-type Row { name: Text, time: Seconds, rating: Rating, people: List<Person>, part: Part? }
+type Row {
+  name: Text,
+  time: Seconds,
+  unread_date: Text?,
+  rating: Rating,
+  people: List<Person>,
+  part: Part?,
+}
+
 type BadLine { why: Text }
 
 pub fn ShotList.reading(self) -> Reading {
@@ -46,7 +56,7 @@ pub fn ShotList.reading(self) -> Reading {
   // Whatever the text is, times that were kept aren't guessed again.
   claim if @schedule is some(kept) { result.schedule == kept }
 
-  (rows, skipped, unread_columns) = read_rows(@text)
+  (rows, skipped, unread_columns, unread_dates) = read_rows(@text)
   schedule = @schedule else Schedule.guess(rows.map(row => row.time))
   shots = with_dates(rows.map(row => {
     part = row.part else schedule.part_at(row.time)
@@ -57,7 +67,7 @@ pub fn ShotList.reading(self) -> Reading {
   lines =
     List.filled_by(rows.size, at => Line { shot: shots[at], names_part: rows[at].part is not none })
   uses_schedule = rows.any(row => row.part is none)
-  Reading { roll, skipped, unread_columns, schedule, uses_schedule, lines }
+  Reading { roll, skipped, unread_columns, unread_dates, schedule, uses_schedule, lines }
 }
 
 // Returns the shots in the parts where they end up.
@@ -144,7 +154,7 @@ fn middle_day(shots: [Shot]) -> Size? {
   days.get(days.size / 2)
 }
 
-fn read_rows(text: Str) -> (List<Row>, List<Skipped>, List<Text>) {
+fn read_rows(text: Str) -> (List<Row>, List<Skipped>, List<Text>, List<UnreadDate>) {
   claim result.0.all_distinct(row => unicode.name_key(row.name))
 
   // Excel on a Mac can end its lines with a lone CR.
@@ -152,7 +162,7 @@ fn read_rows(text: Str) -> (List<Row>, List<Skipped>, List<Text>) {
   lines = unified.lines()
   separator = find_separator(lines)
   var columns = Columns {}, rows = Map<Text, Row>(), skipped = List<Skipped>()
-  var unread_columns = Set<Text>()
+  var unread_columns = Set<Text>(), unread_dates = List<UnreadDate>()
   for index, line in lines {
     invariant every id, kept in rows { unicode.name_key(kept.name) == id }
 
@@ -169,12 +179,15 @@ fn read_rows(text: Str) -> (List<Row>, List<Skipped>, List<Text>) {
       if rows.has(name_key) { fail BadLine { why: "{row.name} is already in the list" } }
       rows[name_key] = row
       for heading in columns.unread_in(cells) { unread_columns.add(heading) }
+      if row.unread_date is some(date) {
+        unread_dates.push(UnreadDate { line: index + 1, text: date })
+      }
     } catch bad {
       skipped.push(Skipped { line: index + 1, why: bad.why })
     }
   }
 
-  (rows.values(), skipped, unread_columns.keys())
+  (rows.values(), skipped, unread_columns.keys(), unread_dates)
 }
 
 // People are listed with commas or semicolons too, so this goes by which sets off a time in most
@@ -186,10 +199,6 @@ fn find_separator(lines: [Str]) -> csv.Separator {
     timed = lines.count(line => line.split(separator).list().any(cell => is_a_time(cell)))
     (timed, firsts.count(byte => byte == separator))
   }) else panic("there are four")
-}
-
-fn is_a_time(cell: Str) -> Bool {
-  cell.has(':') and read_time(cell.replace("\"", "").trim()) is not none
 }
 
 fn read_cells(line: Str, separator: csv.Separator) -> List<Text> {
@@ -207,6 +216,13 @@ fn read_row(cells: [Text], columns: Columns) -> Row {
   time_cell = cell_at(cells, columns.time)
   if time_cell.is_empty() { fail BadLine { why: "it has no time" } }
   time = read_time(time_cell) else fail BadLine { why: "“{time_cell}” isn't a time" }
+  date_cell = cell_at(cells, columns.date_in(cells))
+  dated = if day_of(time) > 0 or date_cell.is_empty() {
+    some(time)
+  } else {
+    on_date(time, date_cell)
+  }
+
   rating_cell = cell_at(cells, columns.rating)
   rating = read_rating(rating_cell)
     else fail BadLine { why: "“{rating_cell}” isn't a rating from 0 to 5" }
@@ -216,7 +232,9 @@ fn read_row(cells: [Text], columns: Columns) -> Row {
     fail BadLine { why: "“{part_cell}” isn't Mass, portraits, waltz or party" }
   }
 
-  Row { name, time, rating, people: read_people(people_cell(cells, columns)), part }
+  unread_date: Text? = if dated is none { date_cell } else { none }
+  people = read_people(people_cell(cells, columns))
+  Row { name, time: dated else time, unread_date, rating, people, part }
 }
 
 fn cell_at(cells: [Text], column: Size?) -> Str { cells.get(column else return "") else "" }

@@ -372,15 +372,40 @@ test "a date's column and a time's read as one cell, and no date costs a line it
 ) {
   (date_heading, time_heading) = date_headings[drawn.size % date_headings.size]
   var rows: List<List<Text>> = [["name", date_heading, time_heading]], joined = "name,time"
+  var unread = List<UnreadDate>()
   for at, (written, seconds, has_own_date) in drawn {
     // This takes in the small hours too.
     time = "{if has_own_date { "2026-10-31 " } else { "" }}{to_second(seconds + 3 * 3600)}"
     rows.push(["s{at}", written.date, time])
     joined.add("\ns{at},{if has_own_date { "" } else { written.joined }} {time}")
+    if written is :weekday | :impossible | :number and not has_own_date {
+      unread.push(UnreadDate { line: at + 2, text: written.date })
+    }
   }
 
   order = if is_date_first { [0, 1, 2] } else { [2, 0, 1] }
   text = rows.map(cells => order.map(at => cells[at]).join(separator.text)).join("\n")
   expect_to_read(text, ShotList { text: joined }.reading().roll.shots)
-  expect ShotList { text }.reading().unread_columns == []
+  reading = ShotList { text }.reading()
+  expect reading.unread_columns == [] and reading.unread_dates == unread
 }
+
+fn times_in(text: Str) -> List<Seconds> {
+  ShotList { text }.reading().roll.shots.map(shot => shot.time)
+}
+
+test "a column that tells of something else gives no date, and is named as unread" {
+  (headings, cell, unread) = each(
+    ("Date taken,Modified time", "2026-11-14 16:00:00", "Date taken"),
+    ("Date modified,Time", "2026-11-20 09:00:00", "Date modified"),
+    ("Taken by,Time", "Luz", "Taken by"),
+  )
+  time = each("18:00:00", "2026-11-21 18:00:00")
+  text = "File,{headings}\na,{cell},{time}"
+  reading = ShotList { text }.reading()
+  expect reading.unread_columns == [unread] and reading.unread_dates == []
+  expect times_in(text) == times_in("a,{time}")
+}
+
+expect times_in("Foto,Fecha del evento,Hora local,Estrellas\na,7/11/26,5:00 pm,4")
+  == times_in("a,2026-11-07 17:00")

@@ -161,6 +161,15 @@ view Findings(reading: Reading, names_her: Bool) {
       "No ratings were found, so shots will be chosen only by who is in them."
     </p>
   }
+  if not reading.unread_dates.is_empty() {
+    <div class="alert warning unread-dates">
+      <b>"The page couldn't read {reading.unread_dates.size.with_noun("date", "dates")}"</b>
+      <ul>
+        for date in reading.unread_dates { <li>"Line {date.line}: “{date.text}”."</li> }
+      </ul>
+      "Such a shot is kept, and its day is guessed. Write the day before the month, as in 14/11/2026."
+    </div>
+  }
   if not reading.skipped.is_empty() {
     <div class="alert warning skipped">
       <b>"{reading.skipped.size.with_noun("line", "lines")} will be skipped"</b>

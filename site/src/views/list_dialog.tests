@@ -230,8 +230,8 @@ test "a list without seconds or without ratings gets a caution" {
 test "a column that isn't read is named" {
   tab = open_small()
   tab.click("Paste a new list")
-  tab.type("List of shots", "File,Date,Time,People 1,People 2\na,2026-11-07,17:00:05,Ana,Luz")
-  expect tab.is_visible("These columns aren't read: Date, People 2.")
+  tab.type("List of shots", "File,Lens,Time,People 1,People 2\na,50mm,17:00:05,Ana,Luz")
+  expect tab.is_visible("These columns aren't read: Lens, People 2.")
 }
 
 test "whatever a further column is headed, its cells are read or it's named" {
@@ -246,7 +246,13 @@ test "whatever a further column is headed, its cells are read or it's named" {
       tab.type("List of shots", "{start},Luz")
       is_read = tab.has_text(css(".findings"), "1 shot of 1 person")
       label = if heading.is_empty() { "column 5" } else { heading }
-      expect is_read != tab.is_visible("This column isn't read: {label}.")
+      notice: Text = if heading == "Fecha" {
+        "Line 2: “Luz”."
+      } else {
+        "This column isn't read: {label}."
+      }
+
+      expect is_read != tab.is_visible(notice)
       tab.type("List of shots", "{start},")
       expect not tab.has_text(css("dialog"), "n't read")
     }
