@@ -8,7 +8,9 @@ import ../project { Project }
 import ../rules/part { Part }
 import ../rules/plan { Plan }
 import ../rules/shot { Seconds }
-import ./helpers { five_shots, open_pasted, framed, make_essential, open_small, slide, small_list }
+import ./helpers {
+  five_shots, open_pasted, open_timed, framed, make_essential, open_small, slide, small_list,
+}
 
 with test_tabs
 
@@ -257,6 +259,23 @@ test "whatever a further column is headed, its cells are read or it's named" {
       expect not tab.has_text(css("dialog"), "n't read")
     }
   }
+}
+
+test "lines that are typed with commas are read beside a spreadsheet's rows" {
+  set_time_limit(120s)
+  rows = "A\t16:00:01\t5\tSofía\nB\t16:10:00\t4\tSofía, Mamá Elena"
+  typed = "C, 16:20:00, 5, Abuela Tere; Sofía"
+  (first, later) = each((rows, typed), (typed, rows))
+  tab = open_timed(first)
+  tab.click("Edit the list")
+  tab.type("List of shots", "{first}\n{later}")
+  expect tab.texts(css(".findings")) == ["Found 3 shots of 3 people."]
+  expect tab.count(css(".skipped")) == 0
+  tab.click("Use this list")
+  expect framed(tab) == "A B C"
+  tab.click("Edit the list")
+  tab.type("List of shots", "{first}\n{later}\nD, 16:30:00, 4, Sofía\nE, 16:40:00, 4, Sofía")
+  expect tab.texts(css(".findings")) == ["Found 5 shots of 3 people."]
 }
 
 const getting_ready = "H1, 09:00:00, 4, Sofía"
