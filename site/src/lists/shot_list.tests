@@ -409,3 +409,54 @@ test "a column that tells of something else gives no date, and is named as unrea
 
 expect times_in("Foto,Fecha del evento,Hora local,Estrellas\na,7/11/26,5:00 pm,4")
   == times_in("a,2026-11-07 17:00")
+
+type Flaw = sound | no_time | bad_time | bad_rating
+
+test "each line reads or is refused as it would be in a list of its own kind, however they're mixed" (
+  drawn: List<(Drawn, Flaw, Separator)>,
+  above: Separator,
+  seed: u64,
+) {
+  var rng = random.new(seed), order = List.filled_by(6, at => at)
+  rng.shuffle(edit order)
+  headings: List<Text> = ["name", "time", "part", "rating", "people", "notes"]
+  var mixed = order.map(at => headings[at]).join(above.text)
+  var expected = List<Shot>(), refusals = List<Text>()
+  for index, shot in shots_for(drawn.map(line => line.0)) {
+    (_, flaw, separator) = drawn[index]
+
+    // People are listed with any other separator, and a spreadsheet's note has them all.
+    others = Separator.all.filter(other => other != separator and other != :tab)
+    who = shot.people.map(person => person.name).join(others[rng.below(others.size)].text)
+    note = if separator == :tab { "a; b | c, d, e, f, g, h, 16:00" } else { "" }
+    var cells: List<Text> = [
+      shot.name,
+      to_second(shot.time),
+      shot.part.label,
+      "{shot.rating}",
+      who,
+      note,
+    ]
+    match flaw {
+      :sound => expected.push(shot)
+      :no_time => {
+        cells[1] = ""
+        refusals.push("{index + 2}: it has no time")
+      }
+      :bad_time => {
+        cells[1] = "late"
+        refusals.push("{index + 2}: “late” isn't a time")
+      }
+      :bad_rating => {
+        cells[3] = "9"
+        refusals.push("{index + 2}: “9” isn't a rating from 0 to 5")
+      }
+    }
+
+    mixed.add("\n{order.map(at => cells[at]).join(separator.text)}")
+  }
+
+  expect complaints(mixed) == refusals
+  expect ShotList { text: mixed }.reading().roll.shots
+    == expected.sorted_by(shot => (Int(shot.part), shot.time))
+}
