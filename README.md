@@ -109,7 +109,7 @@ This is **checked at run time**: a saved celebration is refused, with a notice, 
 
 - **Parts.** A list needn't name them. The page takes the three longest pauses as the breaks, and she can correct the times or reorder them. The times with which a list was accepted, guessed or not, stay through every edit and reload, until she changes one or presses *Guess again*. She can press that in any edit that shows the times, and the guess then follows the list until it's accepted. Otherwise only a new list is guessed, or one that has never needed times because every line named its part. Placing goes by the time of day, so portraits from another day need a `part` column. A part's cell that mentions two parts means the first.
 - **Undated lines.** A time without a date is after midnight if it's before 05:00, and its day is a guess. Undated shots that follow each other within ten seconds, the longest pause that she can set, all take the day of the first one's part, before any moment moves them. A part's day is the middle one of its dated shots, or of the whole list's if it has none.
-- **Lists.** A shot whose name is repeated is skipped and reported, even if its case differs, or how its accents were typed.
+- **Lists.** Each line's cells can be set off by tabs, commas, semicolons or bars, whatever the other lines and the headings use. A shot whose name is repeated is skipped and reported, even if its case differs, or how its accents were typed.
 - **Headings.** A line is taken for headings if it has no time, heads both a name and a time, and has two cells that are plainly headings, as "File name" is and "Foto del pastel" isn't. People can run on under blank headings. The dialog names each column that isn't read.
 - **A date column** and a time column read as if they were one cell, and a time that has its own date keeps it. A line whose date is blank or can't be read is undated, and the dialog lists the dates that it needed and couldn't read. A time in the date's cell is ignored, unless either heading has other words, as "Modified time" has. Then that cell is taken to be about something else, and its column is named as unread.
 - **Bursts.** A burst is a run of shots, each at most two seconds after the last, whatever their parts and however they were placed in them. She can set that pause from 0 to 10. A shot's dialog shows its whole burst, in order of time. Undated portraits from another day may join a burst of the Mass, and dating every line keeps them apart.

@@ -159,15 +159,13 @@ fn read_rows(text: Str) -> (List<Row>, List<Skipped>, List<Text>, List<UnreadDat
 
   // Excel on a Mac can end its lines with a lone CR.
   unified = text.replace("\r\n", "\n").replace("\r", "\n")
-  lines = unified.lines()
-  separator = find_separator(lines)
   var columns = Columns {}, rows = Map<Text, Row>(), skipped = List<Skipped>()
   var unread_columns = Set<Text>(), unread_dates = List<UnreadDate>()
-  for index, line in lines {
+  for index, line in unified.lines() {
     invariant every id, kept in rows { unicode.name_key(kept.name) == id }
 
     {
-      cells = read_cells(line, separator)
+      cells = read_cells(line, find_separator(line, columns))
       if cells.all(cell => cell.is_empty()) { continue }
       if not cells.any(cell => is_a_time(cell)) and Columns.from_headings(cells) is some(named) {
         columns = named
@@ -190,14 +188,18 @@ fn read_rows(text: Str) -> (List<Row>, List<Skipped>, List<Text>, List<UnreadDat
   (rows.values(), skipped, unread_columns.keys(), unread_dates)
 }
 
-// People are listed with commas or semicolons too, so this goes by which sets off a time in most
-// lines. If no time can be read, the one that comes first in most lines gives the best complaints.
-fn find_separator(lines: [Str]) -> csv.Separator {
+// Each line has its own, since she may type lines under a spreadsheet's rows. People are listed
+// with commas or semicolons too, so it's the one that sets off a time. Failing that, it's the one
+// that leaves no tab inside a cell, then fills the most columns, and then comes first.
+fn find_separator(line: Str, columns: Columns) -> csv.Separator {
   separators: [csv.Separator; 4] = [',', '\t', ';', '|']
-  firsts = lines.filter_map(line => line.bytes.first_where(byte => byte is ',' | '\t' | ';' | '|'))
   separators.max_by(separator => {
-    timed = lines.count(line => line.split(separator).list().any(cell => is_a_time(cell)))
-    (timed, firsts.count(byte => byte == separator))
+    cells = line.split(separator).list()
+    tabbed = cells.find_where(cell => cell.trim().has('\t'))
+
+    // What follows such a tab is in a spreadsheet's cell, which may be a note that mentions a time.
+    is_timed = cells[..tabbed else cells.size].any(cell => is_a_time(cell))
+    (is_timed, tabbed is none, min(cells.size, columns.headings.size), -cells[0].size)
   }) else panic("there are four")
 }
 

@@ -26,6 +26,11 @@ test "cells and people can be separated in several ways" {
   expect complaints(text) == []
 }
 
+test "a stray tab doesn't make a typed line a spreadsheet's row" {
+  text = each("a,\t16:00,\t4,\tAna Luz", "a, 16:00, 4, Ana Luz\t\t\t", "a, 16:00, 4, Ana\tLuz")
+  expect described("{text}\nb\t16:00\t5") == ["a 16:00:00 mass 4 [Ana Luz]", "b 16:00:00 mass 5 []"]
+}
+
 test "headings give the columns' order, and a second camera's list may have its own" {
   text = """
     Quién aparece,Fecha y hora,Lente,Parte,Nombre de archivo,Calificación
