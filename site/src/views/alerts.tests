@@ -5,7 +5,8 @@ import ../project { Project }
 import ../rules/plan { Plan }
 import ../rules/shot { Person }
 import ./helpers {
-  five_shots, mark_shot, open_pasted, framed, make_essential, open_small, shown_dangers, slide,
+  five_shots, mark_shot, open_pasted, open_timed, framed, make_essential, open_small, shown_dangers,
+  slide,
 }
 
 with test_tabs
@@ -52,6 +53,24 @@ test "pins come before essential people, and add frames if they must" {
     "You pinned 2 shots of the Mass, which had 1 frame, so frames were added.",
     "There are too few different shots of the party, which leaves 36 pages blank.",
   ]
+}
+
+test "a warning of blank pages counts the shots that she left out, and doesn't blame the list" {
+  set_time_limit(120s)
+  lines = List.filled_by(10, at => "P{at}, 16:{(at * 5).zero_pad(2)}:07, 4, Sofía")
+  tab = open_timed(lines.join("\n"))
+  others = tab.texts(css(".alerts span")).filter(text => text.ends_with("blank."))
+  expect others.size == 3
+  mark_shot(tab, "P3", "Leave out")
+  start = "Too few shots of the portraits can be chosen, which leaves"
+  expect tab.texts(css(".alerts span"))
+    == [others[0], "{start} 1 page blank. You left out 1 of that part's shots."] + others[1..]
+  slide(tab, "Fewest stars", 5)
+  expect tab.texts(css(".alerts span")).filter(text => text.contains("blank"))
+    == [
+      others[0],
+      "{start} 10 pages blank. You left out 1 of that part's shots. 9 of that part's shots have too few stars.",
+    ] + others[1..]
 }
 
 test "saved shares that don't add up to forty are refused, and the page says so" {
