@@ -1,9 +1,14 @@
 import json
+import random
 import test_tabs { BrowserTab, css, open_blank_tab, open_tab, wait }
 import ../lists/shot_list { ShotList }
 import ../project { Project }
+import ../rules/album { compose }
+import ../rules/helpers as rule_helpers { crowded_celebration }
+import ../rules/part { Part }
 import ../rules/plan { Plan }
-import ../rules/shot { Person }
+import ../rules/shot { Person, Stars }
+import ../rules/standing { Standing, standings_in }
 import ./helpers {
   five_shots, mark_shot, open_pasted, open_timed, framed, make_essential, open_small, shown_dangers,
   slide,
@@ -71,6 +76,42 @@ test "a warning of blank pages counts the shots that she left out, and doesn't b
       others[0],
       "{start} 10 pages blank. You left out 1 of that part's shots. 9 of that part's shots have too few stars.",
     ] + others[1..]
+}
+
+test "a warning of blank pages gives the causes that Shots does, and no others" (
+  fewest_stars: Stars,
+  seed: u64,
+) {
+  var rng = random.new(seed)
+  (roll, drawn) = crowded_celebration(edit rng)
+  plan = Plan { ..drawn, fewest_stars }
+  album = compose(roll, plan)
+  standings = standings_in(album, roll, plan)
+  texts = warnings_for(album, roll, plan).map(warning => describe(warning))
+  for part in Part.all {
+    if not album.pages.any(page => page.part == part and page.picks.is_empty()) { continue }
+    [text] = texts.filter(said => said.contains("blank") and said.contains(part.phrase))
+      else panic("a part with blank pages has one warning of them")
+    var own = List<Standing>()
+    for at, shot in roll.shots {
+      if shot.part == part { own.push(standings[at]) }
+    }
+
+    left_out = own.count(standing => standing == :left_out)
+    weak = own.count(standing => standing == :too_few_stars)
+    expect text.contains("too few different shots") == (left_out == 0 and weak == 0)
+    expect if left_out > 0 {
+      text.contains("You left out {left_out} of")
+    } else {
+      not text.contains("left out")
+    }
+
+    expect if weak > 0 {
+      text.contains(". {weak} of that part's")
+    } else {
+      not text.contains("stars")
+    }
+  }
 }
 
 test "saved shares that don't add up to forty are refused, and the page says so" {
