@@ -84,7 +84,7 @@ These are **proved** for every list of shots and every setting. They start from 
 
 - There's a warning for each missing person, each pin whose shot has left the list, and each overfilled part. Whenever left-out names are no longer in the list, one warning holds all of them. Each has the right names and numbers, and a missing person's has a cause that's true.
 - A moment is warned of exactly when it's short, with both numbers and a cause that's true.
-- A warning of blank pages has the right number of pages. Its cause isn't proved, and it says that there are too few different shots even when she has left the others out.
+- A warning of blank pages has the right number of pages, and the right count of that part's shots that she left out.
 - A warning of a short moment, or of blank pages, has the right count of that moment's or that part's shots with the status "Too few stars".
 - A comparison lists everyone whose number of shots differs, once, with both numbers, and nobody else. Someone *vanishes* if they were shown and now aren't, *arrives* if it's the other way round, and otherwise *gains* or *loses*. The shots that it calls added or dropped are those whose names are in just one of the two. It lists the current moments whose counts differ, with both numbers, and no others.
 
@@ -96,7 +96,7 @@ The proofs stop there, and these are **only tested**:
 - Which of the allowed shots are chosen, including the order of the moments' turns, and the reason that's shown for one that isn't. Both are compared with a slow model, in rules/model.tests, on generated celebrations with pins, essential people, moments, left-out shots, shots of nobody, bursts and each setting for stars.
 - That weak shots are passed over just as if they were left out, on such celebrations too, and that at 1 the sample's album is the one that the build before the setting chose.
 - Who gets a shot when essential people compete, by the same model. If there are just two, both appear whenever any album could show both, which is compared with a search of every choice.
-- How many pages each of the other parts gives or takes when a share moves, where a handle of the ribbon lands, how many shots go on each page, and that blank pages get a warning.
+- How many pages each of the other parts gives or takes when a share moves, where a handle of the ribbon lands, how many shots go on each page, that blank pages get a warning, and that it blames the list only when no shot of the part is ruled out.
 - That an edit begins with the accepted times, and changes them only when she asks. That's tested on drawn runs of edits and reloads.
 - Which celebrations start with "Her alone", that older ones open with no moments, and that new and older ones have 1 for *Fewest stars*.
 - That each control asks for the right change, and that the page hands the rules the current list and settings.
@@ -113,7 +113,7 @@ This is **checked at run time**: a saved celebration is refused, with a notice, 
 - **Headings.** A line is taken for headings if it has no time, heads both a name and a time, and has two cells that are plainly headings, as "File name" is and "Foto del pastel" isn't. People can run on under blank headings. The dialog names each column that isn't read.
 - **A date column** and a time column read as if they were one cell, and a time that has its own date keeps it. A line whose date is blank or can't be read is undated, and the dialog lists the dates that it needed and couldn't read. A time in the date's cell is ignored, unless either heading has other words, as "Modified time" has. Then that cell is taken to be about something else, and its column is named as unread.
 - **Bursts.** A burst is a run of shots, each at most two seconds after the last, whatever their parts and however they were placed in them. She can set that pause from 0 to 10. A shot's dialog shows its whole burst, in order of time. Undated portraits from another day may join a burst of the Mass, and dating every line keeps them apart.
-- **Pins against shares.** A part with a pin keeps at least one page. If its pins outnumber its frames, it gets more frames and a warning. A part with too few shots keeps its pages, and blank ones get a warning.
+- **Pins against shares.** A part with a pin keeps at least one page. If its pins outnumber its frames, it gets more frames and a warning. A part with too few shots keeps its pages, and blank ones get a warning. That counts the part's shots that she left out, and those with too few stars. It says "too few different shots" only when there are neither.
 - **Scores.** A shot scores its stars times one more than the sum of its people's worth. At 50%, a person is worth their weight, then a half of it, a third and so on, counted over the whole album. An unrated shot has one star. A weight of zero stops favoring a group, but doesn't ban it.
 - **People.** Names match whatever their case or accents. A title such as Mamá, Padrino, Tía or Dama sets a person's first group, and the most photographed person without one is taken for the quinceañera. A sketch draws a woman or a man if the title tells which, and otherwise a plain figure.
 - **Essential people.** Enter marks the name in the field, whatever its case or accents, and nobody else. That name is always the first suggestion, and the arrow keys or a click pick another. Someone who is in the list keeps its spelling, and anyone else gets a warning.

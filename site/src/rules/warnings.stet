@@ -14,14 +14,14 @@ pub type Cause =
   | no_pages(Part)
   | crowded_out
 
-// `weak` counts the part's shots that have too few stars.
+// `left_out` counts the part's shots that she left out, and `weak` those that have too few stars.
 pub type Warning =
   | missing(Person, Cause)
   | short(Shortfall)
   | lost_pin(name: Text)
   | lost_left_out(names: List<Text>)
   | overfull(Part, pins: Int, frames: Int)
-  | blank_pages(Part, count: Int, weak: Int)
+  | blank_pages(Part, count: Int, left_out: Int, weak: Int)
 
 pub fn warnings_for(album: Album, roll: Roll, plan: Plan) -> List<Warning> {
   claim every person in album.missing { result.any(warning => warning.names(person)) }
@@ -122,7 +122,8 @@ spec fn Warning.is_true_of(self, album: Album, roll: Roll, plan: Plan) -> Bool {
     :overfull(part, pins, frames) => pins == shots_in(album, part)
       and frames == planned_frames(plan, album.shares, part)
       and pins > frames
-    :blank_pages(part, count, weak) => count > 0
+    :blank_pages(part, count, left_out, weak) => count > 0
+      and left_out == shots.count(shot => shot.part == part and plan.is_left_out(shot))
       and weak == shots.count(shot => shot.part == part and plan.has_too_few_stars(shot))
       and count
         == album.pages.filter(page => page.part == part).count(page => page.picks.is_empty())
@@ -173,6 +174,7 @@ fn misfit(part: Part, album: Album, shots: [Shot], plan: Plan) -> Warning? {
   if placed > frames { return Warning.overfull(part, placed, frames) }
   blank = pages.count(page => page.picks.is_empty())
   if blank == 0 { return none }
+  left_out = shots.count(shot => shot.part == part and plan.is_left_out(shot))
   weak = shots.count(shot => shot.part == part and plan.has_too_few_stars(shot))
-  Warning.blank_pages(part, blank, weak)
+  Warning.blank_pages(part, blank, left_out, weak)
 }

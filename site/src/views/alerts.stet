@@ -61,8 +61,13 @@ fn describe(warning: Warning) -> Text {
     :lost_pin(name) => "{name} is pinned, but is no longer in the list."
     :lost_left_out(names) => "{describe_lost(names)} A renamed shot can be chosen again."
     :overfull(part, pins, frames) => "You pinned {pins} shots of {part.phrase}, which had {frames.with_noun("frame", "frames")}, so frames were added."
-    :blank_pages(part, count, 0) => "There are too few different shots of {part.phrase}, which leaves {count.with_noun("page", "pages")} blank."
-    :blank_pages(part, count, weak) => "Too few shots of {part.phrase} can be chosen, which leaves {count.with_noun("page", "pages")} blank. {describe_weak(weak, "that part's")}"
+    :blank_pages(part, count, 0, 0) => "There are too few different shots of {part.phrase}, which leaves {count.with_noun("page", "pages")} blank."
+    :blank_pages(part, count, left_out, weak) => {
+      var text = "Too few shots of {part.phrase} can be chosen, which leaves {count.with_noun("page", "pages")} blank."
+      if left_out > 0 { text.add(" You left out {left_out} of that part's shots.") }
+      if weak > 0 { text.add(" {describe_weak(weak, "that part's")}") }
+      text
+    }
   }
 }
 

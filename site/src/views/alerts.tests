@@ -132,7 +132,7 @@ fn edit_list(tab: BrowserTab, list: Str) {
 }
 
 fn left_out_warnings(tab: BrowserTab) -> List<Text> {
-  tab.texts(css(".alerts .warning span")).filter(text => text.contains("left out"))
+  tab.texts(css(".alerts .warning span")).filter(text => text.contains("that you left out"))
 }
 
 test "renaming shots that were left out gets a warning, until she forgets them or they return" {

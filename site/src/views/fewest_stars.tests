@@ -175,7 +175,9 @@ test "a part that runs out keeps its pages, and only its warning counts its weak
 
   mark_shot(tab, "C", "Pin")
   mark_shot(tab, "D", "Leave out")
-  expect warnings(tab)[1].ends_with("7 pages blank. 2 of that part's shots have too few stars.")
+  expect warnings(tab)[1].ends_with(
+    "7 pages blank. You left out 1 of that part's shots. 2 of that part's shots have too few stars."
+  )
 }
 
 fn about_solo(tab: BrowserTab) -> List<Text> { warnings(tab).filter(text => text.contains("Solo")) }
