@@ -74,6 +74,7 @@ These are **proved** for every list of shots and every setting. They start from 
 - Pinning a shot pins it, and leaving it out leaves it out. Changing a setting, or marking another shot, leaves it as it was.
 - Forgetting the left-out names that are no longer in the list forgets all of those, and changes nothing else.
 - Marking someone essential makes them so, and leaves everyone else as they were. Changing any other setting changes only that one, and never who is essential.
+- Moving a share to the pages that it's shown with changes nothing, even where a pin has borrowed a page.
 - Moving *Fewest stars* and moving it back gives the same settings, pins and left-out shots, and so the same album.
 - Editing the list keeps the pins, the left-out shots, the essential people, the moments, the settings and the versions. Shots and people are known by name, so a renamed shot is no longer pinned or left out, and a renamed person loses the group that they were given, even Quinceañera.
 - Accepting a list stores the times that it was read with, if any line needed them. A list that has times is read with those, whatever its text.
@@ -92,13 +93,14 @@ These are **proved** for every list of shots and every setting. They start from 
 
 The proofs stop there, and these are **only tested**:
 
-- Reading a list: its headings, cells, times and dates, which day is given to a line with no date, matching the spellings of a person's name, guessing people's groups and who the quinceañera is, and placing shots in parts by the accepted times. All that's proved is that no name is read twice, that stored times aren't guessed again, that dating keeps close undated shots together, and how moments then move the shots.
+- Reading a list: its headings, separators, cells, times and dates, which day is given to a line with no date, matching the spellings of a person's name, guessing people's groups and who the quinceañera is, and placing shots in parts by the accepted times. All that's proved is that no name is read twice, that stored times aren't guessed again, that dating keeps close undated shots together, and how moments then move the shots.
 - Which of the allowed shots are chosen, including the order of the moments' turns, and the reason that's shown for one that isn't. Both are compared with a slow model, in rules/model.tests, on generated celebrations with pins, essential people, moments, left-out shots, shots of nobody, bursts and each setting for stars.
 - That weak shots are passed over just as if they were left out, on such celebrations too, and that at 1 the sample's album is the one that the build before the setting chose.
 - Who gets a shot when essential people compete, by the same model. If there are just two, both appear whenever any album could show both, which is compared with a search of every choice.
 - How many pages each of the other parts gives or takes when a share moves, where a handle of the ribbon lands, how many shots go on each page, that blank pages get a warning, and that it blames the list only when no shot of the part is ruled out.
 - That an edit begins with the accepted times, and changes them only when she asks. That's tested on drawn runs of edits and reloads.
 - Which celebrations start with "Her alone", that older ones open with no moments, and that new and older ones have 1 for *Fewest stars*.
+- That Enter marks the name that she typed, and that a drag is one step for Undo. Drags are tried with the mouse.
 - That each control asks for the right change, and that the page hands the rules the current list and settings.
 - All that the page draws and exports, saving, two tabs, Undo and pasting a new list.
 - That nothing panics, and that nothing else hangs. The other proofs are about calls that return.
@@ -130,6 +132,16 @@ This is **checked at run time**: a saved celebration is refused, with a notice, 
 - **A pinned burst gives no unpinned shot,** even for an essential person, who is named in a warning instead. That's stricter than the brief, so that pinning swaps a shot and doesn't double it.
 - **When three or more essential people compete,** the search can miss an album that shows them all, even with frames to spare. Whoever is missing is named in a warning, and a pin settles it.
 - **A moment moves shots before any are chosen.** If it moves an essential person's only shot to a part with no room for it, they're named in a warning.
+- **Dates have the day before the month,** unless they begin with the year. `11/7/2026` is 11 July, and nothing warns that 7 November was meant.
+- **The day ends at 05:00.** Later shots of the party go to the Mass, even with dates, unless their lines name the party. Undated ones then come first in it, and an undated 04:59:59 and 05:00:00 aren't one burst.
+- **Another "time" column beats "Date taken".** "Modified time" then places the shots, and "Exposure time" gets every line skipped.
+- **Some rows are skipped,** and only the list's dialog says so: one with a line break in a cell, and a second camera's shot with a name that's already in the list.
+- **Ticking and unticking *Pin*** in *Shots* lets a left-out shot back in.
+- **Backspace** in the empty *Essential people* field removes the last person.
+- **Arrow keys don't give shares back.** Each press is a move, so ten up and ten down can change the other parts' shares.
+- **Photos go by file name.** After undoing a new list, its pictures show in the earlier celebration wherever the names match.
+- **The CSV puts `'` before some names,** such as `0412` and `20261114160509`, so they no longer match their files.
+- **Long file names are cut short** in small frames, and can lose their numbers.
 - **There's no backup.** The browser has the only copy, and once Undo has gone, so has a replaced celebration.
 
 ## The code
