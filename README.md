@@ -118,7 +118,7 @@ This is **checked at run time**: a saved celebration is refused, with a notice, 
 - **Pins against shares.** A part with a pin keeps at least one page. If its pins outnumber its frames, it gets more frames and a warning. A part with too few shots keeps its pages, and blank ones get a warning. That counts the part's shots that she left out, and those with too few stars. It says "too few different shots" only when there are neither.
 - **Scores.** A shot scores its stars times one more than the sum of its people's worth. At 50%, a person is worth their weight, then a half of it, a third and so on, counted over the whole album. An unrated shot has one star. A weight of zero stops favoring a group, but doesn't ban it.
 - **People.** Names match whatever their case or accents. A title such as Mamá, Padrino, Tía or Dama sets a person's first group, and the most photographed person without one is taken for the quinceañera. A sketch draws a woman or a man if the title tells which, and otherwise a plain figure.
-- **Essential people.** Enter marks the name in the field, whatever its case or accents, and nobody else. That name is always the first suggestion, and the arrow keys or a click pick another. Someone who is in the list keeps its spelling, and anyone else gets a warning.
+- **Essential people.** Enter marks the name in the field, whatever its case or accents, and nobody else. Any suggestions begin with that name, and the arrow keys or a click pick another. Someone who is in the list keeps its spelling, and anyone else is named in a warning.
 - **Captions** give as many whole names as suit the frame's width, and end like "and 4 more". In a narrow frame that can take another line. Pointing at one shows everyone.
 - **Tabs and warnings** stay in view as the page scrolls, and in a narrow window the tabs are at the bottom. The warnings have room for three lines, or four in a narrow window, and the rest scroll. Two or more are counted. Their box ends between lines, and scrolling stops at a warning, except within one that's taller than the box.
 - **Versions.** Restoring one brings back its settings, and keeps the current pins, left-out shots, essential people and moments too. If a shot is left out now and the version didn't leave it out, the message says that left-out shots were kept out, even if that shot wouldn't have been chosen. Editing the list keeps everything, and warns of a pin whose shot has gone. It asks first if another tab has changed the list or the title meanwhile. A new list starts over.
