@@ -56,3 +56,12 @@ test "a column of dates is read with the times, and a date that can't be read lo
   tab.click("Use this list")
   expect framed(tab) == "A B C D"
 }
+
+test "the day ends at 05:00, so a burst across it holds only if its shots are dated" {
+  undated = open_timed("A, 04:59:59, 5, Sofía\nB, 05:00:00, 4, Sofía")
+  expect framed(undated) == "B A"
+  expect undated.texts(css("#page-1 .shot-name")) == ["B"]
+  expect undated.texts(css("#page-27 .shot-name")) == ["A"]
+  dated = open_timed("A, 2026-11-15 04:59:59, 5, Sofía\nB, 2026-11-15 05:00:00, 4, Sofía")
+  expect framed(dated) == "A" and status_of(dated, "B") == "Near duplicate"
+}

@@ -1,5 +1,5 @@
-import test_tabs { BrowserTab, css, role }
-import ./helpers { framed, make_essential, open_timed, shown_dangers, slide }
+import test_tabs { BrowserTab, css, open_tab, role }
+import ./helpers { framed, make_essential, mark_shot, open_timed, shown_dangers, slide }
 
 with test_tabs
 
@@ -86,4 +86,30 @@ test "once the field is empty again, Enter adds nobody" {
   expect tab.value("Essential people") == "" and tab.is_visible("Type a name, or pick one")
   tab.press("enter")
   expect chips(tab) == before
+}
+
+test "Tab marks the name in the field, and nobody else" {
+  tab = open_tab("/")
+  tab.type("Essential people", "Ma")
+  tab.press("tab")
+  expect chips(tab) == ["Abuela Carmen", "Abuelo Chuy", "Ma"]
+}
+
+test "the search can miss one of three essential people, who is warned of until she pins them" {
+  list = """
+    X1, 16:00:00, 5, Ana
+    X2, 16:00:01, 5, Beto
+    X3, 16:00:02, 4, Caro
+    Y1, 16:10:00, 4, Beto
+    Y2, 16:10:01, 5, Caro
+    Z1, 16:20:00, 3, Ana
+    """
+  tab = open_timed(list)
+  for name in ["Caro", "Beto", "Ana"] { make_essential(tab, name) }
+  expect framed(tab) == "X1 Y1 Z1"
+  expect shown_dangers(tab) == [
+    "Caro is essential but isn't in the album. Pins or other essential people took their frames or bursts, so pin a shot of them.",
+  ]
+  mark_shot(tab, "X3", "Pin")
+  expect framed(tab) == "X3 Y1 Z1" and shown_dangers(tab) == []
 }

@@ -272,3 +272,42 @@ test "a minute can be typed key by key, and cleared again" {
   tab.click("Save the moment")
   expect rows(tab) == ["Hall|Party|The whole part|0|3|2"]
 }
+
+const burst_and_one_more = "A, 16:00:00, 5, Sofía\nB, 16:00:01, 4, Sofía\nC, 16:10:00, 4, Sofía"
+
+test "a short moment's warning tells a list with too few shots from shots that she left out" {
+  tab = open_timed(burst_and_one_more)
+  add_moment(tab, "Cake", "Party", 1)
+  add_moment(tab, "Garden", "Portraits", 2, first: "16:10", last: "16:10")
+  cake = "Cake has 0 of 1 shot. The list has no shots of it in the party."
+  expect warnings(tab)
+    == [cake, "Garden has 1 of 2 shots. The list has no more shots of it in the portraits."]
+  add_moment(tab, "Poses", "Portraits", 3)
+  mark_shot(tab, "C", "Leave out")
+  expect warnings(tab) == [
+    cake,
+    "Garden has 0 of 2 shots. You left out the rest of its shots.",
+    "Poses has 1 of 3 shots. Its other shots are left out, or in bursts that the album already has.",
+    "Too few shots of the portraits can be chosen, which leaves 9 pages blank. You left out 1 of that part's shots.",
+  ]
+}
+
+test "the list's dialog counts the shots from before a moment moves them, and says so" {
+  tab = open_timed(burst_and_one_more)
+  counts: List<Text> = ["0 shots", "3 shots", "0 shots", "0 shots"]
+  tab.click("Edit the list")
+  expect tab.texts(css(".starts small")) == counts and not tab.has_text(css("dialog"), "moments")
+  tab.click("Cancel")
+  add_moment(tab, "Toast", "Party", 1, first: "16:10", last: "16:10")
+  show_screen(tab, "Album")
+  expect tab.texts(css("#page-27 .shot-name")) == ["C"]
+  tab.click("Edit the list")
+  expect tab.texts(css(".starts small")) == counts
+  expect tab.has_text(css("dialog"), "The counts are from before your moments move any shots.")
+  tab.click("Cancel")
+
+  // A new list won't have her moments.
+  tab.click("Paste a new list")
+  tab.type("List of shots", burst_and_one_more)
+  expect tab.count(css(".starts")) == 1 and not tab.has_text(css("dialog"), "moments")
+}

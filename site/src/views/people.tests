@@ -1,5 +1,5 @@
 import test_tabs { css }
-import ./helpers { framed, open_small }
+import ./helpers { framed, open_small, open_timed, show_screen, slide }
 
 with test_tabs
 
@@ -25,4 +25,25 @@ test "changing someone's group, or making them essential, chooses the album agai
   expect framed(tab) == "m1 m5 r1 w1 p1"
   tab.click(css(".chip-remove"))
   expect framed(tab) == "m1 m4 r1 w1 p1"
+}
+
+test "ticking someone as essential wins them a frame, and unticking can be undone and redone" {
+  tab = open_timed("A, 16:00:01, 5, Sofía\nB, 16:10:00, 2, Ana")
+  slide(tab, "Pages for the portraits", 1)
+  expect framed(tab) == "A"
+  show_screen(tab, "Shots")
+  tab.click("B")
+  expect tab.texts(css(".why")) == ["Not in the album, since other shots fill its part's frames."]
+  tab.click("Close")
+  for expected in ["B", "A"] {
+    show_screen(tab, "People")
+    tab.click("Ana is essential")
+    show_screen(tab, "Album")
+    expect framed(tab) == expected
+  }
+
+  tab.click("Undo")
+  expect framed(tab) == "B"
+  tab.click("Redo")
+  expect framed(tab) == "A" and tab.is_disabled("Redo")
 }

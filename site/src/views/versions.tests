@@ -214,3 +214,16 @@ test "moments are compared, and outlast a restore, a reload and an edit, but not
   show_screen(tab, "Moments")
   expect tab.has_text(css("main"), "No moments yet.")
 }
+
+test "a dropped shot that has left the list says so, and opens no dialog" {
+  tab = open_timed("A, 16:00:01, 5, Sofía\nB, 16:10:00, 2, Ana")
+  tab.click("Save version")
+  tab.click("Edit the list")
+  tab.type("List of shots", "A, 16:00:01, 5, Sofía")
+  tab.click("Use this list")
+  show_screen(tab, "Versions")
+  expect fates(tab) == ["Ana 1 → 0", "", "", ""]
+  tab.click("1 shot dropped")
+  tab.click("B: Ana")
+  expect tab.is_visible("B is no longer in the list.") and tab.count(css("dialog")) == 0
+}
