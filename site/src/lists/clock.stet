@@ -1,16 +1,7 @@
 // Times as cameras and spreadsheets write them. They're all on the camera's clock, with no zone.
 import time
+import ../rules/celebration_day { dawn, day, since_dawn }
 import ../rules/shot { Seconds }
-
-pub const day = 24 * 3600
-
-// The party goes on past midnight, so the celebration's day runs from five in the morning.
-pub const dawn = 5 * 3600
-
-pub fn since_dawn(moment: Seconds) -> Seconds { (moment % day + day - dawn) % day }
-
-// The day that a time belongs to, counted from 1970. It's 0 for one that was read without a date.
-pub fn day_of(moment: Seconds) -> Size { max(moment - dawn, 0) / day }
 
 // Reads a time such as "16:05", "4:05:09 p. m." or "2026:11:14 16:05:09".
 pub fn read_time(text: Str) -> Seconds? {
@@ -27,10 +18,10 @@ pub fn is_a_time(cell: Str) -> Bool {
 
 // Gives a time the date in another cell, as if the two were one. A spreadsheet may write 00:00
 // after a date, so any time in that cell is ignored.
-pub fn on_date(moment: Seconds, cell: Str) -> Seconds? {
+pub fn on_date(seconds: Seconds, cell: Str) -> Seconds? {
   (date, _) = respelled(cell).trim().cut(' ')
   days = try read_date(date)
-  days * day + moment % day
+  days * day + seconds % day
 }
 
 fn respelled(text: Str) -> Text {
@@ -74,8 +65,8 @@ fn read_numbers(text: Str) -> List<Int>? {
   numbers
 }
 
-pub fn to_minute(moment: Seconds) -> Text {
-  "{(moment % day / 3600).zero_pad(2)}:{(moment / 60 % 60).zero_pad(2)}"
+pub fn to_minute(seconds: Seconds) -> Text {
+  "{(seconds % day / 3600).zero_pad(2)}:{(seconds / 60 % 60).zero_pad(2)}"
 }
 
-pub fn to_second(moment: Seconds) -> Text { "{to_minute(moment)}:{(moment % 60).zero_pad(2)}" }
+pub fn to_second(seconds: Seconds) -> Text { "{to_minute(seconds)}:{(seconds % 60).zero_pad(2)}" }

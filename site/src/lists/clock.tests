@@ -30,8 +30,8 @@ test "what isn't a time is refused" {
   expect read_time(text) is none
 }
 
-test "a time reads back as it's shown" (moment: Seconds) {
-  expect read_time(to_second(moment)).map(read => read % day) == moment % day
+test "a time reads back as it's shown" (seconds: Seconds) {
+  expect read_time(to_second(seconds)).map(read => read % day) == seconds % day
 }
 
 test "no numbers make the reader panic" (a: Int, b: Int, c: Int) {

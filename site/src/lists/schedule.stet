@@ -1,8 +1,8 @@
 // When each part began, which places the shots of a list that doesn't name their parts.
 import json { Json }
+import ../rules/celebration_day { day, since_dawn }
 import ../rules/part { Part }
 import ../rules/shot { Seconds }
-import ./clock { day, since_dawn }
 
 // `starts` has a time of day for each part, or none for one that wasn't held.
 pub data Schedule { starts: [Seconds?; 4] }

@@ -5,11 +5,12 @@ import unicode
 import ../rules/bursts {
   BurstGap, Roll, are_near_duplicates, bursts_among, bursts_go_by_time, longest_gap,
 }
+import ../rules/celebration_day { day, day_of, is_undated }
 import ../rules/coverage { part_after_moves }
 import ../rules/part { Part }
 import ../rules/plan { Plan }
 import ../rules/shot { Person, Rating, Seconds, Shot, without_repeats }
-import ./clock { day, day_of, is_a_time, on_date, read_time }
+import ./clock { is_a_time, on_date, read_time }
 import ./columns { Columns, read_part }
 import ./schedule { Schedule }
 
@@ -121,14 +122,14 @@ pub fn ShotList.with_times_kept(self) -> ShotList {
 fn with_dates(shots: [Shot]) -> List<Shot> {
   claim result.size == shots.size
   claim every at, shot in shots {
-    result[at].time % day == shot.time % day and (day_of(shot.time) == 0 or result[at] == shot)
+    result[at].time % day == shot.time % day and (is_undated(shot.time) or result[at] == shot)
   }
 
   // Undated shots that could be in one burst stay as close as they are, whatever their parts.
   claim every at, shot in shots {
     every other_at, other in shots {
-      if day_of(shot.time) == 0
-          and day_of(other.time) == 0
+      if is_undated(shot.time)
+          and is_undated(other.time)
           and are_near_duplicates(shot, other, longest_gap) {
         result[at].time - result[other_at].time == shot.time - other.time
       }
@@ -144,13 +145,13 @@ fn with_dates(shots: [Shot]) -> List<Shot> {
   starts = bursts_among(shots, longest_gap)
   List.filled_by(shots.size, at => {
     shot = shots[at]
-    added = if day_of(shot.time) == 0 { days[Int(part_by_time[starts[at]])] * day } else { 0 }
+    added = if is_undated(shot.time) { days[Int(part_by_time[starts[at]])] * day } else { 0 }
     Shot { ..shot, time: shot.time + added }
   })
 }
 
 fn middle_day(shots: [Shot]) -> Size? {
-  days = shots.map(shot => day_of(shot.time)).filter(number => number > 0).sorted()
+  days = shots.map(shot => shot.time).filter(time => not is_undated(time)).map(day_of).sorted()
   days.get(days.size / 2)
 }
 
@@ -219,7 +220,7 @@ fn read_row(cells: [Text], columns: Columns) -> Row {
   if time_cell.is_empty() { fail BadLine { why: "it has no time" } }
   time = read_time(time_cell) else fail BadLine { why: "“{time_cell}” isn't a time" }
   date_cell = cell_at(cells, columns.date_in(cells))
-  dated = if day_of(time) > 0 or date_cell.is_empty() {
+  dated = if not is_undated(time) or date_cell.is_empty() {
     some(time)
   } else {
     on_date(time, date_cell)

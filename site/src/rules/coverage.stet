@@ -1,5 +1,5 @@
 // Which shots belong to which moment.
-import ../lists/clock { dawn, since_dawn }
+import ./celebration_day { dawn, since_dawn }
 import ./moment { Minute, Moment }
 import ./part { Part }
 import ./plan { Plan }

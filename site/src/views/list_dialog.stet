@@ -4,9 +4,9 @@ import time { TimeOfDay }
 import uploads { FileButton }
 import widgets/dialog
 import widgets/toasts
-import ../lists/clock { day }
 import ../lists/shot_list { Reading, ShotList }
 import ../project { Project, guess_quinceanera }
+import ../rules/celebration_day { day }
 import ../rules/part { Part }
 import ../rules/shot { everyone_in }
 import ../studio

@@ -1,7 +1,7 @@
 // Where a moment is added or changed. Nothing is saved until it's accepted, as one step for Undo.
 import time { TimeOfDay }
 import widgets/dialog
-import ../lists/clock { day }
+import ../rules/celebration_day { day }
 import ../rules/coverage { minute_of, start_of }
 import ../rules/moment { Draft, Minute, Moment, Refusal }
 import ../rules/part { Part }
