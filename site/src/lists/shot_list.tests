@@ -1,7 +1,8 @@
 import random
 import ../rules/helpers { drafted, plan_with, with_drawn_moments }
-import ../rules/shot { names_of }
+import ../rules/shot { Person, Rating, Seconds, names_of }
 import ./clock { to_second }
+import ./rows { LineNote }
 
 fn described(text: Str, schedule: Schedule? = none) -> List<Text> {
   ShotList { text, schedule }.reading().roll.shots.map(shot => {
@@ -10,7 +11,7 @@ fn described(text: Str, schedule: Schedule? = none) -> List<Text> {
 }
 
 fn complaints(text: Str) -> List<Text> {
-  ShotList { text }.reading().skipped.map(skipped => "{skipped.line}: {skipped.why}")
+  ShotList { text }.reading().unread.lines.map(skipped => "{skipped.line}: {skipped.text}")
 }
 
 test "cells and people can be separated in several ways" {
@@ -172,7 +173,7 @@ test "every line reads back as it was written, or is reported as a repeat" (
 
   reading = ShotList { text }.reading()
   expect reading.roll.shots == expected.sorted_by(shot => (Int(shot.part), shot.time))
-  expect reading.skipped.map(skipped => skipped.line) == repeats
+  expect reading.unread.lines.map(skipped => skipped.line) == repeats
 }
 
 type Drawn = (Daytime, Part, Rating, List<Guest>)
@@ -187,7 +188,7 @@ fn shots_for(drawn: [Drawn]) -> List<Shot> {
 
 fn expect_to_read(text: Str, shots: [Shot]) {
   reading = ShotList { text }.reading()
-  expect reading.skipped == []
+  expect reading.unread.lines == []
   expect reading.roll.shots == shots.sorted_by(shot => (Int(shot.part), shot.time))
 }
 
@@ -377,14 +378,14 @@ test "a date's column and a time's read as one cell, and no date costs a line it
 ) {
   (date_heading, time_heading) = date_headings[drawn.size % date_headings.size]
   var rows: List<List<Text>> = [["name", date_heading, time_heading]], joined = "name,time"
-  var unread = List<UnreadDate>()
+  var unread = List<LineNote>()
   for at, (written, seconds, has_own_date) in drawn {
     // This takes in the small hours too.
     time = "{if has_own_date { "2026-10-31 " } else { "" }}{to_second(seconds + 3 * 3600)}"
     rows.push(["s{at}", written.date, time])
     joined.add("\ns{at},{if has_own_date { "" } else { written.joined }} {time}")
     if written is :weekday | :impossible | :number and not has_own_date {
-      unread.push(UnreadDate { line: at + 2, text: written.date })
+      unread.push(LineNote { line: at + 2, text: written.date })
     }
   }
 
@@ -392,7 +393,7 @@ test "a date's column and a time's read as one cell, and no date costs a line it
   text = rows.map(cells => order.map(at => cells[at]).join(separator.text)).join("\n")
   expect_to_read(text, ShotList { text: joined }.reading().roll.shots)
   reading = ShotList { text }.reading()
-  expect reading.unread_columns == [] and reading.unread_dates == unread
+  expect reading.unread.columns.keys() == [] and reading.unread.dates == unread
 }
 
 fn times_in(text: Str) -> List<Seconds> {
@@ -408,7 +409,7 @@ test "a column that tells of something else gives no date, and is named as unrea
   time = each("18:00:00", "2026-11-21 18:00:00")
   text = "File,{headings}\na,{cell},{time}"
   reading = ShotList { text }.reading()
-  expect reading.unread_columns == [unread] and reading.unread_dates == []
+  expect reading.unread.columns.keys() == [unread] and reading.unread.dates == []
   expect times_in(text) == times_in("a,{time}")
 }
 

@@ -146,10 +146,12 @@ view Findings(reading: Reading, names_her: Bool) {
       " The quinceañera seems to be {her.name}."
     }
   </p>
-  match reading.unread_columns {
+  match reading.unread.columns.keys() {
     [] => {}
     [heading] => <p class="muted">"This column isn't read: {heading}."</p>
-    else => <p class="muted">"These columns aren't read: {reading.unread_columns.join(", ")}."</p>
+    else => <p class="muted">
+      "These columns aren't read: {reading.unread.columns.keys().join(", ")}."
+    </p>
   }
   if shots.size > 1 and shots.all(shot => shot.time % 60 == 0) {
     <p class="alert warning">
@@ -161,20 +163,20 @@ view Findings(reading: Reading, names_her: Bool) {
       "No ratings were found, so shots will be chosen only by who is in them."
     </p>
   }
-  if not reading.unread_dates.is_empty() {
+  if not reading.unread.dates.is_empty() {
     <div class="alert warning unread-dates">
-      <b>"The page couldn't read {reading.unread_dates.size.with_noun("date", "dates")}"</b>
+      <b>"The page couldn't read {reading.unread.dates.size.with_noun("date", "dates")}"</b>
       <ul>
-        for date in reading.unread_dates { <li>"Line {date.line}: “{date.text}”."</li> }
+        for date in reading.unread.dates { <li>"Line {date.line}: “{date.text}”."</li> }
       </ul>
       "Such a shot is kept, and its day is guessed. Write the day before the month, as in 14/11/2026."
     </div>
   }
-  if not reading.skipped.is_empty() {
+  if not reading.unread.lines.is_empty() {
     <div class="alert warning skipped">
-      <b>"{reading.skipped.size.with_noun("line", "lines")} will be skipped"</b>
+      <b>"{reading.unread.lines.size.with_noun("line", "lines")} will be skipped"</b>
       <ul>
-        for skipped in reading.skipped { <li>"Line {skipped.line}: {skipped.why}."</li> }
+        for skipped in reading.unread.lines { <li>"Line {skipped.line}: {skipped.text}."</li> }
       </ul>
     </div>
   }
