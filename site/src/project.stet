@@ -46,7 +46,7 @@ pub fn Project.new(title: Str, list: ShotList) -> Project {
   claim if list.with_times_kept() returns kept { result.list == kept }
 
   var project = Project { title: "Mis XV años", list: list.with_times_kept() }
-  roll = list.reading().roll
+  roll = list.reading().listing.roll()
   if guess_quinceanera(roll.shots) is some(her) {
     project.title = "Los XV de {her.name}"
     project.plan.groups[her.id] = :quinceanera

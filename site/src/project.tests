@@ -4,7 +4,7 @@ import ./rules/part { Part }
 test "the sample has nine hundred shots, whose parts are guessed from their pauses" {
   reading = Project.sample().list.reading()
   expect reading.unread.lines == []
-  expect Part.all.map(part => reading.roll.shots.count(shot => shot.part == part))
+  expect Part.all.map(part => reading.listing.roll().shots.count(shot => shot.part == part))
     == [180, 230, 180, 310]
 }
 
@@ -20,7 +20,7 @@ test "a project reads back as it was saved, with its pins, people and versions" 
   changes: List<Change>,
 ) {
   var project = Project("", ShotList { text: "a, 13:00:00, 5, Sofía; Mamá\nb, 20:00:00, 2, Chuy" })
-  roll = project.list.reading().roll
+  roll = project.list.reading().listing.roll()
   for change in changes {
     project.add_version(roll)
     project.apply(change, roll)
@@ -39,7 +39,7 @@ test "no part can be made to start before the first page, nor the Mass after it"
 
 test "a handle that can't move changes nothing, even where a pin has borrowed a page" {
   var project = Project("", ShotList { text: "name, time, part\nm, 13:00:00, mass" })
-  roll = project.list.reading().roll
+  roll = project.list.reading().listing.roll()
   project.apply(:share(:mass, 0), roll)
   project.apply(:mark("m", :pinned), roll)
   before = copy project
@@ -67,7 +67,7 @@ test "the sample's text, pasted as a new list, starts with Her alone too" {
 
 test "a celebration that was saved before there were moments opens with none" {
   var project = Project.sample()
-  project.add_version(project.list.reading().roll)
+  project.add_version(project.list.reading().listing.roll())
   older = json.encode(project).replace(`,"moments":` + json.encode(project.plan.moments), "")
   expect not older.contains("moments")
   opened = json.decode<Project>(older)
@@ -85,6 +85,6 @@ const first_album = """
 
 test "at one star, the sample's album is as it was before there was a setting" {
   project = Project.sample()
-  album = compose(project.list.reading().roll_for(project.plan), project.plan)
+  album = compose(project.list.reading().listing.roll_for(project.plan), project.plan)
   expect album.shots.map(shot => shot.name) == first_album.words().list().map(n => "XV_{n}")
 }

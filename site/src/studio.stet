@@ -25,7 +25,7 @@ pub live has_unsaved_work = @saved.has_failed
 pub live title = @saved.value.title
 pub live list = @saved.value.list
 live reading = @list.reading()
-pub live roll = @reading.roll_for(@saved_plan)
+pub live roll = @reading.listing.roll_for(@saved_plan)
 
 pub live everyone = everyone_in(@roll.shots)
 

@@ -1,11 +1,15 @@
 import random
+import ../rules/bursts { BurstGap, Roll }
+import ../rules/celebration_day { day }
 import ../rules/helpers { drafted, plan_with, with_drawn_moments }
+import ../rules/part { Part }
+import ../rules/plan { Plan }
 import ../rules/shot { Person, Rating, Seconds, names_of }
 import ./clock { to_second }
 import ./rows { LineNote }
 
 fn described(text: Str, schedule: Schedule? = none) -> List<Text> {
-  ShotList { text, schedule }.reading().roll.shots.map(shot => {
+  ShotList { text, schedule }.reading().listing.roll().shots.map(shot => {
     "{shot.name} {to_second(shot.time)} {shot.part.name} {shot.rating} [{names_of(shot.people)}]"
   })
 }
@@ -96,16 +100,16 @@ test "the schedule places the shots that don't name their part" {
 test "a shot that's typed without its date joins the others' day" {
   text =
     "name,time,part\na,2026-11-14 22:00:00,party\nb,2026-11-14 23:00:00,party\nc,23:00:01,party"
-  roll = ShotList { text }.reading().roll
+  roll = ShotList { text }.reading().listing.roll()
   expect roll.shots.map(shot => shot.name) == ["a", "b", "c"]
   expect roll.bursts(2) == [0, 1, 1].map(first => roll.shots[first].time)
 }
 
 test "portraits from another day stay out of a burst of the Mass only if they're dated" {
   dated = "name,time,part\nm,2026-11-14 13:00:00,mass\nr,2026-11-07 13:00:01,portraits"
-  expect Set.of(ShotList { text: dated }.reading().roll.bursts(2)).size == 2
+  expect Set.of(ShotList { text: dated }.reading().listing.roll().bursts(2)).size == 2
   undated = dated.replace("2026-11-07 ", "")
-  expect Set.of(ShotList { text: undated }.reading().roll.bursts(2)).size == 1
+  expect Set.of(ShotList { text: undated }.reading().listing.roll().bursts(2)).size == 1
 }
 
 test "each bad line is reported, and the others are read" {
@@ -172,7 +176,7 @@ test "every line reads back as it was written, or is reported as a repeat" (
   }
 
   reading = ShotList { text }.reading()
-  expect reading.roll.shots == expected.sorted_by(shot => (Int(shot.part), shot.time))
+  expect reading.listing.roll().shots == expected.sorted_by(shot => (Int(shot.part), shot.time))
   expect reading.unread.lines.map(skipped => skipped.line) == repeats
 }
 
@@ -189,7 +193,7 @@ fn shots_for(drawn: [Drawn]) -> List<Shot> {
 fn expect_to_read(text: Str, shots: [Shot]) {
   reading = ShotList { text }.reading()
   expect reading.unread.lines == []
-  expect reading.roll.shots == shots.sorted_by(shot => (Int(shot.part), shot.time))
+  expect reading.listing.roll().shots == shots.sorted_by(shot => (Int(shot.part), shot.time))
 }
 
 test "a sheet with a cell for each person reads back, wherever those cells are" (
@@ -286,7 +290,7 @@ test "an undated shot has the day of its part, or of the part where its undated 
     mixed.add("\ns{at},{if has_date { date } else { "" }}{to_second(time)},{part.name}")
   }
 
-  expect_to_read(mixed, ShotList { text: full }.reading().roll.shots)
+  expect_to_read(mixed, ShotList { text: full }.reading().listing.roll().shots)
 }
 
 test "a shot with no time is reported, and changes nothing about the others" {
@@ -313,10 +317,21 @@ test "a moment moves no shot whose line names its part, and leaves an undated on
     """
   schedule = Schedule { starts: [13 * 3600, 16 * 3600, 21 * 3600, 22 * 3600] }
   reading = ShotList { text, schedule }.reading()
-  roll = reading.roll_for(plan_with([drafted("Hall", times: "19:00 20:59")]))
+  roll = reading.listing.roll_for(plan_with([drafted("Hall", times: "19:00 20:59")]))
   expect roll.shots.map(shot => "{shot.name} {shot.part.name}")
     == ["studio portraits", "toast party", "dinner party", "dance party"]
-  expect reading.roll_for(Plan {}) == reading.roll
+  expect reading.listing.roll_for(Plan {}) == reading.listing.roll()
+}
+
+test "two shots of one second keep the list's order when a moment brings them into one part" {
+  (lines, order) = each(
+    ("named, 13:30:00, party\nmoved, 13:30:00,", "named moved"),
+    ("moved, 13:30:00,\nnamed, 13:30:00, party", "moved named"),
+  )
+  listing = ShotList { text: "name, time, part\n{lines}" }.reading().listing
+  expect listing.roll().shots.map(shot => shot.name) == ["moved", "named"]
+  roll = listing.roll_for(plan_with([drafted("Toast", times: "13:30 13:30")]))
+  expect roll.shots.map(shot => shot.name).join(" ") == order
 }
 
 fn bursts_by_name(roll: Roll, gap: BurstGap) -> Map<Text, Seconds> {
@@ -344,8 +359,9 @@ test "undated shots within the pause are one burst, and no moment changes any bu
   }
 
   reading = ShotList { text, schedule: Schedule { starts: [day - 60, 0, 60, 120] } }.reading()
-  listed = bursts_by_name(reading.roll, gap)
-  expect bursts_by_name(reading.roll_for(with_drawn_moments(Plan {}, edit rng)), gap) == listed
+  listed = bursts_by_name(reading.listing.roll(), gap)
+  expect bursts_by_name(reading.listing.roll_for(with_drawn_moments(Plan {}, edit rng)), gap)
+    == listed
   for (name, time) in undated {
     for (other, other_time) in undated {
       if (time - other_time).abs() <= gap { expect listed[name] == listed[other] }
@@ -391,13 +407,13 @@ test "a date's column and a time's read as one cell, and no date costs a line it
 
   order = if is_date_first { [0, 1, 2] } else { [2, 0, 1] }
   text = rows.map(cells => order.map(at => cells[at]).join(separator.text)).join("\n")
-  expect_to_read(text, ShotList { text: joined }.reading().roll.shots)
+  expect_to_read(text, ShotList { text: joined }.reading().listing.roll().shots)
   reading = ShotList { text }.reading()
   expect reading.unread.columns.keys() == [] and reading.unread.dates == unread
 }
 
 fn times_in(text: Str) -> List<Seconds> {
-  ShotList { text }.reading().roll.shots.map(shot => shot.time)
+  ShotList { text }.reading().listing.roll().shots.map(shot => shot.time)
 }
 
 test "a column that tells of something else gives no date, and is named as unread" {
@@ -463,6 +479,6 @@ test "each line reads or is refused as it would be in a list of its own kind, ho
   }
 
   expect complaints(mixed) == refusals
-  expect ShotList { text: mixed }.reading().roll.shots
+  expect ShotList { text: mixed }.reading().listing.roll().shots
     == expected.sorted_by(shot => (Int(shot.part), shot.time))
 }

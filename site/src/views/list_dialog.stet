@@ -131,14 +131,16 @@ pub view ListDialog(purpose: Purpose, on.close) {
           "Open a file"
         </FileButton>
         <button type="button" on.click={cancel()}>"Cancel"</button>
-        <button class="primary" disabled={@reading.roll.shots.is_empty()}>{purpose.accept}</button>
+        <button class="primary" disabled={@reading.listing.shots.is_empty()}>
+          {purpose.accept}
+        </button>
       </footer>
     </form>
   </dialog.AlertDialog>
 }
 
 view Findings(reading: Reading, names_her: Bool) {
-  shots = reading.roll.shots
+  shots = reading.listing.roll().shots
 
   <p class="findings" role="status">
     "Found {shots.size.with_noun("shot", "shots")} of {everyone_in(shots).size.with_noun("person", "people")}."
@@ -205,7 +207,7 @@ view Starts(purpose: Purpose, reading: Reading, edit list: ShotList) {
             on.change={set_start(part, value)}
           />
           <small>
-            {reading.roll.shots.count(shot => shot.part == part).with_noun("shot", "shots")}
+            {reading.listing.shots.count(shot => shot.part == part).with_noun("shot", "shots")}
           </small>
         </label>
       }
