@@ -5,8 +5,8 @@ import ./coverage { count_own, is_own }
 import ./layout { Page, lay_out, picks_on }
 import ./part { Part }
 import ./picker {
-  Pick, count_in, is_gone_before_scores, is_picked_at_most_once, is_spoken_for, reserved_in,
-  unscored_in,
+  Pick, count_in, is_gone_before_scores, is_picked_at_most_once, is_gone_before_moments,
+  filled_before_moments, filled_before_scores,
 }
 import ./plan { Plan }
 import ./shares { Shares }
@@ -110,7 +110,7 @@ pub fn compose(roll: Roll, plan: Plan) -> Album {
   claim every person in result.missing {
     every at in 0..shots.size {
       if shots[at].shows(person) and not plan.rules_out(shots[at]) {
-        is_spoken_for(
+        is_gone_before_moments(
           placed,
           roll.bursts(plan.burst_gap)[at],
           shots[at].part,
@@ -124,7 +124,7 @@ pub fn compose(roll: Roll, plan: Plan) -> Album {
   claim every person in result.missing {
     every shot in shots {
       if shot.shows(person) and not plan.rules_out(shot) and result.shares.of(shot.part) >= 1 {
-        placed.any(pick => pick.reason.is_reserved())
+        placed.any(pick => pick.reason.comes_before_moments())
       }
     }
   }
@@ -190,8 +190,8 @@ pub fn compose(roll: Roll, plan: Plan) -> Album {
   prove every part: Part {
     frames[Int(part)] == planned_frames(plan, shares, part)
       and count_in(picks_on(pages), part) == count_in(picks, part)
-      and reserved_in(picks_on(pages), part) == reserved_in(picks, part)
-      and unscored_in(picks_on(pages), part) == unscored_in(picks, part)
+      and filled_before_moments(picks_on(pages), part) == filled_before_moments(picks, part)
+      and filled_before_scores(picks_on(pages), part) == filled_before_scores(picks, part)
   }
 
   prove every moment in plan.moments.all {
@@ -199,10 +199,10 @@ pub fn compose(roll: Roll, plan: Plan) -> Album {
       and held_by(moment, picks_on(pages), shots, plan) == held_by(moment, picks, shots, plan)
   }
 
-  // A part with a page has a frame, so it can't be spoken for without a pin or a seat.
+  // A part with a page has a frame, so only a pin or a seat can fill it before the moments.
   prove every part: Part {
-    if shares.of(part) >= 1 and reserved_in(picks, part) >= frames[Int(part)] {
-      picks_on(pages).any(pick => pick.reason.is_reserved())
+    if shares.of(part) >= 1 and filled_before_moments(picks, part) >= frames[Int(part)] {
+      picks_on(pages).any(pick => pick.reason.comes_before_moments())
     }
   }
 
@@ -210,11 +210,11 @@ pub fn compose(roll: Roll, plan: Plan) -> Album {
   prove picks.all(pick => picks_on(pages).has(pick))
     and picks_on(pages).all(pick => picks.has(pick))
 
-  // So what's spoken for among the picks is spoken for on the pages.
+  // So what's gone among the picks is gone on the pages.
   prove every part: Part {
     every burst: Size {
-      if is_spoken_for(picks, burst, part, frames[Int(part)]) {
-        is_spoken_for(picks_on(pages), burst, part, planned_frames(plan, shares, part))
+      if is_gone_before_moments(picks, burst, part, frames[Int(part)]) {
+        is_gone_before_moments(picks_on(pages), burst, part, planned_frames(plan, shares, part))
       }
     }
   }

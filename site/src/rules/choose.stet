@@ -5,7 +5,7 @@ import ./moment { Moment }
 import ./part { Part }
 import ./picker {
   Candidate, Pick, Picker, Reason, are_compatible, count_in, is_allowed, is_gone_before_scores,
-  is_spoken_for, reserved_in, unscored_in,
+  is_gone_before_moments, filled_before_moments, filled_before_scores,
 }
 import ./plan { Mark, Plan }
 import ./scores { Scores }
@@ -48,7 +48,7 @@ pub fn choose(shots: [Shot], bursts: [Size], plan: Plan, frames: [Size; 4]) -> L
   claim every person in plan.essential {
     result.any(pick => shots[pick.at].shows(person)) or every at in 0..shots.size {
       if shots[at].shows(person) and not plan.rules_out(shots[at]) {
-        is_spoken_for(result, bursts[at], shots[at].part, frames[Int(shots[at].part)])
+        is_gone_before_moments(result, bursts[at], shots[at].part, frames[Int(shots[at].part)])
       }
     }
   }
@@ -78,7 +78,9 @@ pub fn choose(shots: [Shot], bursts: [Size], plan: Plan, frames: [Size; 4]) -> L
   serve_moments(edit picker, edit scores, shots, plan)
   spec served = picker
   fill(edit picker, scores)
-  prove every part: Part { reserved_in(picker.picks, part) == count_in(seated, part) }
+  prove every part: Part {
+    filled_before_moments(picker.picks, part) == count_in(seated, part)
+  }
 
   prove every moment in plan.moments.all {
     held_by(moment, picker.picks, shots, plan) >= held_by(moment, served.picks, shots, plan)
@@ -149,7 +151,7 @@ spec fn has_no_open_shot(person: Person, picker: Picker, shots: [Shot]) -> Bool 
 fn with_essential_people(pinned: Picker, shots: [Shot], plan: Plan) -> Picker {
   proved require pinned.picks.all(pick => pick.reason == :pinned)
   claim follows(result, pinned)
-  claim result.picks.all(pick => pick.reason.is_reserved())
+  claim result.picks.all(pick => pick.reason.comes_before_moments())
   claim are_seats_fair(result.picks, shots, plan)
   claim every person in plan.essential { has_had_a_turn(person, result, shots) }
 
@@ -183,7 +185,7 @@ fn better_seating(
 ) -> (Picker, List<Person>) {
   proved require pinned.picks.all(pick => pick.reason == :pinned)
   claim follows(result.0, pinned)
-  claim result.0.picks.all(pick => pick.reason.is_reserved())
+  claim result.0.picks.all(pick => pick.reason.comes_before_moments())
   claim are_seats_fair(result.0.picks, shots, plan)
   claim every person in plan.essential { has_had_a_turn(person, result.0, shots) }
 
@@ -207,7 +209,7 @@ fn seat_essential_people(
 ) -> (Picker, List<Person>) {
   proved require pinned.picks.all(pick => pick.reason == :pinned)
   claim follows(result.0, pinned)
-  claim result.0.picks.all(pick => pick.reason.is_reserved())
+  claim result.0.picks.all(pick => pick.reason.comes_before_moments())
   claim are_seats_fair(result.0.picks, shots, plan)
   claim every person in plan.essential { has_had_a_turn(person, result.0, shots) }
 
@@ -306,11 +308,11 @@ spec fn is_served(moment: Moment, picker: Picker, shots: [Shot], plan: Plan) -> 
 
 // The moment with the fewest shots chooses next, or the first added of those that tie.
 fn serve_moments(edit picker: Picker, edit scores: Scores, shots: [Shot], plan: Plan) {
-  proved require picker.picks.all(pick => pick.reason.is_reserved())
+  proved require picker.picks.all(pick => pick.reason.comes_before_moments())
   claim follows(picker, old picker)
   claim every pick in picker.picks { pick.reason is :moment(_) or (old picker).picks.has(pick) }
   claim every part: Part {
-    reserved_in(picker.picks, part) == reserved_in((old picker).picks, part)
+    filled_before_moments(picker.picks, part) == filled_before_moments((old picker).picks, part)
   }
 
   claim are_turns_fair(picker.picks, shots, plan)
@@ -380,8 +382,8 @@ fn fill(edit picker: Picker, take scores: Scores) {
 
   claim every pick in picker.picks { pick.reason == :best_score or (old picker).picks.has(pick) }
   claim every part: Part {
-    reserved_in(picker.picks, part) == reserved_in((old picker).picks, part)
-      and unscored_in(picker.picks, part) == unscored_in((old picker).picks, part)
+    filled_before_moments(picker.picks, part) == filled_before_moments((old picker).picks, part)
+      and filled_before_scores(picker.picks, part) == filled_before_scores((old picker).picks, part)
   }
 
   claim every at in 0..picker.candidates.size { not picker.is_open(at) }

@@ -11,7 +11,7 @@ pub data Candidate { part: Part, burst: Size, mark: Mark?, has_too_few_stars: Bo
 pub type Reason = pinned | essential(Person) | moment(Moment) | best_score
 
 // Whether a pick is a pin or an essential person's seat.
-pub spec fn Reason.is_reserved(self) -> Bool { self is :pinned | :essential(_) }
+pub spec fn Reason.comes_before_moments(self) -> Bool { self is :pinned | :essential(_) }
 
 // `at` is the shot's position in the roll.
 pub data Pick { key at: Size, part: Part, burst: Size, reason: Reason }
@@ -65,25 +65,25 @@ pub proof fn is_picked_at_most_once(picks: [Pick], at: Size) {
 pub spec fn count_in(picks: [Pick], part: Part) -> Int { picks.count(pick => pick.part == part) }
 
 // How many of a part's frames went to pins and essential people.
-pub spec fn reserved_in(picks: [Pick], part: Part) -> Int {
-  picks.count(pick => pick.reason.is_reserved() and pick.part == part)
+pub spec fn filled_before_moments(picks: [Pick], part: Part) -> Int {
+  picks.count(pick => pick.reason.comes_before_moments() and pick.part == part)
 }
 
 // Pins and essential people alone have taken this burst, or all of this part's frames.
-pub spec fn is_spoken_for(picks: [Pick], burst: Size, part: Part, frames: Int) -> Bool {
-  picks.any(pick => pick.reason.is_reserved() and pick.burst == burst)
-    or reserved_in(picks, part) >= frames
+pub spec fn is_gone_before_moments(picks: [Pick], burst: Size, part: Part, frames: Int) -> Bool {
+  picks.any(pick => pick.reason.comes_before_moments() and pick.burst == burst)
+    or filled_before_moments(picks, part) >= frames
 }
 
 // How many of a part's frames went to pins, essential people and moments.
-pub spec fn unscored_in(picks: [Pick], part: Part) -> Int {
+pub spec fn filled_before_scores(picks: [Pick], part: Part) -> Int {
   picks.count(pick => pick.reason != :best_score and pick.part == part)
 }
 
 // Pins, essential people and moments alone have taken this burst, or all of this part's frames.
 pub spec fn is_gone_before_scores(picks: [Pick], burst: Size, part: Part, frames: Int) -> Bool {
   picks.any(pick => pick.reason != :best_score and pick.burst == burst)
-    or unscored_in(picks, part) >= frames
+    or filled_before_scores(picks, part) >= frames
 }
 
 // Begins with every pinned shot, whether or not there's room for it.
