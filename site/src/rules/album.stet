@@ -1,6 +1,6 @@
 // The finished album. The claims of `compose` are the brief's rules, stated about its pages.
 import ./bursts { Roll, are_near_duplicates }
-import ./choose { are_seats_fair, are_turns_fair, choose, held_by, turns_of }
+import ./choose { are_seats_fair, choose }
 import ./coverage { count_own, is_own }
 import ./layout { Page, lay_out, picks_on }
 import ./part { Part }
@@ -11,6 +11,7 @@ import ./picker {
 import ./plan { Plan }
 import ./shares { Shares }
 import ./shot { Person, Shot }
+import ./turns { are_turns_fair, held_by, turns_of }
 
 // `shots` is what the pages hold, in order, which is what gets saved, compared and copied.
 // `missing` has the essential people who are on none of the pages.

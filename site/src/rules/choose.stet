@@ -4,12 +4,13 @@ import ./coverage { is_own }
 import ./moment { Moment }
 import ./part { Part }
 import ./picker {
-  Candidate, Pick, Picker, Reason, are_compatible, count_in, is_allowed, is_gone_before_scores,
-  is_gone_before_moments, filled_before_moments, filled_before_scores,
+  Candidate, Pick, Picker, are_compatible, count_in, filled_before_moments, filled_before_scores,
+  follows, is_gone_before_moments, is_gone_before_scores,
 }
 import ./plan { Mark, Plan }
 import ./scores { Scores }
-import ./shot { Person, Seconds, Shot }
+import ./shot { Person, Shot }
+import ./turns { are_turns_fair, held_by, serve_moments, turns_of }
 
 // `frames` is how many each part has.
 pub fn choose(shots: [Shot], bursts: [Size], plan: Plan, frames: [Size; 4]) -> List<Pick> {
@@ -107,13 +108,6 @@ pub fn choose(shots: [Shot], bursts: [Size], plan: Plan, frames: [Size; 4]) -> L
   }
 
   picker.picks
-}
-
-// The later picker is the earlier one with more picks.
-spec fn follows(later: Picker, earlier: Picker) -> Bool {
-  later.candidates == earlier.candidates
-    and later.frames == earlier.frames
-    and (every pick in earlier.picks { later.picks.has(pick) })
 }
 
 // A pick that's made for someone shows them. They're essential, and have no pin or other such pick.
@@ -272,104 +266,6 @@ fn best_shot_of(
 
 fn open_shots_of(person: Person, picker: Picker, shots: [Shot]) -> List<Int> {
   List.filled_by(shots.size, at => at).filter(at => picker.is_open(at) and shots[at].shows(person))
-}
-
-// A pick that's made for a moment is one of its own shots, and it makes no more than it wants.
-pub spec fn are_turns_fair(picks: [Pick], shots: [Shot], plan: Plan) -> Bool {
-  are_own = every pick in picks {
-    if pick.reason is :moment(moment) {
-      plan.moments.all.has(moment) and is_own_pick(pick, moment, shots, plan)
-    }
-  }
-
-  are_own and every moment in plan.moments.all { turns_of(moment, picks) <= moment.wanted }
-}
-
-pub spec fn turns_of(moment: Moment, picks: [Pick]) -> Int {
-  picks.count(pick => pick.reason == Reason.moment(moment))
-}
-
-fn is_own_pick(pick: Pick, moment: Moment, shots: [Shot], plan: Plan) -> Bool {
-  pick.at < shots.size and is_own(shots[pick.at], moment, plan)
-}
-
-// Every pick counts for its moments, however it was made.
-pub fn held_by(moment: Moment, picks: [Pick], shots: [Shot], plan: Plan) -> Int {
-  picks.count(pick => is_own_pick(pick, moment, shots, plan))
-}
-
-// It has all that it wants, or else the rules allow no more of its shots.
-spec fn is_served(moment: Moment, picker: Picker, shots: [Shot], plan: Plan) -> Bool {
-  held_by(moment, picker.picks, shots, plan) >= moment.wanted
-    or every at in 0..min(shots.size, picker.candidates.size) {
-      not (is_own(shots[at], moment, plan) and picker.is_open(at))
-    }
-}
-
-// The moment with the fewest shots chooses next, or the first added of those that tie.
-fn serve_moments(edit picker: Picker, edit scores: Scores, shots: [Shot], plan: Plan) {
-  proved require picker.picks.all(pick => pick.reason.comes_before_moments())
-  claim follows(picker, old picker)
-  claim every pick in picker.picks { pick.reason is :moment(_) or (old picker).picks.has(pick) }
-  claim every part: Part {
-    filled_before_moments(picker.picks, part) == filled_before_moments((old picker).picks, part)
-  }
-
-  claim are_turns_fair(picker.picks, shots, plan)
-  claim every moment in plan.moments.all { is_served(moment, picker, shots, plan) }
-
-  var waiting = plan.moments.all
-  while waiting.min_by(other => held_by(other, picker.picks, shots, plan)) is some(moment) {
-    decreases picker.free_frames() + waiting.size
-    invariant waiting.all(other => plan.moments.all.has(other))
-    invariant are_turns_fair(picker.picks, shots, plan)
-    invariant every other in plan.moments.all {
-      turns_of(other, picker.picks) <= held_by(other, picker.picks, shots, plan)
-    }
-
-    invariant every other in plan.moments.all {
-      waiting.has(other) or is_served(other, picker, shots, plan)
-    }
-
-    if next_shot_for(moment, picker, scores, shots, plan) is some(at) {
-      picker.add(at, :moment(moment))
-      scores.record(at)
-    } else {
-      waiting = waiting.filter(other => other != moment)
-    }
-  }
-}
-
-// A moment that's short takes the most stars, then the shot that's farthest from the nearest that
-// it has, so that poses vary, and then the best score.
-fn next_shot_for(
-  moment: Moment,
-  picker: Picker,
-  scores: Scores,
-  shots: [Shot],
-  plan: Plan,
-) -> Size? {
-  claim if result is some(at) {
-    at < min(shots.size, picker.candidates.size)
-      and is_own(shots[at], moment, plan)
-      and picker.is_open(at)
-      and held_by(moment, picker.picks, shots, plan) < moment.wanted
-  } else {
-    is_served(moment, picker, shots, plan)
-  }
-
-  if held_by(moment, picker.picks, shots, plan) >= moment.wanted { return none }
-  held = picker.picks.filter(pick => is_own_pick(pick, moment, shots, plan))
-  times = held.map(pick => shots[pick.at].time)
-  open = List
-    .filled_by(shots.size, at => at)
-    .filter(at => is_own(shots[at], moment, plan) and picker.is_open(at))
-  open.max_by(at => (scores.stars(at), distance_to_nearest(shots[at].time, times), scores.of(at)))
-}
-
-// With no others, every time is as far as the next.
-fn distance_to_nearest(time: Seconds, others: [Seconds]) -> Int {
-  others.map(other => (other - time).abs()).min() else 0
 }
 
 fn fill(edit picker: Picker, take scores: Scores) {

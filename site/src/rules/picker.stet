@@ -107,6 +107,13 @@ pub fn Picker.new(candidates: [Candidate], frames: [Size; 4]) -> Picker {
   picker
 }
 
+// The later picker is the earlier one with more picks.
+pub spec fn follows(later: Picker, earlier: Picker) -> Bool {
+  later.candidates == earlier.candidates
+    and later.frames == earlier.frames
+    and (every pick in earlier.picks { later.picks.has(pick) })
+}
+
 pub spec fn Picker.free_frames(self) -> Int {
   max(@room[0], 0) + max(@room[1], 0) + max(@room[2], 0) + max(@room[3], 0)
 }
