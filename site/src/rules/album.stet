@@ -1,6 +1,6 @@
 // The finished album. The claims of `compose` are the brief's rules, stated about its pages.
 import ./bursts { Roll, are_near_duplicates }
-import ./choose { are_seats_fair, choose }
+import ./choose { choose }
 import ./coverage { count_own, is_own }
 import ./layout { Page, lay_out, picks_on }
 import ./part { Part }
@@ -9,6 +9,7 @@ import ./picker {
   filled_before_moments, filled_before_scores,
 }
 import ./plan { Plan }
+import ./seating { are_seats_fair }
 import ./shares { Shares }
 import ./shot { Person, Shot }
 import ./turns { are_turns_fair, held_by, turns_of }

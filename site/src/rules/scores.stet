@@ -1,5 +1,6 @@
 // How much each shot would add to the album, given who is in it already. Scores only decide among
 // the shots that the rules allow, so no rule depends on this file.
+import ./picker { Pick }
 import ./plan { Plan, RepeatPercent, Weight }
 import ./shot { Shot }
 
@@ -50,6 +51,13 @@ pub fn Scores.new(shots: [Shot], plan: Plan) -> Scores {
   }
 
   Scores { entries, tallies, repeat: plan.repeat_percent }
+}
+
+// The scores once these picks are in the album.
+pub fn Scores.after(picks: [Pick], shots: [Shot], plan: Plan) -> Scores {
+  var scores = Scores(shots, plan)
+  for pick in picks { scores.record(pick.at) }
+  scores
 }
 
 pub fn Scores.stars(self, shot: Size) -> Int { @entries[shot].stars }
