@@ -8,8 +8,12 @@ import ../rules/shot { Person, Rating, Seconds, names_of }
 import ./clock { to_second }
 import ./rows { LineNote }
 
+fn roll_of(text: Str, schedule: Schedule? = none) -> Roll {
+  ShotList { text, schedule }.reading().listing.roll()
+}
+
 fn described(text: Str, schedule: Schedule? = none) -> List<Text> {
-  ShotList { text, schedule }.reading().listing.roll().shots.map(shot => {
+  roll_of(text, schedule: schedule).shots.map(shot => {
     "{shot.name} {to_second(shot.time)} {shot.part.name} {shot.rating} [{names_of(shot.people)}]"
   })
 }
@@ -100,16 +104,16 @@ test "the schedule places the shots that don't name their part" {
 test "a shot that's typed without its date joins the others' day" {
   text =
     "name,time,part\na,2026-11-14 22:00:00,party\nb,2026-11-14 23:00:00,party\nc,23:00:01,party"
-  roll = ShotList { text }.reading().listing.roll()
+  roll = roll_of(text)
   expect roll.shots.map(shot => shot.name) == ["a", "b", "c"]
   expect roll.bursts(2) == [0, 1, 1].map(first => roll.shots[first].time)
 }
 
 test "portraits from another day stay out of a burst of the Mass only if they're dated" {
   dated = "name,time,part\nm,2026-11-14 13:00:00,mass\nr,2026-11-07 13:00:01,portraits"
-  expect Set.of(ShotList { text: dated }.reading().listing.roll().bursts(2)).size == 2
+  expect Set.of(roll_of(dated).bursts(2)).size == 2
   undated = dated.replace("2026-11-07 ", "")
-  expect Set.of(ShotList { text: undated }.reading().listing.roll().bursts(2)).size == 1
+  expect Set.of(roll_of(undated).bursts(2)).size == 1
 }
 
 test "each bad line is reported, and the others are read" {
@@ -156,44 +160,53 @@ table Separator | text: Str {
 type FileNumber = Int where 0 <= it <= 9
 type Daytime = Int where 5 * 3600 <= it < 24 * 3600
 
+type Drawn = (Daytime, Part, Rating, List<Guest>)
+
+fn shot_for(number: Int, drawn: Drawn) -> Shot {
+  (time, part, rating, guests) = drawn
+  people = Set.of(guests).keys().map(guest => Person.named(guest.spelled))
+  Shot { name: "Foto {number}", time, part, rating, people }
+}
+
+fn shots_for(drawn: [Drawn]) -> List<Shot> {
+  List.filled_by(drawn.size, at => shot_for(at, drawn[at]))
+}
+
+// This doesn't call Roll, whose order it checks.
+fn in_roll_order(shots: [Shot]) -> List<Shot> {
+  shots.sorted_by(shot => (Int(shot.part), shot.time))
+}
+
 test "every line reads back as it was written, or is reported as a repeat" (
-  drawn: List<(FileNumber, Daytime, Part, Rating, List<Guest>)>,
+  drawn: List<(FileNumber, Drawn)>,
   separator: Separator,
 ) {
   var text = ["name", "time", "part", "rating", "people"].join(separator.text)
   var expected = List<Shot>(), repeats = List<Int>()
-  for index, (number, time, part, rating, guests) in drawn {
-    name = "Foto {number}"
+  for index, (number, line) in drawn {
+    shot = shot_for(number, line)
+
+    // The line may name a guest twice.
+    (_, _, _, guests) = line
     who = guests.map(guest => guest.spelled).join("; ")
-    cells: List<Text> = [name, to_second(time), part.label, "{rating}", who]
+    cells: List<Text> = [shot.name, to_second(shot.time), shot.part.label, "{shot.rating}", who]
     text.add("\n{cells.join(separator.text)}")
-    if expected.any(shot => shot.name == name) {
+    if expected.any(other => other.name == shot.name) {
       repeats.push(index + 2)
     } else {
-      people = Set.of(guests).keys().map(guest => Person.named(guest.spelled))
-      expected.push(Shot { name, time, part, rating, people })
+      expected.push(shot)
     }
   }
 
   reading = ShotList { text }.reading()
-  expect reading.listing.roll().shots == expected.sorted_by(shot => (Int(shot.part), shot.time))
+  expect reading.listing.roll().shots == in_roll_order(expected)
   expect reading.unread.lines.map(skipped => skipped.line) == repeats
-}
-
-type Drawn = (Daytime, Part, Rating, List<Guest>)
-
-fn shots_for(drawn: [Drawn]) -> List<Shot> {
-  List.filled_by(drawn.size, at => {
-    (time, part, rating, guests) = drawn[at]
-    people = Set.of(guests).keys().map(guest => Person.named(guest.spelled))
-    Shot { name: "Foto {at}", time, part, rating, people }
-  })
 }
 
 fn expect_to_read(text: Str, shots: [Shot]) {
   reading = ShotList { text }.reading()
   expect reading.unread.lines == []
-  expect reading.listing.roll().shots == shots.sorted_by(shot => (Int(shot.part), shot.time))
+  expect reading.listing.roll().shots == in_roll_order(shots)
 }
 
 test "a sheet with a cell for each person reads back, wherever those cells are" (
@@ -290,7 +303,7 @@ test "an undated shot has the day of its part, or of the part where its undated 
     mixed.add("\ns{at},{if has_date { date } else { "" }}{to_second(time)},{part.name}")
   }
 
-  expect_to_read(mixed, ShotList { text: full }.reading().listing.roll().shots)
+  expect_to_read(mixed, roll_of(full).shots)
 }
 
 test "a shot with no time is reported, and changes nothing about the others" {
@@ -407,14 +420,12 @@ test "a date's column and a time's read as one cell, and no date costs a line it
 
   order = if is_date_first { [0, 1, 2] } else { [2, 0, 1] }
   text = rows.map(cells => order.map(at => cells[at]).join(separator.text)).join("\n")
-  expect_to_read(text, ShotList { text: joined }.reading().listing.roll().shots)
+  expect_to_read(text, roll_of(joined).shots)
   reading = ShotList { text }.reading()
   expect reading.unread.columns.keys() == [] and reading.unread.dates == unread
 }
 
-fn times_in(text: Str) -> List<Seconds> {
-  ShotList { text }.reading().listing.roll().shots.map(shot => shot.time)
-}
+fn times_in(text: Str) -> List<Seconds> { roll_of(text).shots.map(shot => shot.time) }
 
 test "a column that tells of something else gives no date, and is named as unread" {
   (headings, cell, unread) = each(
@@ -479,6 +490,5 @@ test "each line reads or is refused as it would be in a list of its own kind, ho
   }
 
   expect complaints(mixed) == refusals
-  expect ShotList { text: mixed }.reading().listing.roll().shots
-    == expected.sorted_by(shot => (Int(shot.part), shot.time))
+  expect roll_of(mixed).shots == in_roll_order(expected)
 }
