@@ -1,8 +1,7 @@
-import json
 import test_tabs { BrowserTab, css, open_tab }
 import ./project { Project }
 import ./rules/shot { Person }
-import ./views/helpers { make_essential, open_small, shown_dangers }
+import ./views/helpers { make_essential, open_small, save_project, saved_project, shown_dangers }
 
 with test_tabs
 
@@ -41,7 +40,7 @@ test "the tabs stay in view, clear of any number of warnings, which leave room f
   var plan = Project.sample().plan
   plan.essential = List.filled_by(30, at => Person.named("Tía {at}"))
   tab = open_tab("/")
-  tab.store(:local, "project", json.encode(Project.with_plan("XV", Project.sample().list, plan)))
+  save_project(tab, Project.with_plan("XV", Project.sample().list, plan))
   tab.resize(width, height)
   expect tab.is_visible("30 warnings in all")
   for distance in [0.0, 500.0, 1500.0, 99_000.0] {
@@ -67,7 +66,7 @@ test "the tabs stay in view, clear of any number of warnings, which leave room f
 
 // Compares what's drawn with the pins and the essential people that were saved.
 fn expect_pins_and_people(tab: BrowserTab) {
-  plan = json.decode<Project>(tab.stored(:local, "project") else panic("it was stored")).plan
+  plan = saved_project(tab).plan
   names = tab.texts(css(".leaf .shot-name"))
   for name, mark in plan.marks {
     is_reported = tab.is_visible("{name} is pinned, but is no longer in the list.")

@@ -1,5 +1,5 @@
 import test_tabs { css }
-import ./helpers { open_small, small_list }
+import ./helpers { edit_list, open_small, small_list }
 
 with test_tabs
 
@@ -36,9 +36,7 @@ test "a photograph takes the place of the sketch that has its name" {
 test "a shot with a dot in its name gets its own photograph, and no other" {
   set_time_limit(120s)
   tab = open_small()
-  tab.click("Edit the list")
-  tab.type("List of shots", small_list.replace("m1", "XV.Misa_1").replace("m3", "XV.Misa_3"))
-  tab.click("Use this list")
+  edit_list(tab, small_list.replace("m1", "XV.Misa_1").replace("m3", "XV.Misa_3"))
   for name in ["XV.jpg", "XV.Misa_3.jpg"] {
     tab.add_file(name, "image/jpeg", [0xff, 0xd8])
     tab.type(css("input[type=file]"), name)

@@ -1,4 +1,3 @@
-import json
 import random
 import test_tabs { BrowserTab, css, open_blank_tab, open_tab, wait }
 import ../lists/shot_list { ShotList }
@@ -10,8 +9,8 @@ import ../rules/plan { Plan }
 import ../rules/shot { Person, Stars }
 import ../rules/standing { Standing, standings_in }
 import ./helpers {
-  five_shots, mark_shot, open_pasted, open_timed, framed, make_essential, open_small, shown_dangers,
-  slide,
+  edit_list, five_shots, framed, make_essential, mark_shot, open_pasted, open_small, open_timed,
+  save_project, save_text, saved_project, saved_text, shown_dangers, slide,
 }
 
 with test_tabs
@@ -116,19 +115,12 @@ test "a warning of blank pages gives the causes that Shots does, and no others" 
 
 test "saved shares that don't add up to forty are refused, and the page says so" {
   tab = open_small()
-  saved = tab.stored(:local, "project") else panic("the project was stored")
-  tab.store(:local, "project", saved.replace("[2,1,1,36]", "[2,1,1,37]"))
+  save_text(tab, saved_text(tab).replace("[2,1,1,36]", "[2,1,1,37]"))
   tab.reload()
   expect tab.is_visible(
     "The album that this browser saved couldn't be read, so this is the sample."
   )
   expect tab.count(css(".leaf")) == 40
-}
-
-fn edit_list(tab: BrowserTab, list: Str) {
-  tab.click("Edit the list")
-  tab.type("List of shots", list)
-  tab.click("Use this list")
 }
 
 fn left_out_warnings(tab: BrowserTab) -> List<Text> {
@@ -163,15 +155,10 @@ test "the warning counts all the lost names and gives five, and its button forge
   var plan = copy others
   for at in 0..count { plan.set_mark("x{at}", :left_out) }
   tab = open_small()
-  tab.store(
-    :local,
-    "project",
-    json.encode(Project.with_plan("XV", ShotList { text: five_shots }, plan)),
-  )
+  save_project(tab, Project.with_plan("XV", ShotList { text: five_shots }, plan))
   expect left_out_warnings(tab) == ["{start} A renamed shot can be chosen again."]
   tab.click(if count == 1 { "Forget it" } else { "Forget them" })
-  saved = json.decode<Project>(tab.stored(:local, "project") else panic("it was stored"))
-  expect saved.plan == others and left_out_warnings(tab) == []
+  expect saved_project(tab).plan == others and left_out_warnings(tab) == []
 }
 
 test "a left-out shot whose name changes only in case is warned of, even after a restore" {
@@ -202,7 +189,7 @@ test "no line of a warning is sliced by the edge of their box, wherever it's scr
   tab = open_blank_tab()
   if each(false, true) { tab.add_touch_screen() }
   tab.visit("/")
-  tab.store(:local, "project", json.encode(project))
+  save_project(tab, project)
   for (width, height) in [(1280, 800), (1000, 700), (740, 360), (360, 700)] {
     tab.resize(width, height)
     tab.click("Album")

@@ -1,5 +1,5 @@
 import test_tabs { BrowserTab, css, open_tab }
-import ./helpers { framed, mark_shot, open_small, shown_shares, slide }
+import ./helpers { framed, mark_shot, open_small, saved_text, shown_shares, slide }
 
 with test_tabs
 
@@ -108,8 +108,6 @@ test "a drag that begins on the track is one move, just after another slider was
   expect shown_shares(tab) == "8 10 8 14" and tab.value("Weight of Parents") == "8"
 }
 
-fn saved(tab: BrowserTab) -> Text { tab.stored(:local, "project") else panic("it was stored") }
-
 type Used = slider | handle | field
 
 fn use_control(tab: BrowserTab, used: Used) {
@@ -133,7 +131,7 @@ test "on every slider a drag is one step for Undo, and none if it ends where it 
   slide(tab, "Pages for the portraits", 0)
   mark_shot(tab, "r1", "Pin")
   tab.reload()
-  before = saved(tab)
+  before = saved_text(tab)
   sliders: List<(Text, Int, Int)> = [
     ("Pages for the Mass", 30, 20),
     ("Pages for the portraits", 30, 20),
@@ -148,11 +146,11 @@ test "on every slider a drag is one step for Undo, and none if it ends where it 
       use_control(tab, used)
       drag_through(tab, label, amounts)
       if amounts[2] != start {
-        expect saved(tab) != before and tab.value(label) == "{last}"
+        expect saved_text(tab) != before and tab.value(label) == "{last}"
         tab.click("Undo")
       }
 
-      expect saved(tab) == before and tab.is_disabled("Undo")
+      expect saved_text(tab) == before and tab.is_disabled("Undo")
     }
   }
 }

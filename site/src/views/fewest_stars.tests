@@ -1,7 +1,7 @@
 import test_tabs { BrowserTab, css, open_tab }
 import ./helpers {
-  add_moment, framed, make_essential, mark_shot, mixed, open_timed, show_screen, shown_dangers,
-  slide,
+  add_moment, edit_list, framed, make_essential, mark_shot, mixed, open_timed, paste_list,
+  save_text, saved_text, show_screen, shown_dangers, slide,
 }
 
 with test_tabs
@@ -121,9 +121,7 @@ test "the setting outlasts reloads and edits, comes back with a version, and is 
   expect tab.texts(css(".fate-vanishes li")) == ["Madrina Lupe 1 → 0", "Padrino Beto 1 → 0"]
   expect tab.texts(css(".fate-loses li")) == ["Mamá Elena 2 → 1"]
   tab.reload()
-  tab.click("Edit the list")
-  tab.type("List of shots", "{mixed}\nG, 16:55:00, 1, Sofía")
-  tab.click("Use this list")
+  edit_list(tab, "{mixed}\nG, 16:55:00, 1, Sofía")
   expect tab.value("Fewest stars") == "3"
   show_screen(tab, "Versions")
   tab.click("Restore Version 1")
@@ -135,9 +133,7 @@ test "the setting outlasts reloads and edits, comes back with a version, and is 
   slide(tab, "Fewest stars", 5)
   tab.click("Restore Version 2")
   expect tab.value("Fewest stars") == "3"
-  tab.click("Paste a new list")
-  tab.type("List of shots", mixed)
-  tab.click("Make the album")
+  paste_list(tab, mixed)
   expect tab.value("Fewest stars") == "1"
 }
 
@@ -145,10 +141,10 @@ test "a celebration and a version that were saved before there was a setting bot
   set_time_limit(120s)
   tab = open_mixed()
   tab.click("Save version")
-  saved = tab.stored(:local, "project") else panic("the project was stored")
+  saved = saved_text(tab)
   older = saved.replace(`,"fewest_stars":1`, "")
   expect older != saved and not older.contains("stars")
-  tab.store(:local, "project", older)
+  save_text(tab, older)
   tab.reload()
   expect tab.value("Fewest stars") == "1" and album(tab) == "A C D"
   expect album_at(tab, 4) == "A B"

@@ -2,6 +2,7 @@ import json
 import test_tabs { BrowserTab, css, open_tab, role }
 import ../lists/shot_list { ShotList }
 import ../project { Project }
+import ../rules/part { Part }
 import ../rules/plan { Plan }
 import ../rules/shares { Shares }
 
@@ -28,11 +29,21 @@ pub fn open_small() -> BrowserTab {
   var plan = Plan { shares, paces: [:single; 4] }
   plan.groups["sofia"] = :quinceanera
 
-  project = Project.with_plan("Small", ShotList { text: small_list }, plan)
   tab = open_tab("/")
-  tab.store(:local, "project", json.encode(project))
+  save_project(tab, Project.with_plan("Small", ShotList { text: small_list }, plan))
   tab
 }
+
+pub fn saved_text(tab: BrowserTab) -> Text {
+  tab.stored(:local, "project") else panic("a celebration has been saved")
+}
+
+pub fn saved_project(tab: BrowserTab) -> Project { json.decode<Project>(saved_text(tab)) }
+
+// The page hears of it as if another tab had saved it.
+pub fn save_text(tab: BrowserTab, text: Str) { tab.store(:local, "project", text) }
+
+pub fn save_project(tab: BrowserTab, project: Project) { save_text(tab, json.encode(project)) }
 
 pub fn framed(tab: BrowserTab) -> Text { tab.texts(css(".leaf .shot-name")).join(" ") }
 
@@ -56,14 +67,40 @@ pub const five_shots = """
   F1, 22:00:00, 4, Sofía
   """
 
-// Makes a new album from a list, with the usual settings and the times that are guessed.
-pub fn open_pasted(list: Str) -> BrowserTab {
-  tab = open_small()
+// Types a list into the dialog for a new celebration, and leaves that open.
+pub fn begin_paste(tab: BrowserTab, list: Str) {
   tab.click("Paste a new list")
   tab.type("List of shots", list)
+}
+
+// `starts` has a time for each part, with spaces between them. Without it, they're guessed.
+pub fn paste_list(tab: BrowserTab, list: Str, starts: Str = "") {
+  begin_paste(tab, list)
+  for at, start in starts.words().list() { tab.type("Time of {Part.all[at].phrase}", start) }
   tab.click("Make the album")
+}
+
+// Types a list over the current one, and leaves the dialog open.
+pub fn begin_edit(tab: BrowserTab, list: Str) {
+  tab.click("Edit the list")
+  tab.type("List of shots", list)
+}
+
+pub fn edit_list(tab: BrowserTab, list: Str) {
+  begin_edit(tab, list)
+  tab.click("Use this list")
+}
+
+// Opens a new album with the usual settings. It replaces the small one, which is quicker to draw
+// than the sample.
+pub fn open_pasted(list: Str, starts: Str = "") -> BrowserTab {
+  tab = open_small()
+  paste_list(tab, list, starts: starts)
   tab
 }
+
+// The same, for a list that's too short for its parts' times to be guessed.
+pub fn open_timed(list: Str) -> BrowserTab { open_pasted(list, starts: "13:00 16:00 21:00 21:45") }
 
 // Presses one of the buttons in a shot's dialog, and returns to the album.
 pub fn mark_shot(tab: BrowserTab, name: Str, button: Str) {
@@ -101,19 +138,6 @@ pub const mixed = """
   E, 16:40:00, 3, Sofía
   F, 16:50:00, , Sofía
   """
-
-// Makes a new album from a list whose parts begin at 13:00, 16:00, 21:00 and 21:45.
-pub fn open_timed(list: Str) -> BrowserTab {
-  tab = open_small()
-  tab.click("Paste a new list")
-  tab.type("List of shots", list)
-  tab.type("Time of the Mass", "13:00")
-  tab.type("Time of the portraits", "16:00")
-  tab.type("Time of the waltz", "21:00")
-  tab.type("Time of the party", "21:45")
-  tab.click("Make the album")
-  tab
-}
 
 pub fn show_screen(tab: BrowserTab, name: Str) { tab.click(role(:tab, name)) }
 

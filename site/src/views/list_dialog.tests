@@ -1,4 +1,3 @@
-import json
 import random
 import test_tabs { BrowserTab, css, open_tab }
 import ../lists/clock { to_minute }
@@ -9,7 +8,8 @@ import ../rules/part { Part }
 import ../rules/plan { Plan }
 import ../rules/shot { Seconds }
 import ./helpers {
-  five_shots, open_pasted, open_timed, framed, make_essential, open_small, slide, small_list,
+  begin_edit, begin_paste, edit_list, five_shots, framed, make_essential, open_pasted, open_small,
+  open_timed, paste_list, save_project, saved_project, slide, small_list,
 }
 
 with test_tabs
@@ -67,8 +67,7 @@ test "Undo brings back a replaced celebration for as long as the dialog says" {
 
 test "Escape asks before it throws away what was pasted" {
   tab = open_small()
-  tab.click("Paste a new list")
-  tab.type("List of shots", pasted)
+  begin_paste(tab, pasted)
   tab.press("escape")
   tab.click("Keep editing")
   expect tab.value("List of shots") == pasted
@@ -79,18 +78,14 @@ test "Escape asks before it throws away what was pasted" {
 
 test "a reload asks before it throws away what was typed into the list" {
   tab = open_small()
-  tab.click("Edit the list")
-  tab.type("List of shots", pasted)
+  begin_edit(tab, pasted)
   tab.reload()
   expect tab.browser_messages() == ["Leave site?"]
 }
 
 test "no way out of the dialog loses what's in any of its fields without asking" {
   set_time_limit(120s)
-  tab = open_small()
-  tab.click("Paste a new list")
-  tab.type("List of shots", pasted)
-  tab.click("Make the album")
+  tab = open_pasted(pasted)
   tab.click("Edit the list")
   field = each("List of shots", "Album title", "Time of the waltz")
   tab.type(field, "20:15")
@@ -118,9 +113,7 @@ test "editing the list keeps pins and versions, and warns of a pin whose shot ha
   tab.click("Pin w2")
   tab.click("Album")
   tab.click("Save version")
-  tab.click("Edit the list")
-  tab.type("List of shots", small_list.replace("w2", "w3"))
-  tab.click("Use this list")
+  edit_list(tab, small_list.replace("w2", "w3"))
   expect framed(tab) == "m1 m5 r1 w1 p1" and tab.texts(css("h1")) == ["Small"]
   expect tab.texts(css(".since b")) == ["Amiga vanishes", "Papá arrives"]
   expect tab.is_visible("w2 is pinned, but is no longer in the list.")
@@ -132,8 +125,7 @@ test "editing the list keeps what another tab pinned, marked and saved in the me
   set_time_limit(120s)
   editing = open_small()
   other = open_tab("/")
-  editing.click("Edit the list")
-  editing.type("List of shots", small_list.replace("r1", "r2"))
+  begin_edit(editing, small_list.replace("r1", "r2"))
   make_essential(other, "Abuelo")
   other.click("Shots")
   other.click("Pin w2")
@@ -153,9 +145,7 @@ test "changing the title doesn't erase a shot that another tab has added" {
   other = open_tab("/")
   editing.click("Edit the list")
   editing.type("Album title", "Los XV de Sofía")
-  other.click("Edit the list")
-  other.type("List of shots", "{small_list}\np2, 23:00:00, party, 5, Luz")
-  other.click("Use this list")
+  edit_list(other, "{small_list}\np2, 23:00:00, party, 5, Luz")
   editing.click("Use this list")
   expect framed(other) == "m1 m3 r1 w1 p1 p2"
 }
@@ -164,44 +154,36 @@ type Work = title | list | new_celebration | weight | version
 
 fn carry_out(tab: BrowserTab, work: Work) {
   match work {
-    :title | :list => {
+    :title => {
       tab.click("Edit the list")
-      tab.type(if work == :title { "Album title" } else { "List of shots" }, "x, 13:00:00")
+      tab.type("Album title", "x, 13:00:00")
       tab.click("Use this list")
     }
-    :new_celebration => {
-      tab.click("Paste a new list")
-      tab.type("List of shots", "x, 13:00:00")
-      tab.click("Make the album")
-    }
+    :list => edit_list(tab, "x, 13:00:00")
+    :new_celebration => paste_list(tab, "x, 13:00:00")
     :weight => slide(tab, "Weight of Friends", 9)
     :version => tab.click("Save version")
   }
-}
-
-fn saved_in(tab: BrowserTab) -> Project {
-  json.decode<Project>(tab.stored(:local, "project") else panic("it was stored"))
 }
 
 test "an edit replaces nothing that another tab has saved meanwhile, unless she agrees" {
   set_time_limit(120s)
   work = each(Work.title, Work.list, Work.new_celebration, Work.weight, Work.version)
   editing = open_small()
-  editing.click("Edit the list")
-  editing.type("List of shots", "y, 14:00:00")
+  begin_edit(editing, "y, 14:00:00")
   other = open_tab("/")
   carry_out(other, work)
-  theirs = saved_in(other)
+  theirs = saved_project(other)
   editing.click("Use this list")
   if work is :title | :list | :new_celebration {
-    expect saved_in(other) == theirs
+    expect saved_project(other) == theirs
     editing.click("Keep editing")
-    expect saved_in(other) == theirs and editing.value("List of shots") == "y, 14:00:00"
+    expect saved_project(other) == theirs and editing.value("List of shots") == "y, 14:00:00"
     editing.click("Use this list")
     editing.click("Replace")
   }
 
-  hers = saved_in(other)
+  hers = saved_project(other)
   expect hers.list.text == "y, 14:00:00" and hers.title == "Small"
   expect hers.plan == theirs.plan and hers.versions == theirs.versions
 }
@@ -231,8 +213,7 @@ test "a list without seconds or without ratings gets a caution" {
 
 test "a column that isn't read is named" {
   tab = open_small()
-  tab.click("Paste a new list")
-  tab.type("List of shots", "File,Lens,Time,People 1,People 2\na,50mm,17:00:05,Ana,Luz")
+  begin_paste(tab, "File,Lens,Time,People 1,People 2\na,50mm,17:00:05,Ana,Luz")
   expect tab.is_visible("These columns aren't read: Lens, People 2.")
 }
 
@@ -267,14 +248,12 @@ test "lines that are typed with commas are read beside a spreadsheet's rows" {
   typed = "C, 16:20:00, 5, Abuela Tere; Sofía"
   (first, later) = each((rows, typed), (typed, rows))
   tab = open_timed(first)
-  tab.click("Edit the list")
-  tab.type("List of shots", "{first}\n{later}")
+  begin_edit(tab, "{first}\n{later}")
   expect tab.texts(css(".findings")) == ["Found 3 shots of 3 people."]
   expect tab.count(css(".skipped")) == 0
   tab.click("Use this list")
   expect framed(tab) == "A B C"
-  tab.click("Edit the list")
-  tab.type("List of shots", "{first}\n{later}\nD, 16:30:00, 4, Sofía\nE, 16:40:00, 4, Sofía")
+  begin_edit(tab, "{first}\n{later}\nD, 16:30:00, 4, Sofía\nE, 16:40:00, 4, Sofía")
   expect tab.texts(css(".findings")) == ["Found 5 shots of 3 people."]
 }
 
@@ -290,8 +269,7 @@ test "adding a shot keeps the times that were accepted, until she asks for a new
   set_time_limit(120s)
   tab = open_pasted(five_shots)
   tab.reload()
-  tab.click("Edit the list")
-  tab.type("List of shots", "{five_shots}\n{getting_ready}")
+  begin_edit(tab, "{five_shots}\n{getting_ready}")
   expect shown_times(tab) == "13:00 16:00 20:00 22:00"
   expect shown_counts(tab) == "3 shots, 1 shot, 1 shot, 1 shot"
   tab.click("Use this list")
@@ -315,15 +293,14 @@ test "a shot that's added to the sample moves none of the others" {
 test "a list that's pasted in pieces can be guessed again after each" {
   set_time_limit(120s)
   tab = open_pasted("M1, 13:00:00, 4, Sofía")
-  tab.click("Edit the list")
-  tab.type("List of shots", "M1, 13:00:00\nR1, 16:00:00")
+  begin_edit(tab, "M1, 13:00:00\nR1, 16:00:00")
   expect shown_times(tab) == "13:00   "
   tab.click("Guess again")
   expect shown_times(tab) == "13:00 16:00  "
   tab.type("List of shots", five_shots)
   tab.click("Guess again")
   tab.click("Use this list")
-  expect saved_in(tab).list.schedule
+  expect saved_project(tab).list.schedule
     == Schedule { starts: [13 * 3600, 16 * 3600, 20 * 3600, 22 * 3600] }
 }
 
@@ -353,7 +330,7 @@ test "through any edits, the times are the last accepted unless she changes them
   tab = if origin == :pasted { open_pasted(first_text) } else { open_small() }
   if origin == :saved_without_times {
     project = Project.with_plan("Older", ShotList { text: first_text }, Plan {})
-    tab.store(:local, "project", json.encode(project))
+    save_project(tab, project)
   }
 
   var accepted: Schedule? = if names_parts { none } else { Schedule.guess(first_times) }

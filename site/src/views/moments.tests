@@ -1,7 +1,8 @@
 import test_tabs { BrowserTab, css, open_tab }
 import ../rules/part { Part }
 import ./helpers {
-  add_moment, framed, make_essential, mark_shot, slide, night, open_timed, poses, show_screen,
+  add_moment, begin_paste, edit_list, framed, make_essential, mark_shot, night, open_timed, poses,
+  show_screen, slide,
 }
 
 with test_tabs
@@ -112,12 +113,10 @@ test "a moment with times moves its shots, unless a shorter one or their own lin
   expect tab.texts(css(".inspector .moments")) == ["Moment: Vals"]
   tab.click("Close")
 
-  tab.click("Edit the list")
-  tab.type(
-    "List of shots",
+  edit_list(
+    tab,
     "name, time, rating, people, part\n{night.replace("Sofía\nH2", "Sofía, portraits\nH2")}",
   )
-  tab.click("Use this list")
   expect by_part(tab) == ["H1", "W1", "H2 C1 C3"]
   tab.click("H1: Sofía")
   expect tab.count(css(".inspector .moments")) == 0
@@ -307,7 +306,6 @@ test "the list's dialog counts the shots from before a moment moves them, and sa
   tab.click("Cancel")
 
   // A new list won't have her moments.
-  tab.click("Paste a new list")
-  tab.type("List of shots", burst_and_one_more)
+  begin_paste(tab, burst_and_one_more)
   expect tab.count(css(".starts")) == 1 and not tab.has_text(css("dialog"), "moments")
 }

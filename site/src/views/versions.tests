@@ -1,7 +1,7 @@
 import test_tabs { BrowserTab, css, wait }
 import ./helpers {
-  add_moment, five_shots, night, open_timed, poses, show_screen, mark_shot, open_pasted, framed,
-  make_essential, open_small, shown_shares, slide,
+  add_moment, edit_list, five_shots, framed, make_essential, mark_shot, night, open_pasted,
+  open_small, open_timed, paste_list, poses, saved_text, show_screen, shown_shares, slide,
 }
 
 with test_tabs
@@ -72,7 +72,7 @@ test "each press of Save says that the album is saved exactly when it's in stora
   for _ in 0..3 {
     tab.set_storage_full(each(false, true))
     tab.click("Save version")
-    is_stored = (tab.stored(:local, "project") else panic("it was stored")).contains("Version 1")
+    is_stored = saved_text(tab).contains("Version 1")
     is_said =
       tab.has_text(css(".toasts"), "Saved.") or tab.has_text(css(".toasts"), "already saved")
     expect is_said == is_stored
@@ -196,9 +196,7 @@ test "moments are compared, and outlast a restore, a reload and an edit, but not
   expect framed(tab) == "P1 P3 G1"
 
   tab.reload()
-  tab.click("Edit the list")
-  tab.type("List of shots", "{poses}\nP5, 16:25:00, 2, Sofía")
-  tab.click("Use this list")
+  edit_list(tab, "{poses}\nP5, 16:25:00, 2, Sofía")
   expect framed(tab) == "P1 P3 G1"
   tab.click("Save version")
   tab.click("Versions")
@@ -208,9 +206,7 @@ test "moments are compared, and outlast a restore, a reload and an edit, but not
   show_screen(tab, "Moments")
   expect tab.is_visible("Change Solo")
 
-  tab.click("Paste a new list")
-  tab.type("List of shots", night)
-  tab.click("Make the album")
+  paste_list(tab, night)
   show_screen(tab, "Moments")
   expect tab.has_text(css("main"), "No moments yet.")
 }
@@ -218,9 +214,7 @@ test "moments are compared, and outlast a restore, a reload and an edit, but not
 test "a dropped shot that has left the list says so, and opens no dialog" {
   tab = open_timed("A, 16:00:01, 5, Sofía\nB, 16:10:00, 2, Ana")
   tab.click("Save version")
-  tab.click("Edit the list")
-  tab.type("List of shots", "A, 16:00:01, 5, Sofía")
-  tab.click("Use this list")
+  edit_list(tab, "A, 16:00:01, 5, Sofía")
   show_screen(tab, "Versions")
   expect fates(tab) == ["Ana 1 → 0", "", "", ""]
   tab.click("1 shot dropped")
