@@ -10,7 +10,8 @@ import ../rules/shot { Person, Stars }
 import ../rules/standing { Standing, standings_in }
 import ./helpers {
   edit_list, five_shots, framed, make_essential, mark_shot, open_pasted, open_small, open_timed,
-  save_project, save_text, saved_project, saved_text, shown_dangers, slide,
+  save_project, save_text, saved_project, saved_text, shown_cautions, shown_dangers, shown_warnings,
+  slide,
 }
 
 with test_tabs
@@ -63,14 +64,14 @@ test "a warning of blank pages counts the shots that she left out, and doesn't b
   set_time_limit(120s)
   lines = List.filled_by(10, at => "P{at}, 16:{(at * 5).zero_pad(2)}:07, 4, Sofía")
   tab = open_timed(lines.join("\n"))
-  others = tab.texts(css(".alerts span")).filter(text => text.ends_with("blank."))
+  others = shown_warnings(tab).filter(text => text.ends_with("blank."))
   expect others.size == 3
   mark_shot(tab, "P3", "Leave out")
   start = "Too few shots of the portraits can be chosen, which leaves"
-  expect tab.texts(css(".alerts span"))
+  expect shown_warnings(tab)
     == [others[0], "{start} 1 page blank. You left out 1 of that part's shots."] + others[1..]
   slide(tab, "Fewest stars", 5)
-  expect tab.texts(css(".alerts span")).filter(text => text.contains("blank"))
+  expect shown_warnings(tab).filter(text => text.contains("blank"))
     == [
       others[0],
       "{start} 10 pages blank. You left out 1 of that part's shots. 9 of that part's shots have too few stars.",
@@ -124,7 +125,7 @@ test "saved shares that don't add up to forty are refused, and the page says so"
 }
 
 fn left_out_warnings(tab: BrowserTab) -> List<Text> {
-  tab.texts(css(".alerts .warning span")).filter(text => text.contains("that you left out"))
+  shown_cautions(tab).filter(text => text.contains("that you left out"))
 }
 
 test "renaming shots that were left out gets a warning, until she forgets them or they return" {

@@ -1,5 +1,5 @@
 import test_tabs { BrowserTab, css }
-import ./helpers { add_moment, framed, open_timed, show_screen }
+import ./helpers { add_moment, album, framed, open_timed, shots_column }
 
 with test_tabs
 
@@ -9,10 +9,8 @@ const two_days = """
   """
 
 fn status_of(tab: BrowserTab, name: Str) -> Text {
-  show_screen(tab, "Shots")
-  rows = tab.texts(css("tbody tr"))
-  at = rows.find_where(row => row.contains(name)) else panic("it's in the list")
-  tab.texts(css("tbody tr > :nth-child(7)"))[at]
+  at = shots_column(tab, "Shot").find(name) else panic("it's in the list")
+  shots_column(tab, "Status")[at]
 }
 
 test "a moment that moves half of a burst to the portraits of another day doesn't split it" {
@@ -21,8 +19,7 @@ test "a moment that moves half of a burst to the portraits of another day doesn'
   tab = open_timed("{two_days}\nK1, {date}13:30:59, 5, Sofía\nK2, 13:31:00, 5, Sofía")
   expect framed(tab) == "M1 K1 R1"
   add_moment(tab, "Garden", "Portraits", 1, first: "13:31", last: "13:40")
-  show_screen(tab, "Album")
-  expect framed(tab) == "M1 R1 K2" and status_of(tab, "K1") == "Near duplicate"
+  expect album(tab) == "M1 R1 K2" and status_of(tab, "K1") == "Near duplicate"
   tab.click("K2")
   expect tab.texts(css(".burst .shot-name")) == ["K1", "K2"]
 }

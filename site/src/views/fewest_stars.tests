@@ -1,40 +1,28 @@
 import test_tabs { BrowserTab, css, open_tab }
 import ./helpers {
-  add_moment, edit_list, framed, make_essential, mark_shot, mixed, open_timed, paste_list,
-  save_text, saved_text, show_screen, shown_dangers, slide,
+  add_moment, album, edit_list, framed, make_essential, mark_shot, open_three_frames, open_timed,
+  paste_list, save_text, saved_text, shots_column, show_screen, shown_cautions, shown_dangers,
+  slide, why,
 }
 
 with test_tabs
 
-// The portraits have two pages, which is three frames.
-fn open_mixed() -> BrowserTab {
-  tab = open_timed(mixed)
-  slide(tab, "Pages for the portraits", 2)
-  tab
-}
-
-fn album(tab: BrowserTab) -> Text {
-  show_screen(tab, "Album")
-  framed(tab)
-}
+// Portraits from unrated to five stars. C and D are weak, but show enough people to score well.
+const weak_and_strong = """
+  A, 16:00:00, 5, Sofía
+  B, 16:10:00, 4, Sofía
+  C, 16:20:00, 3, Sofía; Mamá Elena; Papá Raúl
+  D, 16:30:00, 2, Sofía; Mamá Elena; Madrina Lupe; Padrino Beto
+  E, 16:40:00, 3, Sofía
+  F, 16:50:00, , Sofía
+  """
 
 fn album_at(tab: BrowserTab, stars: Int) -> Text {
   slide(tab, "Fewest stars", stars)
   album(tab)
 }
 
-fn statuses(tab: BrowserTab) -> Text {
-  show_screen(tab, "Shots")
-  tab.texts(css("tbody tr > :nth-child(7)")).join(", ")
-}
-
-fn why(tab: BrowserTab, name: Str) -> Text {
-  show_screen(tab, "Shots")
-  tab.click(name)
-  reason = tab.texts(css(".why")).join("")
-  tab.click("Close")
-  reason
-}
+fn statuses(tab: BrowserTab) -> Text { shots_column(tab, "Status").join(", ") }
 
 test "at four stars the sample is still full, and one Undo brings back its weak shots" {
   set_time_limit(120s)
@@ -53,7 +41,7 @@ test "at four stars the sample is still full, and one Undo brings back its weak 
 
 test "raising the setting passes over weak shots and says why, and lowering it brings them back" {
   set_time_limit(120s)
-  tab = open_mixed()
+  tab = open_three_frames(weak_and_strong)
   expect album(tab) == "A C D" and album_at(tab, 2) == "A C D"
   expect album_at(tab, 3) == "A B C"
   expect statuses(tab) == "Chosen, Chosen, Chosen, Too few stars, No room, Too few stars"
@@ -66,7 +54,7 @@ test "raising the setting passes over weak shots and says why, and lowering it b
 
 test "the album follows a drag of the setting, which is one step for Undo" {
   set_time_limit(120s)
-  tab = open_mixed()
+  tab = open_three_frames(weak_and_strong)
   tab.reload()
   tab.focus("Fewest stars")
   width = tab.bounding_box("Fewest stars").width
@@ -83,7 +71,7 @@ test "the album follows a drag of the setting, which is one step for Undo" {
 
 test "being left out comes before having too few stars, and outlasts lowering the setting" {
   set_time_limit(120s)
-  tab = open_mixed()
+  tab = open_three_frames(weak_and_strong)
   slide(tab, "Fewest stars", 3)
   for name in ["A", "D"] { mark_shot(tab, name, "Leave out") }
   expect album(tab) == "B C E"
@@ -103,7 +91,7 @@ test "having too few stars comes before being a near duplicate, or having no pag
 
 test "a weak shot stays for as long as it's pinned" {
   set_time_limit(120s)
-  tab = open_mixed()
+  tab = open_three_frames(weak_and_strong)
   mark_shot(tab, "D", "Pin")
   expect album_at(tab, 5) == "A D"
   expect statuses(tab)
@@ -114,14 +102,14 @@ test "a weak shot stays for as long as it's pinned" {
 
 test "the setting outlasts reloads and edits, comes back with a version, and is 1 in a new list" {
   set_time_limit(120s)
-  tab = open_mixed()
+  tab = open_three_frames(weak_and_strong)
   tab.click("Save version")
   slide(tab, "Fewest stars", 3)
   show_screen(tab, "Versions")
   expect tab.texts(css(".fate-vanishes li")) == ["Madrina Lupe 1 → 0", "Padrino Beto 1 → 0"]
   expect tab.texts(css(".fate-loses li")) == ["Mamá Elena 2 → 1"]
   tab.reload()
-  edit_list(tab, "{mixed}\nG, 16:55:00, 1, Sofía")
+  edit_list(tab, "{weak_and_strong}\nG, 16:55:00, 1, Sofía")
   expect tab.value("Fewest stars") == "3"
   show_screen(tab, "Versions")
   tab.click("Restore Version 1")
@@ -133,13 +121,13 @@ test "the setting outlasts reloads and edits, comes back with a version, and is 
   slide(tab, "Fewest stars", 5)
   tab.click("Restore Version 2")
   expect tab.value("Fewest stars") == "3"
-  paste_list(tab, mixed)
+  paste_list(tab, weak_and_strong)
   expect tab.value("Fewest stars") == "1"
 }
 
 test "a celebration and a version that were saved before there was a setting both have 1" {
   set_time_limit(120s)
-  tab = open_mixed()
+  tab = open_three_frames(weak_and_strong)
   tab.click("Save version")
   saved = saved_text(tab)
   older = saved.replace(`,"fewest_stars":1`, "")
@@ -153,16 +141,15 @@ test "a celebration and a version that were saved before there was a setting bot
   expect tab.value("Fewest stars") == "1" and album(tab) == "A C D"
 }
 
-fn warnings(tab: BrowserTab) -> List<Text> { tab.texts(css(".alerts .warning span")) }
-
 test "a part that runs out keeps its pages, and only its warning counts its weak shots" {
   set_time_limit(120s)
-  tab = open_timed(mixed)
+  tab = open_timed(weak_and_strong)
   expect album(tab) == "A B C D E F" and not tab.has_text(css(".alerts"), "stars")
   expect album_at(tab, 2) == "A B C D E"
-  expect warnings(tab)[1].ends_with("5 pages blank. 1 of that part's shots has too few stars.")
+  expect shown_cautions(tab)[1]
+    .ends_with("5 pages blank. 1 of that part's shots has too few stars.")
   expect album_at(tab, 4) == "A B" and tab.count(css(".leaf")) == 40
-  expect warnings(tab) == [
+  expect shown_cautions(tab) == [
     "There are too few different shots of the Mass, which leaves 8 pages blank.",
     "Too few shots of the portraits can be chosen, which leaves 8 pages blank. 4 of that part's shots have too few stars.",
     "There are too few different shots of the waltz, which leaves 8 pages blank.",
@@ -171,16 +158,18 @@ test "a part that runs out keeps its pages, and only its warning counts its weak
 
   mark_shot(tab, "C", "Pin")
   mark_shot(tab, "D", "Leave out")
-  expect warnings(tab)[1].ends_with(
+  expect shown_cautions(tab)[1].ends_with(
     "7 pages blank. You left out 1 of that part's shots. 2 of that part's shots have too few stars."
   )
 }
 
-fn about_solo(tab: BrowserTab) -> List<Text> { warnings(tab).filter(text => text.contains("Solo")) }
+fn about_solo(tab: BrowserTab) -> List<Text> {
+  shown_cautions(tab).filter(text => text.contains("Solo"))
+}
 
 test "a moment takes no weak shot, and its warning counts them apart from those left out" {
   set_time_limit(120s)
-  tab = open_mixed()
+  tab = open_three_frames(weak_and_strong)
   add_moment(tab, "Solo", "Portraits", 3, is_her_alone: true)
   expect album_at(tab, 3) == "A B E" and about_solo(tab) == []
   expect album_at(tab, 4) == "A B"
@@ -193,7 +182,7 @@ test "a moment takes no weak shot, and its warning counts them apart from those 
 
 test "an essential person who is only in weak shots is named in a warning, until one is pinned" {
   set_time_limit(120s)
-  tab = open_mixed()
+  tab = open_three_frames(weak_and_strong)
   make_essential(tab, "Mamá Elena")
   expect album_at(tab, 3) == "A B C" and shown_dangers(tab) == []
   missing = "Mamá Elena is essential but isn't in the album."

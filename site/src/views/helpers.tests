@@ -47,11 +47,38 @@ pub fn save_project(tab: BrowserTab, project: Project) { save_text(tab, json.enc
 
 pub fn framed(tab: BrowserTab) -> Text { tab.texts(css(".leaf .shot-name")).join(" ") }
 
+// The same as `framed`, from any screen.
+pub fn album(tab: BrowserTab) -> Text {
+  show_screen(tab, "Album")
+  framed(tab)
+}
+
 pub fn shown_shares(tab: BrowserTab) -> Text { tab.texts(css(".share b")).join(" ") }
 
 pub fn slide(tab: BrowserTab, label: Str, amount: Int) { tab.type(label, "{amount}") }
 
+// Returns the cells under one of the headings in Shots.
+pub fn shots_column(tab: BrowserTab, heading: Str) -> List<Text> {
+  show_screen(tab, "Shots")
+  at = tab.texts(css("thead th")).find(heading) else panic("there's such a column")
+  tab.texts(css("tbody tr > :nth-child({at + 1})"))
+}
+
+// Returns the reason in a shot's dialog.
+pub fn why(tab: BrowserTab, name: Str) -> Text {
+  show_screen(tab, "Shots")
+  tab.click(name)
+  reason = tab.texts(css(".why")).join("")
+  tab.click("Close")
+  reason
+}
+
+pub fn shown_warnings(tab: BrowserTab) -> List<Text> { tab.texts(css(".alerts span")) }
+
+// A warning of a missing person is drawn as a danger, and any other as a caution.
 pub fn shown_dangers(tab: BrowserTab) -> List<Text> { tab.texts(css(".alerts .danger span")) }
+
+pub fn shown_cautions(tab: BrowserTab) -> List<Text> { tab.texts(css(".alerts .warning span")) }
 
 pub fn make_essential(tab: BrowserTab, name: Str) {
   tab.type("Essential people", name)
@@ -102,6 +129,13 @@ pub fn open_pasted(list: Str, starts: Str = "") -> BrowserTab {
 // The same, for a list that's too short for its parts' times to be guessed.
 pub fn open_timed(list: Str) -> BrowserTab { open_pasted(list, starts: "13:00 16:00 21:00 21:45") }
 
+// The portraits get two pages, which is three frames.
+pub fn open_three_frames(portraits: Str) -> BrowserTab {
+  tab = open_timed(portraits)
+  slide(tab, "Pages for the portraits", 2)
+  tab
+}
+
 // Presses one of the buttons in a shot's dialog, and returns to the album.
 pub fn mark_shot(tab: BrowserTab, name: Str, button: Str) {
   tab.click("Shots")
@@ -111,7 +145,8 @@ pub fn mark_shot(tab: BrowserTab, name: Str, button: Str) {
   tab.click("Album")
 }
 
-pub const poses = """
+// Four portraits of her alone, and three with her family that score better.
+pub const solo_and_family = """
   P1, 16:00:00, 5, Sofía
   P2, 16:01:00, 5, Sofía
   P3, 16:20:00, 5, Sofía
@@ -121,22 +156,14 @@ pub const poses = """
   G3, 16:50:30, 4, Sofía; Abuela Tere; Tía Rosa
   """
 
-pub const night = """
+// Shots from just before the waltz to just after midnight, which C1 and C2 span as one burst.
+pub const past_midnight = """
   H1, 19:00:00, 4, Sofía
   H2, 20:59:59, 4, Sofía
   W1, 21:10:00, 4, Sofía
   C1, 23:59:59, 5, Sofía
   C2, 00:00:00, 4, Sofía
   C3, 00:05:00, 3, Sofía
-  """
-
-pub const mixed = """
-  A, 16:00:00, 5, Sofía
-  B, 16:10:00, 4, Sofía
-  C, 16:20:00, 3, Sofía; Mamá Elena; Papá Raúl
-  D, 16:30:00, 2, Sofía; Mamá Elena; Madrina Lupe; Padrino Beto
-  E, 16:40:00, 3, Sofía
-  F, 16:50:00, , Sofía
   """
 
 pub fn show_screen(tab: BrowserTab, name: Str) { tab.click(role(:tab, name)) }

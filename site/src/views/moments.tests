@@ -1,8 +1,8 @@
 import test_tabs { BrowserTab, css, open_tab }
 import ../rules/part { Part }
 import ./helpers {
-  add_moment, begin_paste, edit_list, framed, make_essential, mark_shot, night, open_timed, poses,
-  show_screen, slide,
+  add_moment, album, begin_paste, edit_list, make_essential, mark_shot, open_three_frames,
+  open_timed, past_midnight, shots_column, show_screen, shown_warnings, slide, solo_and_family,
 }
 
 with test_tabs
@@ -15,7 +15,7 @@ fn rows(tab: BrowserTab) -> List<Text> {
 
 test "adding, changing and removing a moment are each one step for Undo" {
   set_time_limit(120s)
-  tab = open_timed(poses)
+  tab = open_timed(solo_and_family)
   tab.reload()
   add_moment(tab, "Solo", "Portraits", 2, is_her_alone: true)
   add_moment(tab, "Family", "Portraits", 2, first: "16:40", last: "16:50")
@@ -43,7 +43,7 @@ test "adding, changing and removing a moment are each one step for Undo" {
 
 test "a moment that makes no sense is refused with its reason, and leaves no step for Undo" {
   set_time_limit(120s)
-  tab = open_timed(night)
+  tab = open_timed(past_midnight)
   add_moment(tab, "Cake", "Party", 3, first: "23:55", last: "00:05")
   tab.reload()
   backwards = "The last minute is before the first, in a day that runs from 05:00."
@@ -71,7 +71,7 @@ test "a moment that makes no sense is refused with its reason, and leaves no ste
 
 test "an edit loses nothing that another tab has done to the moments meanwhile" {
   set_time_limit(120s)
-  editing = open_timed(poses)
+  editing = open_timed(solo_and_family)
   add_moment(editing, "Solo", "Portraits", 2)
   other = open_tab("/")
   show_screen(editing, "Moments")
@@ -98,7 +98,7 @@ fn by_part(tab: BrowserTab) -> List<Text> {
 
 test "a moment with times moves its shots, unless a shorter one or their own line says otherwise" {
   set_time_limit(120s)
-  tab = open_timed(night)
+  tab = open_timed(past_midnight)
   expect by_part(tab) == ["H1 H2", "W1", "C1 C3"]
   add_moment(tab, "Hall", "Party", 0, first: "19:00", last: "20:59")
   expect by_part(tab) == ["", "W1", "H1 H2 C1 C3"]
@@ -115,7 +115,7 @@ test "a moment with times moves its shots, unless a shorter one or their own lin
 
   edit_list(
     tab,
-    "name, time, rating, people, part\n{night.replace("Sofía\nH2", "Sofía, portraits\nH2")}",
+    "name, time, rating, people, part\n{past_midnight.replace("Sofía\nH2", "Sofía, portraits\nH2")}",
   )
   expect by_part(tab) == ["H1", "W1", "H2 C1 C3"]
   tab.click("H1: Sofía")
@@ -129,7 +129,7 @@ test "a moment with times moves its shots, unless a shorter one or their own lin
 
 test "a pin that a moment moves borrows a page for its new part" {
   set_time_limit(120s)
-  tab = open_timed(night)
+  tab = open_timed(past_midnight)
   slide(tab, "Pages for the party", 0)
   mark_shot(tab, "H1", "Pin")
   show_screen(tab, "Shots")
@@ -143,7 +143,7 @@ test "a pin that a moment moves borrows a page for its new part" {
 
 test "changing who is in her group changes what a ticked moment moves" {
   set_time_limit(120s)
-  tab = open_timed(night)
+  tab = open_timed(past_midnight)
   add_moment(tab, "Solo", "Portraits", 0, is_her_alone: true, first: "21:00", last: "21:30")
   expect by_part(tab) == ["H1 H2 W1", "", "C1 C3"]
   show_screen(tab, "People")
@@ -151,26 +151,14 @@ test "changing who is in her group changes what a ticked moment moves" {
   expect by_part(tab) == ["H1 H2", "W1", "C1 C3"]
 }
 
-// The portraits have two pages, which is three frames.
-fn open_poses() -> BrowserTab {
-  tab = open_timed(poses)
-  slide(tab, "Pages for the portraits", 2)
-  tab
-}
-
-fn album(tab: BrowserTab) -> Text {
-  show_screen(tab, "Album")
-  framed(tab)
-}
-
-// These lists are so short that they always leave pages blank.
-fn warnings(tab: BrowserTab) -> List<Text> {
-  tab.texts(css(".alerts .alert span")).filter(text => not text.ends_with("blank."))
+// Leaves out those that lists as short as these always get, of too few shots for their pages.
+fn unusual_warnings(tab: BrowserTab) -> List<Text> {
+  shown_warnings(tab).filter(text => not text.ends_with("blank."))
 }
 
 test "a moment takes its best shots, far apart, and counts those that she pins" {
   set_time_limit(120s)
-  tab = open_poses()
+  tab = open_three_frames(solo_and_family)
   expect album(tab) == "G1 G2 G3"
   add_moment(tab, "Solo", "Portraits", 2, is_her_alone: true)
   expect rows(tab) == ["Solo|Portraits|The whole part, her alone|2|4|2"]
@@ -186,17 +174,17 @@ test "a moment takes its best shots, far apart, and counts those that she pins" 
 
 test "moments take turns at scarce frames, after essential people, and borrow no page" {
   set_time_limit(120s)
-  tab = open_poses()
+  tab = open_three_frames(solo_and_family)
   add_moment(tab, "Solo", "Portraits", 3, is_her_alone: true)
   add_moment(tab, "Family", "Portraits", 2, first: "16:40", last: "16:50")
   full = "Pins, essential people and moments fill the frames of the portraits."
   both = ["Solo has 2 of 3 shots. {full}", "Family has 1 of 2 shots. {full}"]
-  expect album(tab) == "P1 P3 G1" and warnings(tab) == both
+  expect album(tab) == "P1 P3 G1" and unusual_warnings(tab) == both
   make_essential(tab, "Abuela Tere")
-  expect album(tab) == "P1 P3 G3" and warnings(tab) == both
+  expect album(tab) == "P1 P3 G3" and unusual_warnings(tab) == both
   slide(tab, "Pages for the portraits", 0)
   expect album(tab) == "" and tab.count(css(".leaf.part-portraits")) == 0
-  expect warnings(tab) == [
+  expect unusual_warnings(tab) == [
     "Abuela Tere is essential but isn't in the album. Try giving a page to the portraits.",
     "Solo has 0 of 3 shots. There are no pages for the portraits.",
     "Family has 0 of 2 shots. There are no pages for the portraits.",
@@ -205,13 +193,13 @@ test "moments take turns at scarce frames, after essential people, and borrow no
 
 test "a moment takes one shot of a burst, and is short until she pins both" {
   set_time_limit(120s)
-  tab = open_timed(night)
+  tab = open_timed(past_midnight)
   add_moment(tab, "Cake", "Party", 3, first: "23:55", last: "00:05")
   expect by_part(tab)[2] == "C1 C3"
-  expect warnings(tab)
+  expect unusual_warnings(tab)
     == ["Cake has 2 of 3 shots. Its other shots are in bursts that the album already has."]
   for name in ["C1", "C2"] { mark_shot(tab, name, "Pin") }
-  expect by_part(tab)[2] == "C1 C2 C3" and warnings(tab) == []
+  expect by_part(tab)[2] == "C1 C2 C3" and unusual_warnings(tab) == []
   tab.click("Download CSV")
   expect tab.downloads()[0].text().lines()[3..] == [
     "19,1,Waltz,W1,21:10:00,4,Sofía,",
@@ -223,11 +211,10 @@ test "a moment takes one shot of a burst, and is short until she pins both" {
 
 test "a shot that moments share names them all, in Shots, in its dialog and in the CSV" {
   set_time_limit(120s)
-  tab = open_poses()
+  tab = open_three_frames(solo_and_family)
   add_moment(tab, "Solo", "Portraits", 0, is_her_alone: true)
   add_moment(tab, "Garden", "Portraits", 1, first: "16:20", last: "16:40")
-  show_screen(tab, "Shots")
-  expect tab.texts(css("tbody tr > :nth-child(6)"))
+  expect shots_column(tab, "Moments")
     == ["Solo", "Solo", "Solo, Garden", "Solo, Garden", "Garden", "", ""]
   tab.click("P3")
   expect tab.texts(css(".inspector .moments")) == ["Moments: Solo, Garden"]
@@ -248,7 +235,7 @@ test "the sample has six fine portraits of her alone, for as long as it has that
   set_time_limit(120s)
   tab = open_tab("/")
   six = List.filled(6, Text("5★"))
-  expect solo_stars(tab) == six and warnings(tab) == []
+  expect solo_stars(tab) == six and unusual_warnings(tab) == []
   expect rows(tab).map(row => row.starts_with("Her alone|Portraits|The whole part, her alone|6|"))
     == [true]
   tab.click("Remove Her alone")
@@ -259,7 +246,7 @@ test "the sample has six fine portraits of her alone, for as long as it has that
 
 test "a minute can be typed key by key, and cleared again" {
   set_time_limit(120s)
-  tab = open_timed(night)
+  tab = open_timed(past_midnight)
   add_moment(tab, "Hall", "Party", 0, first: "19:00", last: "20:59")
   tab.click("Change Hall")
   tab.focus("Last minute")
@@ -279,11 +266,11 @@ test "a short moment's warning tells a list with too few shots from shots that s
   add_moment(tab, "Cake", "Party", 1)
   add_moment(tab, "Garden", "Portraits", 2, first: "16:10", last: "16:10")
   cake = "Cake has 0 of 1 shot. The list has no shots of it in the party."
-  expect warnings(tab)
+  expect unusual_warnings(tab)
     == [cake, "Garden has 1 of 2 shots. The list has no more shots of it in the portraits."]
   add_moment(tab, "Poses", "Portraits", 3)
   mark_shot(tab, "C", "Leave out")
-  expect warnings(tab) == [
+  expect unusual_warnings(tab) == [
     cake,
     "Garden has 0 of 2 shots. You left out the rest of its shots.",
     "Poses has 1 of 3 shots. Its other shots are left out, or in bursts that the album already has.",

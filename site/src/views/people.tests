@@ -1,5 +1,5 @@
 import test_tabs { css }
-import ./helpers { framed, open_small, open_timed, show_screen, slide }
+import ./helpers { album, framed, open_small, open_timed, show_screen, slide, why }
 
 with test_tabs
 
@@ -31,15 +31,11 @@ test "ticking someone as essential wins them a frame, and unticking can be undon
   tab = open_timed("A, 16:00:01, 5, Sofía\nB, 16:10:00, 2, Ana")
   slide(tab, "Pages for the portraits", 1)
   expect framed(tab) == "A"
-  show_screen(tab, "Shots")
-  tab.click("B")
-  expect tab.texts(css(".why")) == ["Not in the album, since other shots fill its part's frames."]
-  tab.click("Close")
+  expect why(tab, "B") == "Not in the album, since other shots fill its part's frames."
   for expected in ["B", "A"] {
     show_screen(tab, "People")
     tab.click("Ana is essential")
-    show_screen(tab, "Album")
-    expect framed(tab) == expected
+    expect album(tab) == expected
   }
 
   tab.click("Undo")

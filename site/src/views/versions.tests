@@ -1,7 +1,8 @@
 import test_tabs { BrowserTab, css, wait }
 import ./helpers {
-  add_moment, edit_list, five_shots, framed, make_essential, mark_shot, night, open_pasted,
-  open_small, open_timed, paste_list, poses, saved_text, show_screen, shown_shares, slide,
+  add_moment, edit_list, five_shots, framed, make_essential, mark_shot, open_pasted, open_small,
+  open_three_frames, open_timed, past_midnight, paste_list, saved_text, show_screen, shown_shares,
+  slide, solo_and_family,
 }
 
 with test_tabs
@@ -183,8 +184,7 @@ test "a version that's saved in the middle of a drag restores the album that it 
 
 test "moments are compared, and outlast a restore, a reload and an edit, but not a new list" {
   set_time_limit(120s)
-  tab = open_timed(poses)
-  slide(tab, "Pages for the portraits", 2)
+  tab = open_three_frames(solo_and_family)
   tab.click("Save version")
   add_moment(tab, "Solo", "Portraits", 2, is_her_alone: true)
   add_moment(tab, "All", "Portraits", 0)
@@ -196,7 +196,7 @@ test "moments are compared, and outlast a restore, a reload and an edit, but not
   expect framed(tab) == "P1 P3 G1"
 
   tab.reload()
-  edit_list(tab, "{poses}\nP5, 16:25:00, 2, Sofía")
+  edit_list(tab, "{solo_and_family}\nP5, 16:25:00, 2, Sofía")
   expect framed(tab) == "P1 P3 G1"
   tab.click("Save version")
   tab.click("Versions")
@@ -206,7 +206,7 @@ test "moments are compared, and outlast a restore, a reload and an edit, but not
   show_screen(tab, "Moments")
   expect tab.is_visible("Change Solo")
 
-  paste_list(tab, night)
+  paste_list(tab, past_midnight)
   show_screen(tab, "Moments")
   expect tab.has_text(css("main"), "No moments yet.")
 }
