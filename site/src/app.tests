@@ -35,7 +35,6 @@ test "every screen fits a phone" {
 }
 
 test "the tabs stay in view, clear of any number of warnings, which leave room for the album" {
-  set_time_limit(120s)
   (width, height) = each((1280, 700), (360, 700))
   var plan = Project.sample().plan
   plan.essential = List.filled_by(30, at => Person.named("Tía {at}"))
@@ -82,7 +81,7 @@ fn expect_pins_and_people(tab: BrowserTab) {
 }
 
 test "random use never panics, and leaves forty pages, no shot twice, and every pin and person" {
-  set_time_limit(180s)
+  set_time_limit(180s)  // It takes 180 random steps.
   tab = open_small()
   for name in ["Abuelo", "Tía Nena"] { make_essential(tab, name) }
   tab.click("Shots")

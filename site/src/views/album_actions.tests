@@ -34,7 +34,6 @@ test "a photograph takes the place of the sketch that has its name" {
 }
 
 test "a shot with a dot in its name gets its own photograph, and no other" {
-  set_time_limit(120s)
   tab = open_small()
   edit_list(tab, small_list.replace("m1", "XV.Misa_1").replace("m3", "XV.Misa_3"))
   for name in ["XV.jpg", "XV.Misa_3.jpg"] {

@@ -61,7 +61,6 @@ test "pins come before essential people, and add frames if they must" {
 }
 
 test "a warning of blank pages counts the shots that she left out, and doesn't blame the list" {
-  set_time_limit(120s)
   lines = List.filled_by(10, at => "P{at}, 16:{(at * 5).zero_pad(2)}:07, 4, Sofía")
   tab = open_timed(lines.join("\n"))
   others = shown_warnings(tab).filter(text => text.ends_with("blank."))
@@ -129,7 +128,7 @@ fn left_out_warnings(tab: BrowserTab) -> List<Text> {
 }
 
 test "renaming shots that were left out gets a warning, until she forgets them or they return" {
-  set_time_limit(120s)
+  set_time_limit(120s)  // It goes through five dialogs.
   tab = open_pasted(five_shots)
   for name in ["M1", "M2"] { mark_shot(tab, name, "Leave out") }
   edit_list(tab, five_shots.replace("M1", "M1-edit").replace("M2", "M2-edit"))
@@ -144,7 +143,6 @@ test "renaming shots that were left out gets a warning, until she forgets them o
 }
 
 test "the warning counts all the lost names and gives five, and its button forgets just those" {
-  set_time_limit(120s)
   (count, start) = each(
     (1, "1 shot that you left out is no longer in the list: x0."),
     (5, "5 shots that you left out are no longer in the list: x0, x1, x2, x3, x4."),
@@ -163,7 +161,6 @@ test "the warning counts all the lost names and gives five, and its button forge
 }
 
 test "a left-out shot whose name changes only in case is warned of, even after a restore" {
-  set_time_limit(120s)
   tab = open_pasted(five_shots)
   tab.click("Save version")
   mark_shot(tab, "M1", "Leave out")
@@ -183,7 +180,6 @@ test "two warnings are counted, since the first can hide the second" {
 }
 
 test "no line of a warning is sliced by the edge of their box, wherever it's scrolled to" {
-  set_time_limit(120s)
   var plan = Plan { essential: [Person.named("Sofía"), Person.named("Tía Nena")], fewest_stars: 5 }
   plan.set_mark("gone", :pinned)
   project = Project.with_plan("XV", ShotList { text: five_shots }, plan)

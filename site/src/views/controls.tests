@@ -90,7 +90,6 @@ fn drag_through(tab: BrowserTab, label: Str, amounts: [Int]) {
 }
 
 test "a drag that begins on the track is one move, just after another slider was used" {
-  set_time_limit(120s)
   tab = open_tab("/")
   tab.resize(1280, 1100)
   drag_through(tab, "Weight of Parents", [7, 8])
@@ -122,7 +121,7 @@ fn use_control(tab: BrowserTab, used: Used) {
 }
 
 test "on every slider a drag is one step for Undo, and none if it ends where it began" {
-  set_time_limit(300s)
+  set_time_limit(300s)  // Each run makes eighteen drags.
   used = each(Used.slider, Used.handle, Used.field)
   tab = open_small()
   tab.resize(1280, 1100)

@@ -14,7 +14,6 @@ fn status_of(tab: BrowserTab, name: Str) -> Text {
 }
 
 test "a moment that moves half of a burst to the portraits of another day doesn't split it" {
-  set_time_limit(120s)
   date = each("", "2026-11-14 ")
   tab = open_timed("{two_days}\nK1, {date}13:30:59, 5, Sofía\nK2, 13:31:00, 5, Sofía")
   expect framed(tab) == "M1 K1 R1"
@@ -25,7 +24,6 @@ test "a moment that moves half of a burst to the portraits of another day doesn'
 }
 
 test "an undated burst holds across the start of a part from another day" {
-  set_time_limit(120s)
   undated = "K1, 15:59:59, 5, Sofía\nK2, 16:00:00, 4, Sofía\nR2, 17:00:01, 3, Sofía"
   tab = open_timed("{two_days}\n{undated}")
   expect framed(tab) == "M1 K1 R1"
@@ -40,7 +38,6 @@ const sheet = """
   """
 
 test "a column of dates is read with the times, and a date that can't be read loses no shot" {
-  set_time_limit(120s)
   tab = open_timed(sheet)
   expect framed(tab) == "A B C"
   tab.click("Edit the list")

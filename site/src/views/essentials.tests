@@ -8,7 +8,6 @@ fn chips(tab: BrowserTab) -> List<Text> {
 }
 
 test "Enter marks Ana and not Mariana, who can still be picked with a click" {
-  set_time_limit(120s)
   tab = open_timed("A, 16:00:01, 5, Sofía; Mariana\nB, 16:10:00, 2, Ana")
   slide(tab, "Pages for the portraits", 1)
   make_essential(tab, "ana")
@@ -19,7 +18,6 @@ test "Enter marks Ana and not Mariana, who can still be picked with a click" {
 }
 
 test "Enter marks Luis, who was never photographed, and not Tía Luisa" {
-  set_time_limit(120s)
   tab = open_timed("A, 16:00:01, 5, Sofía; Tía Luisa")
   make_essential(tab, "Luis")
   expect chips(tab) == ["Luis"]
@@ -42,7 +40,7 @@ const entries: List<(Text, Text)> = [
 type Beforehand = nothing | arrow_down | pointer_on_a_suggestion
 
 test "Enter adds just the person whose name is in the field, who appears or is named in a warning" {
-  set_time_limit(240s)
+  set_time_limit(240s)  // Each run types sixteen names.
   beforehand = each(Beforehand.nothing, Beforehand.arrow_down, Beforehand.pointer_on_a_suggestion)
   tab = open_timed(alike)
   slide(tab, "Pages for the portraits", 1)
@@ -68,7 +66,6 @@ test "Enter adds just the person whose name is in the field, who appears or is n
 }
 
 test "the arrow keys pick a suggestion" {
-  set_time_limit(120s)
   tab = open_timed(alike)
   tab.type("Essential people", "ana")
   for key in ["down", "down", "enter"] { tab.press(key) }
@@ -76,7 +73,6 @@ test "the arrow keys pick a suggestion" {
 }
 
 test "once the field is empty again, Enter adds nobody" {
-  set_time_limit(120s)
   tab = open_timed(alike)
   tab.type("Essential people", "mari")
   keys = each("down enter", "down tab", "enter backspace escape escape")

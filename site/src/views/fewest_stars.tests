@@ -25,7 +25,6 @@ fn album_at(tab: BrowserTab, stars: Int) -> Text {
 fn statuses(tab: BrowserTab) -> Text { shots_column(tab, "Status").join(", ") }
 
 test "at four stars the sample is still full, and one Undo brings back its weak shots" {
-  set_time_limit(120s)
   tab = open_tab("/")
   first = framed(tab)
   before = tab.texts(css(".leaf .stars"))
@@ -40,7 +39,7 @@ test "at four stars the sample is still full, and one Undo brings back its weak 
 }
 
 test "raising the setting passes over weak shots and says why, and lowering it brings them back" {
-  set_time_limit(120s)
+  set_time_limit(120s)  // It changes screens at each setting.
   tab = open_three_frames(weak_and_strong)
   expect album(tab) == "A C D" and album_at(tab, 2) == "A C D"
   expect album_at(tab, 3) == "A B C"
@@ -53,7 +52,6 @@ test "raising the setting passes over weak shots and says why, and lowering it b
 }
 
 test "the album follows a drag of the setting, which is one step for Undo" {
-  set_time_limit(120s)
   tab = open_three_frames(weak_and_strong)
   tab.reload()
   tab.focus("Fewest stars")
@@ -70,7 +68,7 @@ test "the album follows a drag of the setting, which is one step for Undo" {
 }
 
 test "being left out comes before having too few stars, and outlasts lowering the setting" {
-  set_time_limit(120s)
+  set_time_limit(120s)  // It goes through Shots four times.
   tab = open_three_frames(weak_and_strong)
   slide(tab, "Fewest stars", 3)
   for name in ["A", "D"] { mark_shot(tab, name, "Leave out") }
@@ -81,7 +79,6 @@ test "being left out comes before having too few stars, and outlasts lowering th
 }
 
 test "having too few stars comes before being a near duplicate, or having no pages" {
-  set_time_limit(120s)
   tab = open_timed("K1, 16:00:00, 3, Sofía; Mamá Elena; Papá Raúl\nK2, 16:00:01, 4, Sofía")
   expect album(tab) == "K1" and statuses(tab) == "Chosen, Near duplicate"
   expect album_at(tab, 4) == "K2" and statuses(tab) == "Too few stars, Chosen"
@@ -90,7 +87,7 @@ test "having too few stars comes before being a near duplicate, or having no pag
 }
 
 test "a weak shot stays for as long as it's pinned" {
-  set_time_limit(120s)
+  set_time_limit(120s)  // It goes through Shots four times.
   tab = open_three_frames(weak_and_strong)
   mark_shot(tab, "D", "Pin")
   expect album_at(tab, 5) == "A D"
@@ -101,7 +98,7 @@ test "a weak shot stays for as long as it's pinned" {
 }
 
 test "the setting outlasts reloads and edits, comes back with a version, and is 1 in a new list" {
-  set_time_limit(120s)
+  set_time_limit(120s)  // It reloads, and goes through three dialogs.
   tab = open_three_frames(weak_and_strong)
   tab.click("Save version")
   slide(tab, "Fewest stars", 3)
@@ -126,7 +123,6 @@ test "the setting outlasts reloads and edits, comes back with a version, and is 
 }
 
 test "a celebration and a version that were saved before there was a setting both have 1" {
-  set_time_limit(120s)
   tab = open_three_frames(weak_and_strong)
   tab.click("Save version")
   saved = saved_text(tab)
@@ -142,7 +138,6 @@ test "a celebration and a version that were saved before there was a setting bot
 }
 
 test "a part that runs out keeps its pages, and only its warning counts its weak shots" {
-  set_time_limit(120s)
   tab = open_timed(weak_and_strong)
   expect album(tab) == "A B C D E F" and not tab.has_text(css(".alerts"), "stars")
   expect album_at(tab, 2) == "A B C D E"
@@ -168,7 +163,6 @@ fn about_solo(tab: BrowserTab) -> List<Text> {
 }
 
 test "a moment takes no weak shot, and its warning counts them apart from those left out" {
-  set_time_limit(120s)
   tab = open_three_frames(weak_and_strong)
   add_moment(tab, "Solo", "Portraits", 3, is_her_alone: true)
   expect album_at(tab, 3) == "A B E" and about_solo(tab) == []
@@ -181,7 +175,6 @@ test "a moment takes no weak shot, and its warning counts them apart from those 
 }
 
 test "an essential person who is only in weak shots is named in a warning, until one is pinned" {
-  set_time_limit(120s)
   tab = open_three_frames(weak_and_strong)
   make_essential(tab, "Mamá Elena")
   expect album_at(tab, 3) == "A B C" and shown_dangers(tab) == []

@@ -19,7 +19,6 @@ test "each width gets as many whole names as fit it, and a count of the rest" {
 }
 
 test "a frame of any width shows one caption, and cuts none of it off" with test_tabs {
-  set_time_limit(120s)
   names = "Sofía; Mamá Elena; Chambelán Emilio; Abuela Carmen; Chambelán Maximiliano"
   tab = open_pasted("a, 13:00:00, 5, {names}")
   var seen = Set<Text>()

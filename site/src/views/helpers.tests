@@ -1,3 +1,7 @@
+// Steps that the page's tests share.
+//
+// Those tests run in Chromium, since the page measures itself, so every step is slow. A run may
+// take 30 s. One that takes ten or more calls set_time_limit, to leave room for a slower machine.
 import json
 import test_tabs { BrowserTab, css, open_tab, role }
 import ../lists/shot_list { ShotList }

@@ -39,7 +39,6 @@ fn open_across_a_start(who_is_in_b: Str) -> BrowserTab {
 }
 
 test "a burst across a part's start gives one shot, on a page of its own part" {
-  set_time_limit(120s)
   tab = open_across_a_start("Sofía")
   expect framed(tab) == "A" and tab.texts(css(".leaf.part-waltz .shot-name")) == ["A"]
   tab.click("Shots")
@@ -55,7 +54,6 @@ test "a burst across a part's start gives one shot, on a page of its own part" {
 }
 
 test "a burst's shot comes from a part that has pages, and a shorter pause divides the burst" {
-  set_time_limit(120s)
   tab = open_across_a_start("Sofía")
   slide(tab, "Pages for the waltz", 0)
   expect framed(tab) == "B"
@@ -65,7 +63,6 @@ test "a burst's shot comes from a part that has pages, and a shorter pause divid
 }
 
 test "a burst that goes back and forth between parts is shown whole, in order of time" {
-  set_time_limit(120s)
   list = """
     name,time,part,rating,people
     A,21:44:58,waltz,5,Sofía
@@ -84,7 +81,6 @@ test "a burst that goes back and forth between parts is shown whole, in order of
 }
 
 test "an essential person takes a burst from another part's better shot, but not from its pin" {
-  set_time_limit(120s)
   tab = open_across_a_start("Abuela Tere")
   make_essential(tab, "Abuela Tere")
   expect framed(tab) == "B" and shown_dangers(tab) == []

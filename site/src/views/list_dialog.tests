@@ -49,7 +49,7 @@ test "a pasted list is checked, its parts are corrected, and it becomes a new al
 }
 
 test "Undo brings back a replaced celebration for as long as the dialog says" {
-  set_time_limit(120s)
+  set_time_limit(120s)  // It makes a hundred moves, and undoes them.
   tab = open_small()
   tab.click("Paste a new list")
   promise = tab.texts(css("dialog p")).first_where(text => text.starts_with("This replaces"))
@@ -84,7 +84,6 @@ test "a reload asks before it throws away what was typed into the list" {
 }
 
 test "no way out of the dialog loses what's in any of its fields without asking" {
-  set_time_limit(120s)
   tab = open_pasted(pasted)
   tab.click("Edit the list")
   field = each("List of shots", "Album title", "Time of the waltz")
@@ -122,7 +121,7 @@ test "editing the list keeps pins and versions, and warns of a pin whose shot ha
 }
 
 test "editing the list keeps what another tab pinned, marked and saved in the meantime" {
-  set_time_limit(120s)
+  set_time_limit(120s)  // It works in two tabs.
   editing = open_small()
   other = open_tab("/")
   begin_edit(editing, small_list.replace("r1", "r2"))
@@ -140,7 +139,7 @@ test "editing the list keeps what another tab pinned, marked and saved in the me
 }
 
 test "changing the title doesn't erase a shot that another tab has added" {
-  set_time_limit(120s)
+  set_time_limit(120s)  // It works in two tabs.
   editing = open_small()
   other = open_tab("/")
   editing.click("Edit the list")
@@ -167,7 +166,6 @@ fn carry_out(tab: BrowserTab, work: Work) {
 }
 
 test "an edit replaces nothing that another tab has saved meanwhile, unless she agrees" {
-  set_time_limit(120s)
   work = each(Work.title, Work.list, Work.new_celebration, Work.weight, Work.version)
   editing = open_small()
   begin_edit(editing, "y, 14:00:00")
@@ -218,7 +216,7 @@ test "a column that isn't read is named" {
 }
 
 test "whatever a further column is headed, its cells are read or it's named" {
-  set_time_limit(120s)
+  set_time_limit(120s)  // It types 32 lists.
   tab = open_small()
   tab.click("Paste a new list")
   for heading in ["", "Notas", "Nombre", "Hora", "Fecha", "Rating", "People", "Keywords"] {
@@ -243,7 +241,6 @@ test "whatever a further column is headed, its cells are read or it's named" {
 }
 
 test "lines that are typed with commas are read beside a spreadsheet's rows" {
-  set_time_limit(120s)
   rows = "A\t16:00:01\t5\tSofía\nB\t16:10:00\t4\tSofía, Mamá Elena"
   typed = "C, 16:20:00, 5, Abuela Tere; Sofía"
   (first, later) = each((rows, typed), (typed, rows))
@@ -266,7 +263,7 @@ fn shown_times(tab: BrowserTab) -> Text {
 fn shown_counts(tab: BrowserTab) -> Text { tab.texts(css(".starts small")).join(", ") }
 
 test "adding a shot keeps the times that were accepted, until she asks for a new guess" {
-  set_time_limit(120s)
+  set_time_limit(120s)  // It reloads, and goes through three dialogs.
   tab = open_pasted(five_shots)
   tab.reload()
   begin_edit(tab, "{five_shots}\n{getting_ready}")
@@ -281,7 +278,6 @@ test "adding a shot keeps the times that were accepted, until she asks for a new
 }
 
 test "a shot that's added to the sample moves none of the others" {
-  set_time_limit(120s)
   tab = open_tab("/")
   tab.click("Edit the list")
   expect shown_counts(tab) == "180 shots, 230 shots, 180 shots, 310 shots"
@@ -291,7 +287,6 @@ test "a shot that's added to the sample moves none of the others" {
 }
 
 test "a list that's pasted in pieces can be guessed again after each" {
-  set_time_limit(120s)
   tab = open_pasted("M1, 13:00:00, 4, Sofía")
   begin_edit(tab, "M1, 13:00:00\nR1, 16:00:00")
   expect shown_times(tab) == "13:00   "
@@ -305,7 +300,6 @@ test "a list that's pasted in pieces can be guessed again after each" {
 }
 
 test "accepting the sample's list as it is leaves nothing to undo" {
-  set_time_limit(120s)
   tab = open_tab("/")
   tab.click("Edit the list")
   tab.click("Use this list")
@@ -323,7 +317,7 @@ fn draw_list(names_parts: Bool, edit rng: random.Rng) -> (Text, List<Seconds>) {
 type Origin = pasted | saved_without_times
 
 test "through any edits, the times are the last accepted unless she changes them or guesses again" {
-  set_time_limit(240s)
+  set_time_limit(240s)  // Each run makes eight edits.
   (origin, names_parts) = (each(Origin.pasted, Origin.saved_without_times), each(false, true))
   var rng = random.new(2 * u64(Int(origin)) + if names_parts { 1 } else { 0 })
   (first_text, first_times) = draw_list(names_parts, edit rng)

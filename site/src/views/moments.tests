@@ -14,7 +14,7 @@ fn rows(tab: BrowserTab) -> List<Text> {
 }
 
 test "adding, changing and removing a moment are each one step for Undo" {
-  set_time_limit(120s)
+  set_time_limit(120s)  // It reads the table back after each step.
   tab = open_timed(solo_and_family)
   tab.reload()
   add_moment(tab, "Solo", "Portraits", 2, is_her_alone: true)
@@ -42,7 +42,7 @@ test "adding, changing and removing a moment are each one step for Undo" {
 }
 
 test "a moment that makes no sense is refused with its reason, and leaves no step for Undo" {
-  set_time_limit(120s)
+  set_time_limit(120s)  // It fills in the moment's dialog nine times.
   tab = open_timed(past_midnight)
   add_moment(tab, "Cake", "Party", 3, first: "23:55", last: "00:05")
   tab.reload()
@@ -70,7 +70,7 @@ test "a moment that makes no sense is refused with its reason, and leaves no ste
 }
 
 test "an edit loses nothing that another tab has done to the moments meanwhile" {
-  set_time_limit(120s)
+  set_time_limit(120s)  // It works in two tabs.
   editing = open_timed(solo_and_family)
   add_moment(editing, "Solo", "Portraits", 2)
   other = open_tab("/")
@@ -97,7 +97,7 @@ fn by_part(tab: BrowserTab) -> List<Text> {
 }
 
 test "a moment with times moves its shots, unless a shorter one or their own line says otherwise" {
-  set_time_limit(120s)
+  set_time_limit(120s)  // It goes through eight dialogs.
   tab = open_timed(past_midnight)
   expect by_part(tab) == ["H1 H2", "W1", "C1 C3"]
   add_moment(tab, "Hall", "Party", 0, first: "19:00", last: "20:59")
@@ -128,7 +128,6 @@ test "a moment with times moves its shots, unless a shorter one or their own lin
 }
 
 test "a pin that a moment moves borrows a page for its new part" {
-  set_time_limit(120s)
   tab = open_timed(past_midnight)
   slide(tab, "Pages for the party", 0)
   mark_shot(tab, "H1", "Pin")
@@ -142,7 +141,6 @@ test "a pin that a moment moves borrows a page for its new part" {
 }
 
 test "changing who is in her group changes what a ticked moment moves" {
-  set_time_limit(120s)
   tab = open_timed(past_midnight)
   add_moment(tab, "Solo", "Portraits", 0, is_her_alone: true, first: "21:00", last: "21:30")
   expect by_part(tab) == ["H1 H2 W1", "", "C1 C3"]
@@ -157,7 +155,7 @@ fn unusual_warnings(tab: BrowserTab) -> List<Text> {
 }
 
 test "a moment takes its best shots, far apart, and counts those that she pins" {
-  set_time_limit(120s)
+  set_time_limit(120s)  // It goes through four dialogs.
   tab = open_three_frames(solo_and_family)
   expect album(tab) == "G1 G2 G3"
   add_moment(tab, "Solo", "Portraits", 2, is_her_alone: true)
@@ -173,7 +171,7 @@ test "a moment takes its best shots, far apart, and counts those that she pins" 
 }
 
 test "moments take turns at scarce frames, after essential people, and borrow no page" {
-  set_time_limit(120s)
+  set_time_limit(120s)  // It fills in three dialogs.
   tab = open_three_frames(solo_and_family)
   add_moment(tab, "Solo", "Portraits", 3, is_her_alone: true)
   add_moment(tab, "Family", "Portraits", 2, first: "16:40", last: "16:50")
@@ -192,7 +190,6 @@ test "moments take turns at scarce frames, after essential people, and borrow no
 }
 
 test "a moment takes one shot of a burst, and is short until she pins both" {
-  set_time_limit(120s)
   tab = open_timed(past_midnight)
   add_moment(tab, "Cake", "Party", 3, first: "23:55", last: "00:05")
   expect by_part(tab)[2] == "C1 C3"
@@ -210,7 +207,7 @@ test "a moment takes one shot of a burst, and is short until she pins both" {
 }
 
 test "a shot that moments share names them all, in Shots, in its dialog and in the CSV" {
-  set_time_limit(120s)
+  set_time_limit(120s)  // It goes through four dialogs.
   tab = open_three_frames(solo_and_family)
   add_moment(tab, "Solo", "Portraits", 0, is_her_alone: true)
   add_moment(tab, "Garden", "Portraits", 1, first: "16:20", last: "16:40")
@@ -232,7 +229,6 @@ fn solo_stars(tab: BrowserTab) -> List<Text> {
 }
 
 test "the sample has six fine portraits of her alone, for as long as it has that moment" {
-  set_time_limit(120s)
   tab = open_tab("/")
   six = List.filled(6, Text("5★"))
   expect solo_stars(tab) == six and unusual_warnings(tab) == []
@@ -245,7 +241,7 @@ test "the sample has six fine portraits of her alone, for as long as it has that
 }
 
 test "a minute can be typed key by key, and cleared again" {
-  set_time_limit(120s)
+  set_time_limit(120s)  // It fills in the moment's dialog three times.
   tab = open_timed(past_midnight)
   add_moment(tab, "Hall", "Party", 0, first: "19:00", last: "20:59")
   tab.click("Change Hall")

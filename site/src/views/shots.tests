@@ -48,7 +48,6 @@ test "a shot whose part has no pages says so, and has no room once a pin has bor
 }
 
 test "every column fits a laptop's screen" {
-  set_time_limit(120s)
   tab = open_tab("/")
   tab.resize(1280, 800)
   tab.click("Shots")

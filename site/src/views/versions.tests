@@ -68,7 +68,6 @@ test "a version that the browser has no room for isn't called saved" {
 }
 
 test "each press of Save says that the album is saved exactly when it's in storage" {
-  set_time_limit(120s)
   tab = open_small()
   for _ in 0..3 {
     tab.set_storage_full(each(false, true))
@@ -107,7 +106,7 @@ test "restoring a version keeps later pins and essential people, and says so" {
 }
 
 test "restoring a version keeps out a shot that it had pinned, and says so" {
-  set_time_limit(120s)
+  set_time_limit(120s)  // It goes through three dialogs and Versions.
   tab = open_pasted(five_shots)
   mark_shot(tab, "M1", "Pin")
   tab.click("Save version")
@@ -123,7 +122,7 @@ test "restoring a version keeps out a shot that it had pinned, and says so" {
 }
 
 test "a restore says just what it kept, whatever a shot's mark was then and is now" {
-  set_time_limit(240s)
+  set_time_limit(240s)  // Each run marks a shot four times.
   tab = open_small()
   then = each("Automatic", "Pin", "Leave out")
   mark_shot(tab, "m3", then)
@@ -147,7 +146,6 @@ test "a restore says just what it kept, whatever a shot's mark was then and is n
 }
 
 test "a restore mentions both an essential person and a left-out shot that it kept" {
-  set_time_limit(120s)
   tab = open_small()
   tab.click("Save version")
   make_essential(tab, "Abuelo")
@@ -183,7 +181,7 @@ test "a version that's saved in the middle of a drag restores the album that it 
 }
 
 test "moments are compared, and outlast a restore, a reload and an edit, but not a new list" {
-  set_time_limit(120s)
+  set_time_limit(120s)  // It reloads, and goes through five dialogs.
   tab = open_three_frames(solo_and_family)
   tab.click("Save version")
   add_moment(tab, "Solo", "Portraits", 2, is_her_alone: true)
