@@ -75,6 +75,16 @@ test "a celebration that was saved before there were moments opens with none" {
   expect opened.versions.map(version => version.plan) == [opened.plan]
 }
 
+// An earlier release saved this, and it has to go on opening.
+const saved_with_moments = `{"title":"XV","list":{"text":"a, 13:00:00, 5, Sofía\nb, 22:00:00, 2, Chuy","schedule":{"starts":[46800,79200,null,null]}},"plan":{"shares":{"pages":[8,10,8,14]},"paces":["balanced","airy","balanced","balanced"],"weights":[10,7,5,3,2,1],"repeat_percent":50,"burst_gap":2,"marks":{"b":"pinned"},"groups":{"sofia":"quinceanera"},"essential":[],"moments":{"all":[{"name":"Última muñeca","part":"party","wanted":3,"is_her_alone":false,"span":{"first":1020,"last":1025}},{"name":"Cake","part":"party","wanted":3,"is_her_alone":false}]},"fewest_stars":1},"versions":[]}`
+
+test "saved moments open as they were, unless a name is blank or is another's" {
+  expect json.encode(json.decode<Project>(saved_with_moments)) == saved_with_moments
+  for name in ["", "ULTIMA MUNECA"] {
+    expect json.try_decode<Project>(saved_with_moments.replace("Cake", name)) is none
+  }
+}
+
 // The build before there was a setting for stars chose these from the sample.
 const first_album = """
   004 026 028 030 034 055 060 083 099 102 106 116 121 124 138 152 155 166 170 180 204 246 282 296

@@ -40,7 +40,8 @@ pub live chosen = @album.shots
 pub live standings = standings_in(@album, @roll, @plan)
 pub live versions = @saved.value.versions
 
-pub live draft = Version {
+// The album as it stands, in the form of a version, so that it can be compared with saved ones.
+pub live current_version = Version {
   number: 0,
   name: "The album now",
   plan: @plan,

@@ -1,5 +1,5 @@
 import random
-import ../rules/bursts { BurstGap, Roll }
+import ../rules/bursts { Burst, BurstGap, Roll }
 import ../rules/celebration_day { day }
 import ../rules/helpers { drafted, plan_with, with_drawn_moments }
 import ../rules/part { Part }
@@ -347,7 +347,7 @@ test "two shots of one second keep the list's order when a moment brings them in
   expect roll.shots.map(shot => shot.name).join(" ") == order
 }
 
-fn bursts_by_name(roll: Roll, gap: BurstGap) -> Map<Text, Seconds> {
+fn bursts_by_name(roll: Roll, gap: BurstGap) -> Map<Text, Burst> {
   bursts = roll.bursts(gap)
   Map.of(List.filled_by(bursts.size, at => at), at => (roll.shots[at].name, bursts[at]))
 }

@@ -1,5 +1,5 @@
 // The finished album. The claims of `compose` are the brief's rules, stated about its pages.
-import ./bursts { Roll, are_near_duplicates }
+import ./bursts { Burst, Roll, are_near_duplicates }
 import ./choose { choose }
 import ./coverage { count_own, is_own }
 import ./layout { Page, lay_out, picks_on }
@@ -214,7 +214,7 @@ pub fn compose(roll: Roll, plan: Plan) -> Album {
 
   // So what's gone among the picks is gone on the pages.
   prove every part: Part {
-    every burst: Size {
+    every burst: Burst {
       if is_gone_before_moments(picks, burst, part, frames[Int(part)]) {
         is_gone_before_moments(picks_on(pages), burst, part, planned_frames(plan, shares, part))
       }
@@ -222,7 +222,7 @@ pub fn compose(roll: Roll, plan: Plan) -> Album {
   }
 
   prove every part: Part {
-    every burst: Size {
+    every burst: Burst {
       if is_gone_before_scores(picks, burst, part, frames[Int(part)]) {
         is_gone_before_scores(picks_on(pages), burst, part, planned_frames(plan, shares, part))
       }

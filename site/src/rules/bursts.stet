@@ -6,6 +6,9 @@ pub const longest_gap = 10
 // The longest pause within a burst, in seconds.
 pub type BurstGap = Int where 0 <= it <= longest_gap
 
+// A burst is known by the time of its first shot.
+pub type Burst = Seconds
+
 // A celebration's shots, part by part and then in the order that they were taken.
 pub type Roll { pub readonly shots: List<Shot> }
   claim every later in 0..@shots.size {
@@ -29,9 +32,9 @@ pub spec fn are_near_duplicates(a: Shot, b: Shot, gap: Int) -> Bool {
   a.time - b.time <= gap and b.time - a.time <= gap
 }
 
-// Returns each shot's burst, which is known by the time of its first shot. A burst's shots needn't
-// be next to each other in the roll, since they can be of different parts.
-pub fn Roll.bursts(self, gap: BurstGap) -> List<Seconds> {
+// Returns each shot's burst. A burst's shots needn't be next to each other in the roll, since they
+// can be of different parts.
+pub fn Roll.bursts(self, gap: BurstGap) -> List<Burst> {
   claim result.size == @shots.size
   claim every at in 0..result.size { result[at] <= @shots[at].time }
   claim every later in 0..@shots.size {
@@ -53,7 +56,7 @@ pub fn Roll.bursts(self, gap: BurstGap) -> List<Seconds> {
 }
 
 // The same for shots in any order.
-pub fn bursts_among(shots: [Shot], gap: BurstGap) -> List<Seconds> {
+pub fn bursts_among(shots: [Shot], gap: BurstGap) -> List<Burst> {
   times = shots.map(shot => shot.time).sorted()
   starts = burst_starts(times, gap)
   shots.map(shot => starts[first_position(times, shot.time)])
@@ -77,7 +80,7 @@ pub proof fn bursts_go_by_time(a: Roll, b: Roll, gap: BurstGap, time: Seconds) {
 }
 
 // Returns the time at which each one's burst began.
-fn burst_starts(times: [Seconds], gap: BurstGap) -> List<Seconds> {
+fn burst_starts(times: [Seconds], gap: BurstGap) -> List<Burst> {
   proved require is_rising(times)
   claim result.size == times.size
   claim every at in 0..times.size { result[at] <= times[at] }

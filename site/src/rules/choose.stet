@@ -1,5 +1,6 @@
 // Chooses the album's shots: first the pins, then one for each essential person, then those that
 // the moments want, and then the best of the rest until the frames are full.
+import ./bursts { Burst }
 import ./coverage { is_own }
 import ./moment { Moment }
 import ./part { Part }
@@ -14,7 +15,7 @@ import ./shot { Shot }
 import ./turns { are_turns_fair, held_by, serve_moments, turns_of }
 
 // `frames` is how many each part has.
-pub fn choose(shots: [Shot], bursts: [Size], plan: Plan, frames: [Size; 4]) -> List<Pick> {
+pub fn choose(shots: [Shot], bursts: [Burst], plan: Plan, frames: [Size; 4]) -> List<Pick> {
   require bursts.size == shots.size
   claim are_compatible(result)
   claim every pick in result {

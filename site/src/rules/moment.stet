@@ -1,8 +1,9 @@
 // The moments of the day that should each have some photographs, such as the last doll or the cake.
 import json { Json }
-import text_search
+import text_search { fold }
 import unicode
 import ./part { Part }
+import ./shot { single_spaced }
 
 pub type Wanted = Int where 0 <= it <= 20
 
@@ -14,12 +15,13 @@ pub data Span { first: Minute, last: Minute } where first <= last
 
 pub data Moment { key name: Text, part: Part, wanted: Wanted, is_her_alone: Bool, span: Span? }
 
-// They're in the order that they were added, which settles ties. Each is known by its name.
+// They're in the order that they were added, which settles ties. Each is known by its folded name,
+// which like a person's id has no case or accents.
 pub type Moments { pub readonly all: List<Moment> }
-  claim every moment in @all { not name_key(moment.name).is_empty() }
+  claim every moment in @all { not fold(moment.name).is_empty() }
   // allow(slow-guard): She types each moment by hand, so there are a few dozen at most.
   claim every later in 0..@all.size {
-    every earlier in 0..later { name_key(@all[earlier].name) != name_key(@all[later].name) }
+    every earlier in 0..later { fold(@all[earlier].name) != fold(@all[later].name) }
   }
 
 pub Moments is Json
@@ -90,9 +92,9 @@ pub fn Moment.draft(self) -> Draft {
 }
 
 fn Draft.accepted(self, others: [Moment]) -> Moment {
-  name = tidy(@name)
-  if name_key(name).is_empty() { fail Refusal.blank_name }
-  if others.first_where(other => name_key(other.name) == name_key(name)) is some(other) {
+  name = trimmed(@name)
+  if fold(name).is_empty() { fail Refusal.blank_name }
+  if others.first_where(other => fold(other.name) == fold(name)) is some(other) {
     fail Refusal.name_taken(other.name)
   }
 
@@ -107,15 +109,15 @@ fn Draft.accepted(self, others: [Moment]) -> Moment {
 }
 
 spec fn Draft.is_fit_to_join(self, others: [Moment]) -> Bool {
-  id = name_key(tidy(@name))
+  id = fold(trimmed(@name))
   not id.is_empty()
-    and others.all(other => name_key(other.name) != id)
+    and others.all(other => fold(other.name) != id)
     and (@first is none) == (@last is none)
     and (@first else 0) <= (@last else 0)
 }
 
 spec fn Moment.is_as_entered(self, draft: Draft) -> Bool {
-  @name == tidy(draft.name)
+  @name == trimmed(draft.name)
     and @part == draft.part
     and @wanted == draft.wanted
     and @is_her_alone == draft.is_her_alone
@@ -123,9 +125,5 @@ spec fn Moment.is_as_entered(self, draft: Draft) -> Bool {
     and @span?.last == draft.last
 }
 
-// A page shows a run of spaces as one, so two names mustn't differ by just that.
-fn tidy(name: Str) -> Text {
-  unicode.trim(name).replace("\u{a0}", " ").words().list().join(" ")
-}
-
-fn name_key(name: Str) -> Text { text_search.fold(name) }
+// Unlike a person's name, a moment's also loses any of Unicode's other spaces at its ends.
+fn trimmed(name: Str) -> Text { single_spaced(unicode.trim(name)) }

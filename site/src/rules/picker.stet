@@ -1,12 +1,13 @@
 // The shots that have been chosen so far. Whatever is asked of a Picker, it keeps the album's
 // rules.
+import ./bursts { Burst }
 import ./moment { Moment }
 import ./part { Part }
 import ./plan { Mark }
 import ./shot { Person }
 
 // All that the rules need to know about a shot.
-pub data Candidate { part: Part, burst: Size, mark: Mark?, has_too_few_stars: Bool }
+pub data Candidate { part: Part, burst: Burst, mark: Mark?, has_too_few_stars: Bool }
 
 pub type Reason = pinned | essential(Person) | moment(Moment) | best_score
 
@@ -14,14 +15,14 @@ pub type Reason = pinned | essential(Person) | moment(Moment) | best_score
 pub spec fn Reason.comes_before_moments(self) -> Bool { self is :pinned | :essential(_) }
 
 // `at` is the shot's position in the roll.
-pub data Pick { key at: Size, part: Part, burst: Size, reason: Reason }
+pub data Pick { key at: Size, part: Part, burst: Burst, reason: Reason }
 
 // `room` is how many frames each part has left, which pins can take below zero.
 pub type Picker {
   pub readonly candidates: List<Candidate>,
   pub readonly frames: [Size; 4],
   pub readonly picks: List<Pick>,
-  used_bursts: Set<Size>,
+  used_bursts: Set<Burst>,
   room: [Int; 4],
 }
   claim every pick in @picks { is_allowed(pick, @candidates) }
@@ -70,7 +71,7 @@ pub spec fn filled_before_moments(picks: [Pick], part: Part) -> Int {
 }
 
 // Pins and essential people alone have taken this burst, or all of this part's frames.
-pub spec fn is_gone_before_moments(picks: [Pick], burst: Size, part: Part, frames: Int) -> Bool {
+pub spec fn is_gone_before_moments(picks: [Pick], burst: Burst, part: Part, frames: Int) -> Bool {
   picks.any(pick => pick.reason.comes_before_moments() and pick.burst == burst)
     or filled_before_moments(picks, part) >= frames
 }
@@ -81,7 +82,7 @@ pub spec fn filled_before_scores(picks: [Pick], part: Part) -> Int {
 }
 
 // Pins, essential people and moments alone have taken this burst, or all of this part's frames.
-pub spec fn is_gone_before_scores(picks: [Pick], burst: Size, part: Part, frames: Int) -> Bool {
+pub spec fn is_gone_before_scores(picks: [Pick], burst: Burst, part: Part, frames: Int) -> Bool {
   picks.any(pick => pick.reason != :best_score and pick.burst == burst)
     or filled_before_scores(picks, part) >= frames
 }

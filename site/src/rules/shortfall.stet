@@ -1,6 +1,6 @@
 // Which moments have fewer shots in the album than they want, and why.
 import ./album { Album }
-import ./bursts { Roll }
+import ./bursts { Burst, Roll }
 import ./coverage { count_own, is_own }
 import ./layout { picks_on }
 import ./moment { Moment }
@@ -57,7 +57,7 @@ spec fn Shortage.explains(
   moment: Moment,
   placed: [Pick],
   shots: [Shot],
-  bursts: [Size],
+  bursts: [Burst],
   has_pages: Bool,
   plan: Plan,
 ) -> Bool {
@@ -106,7 +106,7 @@ fn shortage(
   moment: Moment,
   placed: [Pick],
   shots: [Shot],
-  bursts: [Size],
+  bursts: [Burst],
   has_pages: Bool,
   plan: Plan,
 ) -> Shortage {

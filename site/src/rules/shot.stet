@@ -16,9 +16,12 @@ pub data Person { key id: Text, name: Text }
 pub Person is Json
 
 pub fn Person.named(name: Str) -> Person {
-  tidy_name = name.replace("\u{a0}", " ").words().list().join(" ")
+  tidy_name = single_spaced(name)
   Person { id: text_search.fold(tidy_name), name: tidy_name }
 }
+
+// A page shows a run of spaces as one, so two names mustn't differ by just that.
+pub fn single_spaced(name: Str) -> Text { name.replace("\u{a0}", " ").words().list().join(" ") }
 
 pub data Shot { key name: Text, time: Seconds, part: Part, rating: Rating, people: List<Person> }
 

@@ -1,6 +1,6 @@
 // Why each shot is in the album, or isn't.
 import ./album { Album }
-import ./bursts { Roll }
+import ./bursts { Burst, Roll }
 import ./picker { Reason }
 import ./plan { Plan }
 
@@ -14,7 +14,7 @@ pub type Standing =
 
 // Returns one for each shot of the roll.
 pub fn standings_in(album: Album, roll: Roll, plan: Plan) -> List<Standing> {
-  var placed = Map<Size, Standing>(), chosen_by_burst = Map<Size, Text>()
+  var placed = Map<Size, Standing>(), chosen_by_burst = Map<Burst, Text>()
   for index, page in album.pages {
     for pick in page.picks {
       placed[pick.at] = :placed(index + 1, pick.reason)

@@ -1,4 +1,5 @@
 // The sliders that divide the album. It's chosen again at every step of a drag.
+import ../rules/bursts { longest_gap }
 import ../rules/group { Group }
 import ../rules/pace { Pace }
 import ../rules/part { Part }
@@ -96,7 +97,7 @@ view Repeats() {
     <Slider
       label="Longest pause in a burst"
       amount={studio.plan.burst_gap}
-      most={10}
+      most={longest_gap}
       on.move={studio.preview(:burst_gap(value))}
     />
   </section>

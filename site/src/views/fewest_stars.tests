@@ -87,7 +87,7 @@ test "having too few stars comes before being a near duplicate, or having no pag
 }
 
 test "a weak shot stays for as long as it's pinned" {
-  set_time_limit(120s)  // It goes through Shots four times.
+  set_time_limit(120s)  // It goes through Shots three times.
   tab = open_three_frames(weak_and_strong)
   mark_shot(tab, "D", "Pin")
   expect album_at(tab, 5) == "A D"

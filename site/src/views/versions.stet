@@ -37,13 +37,13 @@ view Comparison(latest: Version) {
 }
 
 fn numbered(number: Int?) -> Version {
-  studio.versions.first_where(version => version.number == number) else studio.draft
+  studio.versions.first_where(version => version.number == number) else studio.current_version
 }
 
 view VersionSelect(label: Str, edit number: Int?) {
   <select aria-label={label} value={edit @number}>
     for version in studio.versions { <option value="{version.number}">{version.name}</option> }
-    <option value="">{studio.draft.name}</option>
+    <option value="">{studio.current_version.name}</option>
   </select>
 }
 
@@ -80,7 +80,7 @@ view SavedVersion(version: Version) {
 }
 
 pub fn save_version() {
-  existing = copy studio.versions.first_where(version => version.is_same_as(studio.draft))
+  existing = copy studio.versions.first_where(version => version.is_same_as(studio.current_version))
   if existing is none { studio.add_version() } else { studio.retry_saving() }
   if studio.has_unsaved_work {
     toasts.show("This version isn't stored yet. Deleting others may make room.", kind: :error)
