@@ -1,5 +1,6 @@
 // The warnings, which stay above every screen for as long as they're true.
-import ../rules/shortfall { Shortfall }
+import ../rules/part { Part }
+import ../rules/shortfall { Shortage, Shortfall }
 import ../rules/warnings { Cause, Warning, warnings_for }
 import ../studio
 import ./navigation
@@ -56,40 +57,52 @@ view Remedy(warning: Warning) {
 
 fn describe(warning: Warning) -> Text {
   match warning {
-    :missing(person, cause) => "{person.name} is essential but isn't in the album. {explain(cause)}"
+    :missing(person, cause) =>
+      "{person.name} is essential but isn't in the album. {explain_missing(cause)}"
     :short(shortfall) => describe_short(shortfall)
     :lost_pin(name) => "{name} is pinned, but is no longer in the list."
     :lost_left_out(names) => "{describe_lost(names)} A renamed shot can be chosen again."
     :overfull(part, pins, frames) => "You pinned {pins} shots of {part.phrase}, which had {frames.with_noun("frame", "frames")}, so frames were added."
-    :blank_pages(part, count, 0, 0) => "There are too few different shots of {part.phrase}, which leaves {count.with_noun("page", "pages")} blank."
-    :blank_pages(part, count, left_out, weak) => {
-      var text = "Too few shots of {part.phrase} can be chosen, which leaves {count.with_noun("page", "pages")} blank."
-      if left_out > 0 { text.add(" You left out {left_out} of that part's shots.") }
-      if weak > 0 { text.add(" {describe_weak(weak, "that part's")}") }
-      text
-    }
+    :blank_pages(part, count, left_out, weak) => describe_blank(part, count, left_out, weak)
   }
+}
+
+// The list is blamed only if none of the part's shots is ruled out.
+fn describe_blank(part: Part, count: Int, left_out: Int, weak: Int) -> Text {
+  cause = if left_out == 0 and weak == 0 {
+    "There are too few different shots of {part.phrase}"
+  } else {
+    "Too few shots of {part.phrase} can be chosen"
+  }
+
+  var text = "{cause}, which leaves {count.with_noun("page", "pages")} blank."
+  if left_out > 0 { text.add(" You left out {left_out} of that part's shots.") }
+  if weak > 0 { text.add(" {describe_weak(weak, "that part's")}") }
+  text
 }
 
 fn describe_short(shortfall: Shortfall) -> Text {
   moment = shortfall.moment
-  cause: Text = match shortfall.cause {
-    :no_shots => "The list has no shots of it in {moment.part.phrase}."
-    :no_more_shots => "The list has no more shots of it in {moment.part.phrase}."
-    :too_few_stars => ""
-    :rest_left_out => "You left out the rest of its shots."
-    :no_pages => "There are no pages for {moment.part.phrase}."
-    :bursts_taken(false) => "Its other shots are in bursts that the album already has."
-    :bursts_taken(true) => "Its other shots are left out, or in bursts that the album already has."
-    :frames_taken => "Pins, essential people and moments fill the frames of {moment.part.phrase}."
-  }
-
   var text = "{moment.name} has {shortfall.placed} of {moment.wanted.with_noun("shot", "shots")}."
 
   // The weak shots come first, so that "the rest" and "its other shots" don't include them.
   if shortfall.weak > 0 { text.add(" {describe_weak(shortfall.weak, "its")}") }
-  if not cause.is_empty() { text.add(" {cause}") }
+  if explain_shortage(shortfall.cause, moment.part) is some(cause) { text.add(" {cause}") }
   text
+}
+
+// Returns none if the count of weak shots says it all.
+fn explain_shortage(cause: Shortage, part: Part) -> Text? {
+  match cause {
+    :no_shots => "The list has no shots of it in {part.phrase}."
+    :no_more_shots => "The list has no more shots of it in {part.phrase}."
+    :too_few_stars => none
+    :rest_left_out => "You left out the rest of its shots."
+    :no_pages => "There are no pages for {part.phrase}."
+    :bursts_taken(false) => "Its other shots are in bursts that the album already has."
+    :bursts_taken(true) => "Its other shots are left out, or in bursts that the album already has."
+    :frames_taken => "Pins, essential people and moments fill the frames of {part.phrase}."
+  }
 }
 
 fn describe_weak(count: Int, whose: Str) -> Text {
@@ -105,7 +118,7 @@ fn describe_lost(names: [Text]) -> Text {
   "{subject} no longer in the list: {shown.join(", ")}{more}."
 }
 
-fn explain(cause: Cause) -> Text {
+fn explain_missing(cause: Cause) -> Text {
   match cause {
     :in_no_shot => "No shot in the list has that name."
     :all_left_out => "You left out every shot of them."

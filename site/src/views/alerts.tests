@@ -4,7 +4,6 @@ import ../lists/shot_list { ShotList }
 import ../project { Project }
 import ../rules/album { compose }
 import ../rules/helpers as rule_helpers { crowded_celebration }
-import ../rules/part { Part }
 import ../rules/plan { Plan }
 import ../rules/shot { Person, Stars }
 import ../rules/standing { Standing, standings_in }

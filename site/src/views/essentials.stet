@@ -4,6 +4,9 @@ import widgets/combobox { MultiSelect, Option }
 import ../rules/shot { Person }
 import ../studio
 
+// The first suggestion while no name is typed. It's drawn as a hint, and names nobody.
+const hint = Option { value: "Hint", label: "" }
+
 pub view Essentials() {
   var typed = ""
 
@@ -22,7 +25,7 @@ pub view Essentials() {
     on.change={choose(value)}
   >
     view row(option) {
-      if option.label.is_empty() {
+      if option == hint {
         <span class="muted">"Type a name, or pick one"</span>
       } else {
         {option.label}
@@ -31,14 +34,14 @@ pub view Essentials() {
   </MultiSelect>
 }
 
-// Enter picks the first suggestion, so that's always what she typed, even if she typed nothing.
+// Enter picks the first suggestion, so that's always what she typed, or else the hint.
 fn suggestions(typed: Str) -> List<Option> {
   matches = studio.everyone.filter(person => text_search.contains(person.name, typed))
   if matches.is_empty() { return [] }
   named = person_named(typed)
 
-  // The field hides an option whose value is chosen. No id has a capital, so this one stays.
-  first = Option { value: "Typed", label: named.name }
+  // The field hides an option whose value is chosen. No id has a capital, so neither of these goes.
+  first = if named.name.is_empty() { hint } else { Option { value: "Typed", label: named.name } }
   [first] + matches.filter(person => person.id != named.id).map(option_for)
 }
 
