@@ -1,17 +1,17 @@
 // Where a list is pasted or corrected. It shows how the list reads before anything is replaced.
 import router
-import time { TimeOfDay }
 import uploads { FileButton }
 import widgets/dialog
 import widgets/toasts
+import ../lists/rows { LineNote }
 import ../lists/shot_list { Reading, ShotList }
 import ../project { Project, guess_quinceanera }
-import ../rules/celebration_day { day }
 import ../rules/part { Part }
-import ../rules/shot { everyone_in }
+import ../rules/shot { Seconds, everyone_in }
 import ../studio
 import ./navigation
 import ./photos
+import ./time_field { TimeField }
 
 pub table Purpose | heading: Str       | accept: Str {
   new_celebration | "Paste a new list" | "Make the album"
@@ -141,6 +141,7 @@ pub view ListDialog(purpose: Purpose, on.close) {
 
 view Findings(reading: Reading, names_her: Bool) {
   shots = reading.listing.roll().shots
+  unread = reading.unread
 
   <p class="findings" role="status">
     "Found {shots.size.with_noun("shot", "shots")} of {everyone_in(shots).size.with_noun("person", "people")}."
@@ -148,12 +149,10 @@ view Findings(reading: Reading, names_her: Bool) {
       " The quinceañera seems to be {her.name}."
     }
   </p>
-  match reading.unread.columns.keys() {
+  match unread.columns.keys() {
     [] => {}
     [heading] => <p class="muted">"This column isn't read: {heading}."</p>
-    else => <p class="muted">
-      "These columns aren't read: {reading.unread.columns.keys().join(", ")}."
-    </p>
+    headings => <p class="muted">"These columns aren't read: {headings.join(", ")}."</p>
   }
   if shots.size > 1 and shots.all(shot => shot.time % 60 == 0) {
     <p class="alert warning">
@@ -165,29 +164,34 @@ view Findings(reading: Reading, names_her: Bool) {
       "No ratings were found, so shots will be chosen only by who is in them."
     </p>
   }
-  if not reading.unread.dates.is_empty() {
-    <div class="alert warning unread-dates">
-      <b>"The page couldn't read {reading.unread.dates.size.with_noun("date", "dates")}"</b>
-      <ul>
-        for date in reading.unread.dates { <li>"Line {date.line}: “{date.text}”."</li> }
-      </ul>
-      "Such a shot is kept, and its day is guessed. Write the day before the month, as in 14/11/2026."
-    </div>
-  }
-  if not reading.unread.lines.is_empty() {
-    <div class="alert warning skipped">
-      <b>"{reading.unread.lines.size.with_noun("line", "lines")} will be skipped"</b>
-      <ul>
-        for skipped in reading.unread.lines { <li>"Line {skipped.line}: {skipped.text}."</li> }
-      </ul>
-    </div>
-  }
+  <LineNotes
+    class="unread-dates"
+    heading="The page couldn't read {unread.dates.size.with_noun("date", "dates")}"
+    notes={unread.dates.map(date => LineNote { ..date, text: "“{date.text}”" })}
+    advice="Such a shot is kept, and its day is guessed. Write the day before the month, as in 14/11/2026."
+  />
+  <LineNotes
+    class="skipped"
+    heading="{unread.lines.size.with_noun("line", "lines")} will be skipped"
+    notes={unread.lines}
+  />
+}
+
+view LineNotes(heading: Str, notes: [LineNote], advice: Str = "", ...div) {
+  if notes.is_empty() { return }
+  <div class="alert warning line-notes" ...>
+    <b>{heading}</b>
+    <ul>
+      for note in notes { <li>"Line {note.line}: {note.text}."</li> }
+    </ul>
+    {advice}
+  </div>
 }
 
 view Starts(purpose: Purpose, reading: Reading, edit list: ShotList) {
-  fn set_start(part: Part, start: TimeOfDay?) {
+  fn set_start(part: Part, start: Seconds?) {
     var schedule = reading.schedule
-    schedule.starts[Int(part)] = start.map(chosen => chosen.ms_since_midnight() / 1000)
+    schedule.starts[Int(part)] = start
     @list.schedule = schedule
   }
 
@@ -195,15 +199,11 @@ view Starts(purpose: Purpose, reading: Reading, edit list: ShotList) {
     <legend>"When did each part begin?"</legend>
     <div class="starts">
       for part in Part.all {
-        start = reading.schedule.starts[Int(part)].map(
-          seconds => TimeOfDay.from_ms_since_midnight(seconds % day * 1000)
-        )
         <label>
           <span class="toned part-{part.name}">{part.label}</span>
-          <input
-            type="time"
+          <TimeField
             aria-label="Time of {part.phrase}"
-            value={start}
+            seconds={reading.schedule.starts[Int(part)]}
             on.change={set_start(part, value)}
           />
           <small>

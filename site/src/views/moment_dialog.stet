@@ -1,11 +1,10 @@
 // Where a moment is added or changed. Nothing is saved until it's accepted, as one step for Undo.
-import time { TimeOfDay }
 import widgets/dialog
-import ../rules/celebration_day { day }
 import ../rules/coverage { minute_of, start_of }
 import ../rules/moment { Draft, Minute, Moment, Refusal }
 import ../rules/part { Part }
 import ../studio
+import ./time_field { TimeField }
 
 // `original` is none for a new moment.
 pub view MomentDialog(original: Moment?, on.close) {
@@ -64,16 +63,9 @@ pub view MomentDialog(original: Moment?, on.close) {
 }
 
 view MinuteField(label: Str, edit minute: Minute?) {
-  live shown =
-    @minute.map(chosen => TimeOfDay.from_ms_since_midnight(start_of(chosen) % day * 1000))
-
   <label>
     {label}
-    <input
-      type="time"
-      value={@shown}
-      on.change={@minute = value.map(chosen => minute_of(chosen.ms_since_midnight() / 1000))}
-    />
+    <TimeField seconds={@minute.map(start_of)} on.change={@minute = value.map(minute_of)}/>
   </label>
 }
 
