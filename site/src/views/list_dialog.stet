@@ -4,6 +4,7 @@ import uploads { FileButton }
 import widgets/dialog
 import widgets/toasts
 import ../lists/rows { LineNote }
+import ../lists/schedule { Schedule }
 import ../lists/shot_list { Reading, ShotList }
 import ../project { Project, guess_quinceanera }
 import ../rules/part { Part }
@@ -13,10 +14,8 @@ import ./navigation
 import ./photos
 import ./time_field { TimeField }
 
-pub table Purpose | heading: Str       | accept: Str {
-  new_celebration | "Paste a new list" | "Make the album"
-  correction      | "Edit the list"    | "Use this list"
-}
+// What the dialog's fields hold.
+data Entry { title: Text, list: ShotList }
 
 const example = """
   IMG_0412, 13:05:10, 5, Sofía; Mamá Elena
@@ -24,19 +23,69 @@ const example = """
   IMG_0977, 20:41:36, 4, Sofía; Padrino Beto
   """
 
-pub view ListDialog(purpose: Purpose, on.close) {
-  // The sample and older celebrations were saved without their guessed times.
-  live current = if purpose == :correction {
-    (studio.title, studio.list.with_times_kept())
-  } else {
-    ("", ShotList { text: "" })
+pub view PasteDialog(on.close) {
+  fn start_over(entry: Entry) {
+    studio.replace_project(Project(entry.title, entry.list))
+    navigation.start_over()
+    photos.forget_all()
+    on.close()
   }
 
-  var original = @current
-  var title = @original.0
-  var list = @original.1
+  <ListDialog
+    heading="Paste a new list"
+    accept_label="Make the album"
+    current={Entry { title: "", list: ShotList { text: "" } }}
+    names_her={true}
+    on.accept={start_over(value)}
+    on.cancel={on.close()}
+  >
+    <p class="muted">
+      "This replaces “{studio.title}”, with its pins and versions. "
+      "Undo can bring it back within {studio.undo_steps} steps, but not once you leave the page "
+      "or change anything in another tab."
+    </p>
+  </ListDialog>
+}
+
+pub view EditDialog(on.close) {
+  // The sample and older celebrations were saved without their guessed times.
+  live current = Entry { title: studio.title, list: studio.list.with_times_kept() }
+
+  fn correct(entry: Entry) {
+    if entry != @current { studio.correct_list(entry.title, entry.list) }
+    on.close()
+  }
+
+  <ListDialog
+    heading="Edit the list"
+    accept_label="Use this list"
+    current={@current}
+    mentions_moves={studio.plan.moments.all.any(moment => moment.span is not none)}
+    always_offers_guess={true}
+    on.accept={correct(value)}
+    on.cancel={on.close()}
+  />
+}
+
+// The fields start as `current`, which another tab may change while the dialog is open. `children`
+// go above the buttons.
+view ListDialog(
+  heading: Str,
+  accept_label: Str,
+  current: Entry,
+  names_her: Bool = false,
+  mentions_moves: Bool = false,
+  always_offers_guess: Bool = false,
+  on.accept: Entry,
+  on.cancel,
+  children: view(),
+) {
+  var original = current
+  var title = @original.title
+  var list = @original.list
   live reading = @list.reading()
-  live is_edited = (@title, @list) != @original
+  live entry = Entry { title: @title, list: @list }
+  live is_edited = @entry != @original
 
   task keep_edits {
     run while @is_edited
@@ -47,7 +96,7 @@ pub view ListDialog(purpose: Purpose, on.close) {
   action accept() {
     skip if running
 
-    if @current != @original
+    if current != @original
         and not await dialog.confirm(
           "Replace what another tab saved?",
           detail: "The list or its title has changed there since you began editing.",
@@ -58,16 +107,7 @@ pub view ListDialog(purpose: Purpose, on.close) {
       return
     }
 
-    match purpose {
-      :correction => if (@title, @list) != @current { studio.correct_list(@title, @list) }
-      :new_celebration => {
-        studio.replace_project(Project(@title, @list))
-        navigation.start_over()
-        photos.forget_all()
-      }
-    }
-
-    await on.close()
+    await on.accept(@entry)
   }
 
   action cancel() {
@@ -79,7 +119,7 @@ pub view ListDialog(purpose: Purpose, on.close) {
           accept: "Discard",
           decline: "Keep editing",
         ) {
-      await on.close()
+      await on.cancel()
     }
   }
 
@@ -93,9 +133,9 @@ pub view ListDialog(purpose: Purpose, on.close) {
     @list.text = text
   }
 
-  <dialog.AlertDialog class="list-dialog" aria-label={purpose.heading} on.close={cancel()}>
+  <dialog.AlertDialog class="list-dialog" aria-label={heading} on.close={cancel()}>
     <form on.submit={accept()}>
-      <h2>{purpose.heading}</h2>
+      <h2>{heading}</h2>
       <p class="muted">
         "Give each shot a line with its name, time, rating and people, as typed or as copied from a "
         "spreadsheet. Under headings, in English or Spanish, the columns can be in any order, and "
@@ -109,18 +149,17 @@ pub view ListDialog(purpose: Purpose, on.close) {
         placeholder={example}
         value={edit @list.text}
       ></textarea>
-      <Findings reading={@reading} names_her={purpose == :new_celebration}/>
+      <Findings reading={@reading} names_her={names_her}/>
       if @reading.uses_schedule {
-        <Starts purpose={purpose} reading={@reading} list={edit @list}/>
+        <Starts
+          reading={@reading}
+          kept={edit @list.schedule}
+          mentions_moves={mentions_moves}
+          offers_guess={always_offers_guess or @list.schedule is not none}
+        />
       }
       <label>"Album title" <input placeholder="Optional" value={edit @title}/></label>
-      if purpose == :new_celebration {
-        <p class="muted">
-          "This replaces “{studio.title}”, with its pins and versions. "
-          "Undo can bring it back within {studio.undo_steps} steps, but not once you leave the page "
-          "or change anything in another tab."
-        </p>
-      }
+      children()
       <footer>
         <FileButton
           class="ghost"
@@ -131,9 +170,7 @@ pub view ListDialog(purpose: Purpose, on.close) {
           "Open a file"
         </FileButton>
         <button type="button" on.click={cancel()}>"Cancel"</button>
-        <button class="primary" disabled={@reading.listing.shots.is_empty()}>
-          {purpose.accept}
-        </button>
+        <button class="primary" disabled={@reading.listing.shots.is_empty()}>{accept_label}</button>
       </footer>
     </form>
   </dialog.AlertDialog>
@@ -188,11 +225,12 @@ view LineNotes(heading: Str, notes: [LineNote], advice: Str = "", ...div) {
   </div>
 }
 
-view Starts(purpose: Purpose, reading: Reading, edit list: ShotList) {
+// `kept` is none for as long as the times are guessed.
+view Starts(reading: Reading, edit kept: Schedule?, mentions_moves: Bool, offers_guess: Bool) {
   fn set_start(part: Part, start: Seconds?) {
     var schedule = reading.schedule
     schedule.starts[Int(part)] = start
-    @list.schedule = schedule
+    @kept = schedule
   }
 
   <fieldset>
@@ -214,16 +252,14 @@ view Starts(purpose: Purpose, reading: Reading, edit list: ShotList) {
     </div>
     <small class="muted">
       "Clear a part that wasn't held. "
-      if purpose == :correction and studio.plan.moments.all.any(moment => moment.span is not none) {
-        "The counts are from before your moments move any shots. "
-      }
-      if @list.schedule is none {
+      if mentions_moves { "The counts are from before your moments move any shots. " }
+      if @kept is none {
         "These times are guessed from the longest pauses. "
       } else {
         "These times stay as the list changes. "
       }
-      if purpose == :correction or @list.schedule is not none {
-        <button type="button" class="link" on.click={@list.schedule = none}>"Guess again"</button>
+      if offers_guess {
+        <button type="button" class="link" on.click={@kept = none}>"Guess again"</button>
       }
     </small>
   </fieldset>

@@ -1,7 +1,6 @@
 import random
 import test_tabs { BrowserTab, css, open_tab }
 import ../lists/clock { to_minute }
-import ../lists/schedule { Schedule }
 import ../lists/shot_list { ShotList }
 import ../project { Project }
 import ../rules/part { Part }

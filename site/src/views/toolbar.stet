@@ -1,11 +1,13 @@
 import icons { Icon }
 import ../lists/sample { sample_text }
 import ../studio
-import ./list_dialog { ListDialog, Purpose }
+import ./list_dialog { EditDialog, PasteDialog }
 import ./versions { save_version }
 
+type Dialog = paste | edit_list
+
 pub view Toolbar() {
-  var purpose: Purpose? = none
+  var open: Dialog? = none
 
   <header>
     <hgroup>
@@ -36,16 +38,18 @@ pub view Toolbar() {
       >
         <Icon name={icons.redo_2}/>
       </button>
-      <button on.click={@purpose = :new_celebration}>
+      <button on.click={@open = :paste}>
         <Icon name={icons.clipboard_paste}/>"Paste a new list"
       </button>
-      <button on.click={@purpose = :correction}><Icon name={icons.pencil}/>"Edit the list"</button>
+      <button on.click={@open = :edit_list}><Icon name={icons.pencil}/>"Edit the list"</button>
       <button class="primary" on.click={save_version()}>
         <Icon name={icons.bookmark}/>"Save version"
       </button>
     </div>
   </header>
-  if @purpose is some(purpose) {
-    <ListDialog purpose={purpose} on.close={@purpose = none}/>
+  match @open {
+    some(:paste) => <PasteDialog on.close={@open = none}/>
+    some(:edit_list) => <EditDialog on.close={@open = none}/>
+    none => {}
   }
 }
