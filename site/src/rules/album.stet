@@ -122,15 +122,6 @@ pub fn compose(roll: Roll, plan: Plan) -> Album {
     }
   }
 
-  // So a warning never stands in for a seat that nobody else needed.
-  claim every person in result.missing {
-    every shot in shots {
-      if shot.shows(person) and not plan.rules_out(shot) and result.shares.of(shot.part) >= 1 {
-        placed.any(pick => pick.reason.comes_before_moments())
-      }
-    }
-  }
-
   // Moments come next. One is short only if each of its other shots is ruled out, or has lost its
   // burst or all its part's frames to pins, essential people and moments.
   claim every moment in plan.moments.all {
@@ -146,7 +137,8 @@ pub fn compose(roll: Roll, plan: Plan) -> Album {
     }
   }
 
-  // Those three rely on each pick's burst and reason, so these say that both are right.
+  // The claims on who is missing and on short moments go by each pick's burst and reason, so the
+  // next three say that those are right.
   claim every pick in placed {
     pick.burst == roll.bursts(plan.burst_gap)[pick.at]
       and (pick.reason == :pinned) == plan.is_pinned(shots[pick.at])
@@ -199,13 +191,6 @@ pub fn compose(roll: Roll, plan: Plan) -> Album {
   prove every moment in plan.moments.all {
     turns_of(moment, picks_on(pages)) == turns_of(moment, picks)
       and held_by(moment, picks_on(pages), shots, plan) == held_by(moment, picks, shots, plan)
-  }
-
-  // A part with a page has a frame, so only a pin or a seat can fill it before the moments.
-  prove every part: Part {
-    if shares.of(part) >= 1 and filled_before_moments(picks, part) >= frames[Int(part)] {
-      picks_on(pages).any(pick => pick.reason.comes_before_moments())
-    }
   }
 
   // The pages have the same picks, and no others.

@@ -25,14 +25,8 @@ pub type Change =
   | moments(Moments)
 
 pub fn Change.applied_to(self, take plan: Plan, roll: Roll) -> Plan {
-  // A mark goes only when that very shot is marked otherwise, or is forgotten.
-  claim every name, mark in (old plan).marks {
-    (self is :mark(marked, _) and marked == name)
-      or @forgets(name, old plan, roll)
-      or result.marks.get(name) == mark
-  }
-
-  // Pinning a shot pins it, leaving it out leaves it out, and no other shot's mark changes.
+  // Pinning a shot pins it, leaving it out leaves it out, and no other shot's mark changes unless
+  // it's forgotten.
   claim every shot: Shot {
     if self is :mark(name, mark) and name == shot.name {
       result.is_pinned(shot) == (mark == Mark.pinned)

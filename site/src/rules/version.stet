@@ -16,11 +16,10 @@ pub fn Version.is_same_as(self, other: Version) -> Bool {
 // forgets an essential person or changes a moment.
 pub fn Version.restored_over(self, current: Plan) -> Plan {
   claim every name, mark in current.marks { result.marks.get(name) == mark }
-  claim every shot: Shot {
-    if current.is_left_out(shot) { result.is_left_out(shot) }
+  claim every person: Person {
+    result.is_essential(person) == (@plan.is_essential(person) or current.is_essential(person))
   }
 
-  claim every person in current.essential { result.is_essential(person) }
   claim result.moments == current.moments
 
   // All else is as the version had it.
@@ -33,10 +32,6 @@ pub fn Version.restored_over(self, current: Plan) -> Plan {
 
   claim every name: Text {
     current.marks.has(name) or result.marks.get(name) == @plan.marks.get(name)
-  }
-
-  claim every person: Person {
-    result.is_essential(person) == (@plan.is_essential(person) or current.is_essential(person))
   }
 
   var plan = @plan
