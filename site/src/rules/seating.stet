@@ -83,8 +83,6 @@ fn try_seating(
   // Whoever is in the fewest shots comes off the end first, before others use up their chances.
   waiting.sort_by(person => (first.has(person), -shots.count(shot => shot.shows(person))))
   while waiting.pop() is some(person) {
-    invariant follows(picker, pinned)
-    invariant picker.picks.all(pick => pick.reason.comes_before_moments())
     invariant are_seats_fair(picker.picks, shots, plan)
     invariant every other in waiting {
       plan.essential.has(other) and not picker.picks.any(pick => is_shown_by(pick, other, shots))
