@@ -56,7 +56,8 @@ fn is_worth_trying(
   pinned: Picker,
   shots: [Shot],
 ) -> Bool {
-  missed.any(person => not open_shots_of(person, pinned, shots).is_empty())
+  // The last to be missed are in the most shots, so it's quicker to begin with them.
+  missed.reversed().any(person => not open_shots_of(person, pinned, shots).is_empty())
     and (preference != :room_for_others or has_burst_across_parts(pinned.candidates))
 }
 
