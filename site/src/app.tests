@@ -1,7 +1,10 @@
 import test_tabs { BrowserTab, css, open_tab }
 import ./project { Project }
 import ./rules/shot { Person }
-import ./views/helpers { make_essential, open_small, save_project, saved_project, shown_dangers }
+import ./views/helpers {
+  begin_paste, framed, make_essential, open_small, save_project, saved_project, shown_dangers,
+  shown_times, shown_warnings, slide,
+}
 
 with test_tabs
 
@@ -13,6 +16,37 @@ test "the page opens on a full sample album" {
   expect tab.texts(css("#page-19 .frame:has(.pinned) .shot-name")) == ["XV_415"]
   expect tab.texts(css("#page-19 .who")) == ["Sofía, Papá Raúl"]
   expect tab.count(css("#page-19 .figure")) == 2 and tab.count(css("#page-19 .group-parents")) == 1
+}
+
+test "the README's first album comes out as it says" {
+  set_time_limit(120s)  // It starts from the sample, and goes through two dialogs.
+  list = """
+    IMG_01, 13:05:10, 5, Sofía; Mamá Elena
+    IMG_02, 13:05:11, 4, Sofía; Mamá Elena
+    IMG_03, 16:00:00, 5, Sofía
+    IMG_04, 16:10:00, 2, Abuela Tere
+    IMG_05, 20:30:00, 5, Sofía; Papá Raúl
+    IMG_06, 22:00:00, 4, Sofía; Amiga Fer
+    """
+  tab = open_tab("/")
+  begin_paste(tab, list)
+  expect shown_times(tab) == "13:05 16:00 20:30 22:00"
+  tab.click("Make the album")
+  expect framed(tab) == "IMG_01 IMG_03 IMG_04 IMG_05 IMG_06"
+  expect shown_warnings(tab).map(text => text.ends_with("pages blank.")) == [true, true, true, true]
+  tab.click("Save version")
+  slide(tab, "Pages for the portraits", 1)
+  expect framed(tab) == "IMG_01 IMG_03 IMG_05 IMG_06"
+  expect tab.texts(css(".since")) == ["Since Version 1: Abuela Tere vanishes"]
+  make_essential(tab, "Abuela Tere")
+  expect framed(tab) == "IMG_01 IMG_04 IMG_05 IMG_06"
+  for control in ["IMG_01: Sofía, Mamá Elena", "Look at IMG_02", "Pin", "Close"] {
+    tab.click(control)
+  }
+
+  expect framed(tab) == "IMG_02 IMG_04 IMG_05 IMG_06"
+  expect tab.texts(css(".leaf:has(.frame) .folio"))
+    == ["1 · Mass", "12 · Portraits", "13 · Waltz", "23 · Party"]
 }
 
 test "each frame is labeled with its shot's time, rating and people" {

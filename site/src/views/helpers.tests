@@ -122,6 +122,11 @@ pub fn edit_list(tab: BrowserTab, list: Str) {
   tab.click("Use this list")
 }
 
+// Returns when each part began, as the list's dialog has it.
+pub fn shown_times(tab: BrowserTab) -> Text {
+  Part.all.map(part => tab.value("Time of {part.phrase}")).join(" ")
+}
+
 // Opens a new album with the usual settings. It replaces the small one, which is quicker to draw
 // than the sample.
 pub fn open_pasted(list: Str, starts: Str = "") -> BrowserTab {

@@ -8,7 +8,7 @@ import ../rules/plan { Plan }
 import ../rules/shot { Seconds }
 import ./helpers {
   begin_edit, begin_paste, edit_list, five_shots, framed, make_essential, open_pasted, open_small,
-  open_timed, paste_list, save_project, saved_project, slide, small_list,
+  open_timed, paste_list, save_project, saved_project, shown_times, slide, small_list,
 }
 
 with test_tabs
@@ -254,10 +254,6 @@ test "lines that are typed with commas are read beside a spreadsheet's rows" {
 }
 
 const getting_ready = "H1, 09:00:00, 4, Sofía"
-
-fn shown_times(tab: BrowserTab) -> Text {
-  Part.all.map(part => tab.value("Time of {part.phrase}")).join(" ")
-}
 
 fn shown_counts(tab: BrowserTab) -> Text { tab.texts(css(".starts small")).join(", ") }
 

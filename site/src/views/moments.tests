@@ -1,8 +1,8 @@
 import test_tabs { BrowserTab, css, open_tab }
-import ../rules/part { Part }
 import ./helpers {
   add_moment, album, begin_paste, edit_list, make_essential, mark_shot, open_three_frames,
-  open_timed, past_midnight, shots_column, show_screen, shown_warnings, slide, solo_and_family,
+  open_timed, past_midnight, shots_column, show_screen, shown_times, shown_warnings, slide,
+  solo_and_family,
 }
 
 with test_tabs
@@ -123,8 +123,7 @@ test "a moment with times moves its shots, unless a shorter one or their own lin
   tab.click("Close")
   expect rows(tab) == ["Hall|Party|19:00 to 01:00|0|4|3", "Vals|Waltz|21:00 to 21:44|1|1|1"]
   tab.click("Edit the list")
-  expect Part.all.map(part => tab.value("Time of {part.phrase}"))
-    == ["13:00", "16:00", "21:00", "21:45"]
+  expect shown_times(tab) == "13:00 16:00 21:00 21:45"
 }
 
 test "a pin that a moment moves borrows a page for its new part" {
