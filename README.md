@@ -6,7 +6,7 @@ It's written in Stet, whose pages are experimental, and it has only been tried i
 
 ## Running it
 
-    stet run --watch    # serves the page at http://127.0.0.1:8080, and needs Node 22.15 or later
+    stet run --watch    # serves the page and prints its address, and needs Node 22.15 or later
     stet test           # runs the tests, and needs Chromium
     stet prove          # proves the claims
     stet release        # writes the site to site/dist
